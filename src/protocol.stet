@@ -1,0 +1,30 @@
+// Parses request lines. Which commands there are depends on how the connection has signed in.
+import ./refusal { Refusal }
+import ./words { Name }
+
+pub const max_line_size = 8_192
+
+// What a connection may send before it has signed in.
+pub type Greeting = office(token: Text)
+
+pub type OfficeRequest = open(Name)
+
+pub fn parse_greeting(line: [u8]) -> Greeting fails Refusal {
+  match text_of(line).words().list() {
+    ["OFFICE", token] => :office(token)
+    ["OFFICE", ..] => fail Refusal.bad_syntax
+    else => fail Refusal.unknown
+  }
+}
+
+pub fn parse_office_request(line: [u8]) -> OfficeRequest fails Refusal {
+  match text_of(line).words().list() {
+    ["OPEN", name] => :open(parse_name(name))
+    ["OPEN", ..] => fail Refusal.bad_syntax
+    else => fail Refusal.unknown
+  }
+}
+
+fn text_of(line: [u8]) -> Str fails Refusal { line.utf8() else fail Refusal.unknown }
+
+fn parse_name(word: Str) -> Name fails Refusal { Name.of(word) else fail Refusal.bad_name }

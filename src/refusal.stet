@@ -1,0 +1,18 @@
+// Why a request was refused. The client gets "ERR" and the case's name, and never any of what it
+// sent, which might be a hidden value.
+pub table Refusal | ends_connection: Bool {
+  unknown         | true  // There's no such command here, so the client may speak another protocol.
+  denied          | true  // The token is wrong.
+  down            | true  // The change couldn't be confirmed, and may or may not have been saved.
+  bad_syntax      | false  // The command's arguments are malformed.
+  bad_name        | false  // A name is too long, or has a character that names can't have.
+  exists          | false  // That name is in use.
+}
+
+pub fn Refusal.line(self) -> Text { "ERR {@name}\n" }
+
+// Returns the reply if the connection can carry on, and otherwise fails, for `talk` to end it.
+pub fn Refusal.reply(self) -> Text fails Refusal {
+  if @ends_connection { fail self }
+  @line()
+}

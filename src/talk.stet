@@ -1,0 +1,41 @@
+// Handles a connection until it has signed in, and says why it ends.
+import net
+import server/auth_throttle
+import server/config
+import server/listener
+import ./office
+import ./protocol
+import ./refusal { Refusal }
+
+pub const options: listener.Options = listener.Options {
+  idle_timeout: 5m,
+  request_read_timeout: 30s,
+  shutdown_timeout: 4s,
+  files_per_connection: 0,
+}
+
+pub fn handle_connection(edit connection: listener.Connection, office_tokens: config.Tokens) {
+  greet(edit connection, office_tokens) catch Refusal(refusal) { connection.send(refusal.line()) }
+}
+
+// Any refusal here ends the connection.
+fn greet(edit connection: listener.Connection, office_tokens: config.Tokens) {
+  connection.mark_idle()
+  match protocol.parse_greeting(connection.read_line(protocol.max_line_size)) {
+    :office(token) => {
+      outcome = auth_throttle.verify_token_text(connection.socket, token, office_tokens)
+      if outcome is not :valid(_) { fail Refusal.denied }
+      office.serve(edit connection)
+    }
+  }
+}
+
+pub fn send_goodbye(socket: net.Conn, reason: listener.EndReason) {
+  match reason {
+    :full => _ = Net.write(socket, "BYE busy\n")
+    :idle => _ = Net.write(socket, "BYE idle\n")
+    :draining => _ = Net.write(socket, "BYE stopping\n")
+    :too_long => _ = Net.write(socket, "BYE too_long\n")
+    :stopped(_) | :closed | :aborted => {}
+  }
+}
