@@ -1,0 +1,95 @@
+// Works out which facts can be exchanged. It knows their names and conditions, and no values.
+//
+// A condition can only ask for more to be revealed, and never for less. So two fair exchanges make
+// a fair one together, and there's a single largest one, which contains all the others.
+import ./words { Name, Side }
+
+pub const max_conditions = 16
+pub const max_alternatives = 4
+
+// Identifies a fact. Each side has its own names, so both can have a "budget".
+pub data Label { owner: Side, name: Name }
+
+// Names some of the other side's facts, of which any one will do.
+pub type Condition = List<Name> where 1 <= it.size <= max_alternatives
+
+// All that an owner wants in return for a fact. With no conditions, it's given freely.
+pub type Terms = List<Condition> where it.size <= max_conditions
+
+pub type Offers = Map<Label, Terms>
+
+// Whether `owner` gets all that `terms` asks for, if just the facts in `revealed` are revealed.
+pub spec fn is_paid(owner: Side, terms: Terms, revealed: Set<Label>) -> Bool {
+  every condition in terms {
+    any name in condition { revealed.has(Label { owner: owner.other(), name }) }
+  }
+}
+
+// Whether every fact in `revealed` was offered, and its owner gets what they asked for it.
+pub spec fn is_fair(offers: Offers, revealed: Set<Label>) -> Bool {
+  every label in revealed {
+    offers.get(label) is some(terms) and is_paid(label.owner, terms, revealed)
+  }
+}
+
+// Starts with everything, and drops the facts whose terms aren't met until none is left to drop.
+// Starting with nothing and adding would never get into a circle.
+pub fn largest_exchange(offers: Offers) -> Set<Label> {
+  // **Nobody is short-changed.**
+  claim is_fair(offers, result)
+
+  // **Nothing is held back** that any fair exchange could reveal.
+  claim every other: Set<Label> {
+    if is_fair(offers, other) {
+      every label in other { result.has(label) }
+    }
+  }
+
+  claim terminates
+
+  var candidates = Set.of(offers.keys())
+  loop {
+    invariant every label in candidates { offers.has(label) }
+    invariant every other: Set<Label> {
+      if is_fair(offers, other) {
+        every label in other { candidates.has(label) }
+      }
+    }
+
+    decreases candidates.size
+
+    kept = candidates.filter(label => are_met(label.owner, offers[label], candidates))
+    if kept.size == candidates.size { return candidates }
+    prove every other: Set<Label> {
+      if is_fair(offers, other) {
+        every label in other { kept.has(label) }
+      }
+    } by {
+      fair_facts_are_paid(offers, other, candidates)
+    }
+
+    candidates = kept
+  }
+}
+
+fn are_met(owner: Side, terms: Terms, revealed: Set<Label>) -> Bool {
+  claim result == is_paid(owner, terms, revealed)
+
+  terms.all(condition => condition.any(name => revealed.has(Label { owner: owner.other(), name })))
+}
+
+// Revealing more than a fair exchange does leaves all of its owners paid.
+proof fn fair_facts_are_paid(offers: Offers, fair: Set<Label>, larger: Set<Label>) {
+  claim if is_fair(offers, fair) and every label in fair { larger.has(label) } {
+    every label in fair { is_paid(label.owner, offers[label], larger) }
+  }
+}
+
+// **Order doesn't matter.** Two Maps are equal whatever order their entries were added in.
+pub proof fn order_is_ignored(first: Offers, second: Offers) {
+  require first == second
+
+  claim every label: Label {
+    largest_exchange(first).has(label) == largest_exchange(second).has(label)
+  }
+}

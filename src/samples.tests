@@ -1,0 +1,51 @@
+// Offers for tests, and a slow model of which ones can be exchanged.
+import ./offers { Condition, Label, Offers, Terms }
+import ./words { Name, Side }
+
+pub fn inventor(name: Name) -> Label { Label { owner: :inventor, name } }
+pub fn company(name: Name) -> Label { Label { owner: :company, name } }
+
+// Reads terms such as "a b|c", which asks for a, and for b or c.
+pub fn wants(text: Str) -> Terms {
+  Terms(text.words().map(word => Condition(word.split('|').map(name => Name(name)))))
+}
+
+// There are few names, so that generated offers often ask for each other.
+pub type Letter = a | b | c | d
+pub data Demand { first: Letter, second: Letter? }
+pub type Demands = List<Demand> where it.size <= 2
+pub data Sample { owner: Side, letter: Letter, demands: Demands }
+
+pub fn Sample.label(self) -> Label { Label { owner: @owner, name: Name(@letter.name) } }
+
+pub fn Sample.terms(self) -> Terms {
+  words = @demands.map(demand => match demand.second {
+    some(second) => "{demand.first.name}|{second.name}"
+    none => "{demand.first.name}"
+  })
+
+  wants(words.join(" "))
+}
+
+// If two samples have the same label, the later one counts.
+pub fn offers_of(samples: [Sample]) -> Offers { Map.of(samples, it => (it.label(), it.terms())) }
+
+// Tries every subset, and returns the largest in which each owner gets what they asked for.
+pub fn best_subset(offers: Offers) -> Set<Label> {
+  labels = offers.keys()
+  var best = List<Label>()
+  for mask in 0..(1 << labels.size) {
+    var subset = List<Label>()
+    for at, label in labels {
+      if ((mask >> at) & 1) == 1 { subset.push(label) }
+    }
+
+    is_acceptable = subset.all(given => offers[given].all(condition => {
+      subset.any(got => got.owner != given.owner and condition.has(got.name))
+    }))
+
+    if is_acceptable and subset.size > best.size { best = subset }
+  }
+
+  Set.of(best)
+}
