@@ -7,6 +7,9 @@ pub table Refusal | ends_connection: Bool {
   bad_syntax      | false  // The command's arguments are malformed.
   bad_name        | false  // A name is too long, or has a character that names can't have.
   exists          | false  // That name is in use.
+  missing         | false  // Nothing has that name.
+  revealed        | false  // The fact has been revealed, so it can't be withdrawn.
+  too_many_facts  | false  // The caller has as many facts on deposit as one side may.
 }
 
 pub fn Refusal.line(self) -> Text { "ERR {@name}\n" }

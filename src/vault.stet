@@ -1,0 +1,95 @@
+// Holds the facts of one introduction. Their values are private to this module, and the only way
+// out for one is in the result of `deposit`. Keep it so.
+import server/store
+import ./offers { is_paid, Label, largest_exchange, Offers, Terms }
+import ./refusal { Refusal }
+import ./words { Content }
+
+// Each side has its own allowance, so that neither can use up the other's.
+pub const max_facts_per_side = 64
+
+// What has been revealed isn't kept here, since it's always the largest exchange of the offers.
+pub type Vault { pub readonly offers: Offers = Map(), values: Map<Label, Content> = Map() }
+
+pub Vault is store.Row
+
+pub data Disclosure { label: Label, value: Content }
+
+pub fn Vault.new() -> Vault { Vault {} }
+
+// Adds a fact, and returns those that this reveals.
+pub fn Vault.deposit(edit self, label: Label, terms: Terms, value: Content) -> List<Disclosure>
+    fails Refusal {
+  spec before = (old self).revealed()
+
+  claim succeeds == (not (old @offers).has(label) and (old self).has_room_for(label))
+  claim if fails { identical(self, old self) }
+  claim if succeeds { @offers.get(label) == terms and @values.get(label) == value }
+  claim every other: Label { other == label or @has_same_fact(old self, other) }
+
+  // **A value comes out only if its owner is paid,** and it's the one that they deposited.
+  claim if succeeds {
+    every disclosure in result {
+      @offers.get(disclosure.label) is some(asked)
+        and is_paid(disclosure.label.owner, asked, @revealed())
+        and @values.get(disclosure.label) == disclosure.value
+    }
+  }
+
+  // **What they're paid with really comes out,** now if it didn't earlier.
+  claim if succeeds {
+    every given in @revealed() {
+      before.has(given) or any disclosure in result { disclosure.label == given }
+    }
+  }
+
+  // Nothing else comes out, and what was revealed stays revealed.
+  claim if succeeds {
+    every disclosure in result {
+      @revealed().has(disclosure.label) and not before.has(disclosure.label)
+    }
+  }
+
+  claim every given in before { @revealed().has(given) }
+
+  if @offers.has(label) { fail Refusal.exists }
+  if not @has_room_for(label) { fail Refusal.too_many_facts }
+
+  earlier = @revealed()
+  @offers[label] = terms
+  @values[label] = value
+  fresh = @revealed().keys().filter(given => not earlier.has(given))
+  fresh.map(given => Disclosure { label: given, value: @values[given] })
+}
+
+// Takes back a fact that's still hidden.
+pub fn Vault.withdraw(edit self, label: Label) fails Refusal {
+  spec before = (old self).revealed()
+
+  claim succeeds == ((old @offers).has(label) and not before.has(label))
+  claim if fails {
+    identical(self, old self)
+  } else {
+    not @offers.has(label) and not @values.has(label)
+  }
+
+  claim every other: Label { other == label or @has_same_fact(old self, other) }
+
+  // **No withdrawal undoes an exchange,** or starts one.
+  claim every given: Label { @revealed().has(given) == before.has(given) }
+
+  if not @offers.has(label) { fail Refusal.missing }
+  if @revealed().has(label) { fail Refusal.revealed }
+  _ = @offers.swap_remove(label)
+  _ = @values.swap_remove(label)
+}
+
+fn Vault.revealed(self) -> Set<Label> { largest_exchange(@offers) }
+
+fn Vault.has_room_for(self, label: Label) -> Bool {
+  @offers.count((other, _) => other.owner == label.owner) < max_facts_per_side
+}
+
+spec fn Vault.has_same_fact(self, other: Vault, label: Label) -> Bool {
+  @offers.get(label) == other.offers.get(label) and @values.get(label) == other.values.get(label)
+}
