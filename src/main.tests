@@ -32,6 +32,12 @@ fn open(name: Str) -> (Text, Text) {
   (inventor, company)
 }
 
+// Returns the key.
+fn accept(connection: Str, invitation: Str) -> Text {
+  reply = send(connection, "ACCEPT {invitation}")
+  reply.strip_prefix("OK ") else panic("the invitation was refused")
+}
+
 // ## The office
 
 test "the office opens an introduction once, and it survives a power failure" {
@@ -64,5 +70,47 @@ test "of two clerks who open the same name at once, one succeeds" {
     replies = simulate(only: [], () => tasks.map(["a", "b"], clerk => send(clerk, "OPEN case-1")))
     expect replies.count(reply => reply.starts_with("OK ")) == 1
     expect replies.has("ERR exists")
+  })
+}
+
+// ## Seats
+
+test "once a caller has joined, the invitation is no use to the office or anyone else" {
+  with_server(() => {
+    sign_in_office("office")
+    (invitation, _) = open("case-1")
+    key = accept("ann", invitation)
+    expect send("ann", "JOIN {key}").starts_with("OK inventor")
+
+    expect is_last_reply("snoop-1", "ACCEPT {invitation}", "ERR denied")
+    expect is_last_reply("snoop-2", "JOIN {invitation}", "ERR denied")
+    expect is_last_reply("snoop-3", "JOIN {office_token}", "ERR denied")
+    expect is_last_reply("snoop-4", "OFFICE {key}", "ERR denied")
+    expect send("ann-again", "JOIN {key}").starts_with("OK inventor")
+  })
+}
+
+test "a caller who missed their key can accept again, and only the new key works" {
+  with_server(() => {
+    sign_in_office("office")
+    (_, invitation) = open("case-1")
+    lost = accept("first", invitation)
+    key = accept("second", invitation)
+    expect is_last_reply("first", "JOIN {lost}", "ERR denied")
+    expect send("second", "JOIN {key}").starts_with("OK company")
+  })
+}
+
+test "of two people who race with one invitation, exactly one gets the seat" {
+  with_server(() => {
+    sign_in_office("office")
+    (invitation, _) = open("case-1")
+    replies = simulate(only: [], () => tasks.map(["a", "b"], person => {
+      reply = send(person, "ACCEPT {invitation}")
+      if reply.strip_prefix("OK ") is some(key) { send(person, "JOIN {key}") } else { reply }
+    }))
+
+    expect replies.count(reply => reply.starts_with("OK inventor")) == 1
+    expect replies.has("ERR denied")
   })
 }

@@ -5,14 +5,16 @@ import ./words { Name }
 pub const max_line_size = 8_192
 
 // What a connection may send before it has signed in.
-pub type Greeting = office(token: Text)
+pub type Greeting = office(token: Text) | accept(invitation: Text) | join(key: Text)
 
 pub type OfficeRequest = open(Name)
 
 pub fn parse_greeting(line: [u8]) -> Greeting fails Refusal {
   match text_of(line).words().list() {
     ["OFFICE", token] => :office(token)
-    ["OFFICE", ..] => fail Refusal.bad_syntax
+    ["ACCEPT", invitation] => :accept(invitation)
+    ["JOIN", key] => :join(key)
+    ["OFFICE" | "ACCEPT" | "JOIN", ..] => fail Refusal.bad_syntax
     else => fail Refusal.unknown
   }
 }

@@ -3,9 +3,11 @@ import net
 import server/auth_throttle
 import server/config
 import server/listener
+import ./caller
 import ./office
 import ./protocol
 import ./refusal { Refusal }
+import ./secret
 
 pub const options: listener.Options = listener.Options {
   idle_timeout: 5m,
@@ -20,12 +22,16 @@ pub fn handle_connection(edit connection: listener.Connection, office_tokens: co
 
 // Any refusal here ends the connection.
 fn greet(edit connection: listener.Connection, office_tokens: config.Tokens) {
-  connection.mark_idle()
-  match protocol.parse_greeting(connection.read_line(protocol.max_line_size)) {
-    :office(token) => {
-      outcome = auth_throttle.verify_token_text(connection.socket, token, office_tokens)
-      if outcome is not :valid(_) { fail Refusal.denied }
-      office.serve(edit connection)
+  loop {
+    connection.mark_idle()
+    match protocol.parse_greeting(connection.read_line(protocol.max_line_size)) {
+      :office(token) => {
+        outcome = auth_throttle.verify_token_text(connection.socket, token, office_tokens)
+        if outcome is not :valid(_) { fail Refusal.denied }
+        return office.serve(edit connection)
+      }
+      :accept(invitation) => connection.send("OK {caller.accept(invitation)}\n")
+      :join(key) => return caller.serve(edit connection, secret.digest(key))
     }
   }
 }
