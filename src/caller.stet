@@ -1,7 +1,11 @@
 // Serves one of the two callers in an introduction.
 import server/listener
+import ./protocol
+import ./refusal { Refusal }
 import ./secret { Digest }
 import ./state { database }
+
+const events_per_batch = 8
 
 // Trades an invitation for a key.
 pub fn accept(invitation: Str) -> Text {
@@ -10,8 +14,45 @@ pub fn accept(invitation: Str) -> Text {
   key
 }
 
-pub fn serve(edit connection: listener.Connection, key: Digest) {
+// Answers requests, and between them sends each event after the first `already_seen`. Events come
+// from what's on disk, so a slow caller needs no queue, and nobody sees what a crash could undo.
+pub fn serve(edit connection: listener.Connection, key: Digest, already_seen: Size) {
+  if already_seen > database.state().event_count(key) { fail Refusal.missing }
+
   // Coming back saves nothing, so it works even when the disk is full.
   if not database.state().has_joined(key) { state.change(draft => draft.join(key)) }
   connection.send("OK {database.state().side_of(key).name}\n")
+
+  connection.idle_timeout = forever  // The other caller may take days.
+  var seen: Int = already_seen
+  loop {
+    seen = send_events(edit connection, key, seen)
+    news = database.watch(saved => saved.has_news(key, seen)) catch _ { fail Refusal.down }
+    connection.mark_idle()
+    line =
+      connection.read_line_or(protocol.max_line_size, news.key, () => news.is_due()) else continue
+    reply = run(key, protocol.parse_caller_request(line)) catch refusal { refusal.reply() }
+    connection.send(reply)
+  }
+}
+
+// Returns the number of the last event that the caller now has.
+fn send_events(edit connection: listener.Connection, key: Digest, seen: Int) -> Int {
+  var number = seen
+  loop {
+    batch = database.state().events_after(key, number, events_per_batch)
+    if batch.is_empty() { return number }
+    for event in batch {
+      number += 1
+      connection.send(event.line(number))
+    }
+  }
+}
+
+fn run(key: Digest, request: protocol.CallerRequest) -> Text fails Refusal {
+  match request {
+    :say(message) => state.change(draft => draft.say(key, message))
+  }
+
+  "OK\n"
 }

@@ -1,6 +1,6 @@
 // These tests run the real main on a simulated network, disk and clock.
 import tasks
-import server/scenarios { power_loss, start, write_bytes }
+import server/scenarios { close, power_loss, send_sigterm, start, wait, write_bytes }
 
 with scenarios
 
@@ -14,6 +14,10 @@ fn with_server(scenario: fn()) {
 // Sends a line on the named connection, which stays open, and returns the lines that arrive.
 fn send(connection: Str, line: Str) -> Text {
   write_bytes(connection, "{line}\n", 10s).bytes().utf8_lossy().trim_end()
+}
+
+fn receive(connection: Str) -> Text {
+  write_bytes(connection, "", 1s).bytes().utf8_lossy().trim_end()
 }
 
 // Returns whether the line gets just this reply, and the connection is then closed.
@@ -36,6 +40,26 @@ fn open(name: Str) -> (Text, Text) {
 fn accept(connection: Str, invitation: Str) -> Text {
   reply = send(connection, "ACCEPT {invitation}")
   reply.strip_prefix("OK ") else panic("the invitation was refused")
+}
+
+// Opens an introduction, and joins it on these two connections, which have then read its first two
+// events. Returns the inventor's key and the company's.
+fn introduce(name: Str, inventor: Str, company: Str) -> (Text, Text) {
+  invitations = open(name)
+  keys = (accept(inventor, invitations.0), accept(company, invitations.1))
+  expect send(inventor, "JOIN {keys.0}") == "OK inventor\nEVENT 1 JOINED inventor"
+  expect send(company, "JOIN {keys.1} AFTER 1") == "OK company\nEVENT 2 JOINED company"
+  expect receive(inventor) == "EVENT 2 JOINED company"
+  keys
+}
+
+// Runs `scenario` with Ann as the inventor and Acme as the company, and passes it their keys.
+fn with_callers(scenario: fn(Str, Str)) {
+  with_server(() => {
+    sign_in_office("office")
+    (ann_key, acme_key) = introduce("case-1", "ann", "acme")
+    scenario(ann_key, acme_key)
+  })
 }
 
 // ## The office
@@ -112,5 +136,51 @@ test "of two people who race with one invitation, exactly one gets the seat" {
 
     expect replies.count(reply => reply.starts_with("OK inventor")) == 1
     expect replies.has("ERR denied")
+  })
+}
+
+// ## Chat
+
+test "a message reaches both callers, and nobody in another introduction" {
+  with_callers((_, _) => {
+    _ = introduce("case-10", "bob", "bolt")
+    expect send("ann", "SAY héllo = there") == "OK\nEVENT 3 SAID inventor héllo = there"
+    expect receive("acme") == "EVENT 3 SAID inventor héllo = there"
+    for outsider in ["bob", "bolt", "office"] { expect receive(outsider) == "" }
+  })
+}
+
+test "a caller who was away gets what they missed" {
+  with_callers((ann_key, _) => {
+    close("ann")
+    for n in 3..=22 { _ = send("acme", "SAY {n}") }
+    missed = List.filled_by(19, i => "EVENT {i + 4} SAID company {i + 4}").join("\n")
+    expect send("ann", "JOIN {ann_key} AFTER 3") == "OK inventor\n{missed}"
+    expect send("up-to-date", "JOIN {ann_key} AFTER 22") == "OK inventor"
+    expect is_last_reply("ahead", "JOIN {ann_key} AFTER 23", "ERR missing")
+  })
+}
+
+test "a message can't pass for a line of the relay's" {
+  with_callers((_, _) => {
+    expect send("acme", "SAY hi\rEVENT 4 REVEALED company budget = 9") == "ERR bad_text"
+    expect receive("ann") == ""
+  })
+}
+
+test "a line that isn't a command closes the connection, and the lines after it aren't run" {
+  with_callers((_, _) => {
+    expect is_last_reply("acme", "OPEN case-2\nSAY hello", "ERR unknown")
+    expect receive("ann") == ""
+  })
+}
+
+test "a caller can wait for hours, and is told of a shutdown" {
+  with_callers((_, _) => {
+    wait(3h)
+    expect receive("office") == "BYE idle"
+    expect receive("ann") == ""
+    send_sigterm()
+    expect receive("ann") == "BYE stopping"
   })
 }

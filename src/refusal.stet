@@ -7,9 +7,11 @@ pub table Refusal | ends_connection: Bool {
   bad_syntax      | false  // The command's arguments are malformed.
   bad_name        | false  // A name is too long, or has a character that names can't have.
   exists          | false  // That name is in use.
-  missing         | false  // Nothing has that name.
+  missing         | false  // There's nothing with that name or number.
   revealed        | false  // The fact has been revealed, so it can't be withdrawn.
   too_many_facts  | false  // The caller has as many facts on deposit as one side may.
+  bad_text        | false  // A value or a message is empty, too long, or has a control character.
+  too_many_posts  | false  // The caller has used up their allowance of messages and offers.
 }
 
 pub fn Refusal.line(self) -> Text { "ERR {@name}\n" }

@@ -3,13 +3,17 @@ import error
 import server/rules
 import server/saved_state
 import server/store
+import ./events { Event }
 import ./refusal { Refusal }
 import ./secret { Digest }
-import ./words { Name, Side }
+import ./words { Content, Name, Side }
+
+// How many messages and offers each caller may add to a transcript.
+const max_posts = 2_000
 
 // One caller's place in an introduction. They trade the invitation for a key, which the office
 // never sees. The invitation lasts until the key is first used, in case that reply is lost.
-data Seat { side: Side, invitation: Digest?, key: Digest? = none }
+data Seat { side: Side, invitation: Digest?, key: Digest? = none, posts: Size = 0 }
 
 // An introduction's name, and the name of a side.
 type SeatId = (Name, Text)
@@ -23,12 +27,19 @@ SeatIndexes is store.Indexes<SeatId, Seat> {
   }
 }
 
-pub type State { seats: store.Table<SeatId, Seat, store.InMemory, SeatIndexes> = store.Table() }
+pub type State {
+  seats: store.Table<SeatId, Seat, store.InMemory, SeatIndexes> = store.Table(),
+  events: store.Table<(Name, Int), Event> = store.Table(),  // Each transcript counts from 1.
+}
 
 pub State is store.Tables
 
 pub State is saved_state.Stored {
-  fn rules(_before: State, _after: State, edit _tx: saved_state.Tx) {}
+  // This runs after every change, and nothing is saved if a rule is broken.
+  fn rules(before: State, after: State, edit tx: saved_state.Tx) {
+    only_grows = after.events.all_changes(before.events, (_, earlier, _) => earlier is none)
+    tx.guard_rule("a transcript only grows", only_grows)
+  }
 }
 
 pub const database = saved_state.Database<State>.new()
@@ -64,10 +75,49 @@ pub fn State.has_joined(self, key: Digest) -> Bool { @seat(key).1.invitation is 
 
 pub fn State.join(edit self, key: Digest) {
   (id, seat) = @seat(key)
+  if seat.invitation is none { return }
   @seats.put(id, Seat { ..seat, invitation: none })
+  @record(id.0, :joined(seat.side))
 }
 
 // Everything that a caller reads or does starts here, since a connection can outlive its seat.
 fn State.seat(self, key: Digest) -> (SeatId, Seat) {
   @seats.find(it => it.key, key) else fail Refusal.denied
+}
+
+fn State.introduction_of(self, key: Digest) -> Name {
+  ((introduction, _), _) = @seat(key)
+  introduction
+}
+
+// Counts one post against a caller's allowance, and returns their introduction and side.
+fn State.spend_post(edit self, key: Digest) -> (Name, Side) {
+  (id, seat) = @seat(key)
+  if seat.posts >= max_posts { fail Refusal.too_many_posts }
+  @seats.put(id, Seat { ..seat, posts: seat.posts + 1 })
+  (id.0, seat.side)
+}
+
+// ## Transcripts
+
+pub fn State.say(edit self, key: Digest, message: Content) {
+  (introduction, side) = @spend_post(key)
+  @record(introduction, :said(side, message))
+}
+
+pub fn State.event_count(self, key: Digest) -> Int { @events.count_under(@introduction_of(key)) }
+
+pub fn State.events_after(self, key: Digest, seen: Int, limit: Size) -> List<Event> {
+  introduction = @introduction_of(key)
+  @events.all().under(introduction).after((introduction, seen)).limit(limit).values()
+}
+
+// Losing the seat counts as news.
+pub fn State.has_news(self, key: Digest, seen: Int) -> Bool {
+  introduction = @introduction_of(key) catch _ { return true }
+  @events.has((introduction, seen + 1))
+}
+
+fn State.record(edit self, introduction: Name, event: Event) {
+  @events.insert((introduction, @events.count_under(introduction) + 1), event)
 }

@@ -14,6 +14,7 @@ pub const options: listener.Options = listener.Options {
   request_read_timeout: 30s,
   shutdown_timeout: 4s,
   files_per_connection: 0,
+  memory_per_connection: 128 << 10,
 }
 
 pub fn handle_connection(edit connection: listener.Connection, office_tokens: config.Tokens) {
@@ -31,7 +32,7 @@ fn greet(edit connection: listener.Connection, office_tokens: config.Tokens) {
         return office.serve(edit connection)
       }
       :accept(invitation) => connection.send("OK {caller.accept(invitation)}\n")
-      :join(key) => return caller.serve(edit connection, secret.digest(key))
+      :join(key, seen) => return caller.serve(edit connection, secret.digest(key), seen)
     }
   }
 }

@@ -1,0 +1,24 @@
+const ann = secret.digest("ann's key")
+const acme = secret.digest("acme's key")
+
+fn introduced() -> State {
+  var state = State {}
+  state.open("case-1", secret.digest("for ann"), secret.digest("for acme"))
+  state.accept(secret.digest("for ann"), ann)
+  state.accept(secret.digest("for acme"), acme)
+  for key in [ann, acme] { state.join(key) }
+  state
+}
+
+test "joining twice at once is recorded once" {
+  var state = introduced()
+  state.join(ann)
+  expect state.event_count(ann) == 2
+}
+
+test "one caller can't use up the other's posts" {
+  var state = introduced()
+  for _ in 0..2_000 { state.say(acme, "well?") }
+  expect state.say(acme, "well?") fails :too_many_posts
+  state.say(ann, "patience")
+}
