@@ -52,6 +52,8 @@ fn send_events(edit connection: listener.Connection, key: Digest, seen: Int) -> 
 fn run(key: Digest, request: protocol.CallerRequest) -> Text fails Refusal {
   match request {
     :say(message) => state.change(draft => draft.say(key, message))
+    :offer(name, terms, value) => state.change(draft => draft.offer(key, name, terms, value))
+    :withdraw(name) => state.change(removes: true, draft => draft.withdraw(key, name))
   }
 
   "OK\n"

@@ -1,12 +1,22 @@
 // The entries in an introduction's transcript. Both callers read the same one.
+import ./offers { Label, Terms }
+import ./vault { Disclosure }
 import ./words { Content, Side }
 
-pub type Event = joined(Side) | said(Side, Content)
+pub type Event =
+  | joined(Side)
+  | said(Side, Content)
+  | offered(Label, Terms)
+  | withdrew(Label)
+  | revealed(Disclosure)
 
 pub fn Event.line(self, number: Int) -> Text {
   description = match self {
     :joined(side) => "JOINED {side.name}"
     :said(side, message) => "SAID {side.name} {message}"
+    :offered(label, terms) => "OFFERED {label.text()} {offers.terms_text(terms)}"
+    :withdrew(label) => "WITHDREW {label.text()}"
+    :revealed(disclosure) => "REVEALED {disclosure.label.text()} = {disclosure.value}"
   }
 
   "EVENT {number} {description}\n"

@@ -184,3 +184,92 @@ test "a caller can wait for hours, and is told of a shutdown" {
     expect receive("ann") == "BYE stopping"
   })
 }
+
+// ## Facts
+
+test "both callers get a circular exchange at once, and nothing that's still unpaid" {
+  with_callers((_, _) => {
+    expect send("ann", "OFFER results FOR budget = 91% yield")
+      == "OK\nEVENT 3 OFFERED inventor results FOR budget"
+    _ = send("ann", "OFFER name FOR name = Ann Lee")
+
+    exchange = """
+      EVENT 5 OFFERED company budget FOR results|demo
+      EVENT 6 REVEALED company budget = 250000
+      EVENT 7 REVEALED inventor results = 91% yield
+      """
+    expect receive("acme")
+      == "EVENT 3 OFFERED inventor results FOR budget\nEVENT 4 OFFERED inventor name FOR name"
+    expect send("acme", "OFFER budget FOR results|demo = 250000") == "OK\n{exchange}"
+    expect receive("ann") == exchange
+
+    expect send("acme", "WITHDRAW budget") == "ERR revealed"
+    expect send("acme", "OFFER budget FREE = 1") == "ERR exists"
+    expect send("acme", "WITHDRAW name") == "ERR missing"
+    expect send("ann", "WITHDRAW name") == "OK\nEVENT 8 WITHDREW inventor name"
+  })
+}
+
+test "a fact in another introduction meets no condition" {
+  with_callers((_, _) => {
+    _ = introduce("case-10", "bob", "bolt")
+    _ = send("ann", "OFFER name FOR name = Ann Lee")
+    expect send("bolt", "OFFER name FOR name = Bolt") == "OK\nEVENT 3 OFFERED company name FOR name"
+  })
+}
+
+// Returns the facts that have been revealed, as a new connection with this key is told them.
+fn revealed(connection: Str, key: Str) -> List<Text> {
+  transcript = send(connection, "JOIN {key}")
+  expect transcript.starts_with("OK ")
+  transcript.lines().filter_map(line => line.cut_text(" REVEALED ").1.map(fact => Text(fact)))
+}
+
+const both_names: List<Text> = ["company name = Acme", "inventor name = Ann Lee"]
+
+test "offers that cross are exchanged once" {
+  with_callers((ann_key, _) => {
+    _ = simulate(
+      only: [],
+      () => tasks.all(
+        () => send("ann", "OFFER name FOR name = Ann Lee"),
+        () => send("acme", "OFFER name FOR name = Acme"),
+      ),
+    )
+    expect revealed("reader", ann_key) == both_names
+  })
+}
+
+test "a withdrawal that races with an exchange either stops all of it or is refused" {
+  with_callers((ann_key, _) => {
+    _ = send("ann", "OFFER name FOR name = Ann Lee")
+    (reply, _) = simulate(
+      only: [],
+      () => tasks.all(
+        () => send("ann", "WITHDRAW name"),
+        () => send("acme", "OFFER name FOR name = Acme"),
+      ),
+    )
+    was_withdrawn = reply.lines().has("OK")
+    expect was_withdrawn != reply.lines().has("ERR revealed")
+    expect revealed("reader", ann_key) == if was_withdrawn { [] } else { both_names }
+  })
+}
+
+// This runs many times, with a crash, a power loss or a bad disk at each write and sync in turn.
+test "whatever fails, an exchange is whole or absent, and one that anybody saw is kept" {
+  with_callers((ann_key, acme_key) => {
+    _ = send("ann", "OFFER name FOR name = Ann Lee")
+    _ = receive("acme")
+    heard = simulate(() => send("acme", "OFFER name FOR name = Acme") + receive("ann"))
+
+    saved = revealed("ann-later", ann_key)
+    expect revealed("acme-later", acme_key) == saved
+    expect saved == both_names
+      or (saved == [] and not heard.contains("OK") and not heard.contains("EVENT"))
+
+    // Trying again is safe, and finds Ann's hidden fact still there.
+    _ = send("acme-later", "OFFER name FOR name = Acme")
+    expect revealed("ann-last", ann_key) == both_names
+  })
+}

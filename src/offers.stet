@@ -18,6 +18,14 @@ pub type Terms = List<Condition> where it.size <= max_conditions
 
 pub type Offers = Map<Label, Terms>
 
+pub fn Label.text(self) -> Text { "{@owner.name} {@name}" }
+
+pub fn condition_text(condition: Condition) -> Text { condition.join("|") }
+
+pub fn terms_text(terms: Terms) -> Text {
+  if terms.is_empty() { "FREE" } else { "FOR {terms.map(condition_text).join(" ")}" }
+}
+
 // Whether `owner` gets all that `terms` asks for, if just the facts in `revealed` are revealed.
 pub spec fn is_paid(owner: Side, terms: Terms, revealed: Set<Label>) -> Bool {
   every condition in terms {

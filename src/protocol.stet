@@ -1,7 +1,9 @@
 // Parses request lines. Which commands there are depends on how the connection has signed in.
+import ./offers { Condition, Terms }
 import ./refusal { Refusal }
 import ./words { Content, Name }
 
+// This has room for the largest offer.
 pub const max_line_size = 8_192
 
 // What a connection may send before it has signed in.
@@ -9,7 +11,7 @@ pub type Greeting = office(token: Text) | accept(invitation: Text) | join(key: T
 
 pub type OfficeRequest = open(Name)
 
-pub type CallerRequest = say(Content)
+pub type CallerRequest = say(Content) | offer(Name, Terms, Content) | withdraw(Name)
 
 pub fn parse_greeting(line: [u8]) -> Greeting fails Refusal {
   match text_of(line).words().list() {
@@ -35,8 +37,29 @@ pub fn parse_caller_request(line: [u8]) -> CallerRequest fails Refusal {
   arguments = (rest else []).utf8() else fail Refusal.bad_text
   match text_of(command) {
     "SAY" => :say(parse_content(arguments))
+    "OFFER" => parse_offer(arguments)
+    "WITHDRAW" => :withdraw(parse_name(arguments.trim()))
     else => fail Refusal.unknown
   }
+}
+
+// Giving a fact away takes the word FREE, so that forgetting the conditions doesn't do it.
+fn parse_offer(arguments: Str) -> CallerRequest fails Refusal {
+  (head, rest) = arguments.cut('=')
+  value = rest else fail Refusal.bad_syntax
+  words = head.words().list()
+  terms = match words {
+    [_, "FREE"] => Terms([])
+    [_, "FOR", _, ..] =>
+      Terms.of(words[2..].map(word => parse_condition(word))) else fail Refusal.too_many_terms
+    else => fail Refusal.bad_syntax
+  }
+
+  :offer(parse_name(words[0]), terms, parse_content(value))
+}
+
+fn parse_condition(word: Str) -> Condition fails Refusal {
+  Condition.of(word.split('|').map(name => parse_name(name))) else fail Refusal.too_many_terms
 }
 
 fn text_of(line: [u8]) -> Str fails Refusal { line.utf8() else fail Refusal.unknown }

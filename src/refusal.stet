@@ -12,6 +12,7 @@ pub table Refusal | ends_connection: Bool {
   too_many_facts  | false  // The caller has as many facts on deposit as one side may.
   bad_text        | false  // A value or a message is empty, too long, or has a control character.
   too_many_posts  | false  // The caller has used up their allowance of messages and offers.
+  too_many_terms  | false  // An offer has too many conditions, or a condition too many alternatives.
 }
 
 pub fn Refusal.line(self) -> Text { "ERR {@name}\n" }

@@ -4,8 +4,10 @@ import server/rules
 import server/saved_state
 import server/store
 import ./events { Event }
+import ./offers { Label, Terms }
 import ./refusal { Refusal }
 import ./secret { Digest }
+import ./vault { Vault }
 import ./words { Content, Name, Side }
 
 // How many messages and offers each caller may add to a transcript.
@@ -29,6 +31,7 @@ SeatIndexes is store.Indexes<SeatId, Seat> {
 
 pub type State {
   seats: store.Table<SeatId, Seat, store.InMemory, SeatIndexes> = store.Table(),
+  vaults: store.Table<Name, Vault> = store.Table(),
   events: store.Table<(Name, Int), Event> = store.Table(),  // Each transcript counts from 1.
 }
 
@@ -45,9 +48,13 @@ pub State is saved_state.Stored {
 pub const database = saved_state.Database<State>.new()
 
 // Runs `apply` on a draft of the State, and returns once its edits are on disk. If it's refused,
-// they're discarded.
-pub fn change(apply: pure fn(edit State) fails Refusal uses nothing) fails Refusal {
-  database.change(rules.no_caller(), (state, _) => apply(edit state)) catch error.Error(failure) {
+// they're discarded. A change that `removes` data is let through when the store is full.
+pub fn change(removes: Bool = false, apply: pure fn(edit State) fails Refusal uses nothing)
+    fails Refusal {
+  database.change(rules.no_caller(), (state, tx) => {
+    if removes { tx.allow_when_full() }
+    apply(edit state)
+  }) catch error.Error(failure) {
     Log.line("can't save a change: {failure}")
     fail Refusal.down
   }
@@ -56,7 +63,8 @@ pub fn change(apply: pure fn(edit State) fails Refusal uses nothing) fails Refus
 // ## The office
 
 pub fn State.open(edit self, name: Name, for_inventor: Digest, for_company: Digest) {
-  if @seats.count_under(name) > 0 { fail Refusal.exists }
+  if @vaults.has(name) { fail Refusal.exists }
+  @vaults.insert(name, Vault())
   for (side, invitation) in [(Side.inventor, for_inventor), (Side.company, for_company)] {
     @seats.insert((name, side.name), Seat { side, invitation })
   }
@@ -96,6 +104,34 @@ fn State.spend_post(edit self, key: Digest) -> (Name, Side) {
   if seat.posts >= max_posts { fail Refusal.too_many_posts }
   @seats.put(id, Seat { ..seat, posts: seat.posts + 1 })
   (id.0, seat.side)
+}
+
+// ## Facts
+
+// The deposit and all that it reveals are one change, so a crash can't leave half an exchange.
+pub fn State.offer(edit self, key: Digest, name: Name, terms: Terms, value: Content) {
+  (introduction, owner) = @spend_post(key)
+  label = Label { owner, name }
+  disclosures = @vault_to_edit(introduction).deposit(label, terms, value)
+  @record(introduction, :offered(label, terms))
+
+  // They're sorted so that an exchange reads the same whatever order its facts came in.
+  for disclosure in disclosures.sorted_by(it => it.label.text()) {
+    @record(introduction, :revealed(disclosure))
+  }
+}
+
+// This spends no post, so a caller who has run out can still take their secrets back.
+pub fn State.withdraw(edit self, key: Digest, name: Name) {
+  introduction = @introduction_of(key)
+  label = Label { owner: @side_of(key), name }
+  @vault_to_edit(introduction).withdraw(label)
+  @record(introduction, :withdrew(label))
+}
+
+fn State.vault_to_edit(edit self, introduction: Name) -> edit Vault {
+  edit found = @vaults.get_to_edit(introduction) else panic("every seat has a vault")
+  found
 }
 
 // ## Transcripts

@@ -1,3 +1,5 @@
+import ./samples { wants }
+
 const ann = secret.digest("ann's key")
 const acme = secret.digest("acme's key")
 
@@ -18,7 +20,10 @@ test "joining twice at once is recorded once" {
 
 test "one caller can't use up the other's posts" {
   var state = introduced()
-  for _ in 0..2_000 { state.say(acme, "well?") }
+  state.offer(acme, "name", wants("name"), "Acme")
+  for _ in 0..1_999 { state.say(acme, "well?") }
+  expect state.offer(acme, "budget", wants(""), "9") fails :too_many_posts
   expect state.say(acme, "well?") fails :too_many_posts
+  state.withdraw(acme, "name")
   state.say(ann, "patience")
 }

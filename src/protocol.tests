@@ -1,0 +1,49 @@
+import ./samples { Sample, wants }
+
+expect parse_caller_request("OFFER a FOR b c|d = x = 1") == :offer("a", wants("b c|d"), "x = 1")
+expect parse_caller_request("OFFER a FREE=x") == :offer("a", wants(""), "x")
+
+test "a slip in an offer never gives the fact away" {
+  (line, refusal) = each(
+    ("OFFER a = x", Refusal.bad_syntax),
+    ("OFFER a FOR = x", Refusal.bad_syntax),
+    ("OFFER a FREE b = x", Refusal.bad_syntax),
+    ("OFFER a FOR b x", Refusal.bad_syntax),
+    ("OFFER a FOR FREE = x", Refusal.bad_name),
+    ("OFFER a FOR b| = x", Refusal.bad_name),
+    ("OFFER a FOR b,c = x", Refusal.bad_name),
+    ("OFFER a FOR b = ", Refusal.bad_text),
+  )
+  _ = parse_caller_request(line) catch e {
+    expect e == refusal
+    return
+  }
+
+  expect false
+}
+
+test "the largest offer fits in a line, and no larger one is accepted" {
+  name = "n".repeat(32)
+  condition = List.filled(4, name).join("|")
+  terms = List.filled(16, condition).join(" ")
+  value = "v".repeat(2_000)
+  largest = "OFFER {name} FOR {terms} = {value}"
+  expect largest.size <= max_line_size and parse_caller_request(largest) is :offer(_, _, _)
+
+  expect parse_caller_request("OFFER {name}n FREE = x") fails :bad_name
+  expect parse_caller_request("OFFER a FOR {condition}|b = x") fails :too_many_terms
+  expect parse_caller_request("OFFER a FOR {terms} b = x") fails :too_many_terms
+  expect parse_caller_request("OFFER a FREE = {value}v") fails :bad_text
+}
+
+test "an offer reads back as it's shown" (sample: Sample) {
+  (name, terms) = (sample.label().name, sample.terms())
+  expect parse_caller_request("OFFER {name} {offers.terms_text(terms)} = x")
+    == :offer(name, terms, "x")
+}
+
+test "no arguments cause a panic" (arguments: [u8]) {
+  for command in ["SAY ", "OFFER ", "OFFER a FOR ", "OFFER a FREE =", "WITHDRAW "] {
+    _ = parse_caller_request(concat([command, arguments])) catch _ {}
+  }
+}
