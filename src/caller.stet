@@ -3,6 +3,7 @@ import server/listener
 import ./protocol
 import ./refusal { Refusal }
 import ./secret { Digest }
+import ./stalemate
 import ./state { database }
 
 const events_per_batch = 8
@@ -54,6 +55,10 @@ fn run(key: Digest, request: protocol.CallerRequest) -> Text fails Refusal {
     :say(message) => state.change(draft => draft.say(key, message))
     :offer(name, terms, value) => state.change(draft => draft.offer(key, name, terms, value))
     :withdraw(name) => state.change(removes: true, draft => draft.withdraw(key, name))
+    :why => {
+      lines = stalemate.explain(database.state().offers(key))
+      return "OK {lines.size}\n{lines.join("")}"
+    }
   }
 
   "OK\n"

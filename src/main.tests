@@ -1,6 +1,9 @@
 // These tests run the real main on a simulated network, disk and clock.
 import tasks
 import server/scenarios { close, power_loss, send_sigterm, start, wait, write_bytes }
+import ./offers { Label, Offers, terms_text }
+import ./samples { best_subset, Letter, Sample }
+import ./words { Name, Side }
 
 with scenarios
 
@@ -271,5 +274,66 @@ test "whatever fails, an exchange is whole or absent, and one that anybody saw i
     // Trying again is safe, and finds Ann's hidden fact still there.
     _ = send("acme-later", "OFFER name FOR name = Acme")
     expect revealed("ann-last", ann_key) == both_names
+  })
+}
+
+// ## Stalemates
+
+test "both callers are told what's in the way, and can loosen their terms" {
+  with_callers((ann_key, _) => {
+    _ = send("ann", "OFFER name FOR name = Ann Lee")
+    _ = send("acme", "OFFER name FOR name results = Acme")
+    _ = receive("ann")
+    for caller in ["ann", "acme"] {
+      expect send(caller, "WHY") == """
+        OK 3
+        MISSING company name NEEDS results
+        WAITING company name NEEDS name
+        WAITING inventor name NEEDS name
+        """
+    }
+
+    _ = send("acme", "WITHDRAW name\nOFFER name FOR name = Acme")
+    expect send("acme", "WHY") == "OK 0"
+    expect revealed("reader", ann_key) == both_names
+  })
+}
+
+type Move = offer(Sample) | withdraw(Side, Letter) | why(Side)
+type Moves = List<Move> where it.size <= 12
+
+// Each value is different, and a model says which have been paid for.
+test "callers hear exactly the values that were paid for, whatever they try" (moves: Moves) {
+  with_server(() => {
+    sign_in_office("office")
+    _ = introduce("case-1", "inventor", "company")
+    var offers = Offers(), values = Map<Label, Text>(), heard = Map<Side, Text>()
+    for at, move in moves {
+      value = "<value {at}>"
+      (side, line) = match move {
+        :offer(sample) => {
+          (label, terms) = (sample.label(), sample.terms())
+          if not offers.has(label) {
+            offers[label] = terms
+            values[label] = value
+          }
+
+          (label.owner, "OFFER {label.name} {terms_text(terms)} = {value}")
+        }
+        :withdraw(owner, letter) => {
+          label = Label { owner, name: Name(letter.name) }
+          if not best_subset(offers).has(label) { _ = offers.swap_remove(label) }
+          (owner, "WITHDRAW {label.name}")
+        }
+        :why(asker) => (asker, "WHY")
+      }
+
+      heard.get_or_insert(side, "").add(send(side.name, line))
+      heard.get_or_insert(side.other(), "").add(receive(side.other().name))
+      paid_for = best_subset(offers).map(label => "REVEALED {label.text()} = {values[label]}")
+      for _, text in heard {
+        expect text.count("<value") == paid_for.size and paid_for.all(fact => text.contains(fact))
+      }
+    }
   })
 }

@@ -40,6 +40,11 @@ pub spec fn is_fair(offers: Offers, revealed: Set<Label>) -> Bool {
   }
 }
 
+// Whether any fact that would meet `owner`'s condition has been offered.
+pub spec fn is_offered(owner: Side, condition: Condition, offers: Offers) -> Bool {
+  any name in condition { offers.has(Label { owner: owner.other(), name }) }
+}
+
 // Starts with everything, and drops the facts whose terms aren't met until none is left to drop.
 // Starting with nothing and adding would never get into a circle.
 pub fn largest_exchange(offers: Offers) -> Set<Label> {
@@ -53,10 +58,24 @@ pub fn largest_exchange(offers: Offers) -> Set<Label> {
     }
   }
 
+  // In particular, a circle is no obstacle. If all that's asked for is there, all is revealed.
+  spec nothing_is_missing = every label, terms in offers {
+    every condition in terms { is_offered(label.owner, condition, offers) }
+  }
+
+  claim if nothing_is_missing {
+    every label, _ in offers { result.has(label) }
+  }
+
   claim terminates
 
   var candidates = Set.of(offers.keys())
+  prove if nothing_is_missing { is_fair(offers, candidates) }
   loop {
+    invariant if nothing_is_missing {
+      every label, _ in offers { candidates.has(label) }
+    }
+
     invariant every label in candidates { offers.has(label) }
     invariant every other: Set<Label> {
       if is_fair(offers, other) {
@@ -83,7 +102,11 @@ pub fn largest_exchange(offers: Offers) -> Set<Label> {
 fn are_met(owner: Side, terms: Terms, revealed: Set<Label>) -> Bool {
   claim result == is_paid(owner, terms, revealed)
 
-  terms.all(condition => condition.any(name => revealed.has(Label { owner: owner.other(), name })))
+  terms.all(condition => is_met(owner, condition, revealed))
+}
+
+pub fn is_met(owner: Side, condition: Condition, revealed: Set<Label>) -> Bool {
+  condition.any(name => revealed.has(Label { owner: owner.other(), name }))
 }
 
 // Revealing more than a fair exchange does leaves all of its owners paid.

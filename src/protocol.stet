@@ -11,7 +11,7 @@ pub type Greeting = office(token: Text) | accept(invitation: Text) | join(key: T
 
 pub type OfficeRequest = open(Name)
 
-pub type CallerRequest = say(Content) | offer(Name, Terms, Content) | withdraw(Name)
+pub type CallerRequest = say(Content) | offer(Name, Terms, Content) | withdraw(Name) | why
 
 pub fn parse_greeting(line: [u8]) -> Greeting fails Refusal {
   match text_of(line).words().list() {
@@ -39,6 +39,7 @@ pub fn parse_caller_request(line: [u8]) -> CallerRequest fails Refusal {
     "SAY" => :say(parse_content(arguments))
     "OFFER" => parse_offer(arguments)
     "WITHDRAW" => :withdraw(parse_name(arguments.trim()))
+    "WHY" => if arguments.is_blank() { :why } else { fail Refusal.bad_syntax }
     else => fail Refusal.unknown
   }
 }

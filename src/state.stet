@@ -4,7 +4,7 @@ import server/rules
 import server/saved_state
 import server/store
 import ./events { Event }
-import ./offers { Label, Terms }
+import ./offers { Label, Offers, Terms }
 import ./refusal { Refusal }
 import ./secret { Digest }
 import ./vault { Vault }
@@ -127,6 +127,10 @@ pub fn State.withdraw(edit self, key: Digest, name: Name) {
   label = Label { owner: @side_of(key), name }
   @vault_to_edit(introduction).withdraw(label)
   @record(introduction, :withdrew(label))
+}
+
+pub fn State.offers(self, key: Digest) -> Offers {
+  @vaults.read(@introduction_of(key), found => found.offers) else panic("every seat has a vault")
 }
 
 fn State.vault_to_edit(edit self, introduction: Name) -> edit Vault {
