@@ -15,8 +15,6 @@ pub fn accept(invitation: Str) -> Text {
   key
 }
 
-// Answers requests, and between them sends each event after the first `already_seen`. Events come
-// from what's on disk, so a slow caller needs no queue, and nobody sees what a crash could undo.
 pub fn serve(edit connection: listener.Connection, key: Digest, already_seen: Size) {
   if already_seen > database.state().event_count(key) { fail Refusal.missing }
 
@@ -25,6 +23,16 @@ pub fn serve(edit connection: listener.Connection, key: Digest, already_seen: Si
   connection.send("OK {database.state().side_of(key).name}\n")
 
   connection.idle_timeout = forever  // The other caller may take days.
+
+  // A key that has been used stops working only when the office closes the introduction.
+  converse(edit connection, key, already_seen) catch Refusal(:denied) {
+    connection.send("BYE closed\n")
+  }
+}
+
+// Answers requests, and between them sends each event after the first `already_seen`. Events come
+// from what's on disk, so a slow caller needs no queue, and nobody sees what a crash could undo.
+fn converse(edit connection: listener.Connection, key: Digest, already_seen: Size) {
   var seen: Int = already_seen
   loop {
     seen = send_events(edit connection, key, seen)

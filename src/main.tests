@@ -337,3 +337,42 @@ test "callers hear exactly the values that were paid for, whatever they try" (mo
     }
   })
 }
+
+// ## Closing
+
+test "closing ends an introduction for both callers, and leaves the others alone" {
+  with_callers((ann_key, _) => {
+    _ = introduce("case-10", "bob", "bolt")
+    expect send("office", "CLOSE case-1") == "OK"
+    for caller in ["ann", "acme"] { expect receive(caller) == "BYE closed" }
+    expect is_last_reply("ann-again", "JOIN {ann_key}", "ERR denied")
+    expect send("office", "CLOSE case-1") == "ERR missing"
+    expect send("bob", "SAY hello") == "OK\nEVENT 3 SAID inventor hello"
+  })
+}
+
+test "an introduction that reuses a name has none of the old one's facts or callers" {
+  with_callers((ann_key, _) => {
+    _ = send("ann", "OFFER name FOR name = Ann Lee")
+    _ = send("office", "CLOSE case-1")
+    _ = introduce("case-1", "bob", "bolt")
+    expect send("bolt", "OFFER name FREE = Bolt")
+      == "OK\nEVENT 3 OFFERED company name FREE\nEVENT 4 REVEALED company name = Bolt"
+    expect receive("ann") == "BYE closed"
+    expect is_last_reply("ann-again", "JOIN {ann_key}", "ERR denied")
+  })
+}
+
+test "an offer that races with a close doesn't reach the next introduction of that name" {
+  with_callers((_, _) => {
+    (_, reply) = simulate(
+      only: [],
+      () => tasks.all(
+        () => send("ann", "OFFER name FREE = Ann Lee"),
+        () => send("office", "CLOSE case-1\nOPEN case-1"),
+      ),
+    )
+    key = accept("bolt", reply.words().last() else panic("the office got no reply"))
+    expect send("bolt", "JOIN {key}") == "OK company\nEVENT 1 JOINED company"
+  })
+}

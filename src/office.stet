@@ -1,4 +1,4 @@
-// Serves the licensing office, which opens introductions but can't look inside them.
+// Serves the licensing office, which opens and closes introductions but can't look inside them.
 import server/listener
 import ./protocol
 import ./refusal { Refusal }
@@ -21,6 +21,10 @@ fn run(request: protocol.OfficeRequest) -> Text fails Refusal {
       (inventor, company) = (secret.generate(), secret.generate())
       state.change(draft => draft.open(name, secret.digest(inventor), secret.digest(company)))
       "OK inventor {inventor} company {company}\n"
+    }
+    :close(name) => {
+      state.change(removes: true, draft => draft.close(name))
+      "OK\n"
     }
   }
 }

@@ -10,7 +10,8 @@ import ./secret { Digest }
 import ./vault { Vault }
 import ./words { Content, Name, Side }
 
-// How many messages and offers each caller may add to a transcript.
+// How many messages and offers each caller may add to a transcript. This also keeps it short enough
+// to remove in one change.
 const max_posts = 2_000
 
 // One caller's place in an introduction. They trade the invitation for a key, which the office
@@ -40,8 +41,11 @@ pub State is store.Tables
 pub State is saved_state.Stored {
   // This runs after every change, and nothing is saved if a rule is broken.
   fn rules(before: State, after: State, edit tx: saved_state.Tx) {
-    only_grows = after.events.all_changes(before.events, (_, earlier, _) => earlier is none)
-    tx.guard_rule("a transcript only grows", only_grows)
+    only_grows = after.events.all_changes(before.events, ((introduction, _), earlier, _) => {
+      earlier is none or not after.vaults.has(introduction)
+    })
+
+    tx.guard_rule("a transcript only grows, until its introduction is closed", only_grows)
   }
 }
 
@@ -68,6 +72,15 @@ pub fn State.open(edit self, name: Name, for_inventor: Digest, for_company: Dige
   for (side, invitation) in [(Side.inventor, for_inventor), (Side.company, for_company)] {
     @seats.insert((name, side.name), Seat { side, invitation })
   }
+}
+
+// Removes all of an introduction in one change, so nothing is left for a later one of the same
+// name.
+pub fn State.close(edit self, name: Name) {
+  if not @vaults.has(name) { fail Refusal.missing }
+  @vaults.remove(name)
+  for id in @seats.all().under(name).keys() { @seats.remove(id) }
+  for id in @events.all().under(name).keys() { @events.remove(id) }
 }
 
 // ## Seats

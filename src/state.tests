@@ -27,3 +27,10 @@ test "one caller can't use up the other's posts" {
   state.withdraw(acme, "name")
   state.say(ann, "patience")
 }
+
+test "closing leaves no rows behind" {
+  var state = introduced()
+  state.offer(ann, "name", wants("name"), "Ann Lee")
+  state.close("case-1")
+  expect state.seats.size() + state.vaults.size() + state.events.size() == 0
+}
