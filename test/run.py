@@ -1,0 +1,137 @@
+#!/usr/bin/env python3
+"""Runs the built server with the largest requests, many callers at once, a kill and a SIGTERM.
+
+The test runner starts this in an empty folder, and sets PROGRAM and PORT.
+"""
+import os
+import secrets
+import socket
+import subprocess
+from concurrent.futures import ThreadPoolExecutor
+
+PORT = int(os.environ["PORT"])
+TOKEN = secrets.token_hex(16)
+
+
+def start_server(*flags):
+    command = [os.environ["PROGRAM"], "--listen", f"127.0.0.1:{PORT}", *flags]
+    environment = {**os.environ, "OFFICE_TOKEN": TOKEN}
+    server = subprocess.Popen(command, env=environment, stdout=subprocess.PIPE, text=True)
+    assert server.stdout.readline().startswith("listening on")
+    return server
+
+
+class Client:
+    def __init__(self):
+        self.socket = socket.create_connection(("127.0.0.1", PORT), timeout=60)
+        self.lines = self.socket.makefile(encoding="utf-8")
+        self.events = []
+
+    def read(self):
+        line = self.lines.readline()
+        assert line, "the server closed the connection"
+        if line.startswith("EVENT "):
+            self.events.append(line.rstrip("\n"))
+        return line.rstrip("\n")
+
+    def ask(self, request):
+        self.socket.sendall(f"{request}\n".encode())
+        while (line := self.read()).startswith("EVENT "):
+            pass
+        return line
+
+    def transcript(self, size):
+        while len(self.events) < size:
+            self.read()
+        return self.events
+
+    def join(self, key):
+        self.key = key
+        assert self.ask(f"JOIN {key}").startswith("OK ")
+        return self
+
+
+def sign_in_office():
+    office = Client()
+    assert office.ask(f"OFFICE {TOKEN}") == "OK"
+    return office
+
+
+def introduce(name):
+    _, _, for_inventor, _, for_company = sign_in_office().ask(f"OPEN {name}").split()
+    keys = [Client().ask(f"ACCEPT {each}").split()[1] for each in (for_inventor, for_company)]
+    return [Client().join(key) for key in keys]
+
+
+def long_name(name):
+    return str(name).rjust(32, "x")
+
+
+def slowest_offer(number, wanted):
+    """An offer of the largest size, in which each condition is met only by its last alternative."""
+    absent = [long_name(f"absent-{n}") for n in range(3)]
+    conditions = ["|".join([*absent, long_name(name)]) for name in [0] * 15 + [wanted]]
+    return f"OFFER {long_name(number)} FOR {' '.join(conditions)} = {'V' * 2000}"
+
+
+def fill_an_introduction():
+    """Builds one long chain of conditions, whose last link reveals all of it."""
+    inventor, company = introduce("largest")
+    for caller in (inventor, company):
+        assert caller.ask(slowest_offer(0, 0)) == "OK"
+    for number in range(1, 63):
+        assert inventor.ask(slowest_offer(number, number)) == "OK"
+        assert company.ask(slowest_offer(number, number + 1)) == "OK"
+    assert inventor.ask(slowest_offer(63, 63)) == "OK"
+
+    assert inventor.ask("WHY") == "OK 125"
+    reasons = [inventor.read() for _ in range(125)]
+    assert reasons[0].startswith(f"MISSING inventor {long_name(63)} NEEDS ")
+    assert not any("VV" in reason for reason in reasons)
+
+    assert company.ask(slowest_offer(63, 1)) == "OK"
+    assert company.ask("OFFER more FREE = x") == "ERR too_many_facts"
+    for _ in range(2000 - 64):
+        assert company.ask(f"SAY {'m' * 2000}") == "OK"
+    assert company.ask("SAY more") == "ERR too_many_posts"
+
+    # The inventor read none of that as it came, and held nobody up.
+    transcript = inventor.transcript(2 + 128 + 128 + 2000 - 64)
+    assert transcript == company.events
+    assert sum(" REVEALED " in event for event in transcript) == 128
+    return inventor
+
+
+def swap_names(number):
+    inventor, company = introduce(f"case-{number}")
+    assert inventor.ask(f"OFFER name FOR name = inventor {number}") == "OK"
+    assert company.ask(f"OFFER name FOR name = company {number}") == "OK"
+    for caller in (inventor, company):
+        assert caller.transcript(6)[4:] == [
+            f"EVENT 5 REVEALED company name = company {number}",
+            f"EVENT 6 REVEALED inventor name = inventor {number}",
+        ]
+
+
+def main():
+    server = start_server()
+    try:
+        before = fill_an_introduction()
+        with ThreadPoolExecutor(50) as pool:
+            list(pool.map(swap_names, range(200)))
+
+        server.kill()
+        server.wait()
+        server = start_server()
+        after = Client().join(before.key)
+        assert after.transcript(len(before.events)) == before.events
+        assert sign_in_office().ask("CLOSE largest") == "OK"
+        assert after.read() == "BYE closed"
+
+        server.terminate()
+        assert server.wait(10) == 0
+    finally:
+        server.kill()
+
+
+main()
