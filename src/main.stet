@@ -1,4 +1,4 @@
-// reveal --listen HOST:PORT [--data DIR]
+// reveal --listen HOST:PORT [--data DIR] [--cert FILE --key FILE]
 //
 // An introduction relay. Two anonymous callers deposit facts with conditions, and it reveals those
 // whose conditions can be met together. README.md describes the protocol.
@@ -6,6 +6,7 @@ import cli
 import net
 import system
 import tasks
+import tls { Tls }
 import server/config
 import server/listener
 import server/saved_state
@@ -15,6 +16,8 @@ import ./talk
 data Options is cli.Cli {
   listen: net.Address,  // where callers and the office connect
   data: cli.File?,      // the folder that holds the introductions (data by default)
+  cert: cli.File?,      // a certificate chain in PEM, to serve over TLS
+  key: cli.File?,       // that certificate's private key
 }
 
 // The exit code is 2 for a bad setting, 3 if the data is in use, 4 if it's damaged, and 1 for any
@@ -23,19 +26,34 @@ fn main() {
   system.private_file_modes()  // so that this machine's other users can't read the hidden values
   options = cli.read<Options>("reveal")
   office_tokens = config.token_from_env("OFFICE_TOKEN", "office")
+  identity = load_identity(options)
   folder: Path = options.data?.path() else "data"
   with saved_state.Store = database.open_in(folder, saved_state.Options {}) {
-    database.upkeep().run(() => serve(options.listen, office_tokens))
+    database.upkeep().run(() => serve(options.listen, identity, office_tokens))
   }
 }
 
-fn serve(address: net.Address, office_tokens: config.Tokens) {
+fn load_identity(options: Options) -> tls.Identity? {
+  match (options.cert, options.key) {
+    (some(cert), some(key)) => config.load_identity(cert.path(), key.path())
+    (none, none) => none
+    else => fail cli.invalid("reveal", "--cert and --key go together")
+  }
+}
+
+fn serve(address: net.Address, identity: tls.Identity?, office_tokens: config.Tokens) {
   has_listened = listener.serve(
     address.host,
     address.port,
     talk.options,
     port => Console.line("listening on {address.line_with_port(port)}"),
-    connection => talk.handle_connection(edit connection, office_tokens),
+    connection => {
+      if identity is some(ours) {
+        connection.start_tls(socket => Tls.accept(socket, ours, [], none) is :secured)
+      }
+
+      talk.handle_connection(edit connection, office_tokens)
+    },
     talk.send_goodbye,
   )
   if not has_listened { tasks.quit(1) }

@@ -1,11 +1,13 @@
 #!/usr/bin/env python3
-"""Runs the built server with the largest requests, many callers at once, a kill and a SIGTERM.
+"""Runs the built server with the largest requests, many callers at once, a kill and TLS.
 
 The test runner starts this in an empty folder, and sets PROGRAM and PORT.
 """
+import contextlib
 import os
 import secrets
 import socket
+import ssl
 import subprocess
 from concurrent.futures import ThreadPoolExecutor
 
@@ -22,8 +24,10 @@ def start_server(*flags):
 
 
 class Client:
-    def __init__(self):
+    def __init__(self, tls=None):
         self.socket = socket.create_connection(("127.0.0.1", PORT), timeout=60)
+        if tls:
+            self.socket = tls.wrap_socket(self.socket, server_hostname="localhost")
         self.lines = self.socket.makefile(encoding="utf-8")
         self.events = []
 
@@ -113,7 +117,7 @@ def swap_names(number):
         ]
 
 
-def main():
+def check_load_and_restart():
     server = start_server()
     try:
         before = fill_an_introduction()
@@ -134,4 +138,30 @@ def main():
         server.kill()
 
 
-main()
+def check_tls():
+    make_certificate = (
+        "openssl req -x509 -newkey rsa:2048 -nodes -keyout key.pem -out cert.pem"
+        " -subj /CN=localhost -addext subjectAltName=DNS:localhost"
+    )
+    subprocess.run(make_certificate.split(), check=True, capture_output=True)
+    server = start_server("--cert", "cert.pem", "--key", "key.pem")
+    try:
+        tls = ssl.create_default_context(cafile="cert.pem")
+        office, caller, watcher = Client(tls), Client(tls), Client(tls)
+        assert office.ask(f"OFFICE {TOKEN}") == "OK"
+        invitation = office.ask("OPEN secure").split()[2]
+        key = caller.ask(f"ACCEPT {invitation}").split()[1]
+        watcher.join(key)
+        assert caller.join(key).ask("SAY hello") == "OK"
+        assert watcher.transcript(2)[1] == "EVENT 2 SAID inventor hello"
+
+        plain = Client().socket
+        plain.sendall(f"OFFICE {TOKEN}\n".encode())
+        with contextlib.suppress(ConnectionResetError):
+            assert not plain.recv(100).startswith(b"OK")
+    finally:
+        server.kill()
+
+
+check_load_and_restart()
+check_tls()
