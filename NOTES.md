@@ -12,3 +12,17 @@
 4. Nothing that the relay says, including why we're stuck, contains a value that's still hidden.
 5. Once I've given something up, the other caller can't take back or change what I got for it, and a crash can't leave an exchange half done.
 6. Only the two of us can read or act in our introduction, and the relay tells neither of us who the other is.
+
+## Other rules
+- A deposit that's refused isn't a deposit. A second offer under a name that's in use is refused, and so is a 65th fact, so those do depend on which came first.
+- An exchange happens as soon as it can, even if the other caller is away. They get it when they join.
+- A hidden value isn't shown to its owner either.
+- Until a key is first used, its invitation can be accepted again, and the earlier key then stops working. A key that's lost after that can't be replaced.
+- A caller may join on several connections at once, and each gets every event.
+- A caller who has used up their offers and messages can still withdraw, ask why and read.
+- An introduction lasts until the office closes it, which it may do even if a caller hasn't read everything. Its name can then be used again.
+- What's withdrawn or closed can stay in the data folder's files for up to a day.
+- Spaces around a value or a message are dropped. One with a control character, a tab or a mark that changes the direction of text is refused.
+- `ERR unknown`, `ERR denied` and `ERR down` close the connection, as does any refusal before signing in. A line over 8,192 bytes gets `BYE too_long`.
+- A caller who has joined may stay silent indefinitely. Any other connection is closed after five quiet minutes, and a line has 30 seconds to arrive once it has begun.
+- While the server's memory or disk is full, a request that adds data gets `ERR down`.
