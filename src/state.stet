@@ -39,13 +39,16 @@ pub type State {
 pub State is store.Tables
 
 pub State is saved_state.Stored {
-  // This runs after every change, and nothing is saved if a rule is broken.
+  // This runs after every change, and nothing is saved if a rule is broken. It's also proved for
+  // every change, including any that's added later.
   fn rules(before: State, after: State, edit tx: saved_state.Tx) {
     only_grows = after.events.all_changes(before.events, ((introduction, _), earlier, _) => {
       earlier is none or not after.vaults.has(introduction)
     })
 
-    tx.guard_rule("a transcript only grows, until its introduction is closed", only_grows)
+    kept_only_grows =
+      tx.keeps_rule("a transcript only grows, until its introduction is closed", only_grows)
+    proved require kept_only_grows
   }
 }
 
@@ -77,6 +80,14 @@ pub fn State.open(edit self, name: Name, for_inventor: Digest, for_company: Dige
 // Removes all of an introduction in one change, so nothing is left for a later one of the same
 // name.
 pub fn State.close(edit self, name: Name) {
+  claim succeeds == (old @vaults).has(name)
+  claim not @vaults.has(name)
+  claim every id: (Name, Int) {
+    id.0 == name or identical(@events.row(id), (old @events).row(id))
+  }
+
+  claim @events.has_same_origin(old @events)
+
   if not @vaults.has(name) { fail Refusal.missing }
   @vaults.remove(name)
   for id in @seats.all().under(name).keys() { @seats.remove(id) }
@@ -123,6 +134,8 @@ fn State.spend_post(edit self, key: Digest) -> (Name, Side) {
 
 // The deposit and all that it reveals are one change, so a crash can't leave half an exchange.
 pub fn State.offer(edit self, key: Digest, name: Name, terms: Terms, value: Content) {
+  claim @keeps_events(old self)
+
   (introduction, owner) = @spend_post(key)
   label = Label { owner, name }
   disclosures = @vault_to_edit(introduction).deposit(label, terms, value)
@@ -130,6 +143,8 @@ pub fn State.offer(edit self, key: Digest, name: Name, terms: Terms, value: Cont
 
   // They're sorted so that an exchange reads the same whatever order its facts came in.
   for disclosure in disclosures.sorted_by(it => it.label.text()) {
+    invariant @keeps_events(old self)
+
     @record(introduction, :revealed(disclosure))
   }
 }
@@ -152,6 +167,12 @@ fn State.vault_to_edit(edit self, introduction: Name) -> edit Vault {
 }
 
 // ## Transcripts
+
+spec fn State.keeps_events(self, before: State) -> Bool {
+  @events.has_same_origin(before.events) and every id: (Name, Int) {
+    before.events.row(id) is none or identical(@events.row(id), before.events.row(id))
+  }
+}
 
 pub fn State.say(edit self, key: Digest, message: Content) {
   (introduction, side) = @spend_post(key)

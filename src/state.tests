@@ -34,3 +34,33 @@ test "closing leaves no rows behind" {
   state.close("case-1")
   expect state.seats.size() + state.vaults.size() + state.events.size() == 0
 }
+
+// ## The rules
+// No request breaks a rule, so only these tests would notice if one were weakened.
+
+fn is_allowed(make_edit: fn(edit State) fails Refusal) -> Bool {
+  before = introduced()
+  var after = copy before, tx = saved_state.fake_tx("", Moment.epoch())
+  tx.skip_proof()
+  make_edit(edit after)
+  saved_state.run_rules(before, after, edit tx)
+  tx.broken_rule is none
+}
+
+test "a transcript can grow, and can go when its introduction does" {
+  expect is_allowed(state => state.say(ann, "hello"))
+  expect is_allowed(state => state.close("case-1"))
+}
+
+test "an event can't be rewritten or removed while its introduction is open" {
+  id = (Name("case-1"), each(1, 2))
+  expect not is_allowed(state => state.events.put(id, :said(:company, "I never joined")))
+  expect not is_allowed(state => state.events.remove(id))
+}
+
+test "closing and reopening in one change is no way to erase a transcript" {
+  expect not is_allowed(state => {
+    state.close("case-1")
+    state.open("case-1", secret.digest("for bob"), secret.digest("for bolt"))
+  })
+}
