@@ -99,6 +99,19 @@ pub fn largest_exchange(offers: Offers) -> Set<Label> {
   }
 }
 
+// Returns the facts that `offers` reveals, apart from the `earlier` ones. They're sorted so that an
+// exchange reads the same whatever order its facts came in.
+pub fn newly_revealed(offers: Offers, earlier: Set<Label>) -> List<Label> {
+  claim every label: Label {
+    result.has(label) == (largest_exchange(offers).has(label) and not earlier.has(label))
+  }
+
+  claim result.all_distinct(label => label)
+
+  fresh = largest_exchange(offers).keys().filter(label => not earlier.has(label))
+  fresh.sorted_by(label => label.text())
+}
+
 fn are_met(owner: Side, terms: Terms, revealed: Set<Label>) -> Bool {
   claim result == is_paid(owner, terms, revealed)
 

@@ -1,13 +1,15 @@
 // The saved introductions. Nothing here waits, apart from `change`.
+part state_spec
+
 import error
 import server/rules
 import server/saved_state
 import server/store
 import ./events { Event }
-import ./offers { Label, Offers, Terms }
+import ./offers { Label, newly_revealed, Offers, Terms }
 import ./refusal { Refusal }
 import ./secret { Digest }
-import ./vault { Vault }
+import ./vault { Disclosure, Vault }
 import ./words { Content, Name, Side }
 
 // How many messages and offers each caller may add to a transcript. This also keeps it short enough
@@ -109,7 +111,7 @@ pub fn State.join(edit self, key: Digest) {
   (id, seat) = @seat(key)
   if seat.invitation is none { return }
   @seats.put(id, Seat { ..seat, invitation: none })
-  @record(id.0, :joined(seat.side))
+  @record(id.0, [:joined(seat.side)])
 }
 
 // Everything that a caller reads or does starts here, since a connection can outlive its seat.
@@ -136,47 +138,43 @@ fn State.spend_post(edit self, key: Digest) -> (Name, Side) {
 pub fn State.offer(edit self, key: Digest, name: Name, terms: Terms, value: Content) {
   claim @keeps_events(old self)
 
+  // **The transcript gets the offer, then all that the vault let out, and nothing else.**
+  claim if succeeds {
+    (old self).seat(key) returns ((own, _), seat)
+      and @has_recorded_offer(old self, own, Label { owner: seat.side, name }, terms, value)
+  }
+
   (introduction, owner) = @spend_post(key)
   label = Label { owner, name }
-  disclosures = @vault_to_edit(introduction).deposit(label, terms, value)
-  @record(introduction, :offered(label, terms))
-
-  // They're sorted so that an exchange reads the same whatever order its facts came in.
-  for disclosure in disclosures.sorted_by(it => it.label.text()) {
-    invariant @keeps_events(old self)
-
-    @record(introduction, :revealed(disclosure))
-  }
+  var vault = @vault(introduction)
+  disclosures = vault.deposit(label, terms, value)
+  @vaults.put(introduction, vault)
+  @record(introduction, [Event.offered(label, terms)] + disclosures.map(it => Event.revealed(it)))
 }
 
 // This spends no post, so a caller who has run out can still take their secrets back.
 pub fn State.withdraw(edit self, key: Digest, name: Name) {
   introduction = @introduction_of(key)
   label = Label { owner: @side_of(key), name }
-  @vault_to_edit(introduction).withdraw(label)
-  @record(introduction, :withdrew(label))
+  var vault = @vault(introduction)
+  vault.withdraw(label)
+  @vaults.put(introduction, vault)
+  @record(introduction, [:withdrew(label)])
 }
 
 pub fn State.offers(self, key: Digest) -> Offers {
   @vaults.read(@introduction_of(key), found => found.offers) else panic("every seat has a vault")
 }
 
-fn State.vault_to_edit(edit self, introduction: Name) -> edit Vault {
-  edit found = @vaults.get_to_edit(introduction) else panic("every seat has a vault")
-  found
+fn State.vault(self, introduction: Name) -> Vault {
+  @vaults.get(introduction) else panic("every seat has a vault")
 }
 
 // ## Transcripts
 
-spec fn State.keeps_events(self, before: State) -> Bool {
-  @events.has_same_origin(before.events) and every id: (Name, Int) {
-    before.events.row(id) is none or identical(@events.row(id), before.events.row(id))
-  }
-}
-
 pub fn State.say(edit self, key: Digest, message: Content) {
   (introduction, side) = @spend_post(key)
-  @record(introduction, :said(side, message))
+  @record(introduction, [:said(side, message)])
 }
 
 pub fn State.event_count(self, key: Digest) -> Int { @events.count_under(@introduction_of(key)) }
@@ -192,6 +190,12 @@ pub fn State.has_news(self, key: Digest, seen: Int) -> Bool {
   @events.has((introduction, seen + 1))
 }
 
-fn State.record(edit self, introduction: Name, event: Event) {
-  @events.insert((introduction, @events.count_under(introduction) + 1), event)
+fn State.record(edit self, introduction: Name, added: [Event]) {
+  claim @keeps_events(old self) and @has_added(old self, introduction, added)
+
+  for done, event in added {
+    invariant @keeps_events(old self) and @has_added(old self, introduction, added[..done])
+
+    @events.insert((introduction, @events.count_under(introduction) + 1), event)
+  }
 }

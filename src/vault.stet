@@ -1,7 +1,7 @@
 // Holds the facts of one introduction. Their values are private to this module, and the only way
 // out for one is in the result of `deposit`. Keep it so.
 import server/store
-import ./offers { is_paid, Label, largest_exchange, Offers, Terms }
+import ./offers { is_paid, Label, largest_exchange, newly_revealed, Offers, Terms }
 import ./refusal { Refusal }
 import ./words { Content }
 
@@ -52,14 +52,18 @@ pub fn Vault.deposit(edit self, label: Label, terms: Terms, value: Content) -> L
 
   claim every given in before { @revealed().has(given) }
 
+  // How many values come out, and in what order, depends on the offers alone.
+  claim if succeeds {
+    result.map(disclosure => disclosure.label) == newly_revealed(@offers, before)
+  }
+
   if @offers.has(label) { fail Refusal.exists }
   if not @has_room_for(label) { fail Refusal.too_many_facts }
 
   earlier = @revealed()
   @offers[label] = terms
   @values[label] = value
-  fresh = @revealed().keys().filter(given => not earlier.has(given))
-  fresh.map(given => Disclosure { label: given, value: @values[given] })
+  newly_revealed(@offers, earlier).map(given => Disclosure { label: given, value: @values[given] })
 }
 
 // Takes back a fact that's still hidden.
@@ -84,12 +88,15 @@ pub fn Vault.withdraw(edit self, label: Label) fails Refusal {
   _ = @values.swap_remove(label)
 }
 
-fn Vault.revealed(self) -> Set<Label> { largest_exchange(@offers) }
+pub fn Vault.revealed(self) -> Set<Label> { largest_exchange(@offers) }
 
 fn Vault.has_room_for(self, label: Label) -> Bool {
   @offers.count((other, _) => other.owner == label.owner) < max_facts_per_side
 }
 
-spec fn Vault.has_same_fact(self, other: Vault, label: Label) -> Bool {
+// Other modules' claims can name a value by this. Their code can't, since it's never built.
+pub spec fn Vault.value_of(self, label: Label) -> Content? { @values.get(label) }
+
+pub spec fn Vault.has_same_fact(self, other: Vault, label: Label) -> Bool {
   @offers.get(label) == other.offers.get(label) and @values.get(label) == other.values.get(label)
 }

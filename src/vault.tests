@@ -11,7 +11,7 @@ fn Vault.offer(edit self, label: Label, terms: Str) -> List<Label> {
 test "an earlier exchange pays for a later one" {
   var vault = Vault()
   expect vault.offer(inventor("name"), "name") == []
-  expect vault.offer(company("name"), "name") == [inventor("name"), company("name")]
+  expect vault.offer(company("name"), "name") == [company("name"), inventor("name")]
   expect vault.offer(company("budget"), "name") == [company("budget")]
 }
 
