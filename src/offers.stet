@@ -40,6 +40,12 @@ pub spec fn is_fair(offers: Offers, revealed: Set<Label>) -> Bool {
   }
 }
 
+// Whether some fair exchange reveals this fact.
+pub spec fn is_exchangeable(offers: Offers, label: Label) -> Bool {
+  opaque
+  any exchange: Set<Label> { is_fair(offers, exchange) and exchange.has(label) }
+}
+
 // Whether any fact that would meet `owner`'s condition has been offered.
 pub spec fn is_offered(owner: Side, condition: Condition, offers: Offers) -> Bool {
   any name in condition { offers.has(Label { owner: owner.other(), name }) }

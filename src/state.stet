@@ -6,7 +6,7 @@ import server/rules
 import server/saved_state
 import server/store
 import ./events { Event }
-import ./offers { Label, newly_revealed, Offers, Terms }
+import ./offers { is_exchangeable, Label, newly_revealed, Offers, Terms }
 import ./refusal { Refusal }
 import ./secret { Digest }
 import ./vault { Disclosure, Vault }
@@ -51,6 +51,11 @@ pub State is saved_state.Stored {
     kept_only_grows =
       tx.keeps_rule("a transcript only grows, until its introduction is closed", only_grows)
     proved require kept_only_grows
+
+    // **A transcript reveals exactly what has been paid for.**
+    if not tx.skips_proof {
+      proved require if before.is_valid() { after.is_valid() }
+    }
   }
 }
 
@@ -72,6 +77,8 @@ pub fn change(removes: Bool = false, apply: pure fn(edit State) fails Refusal us
 // ## The office
 
 pub fn State.open(edit self, name: Name, for_inventor: Digest, for_company: Digest) {
+  claim if succeeds and (old self).is_valid() { @is_valid() }
+
   if @vaults.has(name) { fail Refusal.exists }
   @vaults.insert(name, Vault())
   for (side, invitation) in [(Side.inventor, for_inventor), (Side.company, for_company)] {
@@ -82,23 +89,70 @@ pub fn State.open(edit self, name: Name, for_inventor: Digest, for_company: Dige
 // Removes all of an introduction in one change, so nothing is left for a later one of the same
 // name.
 pub fn State.close(edit self, name: Name) {
+  claim if succeeds and (old self).is_valid() { @is_valid() }
   claim succeeds == (old @vaults).has(name)
-  claim not @vaults.has(name)
+  claim if succeeds { @is_erased(name) }
+  claim @is_same_but_for(old self, name)
+
+  if not @vaults.has(name) { fail Refusal.missing }
+  @vaults.remove(name)
+  @remove_seats(name)
+  @remove_transcript(name)
+}
+
+fn State.remove_seats(edit self, name: Name) {
+  claim every id: SeatId {
+    identical(@seats.row(id), if id.0 == name { none } else { (old @seats).row(id) })
+  }
+
+  ids = @seats.all().under(name).keys()
+  for done, id in ids {
+    invariant every other: SeatId {
+      identical(
+        @seats.row(other),
+        if ids[..done].has(other) { none } else { (old @seats).row(other) },
+      )
+    }
+
+    @seats.remove(id)
+  }
+}
+
+fn State.remove_transcript(edit self, name: Name) {
   claim every id: (Name, Int) {
-    id.0 == name or identical(@events.row(id), (old @events).row(id))
+    identical(@events.row(id), if id.0 == name { none } else { (old @events).row(id) })
+  }
+
+  claim every other: Name {
+    @transcript_size(other) == if other == name { 0 } else { (old self).transcript_size(other) }
   }
 
   claim @events.has_same_origin(old @events)
 
-  if not @vaults.has(name) { fail Refusal.missing }
-  @vaults.remove(name)
-  for id in @seats.all().under(name).keys() { @seats.remove(id) }
-  for id in @events.all().under(name).keys() { @events.remove(id) }
+  ids = @events.all().under(name).keys()
+  for done, id in ids {
+    invariant every other: (Name, Int) {
+      identical(
+        @events.row(other),
+        if ids[..done].has(other) { none } else { (old @events).row(other) },
+      )
+    }
+
+    invariant every other: Name {
+      other == name or @transcript_size(other) == (old self).transcript_size(other)
+    }
+
+    invariant @events.has_same_origin(old @events)
+
+    @events.remove(id)
+  }
 }
 
 // ## Seats
 
 pub fn State.accept(edit self, invitation: Digest, key: Digest) {
+  claim if succeeds and (old self).is_valid() { @is_valid() }
+
   (id, seat) = @seats.find(it => it.invitation, invitation) else fail Refusal.denied
   @seats.put(id, Seat { ..seat, key })
 }
@@ -108,6 +162,8 @@ pub fn State.side_of(self, key: Digest) -> Side { @seat(key).1.side }
 pub fn State.has_joined(self, key: Digest) -> Bool { @seat(key).1.invitation is none }
 
 pub fn State.join(edit self, key: Digest) {
+  claim if succeeds and (old self).is_valid() { @is_valid() }
+
   (id, seat) = @seat(key)
   if seat.invitation is none { return }
   @seats.put(id, Seat { ..seat, invitation: none })
@@ -136,6 +192,7 @@ fn State.spend_post(edit self, key: Digest) -> (Name, Side) {
 
 // The deposit and all that it reveals are one change, so a crash can't leave half an exchange.
 pub fn State.offer(edit self, key: Digest, name: Name, terms: Terms, value: Content) {
+  claim if succeeds and (old self).is_valid() { @is_valid() }
   claim @keeps_events(old self)
 
   // **The transcript gets the offer, then all that the vault let out, and nothing else.**
@@ -149,17 +206,23 @@ pub fn State.offer(edit self, key: Digest, name: Name, terms: Terms, value: Cont
   var vault = @vault(introduction)
   disclosures = vault.deposit(label, terms, value)
   @vaults.put(introduction, vault)
-  @record(introduction, [Event.offered(label, terms)] + disclosures.map(it => Event.revealed(it)))
+  added = [Event.offered(label, terms)] + disclosures.map(it => Event.revealed(it))
+  @record(introduction, added)
+  proof exchange_is_valid(old self, self, introduction, added, disclosures)
 }
 
 // This spends no post, so a caller who has run out can still take their secrets back.
 pub fn State.withdraw(edit self, key: Digest, name: Name) {
+  claim if succeeds and (old self).is_valid() { @is_valid() }
+
   introduction = @introduction_of(key)
   label = Label { owner: @side_of(key), name }
   var vault = @vault(introduction)
   vault.withdraw(label)
   @vaults.put(introduction, vault)
-  @record(introduction, [:withdrew(label)])
+  added = [Event.withdrew(label)]
+  @record(introduction, added)
+  proof exchange_is_valid(old self, self, introduction, added, [])
 }
 
 pub fn State.offers(self, key: Digest) -> Offers {
@@ -173,6 +236,8 @@ fn State.vault(self, introduction: Name) -> Vault {
 // ## Transcripts
 
 pub fn State.say(edit self, key: Digest, message: Content) {
+  claim if succeeds and (old self).is_valid() { @is_valid() }
+
   (introduction, side) = @spend_post(key)
   @record(introduction, [:said(side, message)])
 }
@@ -192,9 +257,11 @@ pub fn State.has_news(self, key: Digest, seen: Int) -> Bool {
 
 fn State.record(edit self, introduction: Name, added: [Event]) {
   claim @keeps_events(old self) and @has_added(old self, introduction, added)
+  claim every event in added { @has_event(introduction, event) }
 
   for done, event in added {
     invariant @keeps_events(old self) and @has_added(old self, introduction, added[..done])
+    invariant every earlier in added[..done] { @has_event(introduction, earlier) }
 
     @events.insert((introduction, @events.count_under(introduction) + 1), event)
   }

@@ -5,11 +5,35 @@ spec fn State.transcript_size(self, introduction: Name) -> Int {
   @events.count_in(:under(introduction))
 }
 
+spec fn State.has_event(self, introduction: Name, event: Event) -> Bool {
+  any number: Int { identical(@events.row((introduction, number)), some(event)) }
+}
+
 // Whether every event of `before` is still there, unchanged.
 spec fn State.keeps_events(self, before: State) -> Bool {
   @events.has_same_origin(before.events) and every id: (Name, Int) {
     before.events.row(id) is none or identical(@events.row(id), before.events.row(id))
   }
+}
+
+spec fn State.is_erased(self, introduction: Name) -> Bool {
+  @vaults.row(introduction) is none
+    and every id: SeatId { id.0 != introduction or @seats.row(id) is none }
+    and every id: (Name, Int) { id.0 != introduction or @events.row(id) is none }
+}
+
+// Whether every other introduction is just as it was.
+spec fn State.is_same_but_for(self, before: State, introduction: Name) -> Bool {
+  @events.has_same_origin(before.events)
+    and every name: Name {
+      name == introduction or identical(@vaults.row(name), before.vaults.row(name))
+    }
+    and every id: SeatId {
+      id.0 == introduction or identical(@seats.row(id), before.seats.row(id))
+    }
+    and every id: (Name, Int) {
+      id.0 == introduction or identical(@events.row(id), before.events.row(id))
+    }
 }
 
 // Whether the only difference in any transcript is that `added` now ends this introduction's.
@@ -53,4 +77,86 @@ spec fn State.has_recorded_offer(
           [Event.offered(label, terms)] + disclosures.map(it => Event.revealed(it)),
         )
     }
+}
+
+// ## What's true of all saved data
+// `State.rules` says that every change keeps this true. Nothing checks it as the server runs.
+
+spec fn State.is_valid(self) -> Bool {
+  every name: Name {
+    @is_numbered(name) and @tells_the_truth(name) and @tells_it_all(name)
+  }
+}
+
+pub proof fn new_state_is_valid() { claim State {}.is_valid() }
+
+// A transcript's events count from 1, with no gaps.
+spec fn State.is_numbered(self, introduction: Name) -> Bool {
+  every number: Int {
+    (@events.row((introduction, number)) is not none)
+      == (1 <= number <= @transcript_size(introduction))
+  }
+}
+
+// Whatever a transcript reveals is in its own vault's exchange, and has the deposited value.
+spec fn State.tells_the_truth(self, introduction: Name) -> Bool {
+  every number: Int {
+    if @events.row((introduction, number)) is some(:revealed(given)) {
+      @vaults.row(introduction) is some(vault)
+        and is_exchangeable(vault.offers, given.label)
+        and vault.value_of(given.label) == given.value
+    }
+  }
+}
+
+// All of a vault's exchange is in its transcript.
+spec fn State.tells_it_all(self, introduction: Name) -> Bool {
+  if @vaults.row(introduction) is some(vault) {
+    every label: Label {
+      if is_exchangeable(vault.offers, label) { @has_revealed(introduction, label) }
+    }
+  } else {
+    true
+  }
+}
+
+spec fn State.has_revealed(self, introduction: Name, label: Label) -> Bool {
+  any number: Int {
+    @events.row((introduction, number)) is some(:revealed(given)) and given.label == label
+  }
+}
+
+// **Nobody is short-changed.** If a transcript gives my fact away, then for each of my conditions
+// it also gives me one of the other side's facts that I named.
+pub proof fn nobody_is_short_changed(state: State, introduction: Name, mine: Label) {
+  require state.is_valid(), state.has_revealed(introduction, mine)
+
+  claim state.vaults.row(introduction) is some(vault)
+    and vault.offers.get(mine) is some(terms)
+    and every condition in terms {
+      any name in condition {
+        state.has_revealed(introduction, Label { owner: mine.owner.other(), name })
+      }
+    }
+}
+
+// A change to a vault keeps the data valid, if what's `added` reveals just what the vault let out.
+proof fn exchange_is_valid(
+  before: State,
+  after: State,
+  introduction: Name,
+  added: [Event],
+  given: [Disclosure],
+) {
+  require before.vaults.row(introduction) is some(was)
+    and after.vaults.row(introduction) is some(now)
+    and now.has_let_out(was, given)
+  require after.vaults.differs_only_at(before.vaults, introduction)
+  require after.has_added(before, introduction, added)
+  require every event in added {
+    if event is :revealed(it) { given.has(it) }
+  }
+
+  require every it in given { after.has_event(introduction, :revealed(it)) }
+  claim if before.is_valid() { after.is_valid() }
 }

@@ -1,7 +1,7 @@
 // Holds the facts of one introduction. Their values are private to this module, and the only way
 // out for one is in the result of `deposit`. Keep it so.
 import server/store
-import ./offers { is_paid, Label, largest_exchange, newly_revealed, Offers, Terms }
+import ./offers { is_exchangeable, is_paid, Label, largest_exchange, newly_revealed, Offers, Terms }
 import ./refusal { Refusal }
 import ./words { Content }
 
@@ -52,6 +52,8 @@ pub fn Vault.deposit(edit self, label: Label, terms: Terms, value: Content) -> L
 
   claim every given in before { @revealed().has(given) }
 
+  claim if succeeds { @has_let_out(old self, result) }
+
   // How many values come out, and in what order, depends on the offers alone.
   claim if succeeds {
     result.map(disclosure => disclosure.label) == newly_revealed(@offers, before)
@@ -81,6 +83,7 @@ pub fn Vault.withdraw(edit self, label: Label) fails Refusal {
 
   // **No withdrawal undoes an exchange,** or starts one.
   claim every given: Label { @revealed().has(given) == before.has(given) }
+  claim @has_let_out(old self, [])
 
   if not @offers.has(label) { fail Refusal.missing }
   if @revealed().has(label) { fail Refusal.revealed }
@@ -88,7 +91,26 @@ pub fn Vault.withdraw(edit self, label: Label) fails Refusal {
   _ = @values.swap_remove(label)
 }
 
-pub fn Vault.revealed(self) -> Set<Label> { largest_exchange(@offers) }
+pub fn Vault.revealed(self) -> Set<Label> {
+  claim every label: Label { result.has(label) == is_exchangeable(@offers, label) }
+
+  largest_exchange(@offers)
+}
+
+// Whether the step from `before` to this vault let out just `given`, with the deposited values, and
+// left alone whatever was out already.
+pub spec fn Vault.has_let_out(self, before: Vault, given: [Disclosure]) -> Bool {
+  every label: Label {
+    if is_exchangeable(before.offers, label) {
+      is_exchangeable(@offers, label) and @value_of(label) == before.value_of(label)
+    } else {
+      is_exchangeable(@offers, label) == any it in given { it.label == label }
+    }
+  }
+    and every it in given {
+      is_exchangeable(@offers, it.label) and @value_of(it.label) == it.value
+    }
+}
 
 fn Vault.has_room_for(self, label: Label) -> Bool {
   @offers.count((other, _) => other.owner == label.owner) < max_facts_per_side
