@@ -21,3 +21,13 @@ pub fn Event.line(self, number: Int) -> Text {
 
   "EVENT {number} {description}\n"
 }
+
+// Whether a request from `side` may add this event. Either side's offer can reveal a fact of
+// either.
+pub spec fn Event.can_come_from(self, side: Side) -> Bool {
+  match self {
+    :joined(author) | :said(author, _) => author == side
+    :offered(label, _) | :withdrew(label) => label.owner == side
+    :revealed(_) => true
+  }
+}

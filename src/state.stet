@@ -52,6 +52,19 @@ pub State is saved_state.Stored {
       tx.keeps_rule("a transcript only grows, until its introduction is closed", only_grows)
     proved require kept_only_grows
 
+    seats_are_kept = after.seats.all_changes(before.seats, ((introduction, _), earlier, later) => {
+      match (earlier, later) {
+        (none, _) => not before.vaults.has(introduction)
+        (_, none) => not after.vaults.has(introduction)
+        (some(was), some(now)) => now.side == was.side
+          and (was.invitation is not none or (now.key == was.key and now.invitation is none))
+      }
+    })
+
+    kept_seats =
+      tx.keeps_rule("nobody is added to an introduction, or takes a caller's place", seats_are_kept)
+    proved require kept_seats
+
     // **A transcript reveals exactly what has been paid for.**
     if not tx.skips_proof {
       proved require if before.is_valid() { after.is_valid() }
@@ -105,8 +118,11 @@ fn State.remove_seats(edit self, name: Name) {
     identical(@seats.row(id), if id.0 == name { none } else { (old @seats).row(id) })
   }
 
+  claim @seats.has_same_origin(old @seats)
+
   ids = @seats.all().under(name).keys()
   for done, id in ids {
+    invariant @seats.has_same_origin(old @seats)
     invariant every other: SeatId {
       identical(
         @seats.row(other),
@@ -153,6 +169,12 @@ fn State.remove_transcript(edit self, name: Name) {
 pub fn State.accept(edit self, invitation: Digest, key: Digest) {
   claim if succeeds and (old self).is_valid() { @is_valid() }
 
+  // An invitation changes only the seat that it's for.
+  claim every id: SeatId {
+    identical(@seats.row(id), (old @seats).row(id))
+      or ((old @seats).row(id) is some(was) and was.invitation == invitation)
+  }
+
   (id, seat) = @seats.find(it => it.invitation, invitation) else fail Refusal.denied
   @seats.put(id, Seat { ..seat, key })
 }
@@ -162,6 +184,7 @@ pub fn State.side_of(self, key: Digest) -> Side { @seat(key).1.side }
 pub fn State.has_joined(self, key: Digest) -> Bool { @seat(key).1.invitation is none }
 
 pub fn State.join(edit self, key: Digest) {
+  claim @has_acted_only_as(old self, key)
   claim if succeeds and (old self).is_valid() { @is_valid() }
 
   (id, seat) = @seat(key)
@@ -172,6 +195,16 @@ pub fn State.join(edit self, key: Digest) {
 
 // Everything that a caller reads or does starts here, since a connection can outlive its seat.
 fn State.seat(self, key: Digest) -> (SeatId, Seat) {
+  claim if succeeds {
+    identical(@seats.row(result.0), some(result.1)) and result.1.key == key
+  } else {
+    fails :denied
+  }
+
+  claim every id: SeatId {
+    if @seats.row(id) is some(seat) and seat.key == key { succeeds and result.0 == id }
+  }
+
   @seats.find(it => it.key, key) else fail Refusal.denied
 }
 
@@ -192,8 +225,9 @@ fn State.spend_post(edit self, key: Digest) -> (Name, Side) {
 
 // The deposit and all that it reveals are one change, so a crash can't leave half an exchange.
 pub fn State.offer(edit self, key: Digest, name: Name, terms: Terms, value: Content) {
+  claim @has_acted_only_as(old self, key)
   claim if succeeds and (old self).is_valid() { @is_valid() }
-  claim @keeps_events(old self)
+  claim @keeps_events(old self) and @keeps_seats(old self)
 
   // **The transcript gets the offer, then all that the vault let out, and nothing else.**
   claim if succeeds {
@@ -213,6 +247,7 @@ pub fn State.offer(edit self, key: Digest, name: Name, terms: Terms, value: Cont
 
 // This spends no post, so a caller who has run out can still take their secrets back.
 pub fn State.withdraw(edit self, key: Digest, name: Name) {
+  claim @has_acted_only_as(old self, key)
   claim if succeeds and (old self).is_valid() { @is_valid() }
 
   introduction = @introduction_of(key)
@@ -226,6 +261,13 @@ pub fn State.withdraw(edit self, key: Digest, name: Name) {
 }
 
 pub fn State.offers(self, key: Digest) -> Offers {
+  claim succeeds == any id: SeatId { @is_seat_of(key, id) }
+  claim every id: SeatId {
+    if succeeds and @is_seat_of(key, id) {
+      @vaults.row(id.0) is some(own) and identical(result, own.offers)
+    }
+  }
+
   @vaults.read(@introduction_of(key), found => found.offers) else panic("every seat has a vault")
 }
 
@@ -236,6 +278,7 @@ fn State.vault(self, introduction: Name) -> Vault {
 // ## Transcripts
 
 pub fn State.say(edit self, key: Digest, message: Content) {
+  claim @has_acted_only_as(old self, key)
   claim if succeeds and (old self).is_valid() { @is_valid() }
 
   (introduction, side) = @spend_post(key)
@@ -245,8 +288,20 @@ pub fn State.say(edit self, key: Digest, message: Content) {
 pub fn State.event_count(self, key: Digest) -> Int { @events.count_under(@introduction_of(key)) }
 
 pub fn State.events_after(self, key: Digest, seen: Int, limit: Size) -> List<Event> {
+  // **A key reads its own transcript,** in order, with nothing left out.
+  claim succeeds == any id: SeatId { @is_seat_of(key, id) }
+  claim every id: SeatId {
+    if succeeds and @is_seat_of(key, id) {
+      result.size == min(max(@transcript_size(id.0) - seen, 0), limit)
+        and every at, event in result { identical(@events.row((id.0, seen + at + 1)), some(event)) }
+    }
+  }
+
   introduction = @introduction_of(key)
-  @events.all().under(introduction).after((introduction, seen)).limit(limit).values()
+  unseen = max(@events.count_under(introduction) - seen, 0)
+  List.filled_by(min(unseen, limit), at => {
+    @events.get((introduction, seen + at + 1)) else panic("a transcript has no gaps")
+  })
 }
 
 // Losing the seat counts as news.

@@ -64,3 +64,21 @@ test "closing and reopening in one change is no way to erase a transcript" {
     state.open("case-1", secret.digest("for bob"), secret.digest("for bolt"))
   })
 }
+
+const ann_seat: SeatId = ("case-1", "inventor")
+
+test "a caller who has joined can't be replaced, moved or removed" {
+  bob = secret.digest("bob's key")
+  expect not is_allowed(state => _ = state.seats.update(ann_seat, seat => seat.key = bob))
+  expect not is_allowed(state => _ = state.seats.update(ann_seat, seat => seat.invitation = bob))
+  expect not is_allowed(state => _ = state.seats.update(ann_seat, seat => seat.side = :company))
+  expect not is_allowed(state => state.seats.remove(ann_seat))
+}
+
+test "only a new introduction gets new seats" {
+  (bob, bolt) = (secret.digest("for bob"), secret.digest("for bolt"))
+  expect is_allowed(state => state.open("case-2", bob, bolt))
+  expect not is_allowed(state => {
+    state.seats.insert(("case-1", "observer"), Seat { side: :company, invitation: bob })
+  })
+}

@@ -16,6 +16,16 @@ spec fn State.keeps_events(self, before: State) -> Bool {
   }
 }
 
+// Whether the seats are as they were, apart from their counts of posts.
+spec fn State.keeps_seats(self, before: State) -> Bool {
+  @seats.has_same_origin(before.seats) and every id: SeatId {
+    match (before.seats.row(id), @seats.row(id)) {
+      (some(was), some(now)) => now == Seat { ..was, posts: now.posts }
+      (was, now) => was is none and now is none
+    }
+  }
+}
+
 spec fn State.is_erased(self, introduction: Name) -> Bool {
   @vaults.row(introduction) is none
     and every id: SeatId { id.0 != introduction or @seats.row(id) is none }
@@ -25,6 +35,7 @@ spec fn State.is_erased(self, introduction: Name) -> Bool {
 // Whether every other introduction is just as it was.
 spec fn State.is_same_but_for(self, before: State, introduction: Name) -> Bool {
   @events.has_same_origin(before.events)
+    and @seats.has_same_origin(before.seats)
     and every name: Name {
       name == introduction or identical(@vaults.row(name), before.vaults.row(name))
     }
@@ -76,6 +87,41 @@ spec fn State.has_recorded_offer(
           introduction,
           [Event.offered(label, terms)] + disclosures.map(it => Event.revealed(it)),
         )
+    }
+}
+
+// ## What a key may do
+
+spec fn State.is_seat_of(self, key: Digest, id: SeatId) -> Bool {
+  @seats.row(id) is some(seat) and seat.key == key
+}
+
+spec fn State.is_seated(self, key: Digest, introduction: Name, side: Side) -> Bool {
+  any id: SeatId {
+    id.0 == introduction and @is_seat_of(key, id) and @seats.row(id)?.side == side
+  }
+}
+
+// Whether all that has changed since `before` is this key's own seat, its own side's facts, and
+// events in its own transcript that aren't in the other side's name. So a key with no seat has
+// changed nothing.
+spec fn State.has_acted_only_as(self, before: State, key: Digest) -> Bool {
+  every id: SeatId {
+    identical(@seats.row(id), before.seats.row(id)) or before.is_seat_of(key, id)
+  }
+    and every introduction: Name {
+      match (before.vaults.row(introduction), @vaults.row(introduction)) {
+        (some(was), some(now)) => every label: Label {
+          now.has_same_fact(was, label) or before.is_seated(key, introduction, label.owner)
+        }
+        (was, now) => was is none and now is none
+      }
+    }
+    and every id: (Name, Int) {
+      identical(@events.row(id), before.events.row(id))
+        or (@events.row(id) is some(event) and any side: Side {
+          before.is_seated(key, id.0, side) and event.can_come_from(side)
+        })
     }
 }
 
