@@ -4,7 +4,7 @@ import ./protocol
 import ./refusal { Refusal }
 import ./secret { Digest }
 import ./stalemate
-import ./state { database }
+import ./state { database, State }
 
 const events_per_batch = 8
 
@@ -16,6 +16,10 @@ pub fn accept(invitation: Str) -> Text {
 }
 
 pub fn serve(edit connection: listener.Connection, key: Digest, already_seen: Size) {
+  // **A connection only ever uses the key that it joined with,** and can't do the office's work.
+  claim before State.seat(_, used) { used == key }
+  claim State.open never called and State.close never called and State.accept never called
+
   if already_seen > database.state().event_count(key) { fail Refusal.missing }
 
   // Coming back saves nothing, so it works even when the disk is full.

@@ -1,11 +1,17 @@
 // Serves the licensing office, which opens and closes introductions but can't look inside them.
 import server/listener
+import server/saved_state
 import ./protocol
 import ./refusal { Refusal }
 import ./secret
-import ./state
+import ./state { State }
 
 pub fn serve(edit connection: listener.Connection) {
+  // **The office can't look inside.** All that it does with the saved data is make a change, which
+  // returns nothing, and no change of its own goes through a caller's seat.
+  claim never uses saved_state.Store except [state.change]
+  claim never uses State.seat
+
   connection.send("OK\n")
   loop {
     connection.mark_idle()

@@ -8,6 +8,7 @@ import ./office
 import ./protocol
 import ./refusal { Refusal }
 import ./secret
+import ./state { State }
 
 pub const options: listener.Options = listener.Options {
   idle_timeout: 5m,
@@ -18,6 +19,21 @@ pub const options: listener.Options = listener.Options {
 }
 
 pub fn handle_connection(edit connection: listener.Connection, office_tokens: config.Tokens) {
+  // **Only a connection that has given the office's token** can open or close an introduction.
+  claim before office.serve(_) {
+    last auth_throttle.verify_token_text(tokens: office_tokens) returned :valid(_)
+  }
+
+  claim never uses State.open except [office.serve]
+  claim never uses State.close except [office.serve]
+
+  // A connection takes the seat of the key that it sent, and reaches a seat in no other way.
+  claim before caller.serve(_, key, _) {
+    last protocol.parse_greeting returned :join(sent, _) and key == secret.digest(sent)
+  }
+
+  claim never uses State.seat except [caller.serve]
+
   greet(edit connection, office_tokens) catch Refusal(refusal) { connection.send(refusal.line()) }
 }
 
