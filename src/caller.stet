@@ -63,6 +63,16 @@ fn send_events(edit connection: listener.Connection, key: Digest, seen: Int) -> 
 }
 
 fn run(key: Digest, request: protocol.CallerRequest) -> Text fails Refusal {
+  // A reply is a bare OK, or else the whole explanation of the caller's own offers.
+  claim before stalemate.explain(given) { last State.offers returned own and identical(own, given) }
+  claim if succeeds {
+    if request is :why {
+      last stalemate.explain returned lines and result == "OK {lines.size}\n{lines.join("")}"
+    } else {
+      result == "OK\n"
+    }
+  }
+
   match request {
     :say(message) => state.change(draft => draft.say(key, message))
     :offer(name, terms, value) => state.change(draft => draft.offer(key, name, terms, value))

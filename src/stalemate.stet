@@ -86,10 +86,30 @@ fn cause_of(owner: Side, condition: Condition, offers: Offers) -> Cause {
 
 // Returns a line for each blocker. The missing ones come first, since the rest follow from them.
 pub fn explain(offers: Offers) -> List<Text> {
+  // **Each blocker gets one line, and there are no other lines.**
+  claim is_permutation(result, blockers(offers).map(blocker => blocker.line()))
+
+  claim every later in 0..result.size {
+    every earlier in 0..later {
+      not (result[earlier].starts_with("WAITING") and result[later].starts_with("MISSING"))
+    }
+  }
+
+  // **A caller is told that nothing is in the way only if nothing is hidden,** and otherwise the
+  // first line is one that they can act on.
+  claim if result.first() is some(first) {
+    first.starts_with("MISSING")
+  } else {
+    every label, _ in offers { largest_exchange(offers).has(label) }
+  }
+
   blockers(offers).map(blocker => blocker.line()).sorted()
 }
 
 fn Blocker.line(self) -> Text {
+  claim result.starts_with(if @cause is :missing { "MISSING" } else { "WAITING" })
+  claim result[7..] == " {@label.owner.name} {@label.name} NEEDS {@condition.join("|")}\n"
+
   cause = match @cause {
     :missing => "MISSING"
     :waiting => "WAITING"
