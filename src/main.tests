@@ -1,8 +1,9 @@
 // These tests run the real main on a simulated network, disk and clock.
+import random
 import tasks
 import server/scenarios { close, power_loss, send_sigterm, start, wait, write_bytes }
 import ./offers { Label, Offers, terms_text }
-import ./samples { best_subset, Letter, Sample }
+import ./samples { best_subset, Letter, offers_of, Sample }
 import ./words { Name, Side }
 
 with scenarios
@@ -229,6 +230,33 @@ fn revealed(connection: Str, key: Str) -> List<Text> {
 }
 
 const both_names: List<Text> = ["company name = Acme", "inventor name = Ann Lee"]
+
+// Offers each fact in turn, in a new introduction. Returns what's revealed, and the answer to WHY.
+fn outcome_of(name: Str, offers: Offers, order: [Label]) -> (List<Text>, Text) {
+  (key, _) = introduce(name, "{name} inventor", "{name} company")
+  for label in order {
+    line = "OFFER {label.name} {terms_text(offers[label])} = the {label.text()}"
+    expect send("{name} {label.owner.name}", line).lines().has("OK")
+  }
+
+  (revealed("{name} reader", key).sorted(), send("{name} reader", "WHY"))
+}
+
+test "in any order, the same offers reveal the same facts and get the same explanation" (
+  samples: List<Sample>,
+  seed: u64,
+) {
+  offers = offers_of(samples)
+  var shuffled = offers.keys(), rng = random.new(seed)
+  rng.shuffle(edit shuffled)
+  with_server(() => {
+    sign_in_office("office")
+    outcome = outcome_of("forward", offers, offers.keys())
+    expect outcome.0 == best_subset(offers).map(it => "{it.text()} = the {it.text()}").sorted()
+    expect outcome_of("backward", offers, offers.keys().reversed()) == outcome
+    expect outcome_of("shuffled", offers, shuffled) == outcome
+  })
+}
 
 test "offers that cross are exchanged once" {
   with_callers((ann_key, _) => {

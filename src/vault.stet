@@ -1,9 +1,11 @@
 // Holds the facts of one introduction. Their values are private to this module, and the only way
 // out for one is in the result of `deposit`. Keep it so.
+part vault_order
+
 import server/store
 import ./offers { is_exchangeable, is_paid, Label, largest_exchange, newly_revealed, Offers, Terms }
 import ./refusal { Refusal }
-import ./words { Content }
+import ./words { Content, Side }
 
 // Each side has its own allowance, so that neither can use up the other's.
 pub const max_facts_per_side = 64
@@ -97,19 +99,19 @@ pub fn Vault.revealed(self) -> Set<Label> {
   largest_exchange(@offers)
 }
 
-// Whether the step from `before` to this vault let out just `given`, with the deposited values, and
-// left alone whatever was out already.
+// Whether `given` is just what has been paid for since `before`, with the deposited values, and
+// what was paid for earlier is unchanged.
 pub spec fn Vault.has_let_out(self, before: Vault, given: [Disclosure]) -> Bool {
-  every label: Label {
+  every it in given { @value_of(it.label) == it.value } and every label: Label {
+    is_given = any it in given { it.label == label }
     if is_exchangeable(before.offers, label) {
-      is_exchangeable(@offers, label) and @value_of(label) == before.value_of(label)
+      not is_given
+        and is_exchangeable(@offers, label)
+        and @value_of(label) == before.value_of(label)
     } else {
-      is_exchangeable(@offers, label) == any it in given { it.label == label }
+      is_given == is_exchangeable(@offers, label)
     }
   }
-    and every it in given {
-      is_exchangeable(@offers, it.label) and @value_of(it.label) == it.value
-    }
 }
 
 fn Vault.has_room_for(self, label: Label) -> Bool {
