@@ -1,5 +1,5 @@
 // The saved introductions. Nothing here waits, apart from `change`.
-part state_spec
+part privacy, state_spec
 
 import error
 import server/rules
