@@ -1,7 +1,7 @@
 // These tests run the real main on a simulated network, disk and clock.
 import random
 import tasks
-import server/scenarios { close, power_loss, send_sigterm, start, wait, write_bytes }
+import server/scenarios { checkpoint, close, power_loss, send_sigterm, start, wait, write_bytes }
 import ./offers { Label, Offers, terms_text }
 import ./samples { best_subset, Letter, offers_of, Sample }
 import ./words { Name, Side }
@@ -364,6 +364,91 @@ test "callers hear exactly the values that were paid for, whatever they try" (mo
       }
     }
   })
+}
+
+// ## Hidden values
+
+// A line for a caller to send. `<hidden>` in it stands for a value that's never revealed.
+data Step { side: Side, line: Text }
+
+// Plays the steps on a new server, which then restarts and closes the introduction. Returns what
+// the callers and the office are sent, with `hidden` giving the value for each step's number.
+fn heard_with(steps: [Step], hidden: fn(Int) -> Text) -> List<Text> {
+  var heard = List<Text>()
+  with_server(() => {
+    began = checkpoint()
+    sign_in_office("office")
+    keys = introduce("case-1", "inventor", "company")
+    for at, step in steps {
+      heard.push(send(step.side.name, step.line.replace("<hidden>", hidden(at))))
+      for bystander in [step.side.other().name, "office"] { heard.push(receive(bystander)) }
+    }
+
+    power_loss()
+    start([])
+    heard.push(send("inventor again", "JOIN {keys.0}\nWHY"))
+    heard.push(send("company again", "JOIN {keys.1}\nWHY"))
+    heard.push(send("office again", "OFFICE {office_token}\nOPEN case-1\nCLOSE case-1"))
+    for caller in ["inventor again", "company again"] { heard.push(receive(caller)) }
+    expect heard.last() == "BYE closed" and not began.was_logged("secret")
+  })
+
+  heard
+}
+
+// Between them, these worlds change the values' lengths, their order, and which of them are equal.
+fn expect_no_leak(steps: [Step]) {
+  heard = heard_with(steps, _ => "1")
+  expect heard_with(steps, at => "secret {at.zero_pad(3)}") == heard
+  expect heard_with(steps, at => "secret {999 - at} ".pad_end(2_000 - at, 'x')) == heard
+}
+
+test "nobody is sent anything different when only the hidden values differ" (moves: Moves) {
+  var offers = Offers(), offered_at = Map<Label, Int>()
+  for at, move in moves {
+    if move is :offer(sample) and not offers.has(sample.label()) {
+      offers[sample.label()] = sample.terms()
+      offered_at[sample.label()] = at
+    } else if move is :withdraw(owner, letter) {
+      label = Label { owner, name: Name(letter.name) }
+      if not best_subset(offers).has(label) { _ = offers.swap_remove(label) }
+    }
+  }
+
+  paid_for = best_subset(offers).map(label => offered_at[label])
+  expect_no_leak(List.filled_by(moves.size, at => match moves[at] {
+    :offer(sample) => {
+      value = if paid_for.has(at) { "paid" } else { "<hidden>" }
+      line = "OFFER {sample.letter.name} {terms_text(sample.terms())} = {value}"
+      Step { side: sample.owner, line }
+    }
+    :withdraw(side, letter) => Step { side, line: "WITHDRAW {letter.name}" }
+    :why(side) => Step { side, line: "WHY" }
+  }))
+}
+
+test "a hidden value can't be guessed, and makes no difference to a refusal or a limit" {
+  var steps = List<Step>()
+  for side in Side.all {
+    for n in 0..=64 {
+      steps.push(Step { side, line: "OFFER fact-{n} FOR 1|fact-99 = <hidden>" })
+    }
+
+    for line in [
+      "WITHDRAW fact-1",
+      "OFFER fact-0 FREE = 1",
+      "OFFER fact-1 FOR = <hidden>",
+      "OFFER Fact FREE = <hidden>",
+      "OFFER guess FREE = 1",
+      "SAY 1",
+      "WITHDRAW 1",
+      "WHY",
+    ] {
+      steps.push(Step { side, line })
+    }
+  }
+
+  expect_no_leak(steps)
 }
 
 // ## Closing
