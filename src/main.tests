@@ -451,6 +451,141 @@ test "a hidden value can't be guessed, and makes no difference to a refusal or a
   expect_no_leak(steps)
 }
 
+// ## Keeping introductions apart
+
+// One name is the start of the other, which a careless range of keys would mix up.
+table Case | title: Str {
+  short    | "case-1"
+  long     | "case-10"
+}
+
+type Act = offer(Sample) | withdraw(Side, Letter) | say(Side) | rejoin(Side) | reopen
+type Acts = List<(Case, Act)> where it.size <= 12
+
+// A plain model of one introduction. It's never told what happens in another.
+data Model {
+  keys: (Text, Text),
+  offers: Offers = Map(),
+  values: Map<Label, Text> = Map(),
+  transcript: List<Text> = ["EVENT 1 JOINED inventor", "EVENT 2 JOINED company"],
+}
+
+fn Model.note(edit self, event: Str) { @transcript.push("EVENT {@transcript.size + 1} {event}") }
+
+// This and `withdraw` return the reply.
+fn Model.offer(edit self, sample: Sample, value: Str) -> Text {
+  (label, earlier) = (sample.label(), best_subset(@offers))
+  if @offers.has(label) { return "ERR exists" }
+  @offers[label] = sample.terms()
+  @values[label] = value
+  @note("OFFERED {label.text()} {terms_text(sample.terms())}")
+  fresh = best_subset(@offers).difference(earlier).map(it => "{it.text()} = {@values[it]}")
+  for fact in fresh.sorted() { @note("REVEALED {fact}") }
+  "OK"
+}
+
+fn Model.withdraw(edit self, label: Label) -> Text {
+  if best_subset(@offers).has(label) { return "ERR revealed" }
+  if @offers.swap_remove(label) is none { return "ERR missing" }
+  @note("WITHDREW {label.text()}")
+  "OK"
+}
+
+fn connection_of(case: Case, side: Side) -> Text { "{case.title} {side.name}" }
+
+fn start_case(case: Case) -> Model {
+  Model {
+    keys: introduce(case.title, connection_of(case, :inventor), connection_of(case, :company)),
+  }
+}
+
+// Closes an introduction and opens another of the same name, in which the old keys are no use.
+fn reopen(case: Case, old_keys: (Text, Text)) -> Model {
+  expect send("office", "CLOSE {case.title}") == "OK"
+  for side in Side.all {
+    expect receive(connection_of(case, side)) == "BYE closed"
+    close(connection_of(case, side))
+  }
+
+  model = start_case(case)
+  for key in [old_keys.0, old_keys.1] {
+    expect is_last_reply("former caller", "JOIN {key}", "ERR denied")
+    close("former caller")
+  }
+
+  model
+}
+
+// Makes one request, and checks just what it and the other caller are sent.
+fn play(case: Case, edit model: Model, act: Act, text: Str) {
+  seen = model.transcript.size
+  (side, line, reply) = match act {
+    :offer(sample) => {
+      offer = "OFFER {sample.letter.name} {terms_text(sample.terms())} = {text}"
+      (sample.owner, offer, model.offer(sample, text))
+    }
+    :withdraw(owner, letter) =>
+      (owner, "WITHDRAW {letter.name}", model.withdraw(Label { owner, name: Name(letter.name) }))
+    :say(speaker) => {
+      model.note("SAID {speaker.name} {text}")
+      (speaker, "SAY {text}", Text("OK"))
+    }
+    :rejoin(caller) => {
+      close(connection_of(case, caller))
+      key = if caller is :inventor { model.keys.0 } else { model.keys.1 }
+      (caller, "JOIN {key}", "OK {caller.name}\n{model.transcript.join("\n")}")
+    }
+    :reopen => {
+      model = reopen(case, model.keys)
+      return
+    }
+  }
+
+  news = model.transcript[seen..].join("\n")
+  expect send(connection_of(case, side), line) == "{reply}\n{news}".trim_end()
+  expect receive(connection_of(case, side.other())) == news
+}
+
+test "each key reads and acts only in its own seat and introduction" (acts: Acts) {
+  with_server(() => {
+    sign_in_office("office")
+    var models = Case.all.map(case => start_case(case))
+    for at, (case, act) in acts {
+      play(case, edit models[Int(case)], act, "text {at}")
+      elsewhere = if case is :short { Case.long } else { Case.short }
+      for side in Side.all { expect receive(connection_of(elsewhere, side)) == "" }
+      expect receive("office") == ""
+    }
+
+    for case in Case.all {
+      for side in Side.all { play(case, edit models[Int(case)], :rejoin(side), "") }
+    }
+  })
+}
+
+test "a connection can't use another role's commands, or switch to another seat" {
+  with_callers((ann_key, acme_key) => {
+    callers = ["SAY hello", "OFFER a FREE = x", "WITHDRAW a", "WHY"]
+    offices = ["OPEN case-2", "CLOSE case-1"]
+    greetings = ["JOIN {acme_key}", "ACCEPT {acme_key}", "OFFICE {office_token}"]
+    for line in callers { expect is_last_reply("stranger {line}", line, "ERR unknown") }
+    for line in offices { expect is_last_reply("stranger {line}", line, "ERR unknown") }
+    for line in callers[..] + greetings {
+      expect is_last_reply("clerk {line}", "OFFICE {office_token}\n{line}", "OK\nERR unknown")
+    }
+
+    for line in offices[..] + greetings {
+      expect is_last_reply(
+        "ann {line}",
+        "JOIN {ann_key} AFTER 2\n{line}",
+        "OK inventor\nERR unknown",
+      )
+    }
+
+    expect receive("acme") == ""
+  })
+}
+
 // ## Closing
 
 test "closing ends an introduction for both callers, and leaves the others alone" {
