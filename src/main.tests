@@ -1,7 +1,10 @@
 // These tests run the real main on a simulated network, disk and clock.
 import random
 import tasks
-import server/scenarios { checkpoint, close, power_loss, send_sigterm, start, wait, write_bytes }
+import server/scenarios {
+  checkpoint, close, count_files_containing, count_writes_containing, day, power_loss, send_sigterm,
+  set_disk_fault, start, wait, write_bytes,
+}
 import ./offers { Label, Offers, terms_text }
 import ./samples { best_subset, Letter, offers_of, Sample }
 import ./words { Name, Side }
@@ -143,6 +146,19 @@ test "of two people who race with one invitation, exactly one gets the seat" {
   })
 }
 
+test "no token, invitation or key is ever written to disk or logged" {
+  with_server(() => {
+    began = checkpoint()
+    sign_in_office("office")
+    (invitation, _) = open("case-1")
+    key = accept("ann", invitation)
+    expect send("ann", "JOIN {key}").starts_with("OK inventor")
+    for secret in [office_token, invitation[..], key[..]] {
+      expect count_writes_containing(secret) == 0 and not began.was_logged(secret)
+    }
+  })
+}
+
 // ## Chat
 
 test "a message reaches both callers, and nobody in another introduction" {
@@ -151,6 +167,14 @@ test "a message reaches both callers, and nobody in another introduction" {
     expect send("ann", "SAY héllo = there") == "OK\nEVENT 3 SAID inventor héllo = there"
     expect receive("acme") == "EVENT 3 SAID inventor héllo = there"
     for outsider in ["bob", "bolt", "office"] { expect receive(outsider) == "" }
+  })
+}
+
+test "each of a caller's connections gets every event" {
+  with_callers((ann_key, _) => {
+    expect send("ann's phone", "JOIN {ann_key} AFTER 2") == "OK inventor"
+    expect send("ann's phone", "SAY hello") == "OK\nEVENT 3 SAID inventor hello"
+    for listener in ["ann", "acme"] { expect receive(listener) == "EVENT 3 SAID inventor hello" }
   })
 }
 
@@ -211,6 +235,22 @@ test "both callers get a circular exchange at once, and nothing that's still unp
     expect send("acme", "OFFER budget FREE = 1") == "ERR exists"
     expect send("acme", "WITHDRAW name") == "ERR missing"
     expect send("ann", "WITHDRAW name") == "OK\nEVENT 8 WITHDREW inventor name"
+  })
+}
+
+test "an offer that's cut off, too slow or too long isn't made" {
+  with_callers((_, _) => {
+    _ = write_bytes("ann", "OFFER budget FREE = 25", 1s)
+    match each("cut off", "slow", "long") {
+      "cut off" => close("ann")
+      "slow" => {
+        wait(31s)
+        expect write_bytes("ann", "0000\n", 1s).is_closed()
+      }
+      else => expect is_last_reply("ann", " ".repeat(8_192), "BYE too_long")
+    }
+
+    expect receive("acme") == ""
   })
 }
 
@@ -302,6 +342,35 @@ test "whatever fails, an exchange is whole or absent, and one that anybody saw i
     // Trying again is safe, and finds Ann's hidden fact still there.
     _ = send("acme-later", "OFFER name FOR name = Acme")
     expect revealed("ann-last", ann_key) == both_names
+  })
+}
+
+test "whatever fails, a withdrawal that was confirmed keeps the fact from being revealed" {
+  with_callers((ann_key, acme_key) => {
+    _ = send("ann", "OFFER name FOR name = Ann Lee")
+    reply = simulate(() => send("ann", "WITHDRAW name"))
+
+    was_withdrawn = send("ann-later", "JOIN {ann_key}").contains("WITHDREW")
+    expect was_withdrawn or not reply.contains("OK")
+    expect send("acme-later", "JOIN {acme_key}\nOFFER name FOR name = Acme").lines().has("OK")
+    expect revealed("reader", ann_key) == if was_withdrawn { [] } else { both_names }
+  })
+}
+
+test "on a full disk an offer reveals nothing, and a caller can still join and read" {
+  with_callers((_, acme_key) => {
+    _ = send("ann", "OFFER name FOR name = Ann Lee")
+    _ = receive("acme")
+    set_disk_fault(:full)
+    expect is_last_reply("acme", "OFFER name FOR name = Acme", "ERR down")
+    expect receive("ann") == ""
+    expect revealed("acme-later", acme_key) == []
+    expect send("ann", "WHY") == "OK 1\nMISSING inventor name NEEDS name"
+
+    // This fake disk refuses every write, so the store's reserve for removals can't be tried here.
+    set_disk_fault(:ok)
+    wait(1m)
+    expect send("ann", "WITHDRAW name") == "OK\nEVENT 4 WITHDREW inventor name"
   })
 }
 
@@ -622,5 +691,16 @@ test "an offer that races with a close doesn't reach the next introduction of th
     )
     key = accept("bolt", reply.words().last() else panic("the office got no reply"))
     expect send("bolt", "JOIN {key}") == "OK company\nEVENT 1 JOINED company"
+  })
+}
+
+test "what's withdrawn or closed is gone from the files a day later" {
+  with_callers((_, _) => {
+    _ = send("ann", "OFFER name FOR name = Ann Lee")
+    expect count_files_containing("Ann Lee") > 0
+    (connection, line) = each(("ann", "WITHDRAW name"), ("office", "CLOSE case-1"))
+    expect send(connection, line).starts_with("OK")
+    wait(day)
+    expect count_files_containing("Ann Lee") == 0
   })
 }

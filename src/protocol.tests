@@ -47,3 +47,11 @@ test "no arguments cause a panic" (arguments: [u8]) {
     _ = parse_caller_request(concat([command, arguments])) catch _ {}
   }
 }
+
+test "a value or a message loses its outer spaces, and can't hold what would mislead a reader" {
+  expect parse_caller_request("SAY   a  b ") == :say("a  b")
+  expect parse_caller_request("OFFER a FREE =   a  b ") == :offer("a", wants(""), "a  b")
+
+  mark = each("\t", "\r", "\u{0}", "\u{1b}", "\u{7f}", "\u{85}", "\u{2028}", "\u{202e}", "\u{2066}")
+  expect parse_caller_request("{each("SAY", "OFFER a FREE =")} a{mark}b") fails :bad_text
+}
