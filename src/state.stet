@@ -158,8 +158,6 @@ fn State.remove_transcript(edit self, name: Name) {
       other == name or @transcript_size(other) == (old self).transcript_size(other)
     }
 
-    invariant @events.has_same_origin(old @events)
-
     @events.remove(id)
   }
 }

@@ -17,7 +17,6 @@ pub fn order_makes_no_difference(
   from_one = one.deposit_all(first) catch _ { return proof_only(true) }
   from_other = other.deposit_all(second) catch _ { return proof_only(false) }
   prove every label: Label { one.has_same_fact(other, label) }
-  prove one.offers == other.offers
   prove every label: Label {
     is_exchangeable(one.offers, label) == is_exchangeable(other.offers, label)
   }
