@@ -55,3 +55,15 @@ test "a value or a message loses its outer spaces, and can't hold what would mis
   mark = each("\t", "\r", "\u{0}", "\u{1b}", "\u{7f}", "\u{85}", "\u{2028}", "\u{202e}", "\u{2066}")
   expect parse_caller_request("{each("SAY", "OFFER a FREE =")} a{mark}b") fails :bad_text
 }
+
+test "a malformed sign-in is refused" {
+  line = each(
+    "OFFICE",
+    "ACCEPT a b",
+    "JOIN",
+    "JOIN key 3",
+    "JOIN key AFTER -1",
+    "JOIN key AFTER 99999999999999999999",
+  )
+  expect parse_greeting(line) fails :bad_syntax
+}

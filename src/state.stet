@@ -269,6 +269,7 @@ pub fn State.offers(self, key: Digest) -> Offers {
   @vaults.read(@introduction_of(key), found => found.offers) else panic("every seat has a vault")
 }
 
+// Returns a copy to edit and put back, since the proofs of the rules can't follow `get_to_edit`.
 fn State.vault(self, introduction: Name) -> Vault {
   @vaults.get(introduction) else panic("every seat has a vault")
 }
@@ -283,7 +284,14 @@ pub fn State.say(edit self, key: Digest, message: Content) {
   @record(introduction, [:said(side, message)])
 }
 
-pub fn State.event_count(self, key: Digest) -> Int { @events.count_under(@introduction_of(key)) }
+pub fn State.event_count(self, key: Digest) -> Int {
+  claim succeeds == any id: SeatId { @is_seat_of(key, id) }
+  claim every id: SeatId {
+    if succeeds and @is_seat_of(key, id) { result == @transcript_size(id.0) }
+  }
+
+  @events.count_under(@introduction_of(key))
+}
 
 pub fn State.events_after(self, key: Digest, seen: Int, limit: Size) -> List<Event> {
   // **A key reads its own transcript,** in order, with nothing left out.
