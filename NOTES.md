@@ -22,7 +22,7 @@
 - A caller who has used up their offers and messages can still withdraw, ask why and read.
 - An introduction lasts until the office closes it, which it may do even if a caller hasn't read everything. Its name can then be used again.
 - What's withdrawn or closed can stay in the data folder's files for up to a day.
-- Spaces around a value or a message are dropped. One with a control character, a tab or a mark that changes the direction of text is refused.
+- Spaces and tabs around a value or a message are dropped. One that still has a control character, a tab or a mark that changes the direction of text is refused.
 - `ERR unknown`, `ERR denied` and `ERR down` close the connection, as does any refusal before signing in. A line over 8,192 bytes gets `BYE too_long`.
 - A caller who has joined may stay silent indefinitely. Any other connection is closed after five quiet minutes, and a line has 30 seconds to arrive once it has begun.
 - While the server's memory or disk is full, a request that adds data gets `ERR down`.

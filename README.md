@@ -75,14 +75,35 @@ The callers have to trust the office to invite the right people, and whoever run
 
 ## What's proved
 
-These are about the code that holds the facts and decides what to reveal (src/offers.stet, src/vault.stet and src/stalemate.stet).
+The numbers are those of the rules in NOTES.md. `stet prove --list-claims` lists the claims.
 
-- A deposit lets a value out only if its owner's conditions are met by that exchange or an earlier one, and it's the value that they deposited. No other module can read the stored values, so the code that explains a stalemate has none.
-- Everything that any fair exchange could reveal is revealed, circles included.
-- The same offers reveal the same facts, whatever order they were made in.
-- A revealed fact stays revealed, and can't be withdrawn or replaced.
-- The list of blocking demands has every unmet condition and no others, each rightly marked as missing or waiting. If anything is still hidden, at least one is missing.
+**Exchanges (1, 2 and 5).** See src/offers.stet, src/vault.stet and src/state_spec.stet.
+- A transcript reveals a fact only if it also gives its owner what they asked for, and the value is the one that was deposited. It reveals everything that any fair exchange could, circles included. This is proved of every change to the saved data, so one that's added later has to keep it too.
+- An offer adds to the transcript the offer itself, then each fact that it newly reveals, once, and nothing else.
+- A revealed fact can't be withdrawn or replaced, and a transcript only grows until it's closed.
 
-That a transcript only grows until it's closed is checked on every change.
+**Order (3).** See src/vault_order.stet.
+- The same deposits let the same values out of a vault in any order. If none is refused in one order, none is in another. The allowance of 2,000 posts is outside this proof.
 
-The rest is only tested: parsing requests and wording replies, that a key reaches only its own seat, that both callers get each event and hear no unpaid value, the limits, TLS, and that an exchange is saved whole or not at all through races, crashes and disk failures.
+**Hidden values (4).** See src/privacy.stet and src/stalemate.stet.
+- Changing the hidden values changes nothing that's read for a caller, and no request's acceptance or refusal, the office's included. That holds until a changed value has been paid for. It covers the reads and changes that src/privacy.stet lists, which today is all of them. It doesn't cover timing, or a full memory or disk, though a longer value takes more of each.
+- Only the vault's own module can read the stored values, and the reply to `WHY` is made from names and conditions alone. That reply has a line for every unmet condition and no others, each rightly marked, with the missing ones first. If anything is still hidden, at least one is missing.
+
+**Seats (6).** See src/state.stet, src/talk.stet, src/caller.stet and src/office.stet.
+- A key fetches only its own introduction's events and offers. It changes only its own seat, its own side's facts and its own transcript, and never adds a message, an offer or a withdrawal in the other side's name. A key with no seat changes nothing.
+- No change adds a seat to an open introduction, or gives a joined caller's seat to someone else. Closing removes all of one introduction, and nothing of another.
+- A caller's connection uses only the key that it joined with, and an invitation changes no seat but its own. A connection can open or close an introduction only after the office's token was accepted, and the office's commands never look up a caller's key.
+
+**Where the proofs stop.** They're about calls that return, and not ones that panic. They take the store's word for its tables and transactions, and the library's for checking a token. They start from an empty data folder, and nothing checks the rows that are in one already.
+
+Two of these rules are also checked on every change as the server runs: that a transcript only grows, and that nobody is added or takes a caller's place.
+
+## What's only tested
+
+- Parsing requests, the wording of events and refusals, and that each event is sent once and in order to both callers. Generated requests are compared with a plain model, across two introductions.
+- That callers and the office are sent the same bytes when only hidden values differ, and that a reordering of offers gets the same answer to `WHY`.
+- That a valid request is accepted, the limits and TLS.
+- That an exchange or a withdrawal is saved whole or not at all, through races, crashes and disk failures.
+- That keys and invitations aren't logged or saved as text, and that a withdrawn or closed value leaves the files within a day.
+
+Nothing checks that a caller keeps their own name out of the chat, or out of a fact's name.
