@@ -5,6 +5,7 @@ The test runner starts this in an empty folder, and sets PROGRAM and PORT.
 """
 import contextlib
 import os
+import resource
 import secrets
 import socket
 import ssl
@@ -15,10 +16,16 @@ PORT = int(os.environ["PORT"])
 TOKEN = secrets.token_hex(16)
 
 
-def start_server(*flags):
+def start_server(*flags, max_files=None):
+    def limit_files():
+        if max_files:
+            resource.setrlimit(resource.RLIMIT_NOFILE, (max_files, max_files))
+
     command = [os.environ["PROGRAM"], "--listen", f"127.0.0.1:{PORT}", *flags]
     environment = {**os.environ, "OFFICE_TOKEN": TOKEN}
-    server = subprocess.Popen(command, env=environment, stdout=subprocess.PIPE, text=True)
+    server = subprocess.Popen(
+        command, env=environment, stdout=subprocess.PIPE, text=True, preexec_fn=limit_files
+    )
     assert server.stdout.readline().startswith("listening on")
     return server
 
@@ -138,6 +145,23 @@ def check_load_and_restart():
         server.kill()
 
 
+def check_greedy_caller():
+    """One caller joins as often as they can, on a server that has room for a few hundred."""
+    server = start_server(max_files=512)
+    try:
+        greedy, _ = introduce("greedy")
+        bystander, _ = introduce("bystander")
+        held = [Client()]
+        while held[-1].ask(f"JOIN {greedy.key}").startswith("OK "):
+            held.append(Client())
+
+        Client().join(bystander.key)
+        assert sign_in_office().ask("CLOSE greedy") == "OK"
+    finally:
+        server.kill()
+        server.wait()
+
+
 def check_tls():
     make_certificate = (
         "openssl req -x509 -newkey rsa:2048 -nodes -keyout key.pem -out cert.pem"
@@ -164,4 +188,5 @@ def check_tls():
 
 
 check_load_and_restart()
+check_greedy_caller()
 check_tls()
