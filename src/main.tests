@@ -159,6 +159,53 @@ test "no token, invitation or key is ever written to disk or logged" {
   })
 }
 
+// Some of a caller's connections join, or one ends in one of the ways that it can.
+type Traffic = join(Side, Burst) | hang_up(Side) | send_nonsense(Side) | send_too_much(Side)
+type Burst = Int where 1 <= it <= 20
+type Rush = List<Traffic> where it.size <= 8
+
+test "a caller can always have 16 connections, and never more, whatever the other does" (
+  rush: Rush,
+) {
+  with_callers((ann_key, acme_key) => {
+    var held = Map<Side, List<Text>>()
+    held[:inventor] = ["ann"]
+    held[:company] = ["acme"]
+    for at, traffic in rush {
+      match traffic {
+        :join(side, burst) => {
+          key = if side is :inventor { ann_key } else { acme_key }
+          names = List.filled_by(burst, n => "connection {at}-{n}")
+          replies = tasks.map(names, name => send(name, "JOIN {key} AFTER 2"))
+          room = 16 - held[side].size
+          expect replies.count(reply => reply == "OK {side.name}") == min(burst, room)
+          for n, reply in replies {
+            if reply == "OK {side.name}" {
+              held[side].push(names[n])
+            } else {
+              expect reply == "ERR too_many_joins"
+            }
+          }
+        }
+        :hang_up(side) => if held[side].pop() is some(name) {
+          close(name)
+          wait(1s)
+        }
+        :send_nonsense(side) => if held[side].pop() is some(name) {
+          expect is_last_reply(name, "nonsense", "ERR unknown")
+        }
+        :send_too_much(side) => if held[side].pop() is some(name) {
+          expect is_last_reply(name, "x".repeat(8_193), "BYE too_long")
+        }
+      }
+    }
+
+    for _, names in held {
+      for name in names { expect send(name, "WHY") == "OK 0" }
+    }
+  })
+}
+
 // ## Chat
 
 test "a message reaches both callers, and nobody in another introduction" {
