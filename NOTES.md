@@ -18,7 +18,7 @@
 - An exchange happens as soon as it can, even if the other caller is away. They get it when they join.
 - A hidden value isn't shown to its owner either.
 - Until a key is first used, its invitation can be accepted again, and the earlier key then stops working. A key that's lost after that can't be replaced.
-- A caller may join on several connections at once, and each gets every event.
+- A caller may join on up to 16 connections at once, and each gets every event. One more gets `ERR too_many_joins`. A connection that has silently died counts until TCP's keepalive notices.
 - A caller who has used up their offers and messages can still withdraw, ask why and read.
 - An introduction lasts until the office closes it, which it may do even if a caller hasn't read everything. Its name can then be used again.
 - What's withdrawn or closed can stay in the data folder's files for up to a day.

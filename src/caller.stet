@@ -1,5 +1,7 @@
 // Serves one of the two callers in an introduction.
+import codec
 import server/listener
+import server/slots
 import ./protocol
 import ./refusal { Refusal }
 import ./secret { Digest }
@@ -7,6 +9,10 @@ import ./stalemate
 import ./state { database, State }
 
 const events_per_batch = 8
+
+// A connection has one request under way at a time, so this also bounds the processor time and the
+// memory that one caller can take from the others.
+const connections_per_key = slots.Limit { name: "connections", max_per_key: 16 }
 
 // Trades an invitation for a key.
 pub fn accept(invitation: Str) -> Text {
@@ -21,7 +27,14 @@ pub fn serve(edit connection: listener.Connection, key: Digest, already_seen: Si
   claim State.open never called and State.close never called and State.accept never called
 
   if already_seen > database.state().event_count(key) { fail Refusal.missing }
+  slots.try_run(
+    connections_per_key,
+    codec.hex(key),
+    () => take_seat(edit connection, key, already_seen),
+  ) else fail Refusal.too_many_joins
+}
 
+fn take_seat(edit connection: listener.Connection, key: Digest, already_seen: Size) {
   // Coming back saves nothing, so it works even when the disk is full.
   if not database.state().has_joined(key) { state.change(draft => draft.join(key)) }
   connection.send("OK {database.state().side_of(key).name}\n")
