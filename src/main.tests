@@ -285,6 +285,15 @@ test "both callers get a circular exchange at once, and nothing that's still unp
   })
 }
 
+test "a condition that tries to test a value is refused, and isn't taken for a weaker one" {
+  with_callers((_, _) => {
+    _ = send("acme", "OFFER budget FREE = 5")
+    _ = receive("ann")
+    expect send("ann", "OFFER results FOR budget=100000 name = 91% yield") == "ERR bad_syntax"
+    expect receive("acme") == ""
+  })
+}
+
 test "an offer that's cut off, too slow or too long isn't made" {
   with_callers((_, _) => {
     _ = write_bytes("ann", "OFFER budget FREE = 25", 1s)
