@@ -22,6 +22,30 @@ test "a slip in an offer never gives the fact away" {
   expect false
 }
 
+// Names and punctuation, from which a caller might make a condition, well formed or not.
+table Piece | spelling: Str {
+  name      | "budget"
+  number    | "100"
+  bar       | "|"
+  equals    | "="
+  greater   | ">"
+  comma     | ","
+}
+
+type Word = List<Piece> where 1 <= it.size <= 3
+type Wishes = List<Word> where 1 <= it.size <= 3
+
+test "an offer is refused, or keeps every condition that was written before its ` = `" (
+  wishes: Wishes,
+  value: Word,
+) {
+  words = wishes.map(word => word.map(piece => piece.spelling).join(""))
+  conditions = words[..words.find("=") else words.size].join(" ")
+  line = "OFFER a FOR {words.join(" ")} = {value.map(piece => piece.spelling).join("")}"
+  request = parse_caller_request(line) catch _ { return }
+  expect request is :offer(_, terms, _) and offers.terms_text(terms) == "FOR {conditions}"
+}
+
 test "the largest offer fits in a line, and no larger one is accepted" {
   name = "n".repeat(32)
   condition = List.filled(4, name).join("|")
