@@ -1,7 +1,7 @@
 # Notes
 
 ## Open questions
-- **Should a condition be able to test a value,** as in "a budget of at least 100,000"? Here it can't. It only asks for a fact by name. Whether such a test passed would tell a caller something about a value that's still hidden, and a few tries would narrow it down.
+- **Should a condition be able to test a value,** as in "a budget of at least 100,000"? Here it can't. It only asks for a fact by name. Whether such a test passed would tell a caller something about a value that's still hidden, and a few tries would narrow it down. `FOR budget=100000 = …` is refused, but `FOR budget = 100000 = …` asks for any budget, since a value may have `=` in it. Refusing that too would rule out values such as `E = mc2`.
 - **Are a fact's name and conditions secret?** Here they aren't, since nobody could meet a demand that they can't see. Only the value is hidden.
 - **Who vouches for a value?** Nobody. A caller can get a real budget in return for made-up test results. The relay shows who gave what, and the rest is up to the office.
 

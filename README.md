@@ -66,6 +66,7 @@ It's lines of UTF-8 over TCP. Each request gets `OK …` once it's on disk, or `
 | | `WHY` | Returns `OK n`, and a line for each of the n unmet conditions |
 
 - **Only values are hidden.** Both callers see every fact's name and conditions, so put nothing secret in a name.
+- The first `=` ends an offer's conditions, which can't test a value. It needs a space on each side if the line has another `=`.
 - `WHY` lists the `MISSING` conditions first, for which nothing has been offered. Meeting or dropping those ends the stalemate. A `WAITING` one asks for a fact that has been offered, but is blocked too.
 - `EVENT n …` lines arrive between replies, and are `JOINED`, `SAID`, `OFFERED`, `WITHDREW` or `REVEALED`. `BYE word` means that the server is ending the connection.
 - After `ERR down` or no reply, a request may or may not have been saved. Join again, and the transcript shows which.

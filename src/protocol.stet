@@ -49,6 +49,11 @@ pub fn parse_caller_request(line: [u8]) -> CallerRequest fails Refusal {
 fn parse_offer(arguments: Str) -> CallerRequest fails Refusal {
   (head, rest) = arguments.cut('=')
   value = rest else fail Refusal.bad_syntax
+
+  // In `FOR budget=100 name = x`, the first `=` isn't meant to end the conditions.
+  is_spaced = head.ends_with(" ") and value.starts_with(" ")
+  if value.has('=') and not is_spaced { fail Refusal.bad_syntax }
+
   words = head.words().list()
   terms = match words {
     [_, "FREE"] => Terms([])
