@@ -95,6 +95,14 @@ test "only the office can open an introduction" {
   })
 }
 
+test "the office can sign in when its token is a phrase" {
+  phrase = "correct horse  battery staple"
+  scenarios.run(main, settings: ["--listen", "127.0.0.1:8090", "OFFICE_TOKEN={phrase}"], () => {
+    expect send("office", "OFFICE {phrase}") == "OK"
+    expect is_last_reply("guesser", "OFFICE correct", "ERR denied")
+  })
+}
+
 test "of two clerks who open the same name at once, one succeeds" {
   with_server(() => {
     for clerk in ["a", "b"] { sign_in_office(clerk) }
