@@ -80,6 +80,14 @@ test "a value or a message loses its outer spaces, and can't hold what would mis
   expect parse_caller_request("{each("SAY", "OFFER a FREE =")} a{mark}b") fails :bad_text
 }
 
+// The server doesn't start with a token that's empty, or has spaces around it.
+test "the office's token is read just as it was sent" (first: Text, rest: List<Text>) {
+  phrase = ([first] + rest).join(" ")
+  token = phrase.trim()
+  if token.is_empty() { return }
+  expect parse_greeting("OFFICE {token}") == :office(token)
+}
+
 test "a malformed sign-in is refused" {
   line = each(
     "OFFICE",
