@@ -14,8 +14,9 @@ pub type OfficeRequest = open(Name) | close(Name)
 pub type CallerRequest = say(Content) | offer(Name, Terms, Content) | withdraw(Name) | why
 
 pub fn parse_greeting(line: [u8]) -> Greeting fails Refusal {
-  match text_of(line).words().list() {
-    ["OFFICE", token] => :office(token)
+  text = text_of(line)
+  match text.words().list() {
+    ["OFFICE", _, ..] => :office(text.trim().trim_prefix("OFFICE").trim())  // It may have spaces.
     ["ACCEPT", invitation] => :accept(invitation)
     ["JOIN", key] => :join(key, 0)
     ["JOIN", key, "AFTER", seen] => :join(key, parse_count(seen) else fail Refusal.bad_syntax)
