@@ -4,6 +4,7 @@
 - **Should a condition be able to test a value,** as in "a budget of at least 100,000"? Here it can't. It only asks for a fact by name. Whether such a test passed would tell a caller something about a value that's still hidden, and a few tries would narrow it down. `FOR budget=100000 = …` is refused, but `FOR budget = 100000 = …` asks for any budget, since a value may have `=` in it. Refusing that too would rule out values such as `E = mc2`.
 - **Are a fact's name and conditions secret?** Here they aren't, since nobody could meet a demand that they can't see. Only the value is hidden.
 - **Who vouches for a value?** Nobody. A caller can get a real budget in return for made-up test results. The relay shows who gave what, and the rest is up to the office.
+- **Should each fact be saved by itself?** Here an offer or a withdrawal rewrites all of an introduction's facts, up to 530 KB. So its time shows roughly how long the hidden values are in total, by about 1 ms for each 75 KB on one test machine. And on a full store, the other caller's large facts can make a withdrawal fail. A row for each fact would cure both, but the saved data would have to be converted, with no way back but a backup, and the proofs about it reworked.
 
 ## Rules that must always hold
 1. My fact is revealed only if I get what I asked for it, in the same exchange or an earlier one.
@@ -25,4 +26,4 @@
 - Spaces and tabs around a value or a message are dropped. One that still has a control character, a tab or a mark that changes the direction of text is refused.
 - `ERR unknown`, `ERR denied` and `ERR down` close the connection, as does any refusal before signing in. A line over 8,192 bytes gets `BYE too_long`.
 - A caller who has joined may stay silent indefinitely. Any other connection is closed after five quiet minutes, and a line has 30 seconds to arrive once it has begun.
-- While the server's memory or disk is full, a request that adds data gets `ERR down`.
+- While the server's memory or disk is full, a request that adds data gets `ERR down`. Closing and withdrawing use a small reserve. In a large introduction, one withdrawal can use it up, and the next gets `ERR down`. With a memory limit as low as 64 MB, a withdrawal or a `WHY` there may lose its connection instead.

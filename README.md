@@ -87,7 +87,7 @@ The numbers are those of the rules in NOTES.md. `stet prove --list-claims` lists
 - The same deposits let the same values out of a vault in any order. If none is refused in one order, none is in another. The allowance of 2,000 posts is outside this proof.
 
 **Hidden values (4).** See src/privacy.stet and src/stalemate.stet.
-- Changing the hidden values changes nothing that's read for a caller, and no request's acceptance or refusal, the office's included. That holds until a changed value has been paid for. It covers the reads and changes that src/privacy.stet lists, which today is all of them. It doesn't cover timing, or a full memory or disk, though a longer value takes more of each.
+- Changing the hidden values changes nothing that's read for a caller, and no request's acceptance or refusal, the office's included. That holds until a changed value has been paid for. It covers the reads and changes that src/privacy.stet lists, which today is all of them. It doesn't cover timing, or a full memory or disk, from which a caller can tell roughly how long the hidden values are in total.
 - Only the vault's own module can read the stored values, and the reply to `WHY` is made from names and conditions alone. That reply has a line for every unmet condition and no others, each rightly marked, with the missing ones first. If anything is still hidden, at least one is missing.
 
 **Seats (6).** See src/state.stet, src/talk.stet, src/caller.stet and src/office.stet.
@@ -105,6 +105,7 @@ Two of these rules are also checked on every change as the server runs: that a t
 - That callers and the office are sent the same bytes when only hidden values differ, and that a reordering of offers gets the same answer to `WHY`.
 - That a valid request is accepted, the limits and TLS.
 - That an exchange or a withdrawal is saved whole or not at all, through races, crashes and disk failures.
+- That withdrawing and closing work on a full disk, as far as NOTES.md says.
 - That keys and invitations aren't logged or saved as text, and that a withdrawn or closed value leaves the files within a day.
 
 Nothing checks that a caller keeps their own name out of the chat, or out of a fact's name.

@@ -431,7 +431,7 @@ test "on a full disk an offer reveals nothing, and a caller can still join and r
     expect revealed("acme-later", acme_key) == []
     expect send("ann", "WHY") == "OK 1\nMISSING inventor name NEEDS name"
 
-    // This fake disk refuses every write, so the store's reserve for removals can't be tried here.
+    // This fake disk refuses every write, so state.tests tries the store's reserve for removals.
     set_disk_fault(:ok)
     wait(1m)
     expect send("ann", "WITHDRAW name") == "OK\nEVENT 4 WITHDREW inventor name"

@@ -75,7 +75,7 @@ pub State is saved_state.Stored {
 pub const database = saved_state.Database<State>.new()
 
 // Runs `apply` on a draft of the State, and returns once its edits are on disk. If it's refused,
-// they're discarded. A change that `removes` data is let through when the store is full.
+// they're discarded. A change that `removes` data may use the full store's reserve, while it lasts.
 pub fn change(removes: Bool = false, apply: pure fn(edit State) fails Refusal uses nothing)
     fails Refusal {
   database.change(rules.no_caller(), (state, tx) => {

@@ -1,14 +1,19 @@
+import system { FakeDisk }
 import ./samples { wants }
 
 const ann = secret.digest("ann's key")
 const acme = secret.digest("acme's key")
 
-fn introduced() -> State {
-  var state = State {}
+fn introduce(edit state: State) {
   state.open("case-1", secret.digest("for ann"), secret.digest("for acme"))
   state.accept(secret.digest("for ann"), ann)
   state.accept(secret.digest("for acme"), acme)
   for key in [ann, acme] { state.join(key) }
+}
+
+fn introduced() -> State {
+  var state = State {}
+  introduce(edit state)
   state
 }
 
@@ -33,6 +38,54 @@ test "closing leaves no rows behind" {
   state.offer(ann, "name", wants("name"), "Ann Lee")
   state.close("case-1")
   expect state.seats.size() + state.vaults.size() + state.events.size() == 0
+}
+
+// ## A full disk
+// A scene's full disk refuses every write. This one lets the store use the room that it set aside.
+
+with Fs, Disk, FileInfo, FileControl = FakeDisk.new()
+
+fn chat_until_full() {
+  Disk.free_bytes = 0
+  loop {
+    change(state => state.say(acme, Content("m".repeat(2_000)))) catch refusal {
+      expect refusal == :down
+      return
+    }
+  }
+}
+
+test "on a full disk, a caller can still withdraw and the office can still close" {
+  with saved_state.Store = database.open_in("data", saved_state.Options {}) {
+    change(state => introduce(edit state))
+    change(state => state.offer(ann, "name", wants("name"), "Ann Lee"))
+    chat_until_full()
+
+    change(removes: true, state => state.withdraw(ann, "name"))
+    expect database.state().offers(ann).is_empty()
+    change(removes: true, state => state.close("case-1"))
+    expect database.state().offers(ann) fails :denied
+  }
+}
+
+test "withdrawals from a large vault can use up that room, and closing still works" {
+  with saved_state.Store = database.open_in("data", saved_state.Options {}) {
+    change(state => introduce(edit state))
+    names = List.filled_by(64, n => Name("fact-{n}"))
+    for name in names {
+      change(state => state.offer(acme, name, wants("more"), Content("v".repeat(2_000))))
+    }
+
+    chat_until_full()
+    var withdrawn = 0
+    for name in names {
+      change(removes: true, state => state.withdraw(acme, name)) catch :down { continue }
+      withdrawn += 1
+    }
+
+    expect 0 < withdrawn < 64 and database.state().offers(acme).size == 64 - withdrawn
+    change(removes: true, state => state.close("case-1"))
+  }
 }
 
 // ## The rules
