@@ -421,6 +421,19 @@ test "whatever fails, a withdrawal that was confirmed keeps the fact from being 
   })
 }
 
+test "an offer that a slow disk is still saving reaches a caller who has joined again" {
+  with_callers((ann_key, _) => {
+    set_disk_fault(:slow(100s))
+    expect send("ann", "OFFER name FOR name = Ann Lee") == ""
+    close("ann")
+    expect send("ann-later", "JOIN {ann_key} AFTER 2") == "OK inventor"
+
+    set_disk_fault(:ok)
+    wait(2m)
+    expect receive("ann-later") == "EVENT 3 OFFERED inventor name FOR name"
+  })
+}
+
 test "on a full disk an offer reveals nothing, and a caller can still join and read" {
   with_callers((_, acme_key) => {
     _ = send("ann", "OFFER name FOR name = Ann Lee")
