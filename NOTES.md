@@ -4,6 +4,7 @@
 - **Should a condition be able to test a value,** as in "a budget of at least 100,000"? Here it can't. It only asks for a fact by name. Whether such a test passed would tell a caller something about a value that's still hidden, and a few tries would narrow it down. `FOR budget=100000 = …` is refused, but `FOR budget = 100000 = …` asks for any budget, since a value may have `=` in it. Refusing that too would rule out values such as `E = mc2`.
 - **Are a fact's name and conditions secret?** Here they aren't, since nobody could meet a demand that they can't see. Only the value is hidden.
 - **Who vouches for a value?** Nobody. A caller can get a real budget in return for made-up test results. The relay shows who gave what, and the rest is up to the office.
+- **Should the office be able to close before both callers have read an exchange?** Here it can, and it isn't told. An inventor who's away then loses the budget that their results paid for, while the company keeps the results. The relay could instead refuse such a `CLOSE`, but it would have to record what each caller has read, and the office would need a way to overrule it.
 - **Should each fact be saved by itself?** Here an offer or a withdrawal rewrites all of an introduction's facts, up to 530 KB. So its time shows roughly how long the hidden values are in total, by about 1 ms for each 75 KB on one test machine. And on a full store, the other caller's large facts can make a withdrawal fail. A row for each fact would cure both, but the saved data would have to be converted, with no way back but a backup, and the proofs about it reworked.
 
 ## Rules that must always hold

@@ -72,7 +72,7 @@ It's lines of UTF-8 over TCP. Each request gets `OK …` once it's on disk, or `
 - After `ERR down` or no reply, a request may or may not have been saved. Join again, and look for it in the transcript. If the server is still saving it, its event comes later.
 - A name is up to 32 of `a-z`, `0-9`, `_` and `-`, and a value or a message is up to 2,000 bytes. A fact may have 16 conditions, each with 4 alternatives. Each caller may have 64 facts and 16 connections, and make 2,000 offers and messages in all.
 
-The callers have to trust the office to invite the right people, and whoever runs the server, since values are saved unencrypted. The relay can't tell whether a value is true.
+The callers have to trust the office to invite the right people, not to use an invitation itself, and not to close before both have read an exchange. They also trust whoever runs the server, since values are saved unencrypted. The relay can't tell whether a value is true.
 
 ## What's proved
 
@@ -95,7 +95,7 @@ The numbers are those of the rules in NOTES.md. `stet prove --list-claims` lists
 - No change adds a seat to an open introduction, or gives a joined caller's seat to someone else. Closing removes all of one introduction, and nothing of another.
 - A caller's connection uses only the key that it joined with, and an invitation changes no seat but its own. A connection can open or close an introduction only after the office's token was accepted, and the office's commands never look up a caller's key.
 
-**Where the proofs stop.** They're about calls that return, and not ones that panic. They take the store's word for its tables and transactions, and the library's for checking a token. They start from an empty data folder, and nothing checks the rows that are in one already.
+**Where the proofs stop.** They begin with a request that has been parsed, and an exchange ends for them when it's in the transcript, whether or not a caller reads it. They're about calls that return, and not ones that panic. They take the store's word for its tables and transactions, and the library's for checking a token. They start from an empty data folder, and nothing checks the rows that are in one already.
 
 Two of these rules are also checked on every change as the server runs: that a transcript only grows, and that nobody is added or takes a caller's place.
 
