@@ -421,16 +421,19 @@ test "whatever fails, a withdrawal that was confirmed keeps the fact from being 
   })
 }
 
-test "an offer that a slow disk is still saving reaches a caller who has joined again" {
-  with_callers((ann_key, _) => {
-    set_disk_fault(:slow(100s))
-    expect send("ann", "OFFER name FOR name = Ann Lee") == ""
-    close("ann")
-    expect send("ann-later", "JOIN {ann_key} AFTER 2") == "OK inventor"
+// Sends a line to a server whose disk is slow, and hangs up before there's a reply.
+fn send_and_give_up(connection: Str, line: Str) {
+  set_disk_fault(:slow(5s))
+  expect write_bytes(connection, "{line}\n", 1s).bytes().is_empty()
+  close(connection)
+  set_disk_fault(:ok)
+}
 
-    set_disk_fault(:ok)
-    wait(2m)
-    expect receive("ann-later") == "EVENT 3 OFFERED inventor name FOR name"
+test "a caller who joins again sees the offer that a slow disk was still saving" {
+  with_callers((ann_key, _) => {
+    send_and_give_up("ann", "OFFER name FOR name = Ann Lee")
+    expect send("ann-later", "JOIN {ann_key} AFTER 2")
+      == "OK inventor\nEVENT 3 OFFERED inventor name FOR name"
   })
 }
 
