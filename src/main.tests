@@ -437,6 +437,22 @@ test "a caller who joins again sees the offer that a slow disk was still saving"
   })
 }
 
+test "whatever got no reply, the transcript that either caller then joins to is final" {
+  with_callers((ann_key, acme_key) => {
+    _ = send("acme", "OFFER name FOR name = Acme")
+    _ = send("ann", "OFFER results FOR budget = 91% yield")
+    send_and_give_up(
+      "ann",
+      each("SAY hello", "WITHDRAW results", "OFFER demo FOR budget = x", "OFFER name FREE = Ann"),
+    )
+
+    join = "JOIN {each(ann_key, acme_key)}"
+    at_once = send("at once", join)
+    wait(1m)
+    expect at_once.contains("EVENT 5 ") and send("later", join) == at_once
+  })
+}
+
 test "on a full disk an offer reveals nothing, and a caller can still join and read" {
   with_callers((_, acme_key) => {
     _ = send("ann", "OFFER name FOR name = Ann Lee")
