@@ -69,7 +69,7 @@ It's lines of UTF-8 over TCP. Each request gets `OK …` once it's on disk, or `
 - The first `=` ends an offer's conditions, which can't test a value. It needs a space on each side if the line has another `=`.
 - `WHY` lists the `MISSING` conditions first, for which nothing has been offered. Meeting or dropping those ends the stalemate. A `WAITING` one asks for a fact that has been offered, but is blocked too.
 - `EVENT n …` lines arrive between replies, and are `JOINED`, `SAID`, `OFFERED`, `WITHDREW` or `REVEALED`. `BYE word` means that the server is ending the connection.
-- After `ERR down` or no reply, a request may or may not have been saved. Join again, and look for it in the transcript. If the server is still saving it, its event comes later.
+- After `ERR down` or no reply, a request may or may not have been saved. Join again, and the transcript shows which. That's for a request that the server had begun: one that was still on its way, or waiting behind another, may yet be run.
 - A name is up to 32 of `a-z`, `0-9`, `_` and `-`, and a value or a message is up to 2,000 bytes. A fact may have 16 conditions, each with 4 alternatives. Each caller may have 64 facts and 16 connections, and make 2,000 offers and messages in all.
 
 The callers have to trust the office to invite the right people, not to use an invitation itself, and not to close before both have read an exchange. They also trust whoever runs the server, since values are saved unencrypted. The relay can't tell whether a value is true.

@@ -35,8 +35,9 @@ pub fn serve(edit connection: listener.Connection, key: Digest, already_seen: Si
 }
 
 fn take_seat(edit connection: listener.Connection, key: Digest, already_seen: Size) {
-  // Coming back saves nothing, so it works even when the disk is full.
-  if not database.state().has_joined(key) { state.change(draft => draft.join(key)) }
+  // Coming back saves nothing, so it works even when the disk is full. It's a change all the same,
+  // so that it waits for the earlier ones, and the transcript shows whether they were saved.
+  state.change(draft => draft.join(key))
   connection.send("OK {database.state().side_of(key).name}\n")
 
   connection.idle_timeout = forever  // The other caller may take days.

@@ -470,6 +470,18 @@ test "on a full disk an offer reveals nothing, and a caller can still join and r
   })
 }
 
+test "while the disk is failing, a caller isn't shown a transcript that may be wrong" {
+  with_callers((ann_key, _) => {
+    set_disk_fault(:error)
+    expect is_last_reply("ann", "OFFER name FOR name = Ann Lee", "ERR down")
+    expect is_last_reply("ann-too-soon", "JOIN {ann_key}", "ERR down")
+
+    set_disk_fault(:ok)
+    wait(1m)
+    expect send("ann-later", "JOIN {ann_key} AFTER 2") == "OK inventor"
+  })
+}
+
 // ## Stalemates
 
 test "both callers are told what's in the way, and can loosen their terms" {

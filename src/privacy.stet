@@ -41,21 +41,13 @@ fn refusal_of(request: fn() fails Refusal) -> Refusal? {
 }
 
 // All that the server reads for a caller.
-data View {
-  side: Side,
-  has_joined: Bool,
-  event_count: Int,
-  has_news: Bool,
-  events: List<Event>,
-  offers: Offers,
-}
+data View { side: Side, event_count: Int, has_news: Bool, events: List<Event>, offers: Offers }
 
 type Reading = seen(View) | refused(Refusal)
 
 fn State.view(self, key: Digest, seen: Int, limit: Size) -> Reading {
   view = View {
     side: @side_of(key),
-    has_joined: @has_joined(key),
     event_count: @event_count(key),
     has_news: @has_news(key, seen),
     events: @events_after(key, seen, limit),

@@ -179,8 +179,6 @@ pub fn State.accept(edit self, invitation: Digest, key: Digest) {
 
 pub fn State.side_of(self, key: Digest) -> Side { @seat(key).1.side }
 
-pub fn State.has_joined(self, key: Digest) -> Bool { @seat(key).1.invitation is none }
-
 pub fn State.join(edit self, key: Digest) {
   claim @has_acted_only_as(old self, key)
   claim if succeeds and (old self).is_valid() { @is_valid() }

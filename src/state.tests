@@ -68,7 +68,7 @@ test "on a full disk, a caller can still withdraw and the office can still close
   }
 }
 
-test "withdrawals from a large vault can use up that room, and closing still works" {
+test "withdrawals from a large vault can use up that room, and joining and closing still work" {
   with saved_state.Store = database.open_in("data", saved_state.Options {}) {
     change(state => introduce(edit state))
     names = List.filled_by(64, n => Name("fact-{n}"))
@@ -84,6 +84,7 @@ test "withdrawals from a large vault can use up that room, and closing still wor
     }
 
     expect 0 < withdrawn < 64 and database.state().offers(acme).size == 64 - withdrawn
+    change(state => state.join(ann))
     change(removes: true, state => state.close("case-1"))
   }
 }
