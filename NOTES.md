@@ -21,7 +21,8 @@
 - A hidden value isn't shown to its owner either.
 - Until a key is first used, its invitation can be accepted again, and the earlier key then stops working. A key that's lost after that can't be replaced.
 - A caller may join on up to 16 connections at once, and each gets every event. One more gets `ERR too_many_joins`. A connection that has silently died counts until TCP's keepalive notices.
-- A caller who has used up their offers and messages can still withdraw, ask why and read.
+- A caller who has used up their offers and messages can still withdraw, confirm, ask why and read.
+- A caller's highest `GOT` counts, from any of their connections. It adds no event, and a number beyond the last event gets `ERR missing`. Nothing else confirms, not even `JOIN key AFTER n`. Data from before there was a `GOT` has nothing confirmed.
 - An introduction lasts until the office closes it, which it may do even if a caller hasn't read everything. Its name can then be used again.
 - What's withdrawn or closed can stay in the data folder's files for up to a day.
 - Spaces and tabs around a value or a message are dropped. One that still has a control character, a tab or a mark that changes the direction of text is refused.

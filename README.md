@@ -63,6 +63,7 @@ It's lines of UTF-8 over TCP. Each request gets `OK …` once it's on disk, or `
 | | `OFFER name FREE = value` | Reveals a fact at once |
 | | `WITHDRAW name` | Takes back a hidden fact. To change one, withdraw it and offer it again |
 | | `SAY text` | Sends a chat message |
+| | `GOT n` | Confirms that you have the events up to number n |
 | | `WHY` | Returns `OK n`, and a line for each of the n unmet conditions |
 
 - **Only values are hidden.** Both callers see every fact's name and conditions, so put nothing secret in a name.

@@ -26,6 +26,9 @@ pub fn serve(edit connection: listener.Connection, key: Digest, already_seen: Si
   claim before State.seat(_, used) { used == key }
   claim State.open never called and State.close never called and State.accept never called
 
+  // **Only a GOT confirms,** and sending or skipping an event doesn't.
+  claim never uses State.confirm except [run]
+
   if already_seen > database.state().event_count(key) { fail Refusal.missing }
   slots.try_run(
     connections_per_key,
@@ -77,6 +80,8 @@ fn send_events(edit connection: listener.Connection, key: Digest, seen: Int) -> 
 }
 
 fn run(key: Digest, request: protocol.CallerRequest) -> Text fails Refusal {
+  claim before State.confirm(_, _, number) { request == :got(number) }
+
   // A reply is a bare OK, or else the whole explanation of the caller's own offers.
   claim before stalemate.explain(given) { last State.offers returned own and identical(own, given) }
   claim if succeeds {
@@ -91,6 +96,7 @@ fn run(key: Digest, request: protocol.CallerRequest) -> Text fails Refusal {
     :say(message) => state.change(draft => draft.say(key, message))
     :offer(name, terms, value) => state.change(draft => draft.offer(key, name, terms, value))
     :withdraw(name) => state.change(removes: true, draft => draft.withdraw(key, name))
+    :got(number) => state.change(draft => draft.confirm(key, number))
     :why => {
       lines = stalemate.explain(database.state().offers(key))
       return "OK {lines.size}\n{lines.join("")}"

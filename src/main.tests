@@ -742,7 +742,7 @@ test "each key reads and acts only in its own seat and introduction" (acts: Acts
 
 test "a connection can't use another role's commands, or switch to another seat" {
   with_callers((ann_key, acme_key) => {
-    callers = ["SAY hello", "OFFER a FREE = x", "WITHDRAW a", "WHY"]
+    callers = ["SAY hello", "OFFER a FREE = x", "WITHDRAW a", "WHY", "GOT 1"]
     offices = ["OPEN case-2", "CLOSE case-1"]
     greetings = ["JOIN {acme_key}", "ACCEPT {acme_key}", "OFFICE {office_token}"]
     for line in callers { expect is_last_reply("stranger {line}", line, "ERR unknown") }
@@ -760,6 +760,30 @@ test "a connection can't use another role's commands, or switch to another seat"
     }
 
     expect receive("acme") == ""
+  })
+}
+
+// ## Confirming
+
+// Event 5 reveals Acme's budget, and event 6 Ann's results. Both have been sent all six.
+fn exchange(inventor: Str, company: Str) {
+  _ = send(inventor, "OFFER results FOR budget = 91% yield")
+  expect send(company, "OFFER budget FOR results = $250,000")
+    .ends_with("EVENT 6 REVEALED inventor results = 91% yield")
+  expect receive(inventor).contains("EVENT 5 REVEALED company budget = $250,000")
+}
+
+test "a caller can confirm any event that has happened, and that adds no event" {
+  with_callers((_, _) => {
+    exchange("ann", "acme")
+    for number in [6, 2, 0] { expect send("ann", "GOT {number}") == "OK" }
+    expect send("acme", "GOT 5") == "OK"
+    for line in ["GOT 7", "GOT 99999999999999999999"] { expect send("acme", line) == "ERR missing" }
+    for line in ["GOT", "GOT x", "GOT -1", "GOT +1", "GOT 1 2"] {
+      expect send("acme", line) == "ERR bad_syntax"
+    }
+
+    expect receive("ann") == ""
   })
 }
 

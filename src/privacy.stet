@@ -76,6 +76,7 @@ pub type Change =
   | join(Digest)
   | say(Digest, Content)
   | withdraw(Digest, Name)
+  | confirm(Digest, Size)
 
 pub fn changes_agree(edit one: State, edit other: State, change: Change) -> ProofOnly<Bool>
     fails nothing {
@@ -91,6 +92,7 @@ pub fn changes_agree(edit one: State, edit other: State, change: Change) -> Proo
     :join(key) => agree_on(edit one, edit other, state => state.join(key))
     :say(key, message) => agree_on(edit one, edit other, state => state.say(key, message))
     :withdraw(key, name) => agree_on(edit one, edit other, state => state.withdraw(key, name))
+    :confirm(key, number) => agree_on(edit one, edit other, state => state.confirm(key, number))
   }
 }
 

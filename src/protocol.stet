@@ -11,7 +11,12 @@ pub type Greeting = office(token: Text) | accept(invitation: Text) | join(key: T
 
 pub type OfficeRequest = open(Name) | close(Name)
 
-pub type CallerRequest = say(Content) | offer(Name, Terms, Content) | withdraw(Name) | why
+pub type CallerRequest =
+  | say(Content)
+  | offer(Name, Terms, Content)
+  | withdraw(Name)
+  | why
+  | got(Size)
 
 pub fn parse_greeting(line: [u8]) -> Greeting fails Refusal {
   text = text_of(line)
@@ -42,6 +47,7 @@ pub fn parse_caller_request(line: [u8]) -> CallerRequest fails Refusal {
     "OFFER" => parse_offer(arguments)
     "WITHDRAW" => :withdraw(parse_name(arguments.trim()))
     "WHY" => if arguments.is_blank() { :why } else { fail Refusal.bad_syntax }
+    "GOT" => :got(arguments.trim().parse_size_clamped() else fail Refusal.bad_syntax)
     else => fail Refusal.unknown
   }
 }

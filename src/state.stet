@@ -18,7 +18,13 @@ const max_posts = 2_000
 
 // One caller's place in an introduction. They trade the invitation for a key, which the office
 // never sees. The invitation lasts until the key is first used, in case that reply is lost.
-data Seat { side: Side, invitation: Digest?, key: Digest? = none, posts: Size = 0 }
+data Seat {
+  side: Side,
+  invitation: Digest?,
+  key: Digest? = none,
+  posts: Size = 0,
+  confirmed: Size = 0,  // The caller has said that they have every event up to this number.
+}
 
 // An introduction's name, and the name of a side.
 type SeatId = (Name, Text)
@@ -91,6 +97,7 @@ pub fn change(removes: Bool = false, apply: pure fn(edit State) fails Refusal us
 
 pub fn State.open(edit self, name: Name, for_inventor: Digest, for_company: Digest) {
   claim if succeeds and (old self).is_valid() { @is_valid() }
+  claim @keeps_confirmations(old self)
 
   if @vaults.has(name) { fail Refusal.exists }
   @vaults.insert(name, Vault())
@@ -166,6 +173,7 @@ fn State.remove_transcript(edit self, name: Name) {
 
 pub fn State.accept(edit self, invitation: Digest, key: Digest) {
   claim if succeeds and (old self).is_valid() { @is_valid() }
+  claim @keeps_confirmations(old self)
 
   // An invitation changes only the seat that it's for.
   claim every id: SeatId {
@@ -182,6 +190,7 @@ pub fn State.side_of(self, key: Digest) -> Side { @seat(key).1.side }
 pub fn State.join(edit self, key: Digest) {
   claim @has_acted_only_as(old self, key)
   claim if succeeds and (old self).is_valid() { @is_valid() }
+  claim @keeps_confirmations(old self)
 
   (id, seat) = @seat(key)
   if seat.invitation is none { return }
@@ -223,6 +232,7 @@ fn State.spend_post(edit self, key: Digest) -> (Name, Side) {
 pub fn State.offer(edit self, key: Digest, name: Name, terms: Terms, value: Content) {
   claim @has_acted_only_as(old self, key)
   claim if succeeds and (old self).is_valid() { @is_valid() }
+  claim @keeps_confirmations(old self)
   claim @keeps_events(old self) and @keeps_seats(old self)
 
   // **The transcript gets the offer, then all that the vault let out, and nothing else.**
@@ -245,6 +255,7 @@ pub fn State.offer(edit self, key: Digest, name: Name, terms: Terms, value: Cont
 pub fn State.withdraw(edit self, key: Digest, name: Name) {
   claim @has_acted_only_as(old self, key)
   claim if succeeds and (old self).is_valid() { @is_valid() }
+  claim @keeps_confirmations(old self)
 
   introduction = @introduction_of(key)
   label = Label { owner: @side_of(key), name }
@@ -277,9 +288,31 @@ fn State.vault(self, introduction: Name) -> Vault {
 pub fn State.say(edit self, key: Digest, message: Content) {
   claim @has_acted_only_as(old self, key)
   claim if succeeds and (old self).is_valid() { @is_valid() }
+  claim @keeps_confirmations(old self)
 
   (introduction, side) = @spend_post(key)
   @record(introduction, [:said(side, message)])
+}
+
+// This spends no post, so a caller who has run out can still confirm.
+pub fn State.confirm(edit self, key: Digest, number: Size) {
+  claim @has_acted_only_as(old self, key)
+  claim if succeeds and (old self).is_valid() { @is_valid() }
+  claim identical(self, State { ..old self, seats: @seats })
+
+  // **A caller's highest number counts,** and they can't confirm an event before it happens.
+  claim every id: SeatId {
+    if (old @seats).row(id) is some(was) and was.key == key {
+      succeeds == (number <= @transcript_size(id.0))
+        and if succeeds {
+          @seats.row(id) == Seat { ..was, confirmed: max(was.confirmed, number) }
+        }
+    }
+  }
+
+  (id, seat) = @seat(key)
+  if number > @event_count(key) { fail Refusal.missing }
+  if number > seat.confirmed { @seats.put(id, Seat { ..seat, confirmed: number }) }
 }
 
 pub fn State.event_count(self, key: Digest) -> Int {

@@ -30,7 +30,18 @@ test "one caller can't use up the other's posts" {
   expect state.offer(acme, "budget", wants(""), "9") fails :too_many_posts
   expect state.say(acme, "well?") fails :too_many_posts
   state.withdraw(acme, "name")
+  state.confirm(acme, state.event_count(acme))
   state.say(ann, "patience")
+}
+
+test "confirming spends no post" {
+  var state = introduced()
+  for number in 1..=2_000 {
+    state.confirm(acme, number)
+    state.say(acme, "well?")
+  }
+
+  expect state.event_count(acme) == 2_002
 }
 
 test "closing leaves no rows behind" {

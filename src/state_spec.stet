@@ -26,6 +26,13 @@ spec fn State.keeps_seats(self, before: State) -> Bool {
   }
 }
 
+// Whether each seat has confirmed just what it had before, and a new one nothing.
+spec fn State.keeps_confirmations(self, before: State) -> Bool {
+  every id: SeatId {
+    if @seats.row(id) is some(seat) { seat.confirmed == (before.seats.row(id)?.confirmed else 0) }
+  }
+}
+
 spec fn State.is_erased(self, introduction: Name) -> Bool {
   @vaults.row(introduction) is none
     and every id: SeatId { id.0 != introduction or @seats.row(id) is none }
