@@ -789,6 +789,22 @@ test "a caller can confirm any event that has happened, and that adds no event" 
 
 // ## Closing
 
+test "closing waits for a caller who was away during the exchange" {
+  with_callers((ann_key, _) => {
+    _ = send("ann", "OFFER results FOR budget = 91% yield")
+    close("ann")
+    _ = send("acme", "OFFER budget FOR results = $250,000")
+    expect send("office", "CLOSE case-1") == "ERR unread inventor company"
+    expect send("acme", "GOT 6") == "OK"
+    expect send("office", "CLOSE case-1") == "ERR unread inventor"
+
+    transcript = send("ann", "JOIN {ann_key}")
+    expect transcript.count("EVENT") == 6 and transcript.contains("budget = $250,000")
+    expect send("ann", "GOT 5") == "OK"
+    expect send("office", "CLOSE case-1") == "OK"
+  })
+}
+
 test "closing ends an introduction for both callers, and leaves the others alone" {
   with_callers((ann_key, _) => {
     _ = introduce("case-10", "bob", "bolt")
