@@ -636,7 +636,17 @@ table Case | title: Str {
   long     | "case-10"
 }
 
-type Act = offer(Sample) | withdraw(Side, Letter) | say(Side) | rejoin(Side) | reopen
+// A confirmed number is counted back from the last event, so -1 is one that hasn't happened.
+type Lag = Int where -1 <= it <= 2
+
+type Act =
+  | offer(Sample)
+  | withdraw(Side, Letter)
+  | say(Side)
+  | confirm(Side, Lag)
+  | rejoin(Side)
+  | reopen
+
 type Acts = List<(Case, Act)> where it.size <= 12
 
 // A plain model of one introduction. It's never told what happens in another.
@@ -645,11 +655,12 @@ data Model {
   offers: Offers = Map(),
   values: Map<Label, Text> = Map(),
   transcript: List<Text> = ["EVENT 1 JOINED inventor", "EVENT 2 JOINED company"],
+  confirmed: Set<(Side, Int)> = Set(),
 }
 
 fn Model.note(edit self, event: Str) { @transcript.push("EVENT {@transcript.size + 1} {event}") }
 
-// This and `withdraw` return the reply.
+// This, `withdraw` and `confirm` return the reply.
 fn Model.offer(edit self, sample: Sample, value: Str) -> Text {
   (label, earlier) = (sample.label(), best_subset(@offers))
   if @offers.has(label) { return "ERR exists" }
@@ -666,6 +677,25 @@ fn Model.withdraw(edit self, label: Label) -> Text {
   if @offers.swap_remove(label) is none { return "ERR missing" }
   @note("WITHDREW {label.text()}")
   "OK"
+}
+
+fn Model.confirm(edit self, side: Side, number: Int) -> Text {
+  if number > @transcript.size { return "ERR missing" }
+  for earlier in 1..=number { @confirmed.add((side, earlier)) }
+  "OK"
+}
+
+fn Model.reply_to_close(self) -> Text {
+  behind = Side.all.filter(side => {
+    for at, line in @transcript {
+      is_for_them = line.contains(" REVEALED {side.other().name} ")
+      if is_for_them and not @confirmed.has((side, at + 1)) { return true }
+    }
+
+    false
+  })
+
+  if behind.is_empty() { "OK" } else { "ERR unread {behind.map(side => side.name).join(" ")}" }
 }
 
 fn connection_of(case: Case, side: Side) -> Text { "{case.title} {side.name}" }
@@ -707,6 +737,7 @@ fn play(case: Case, edit model: Model, act: Act, text: Str) {
       model.note("SAID {speaker.name} {text}")
       (speaker, "SAY {text}", Text("OK"))
     }
+    :confirm(reader, lag) => (reader, "GOT {seen - lag}", model.confirm(reader, seen - lag))
     :rejoin(caller) => {
       close(connection_of(case, caller))
       key = if caller is :inventor { model.keys.0 } else { model.keys.1 }
@@ -813,6 +844,28 @@ test "closing ends an introduction for both callers, and leaves the others alone
     expect is_last_reply("ann-again", "JOIN {ann_key}", "ERR denied")
     expect send("office", "CLOSE case-1") == "ERR missing"
     expect send("bob", "SAY hello") == "OK\nEVENT 3 SAID inventor hello"
+  })
+}
+
+// After any history, the callers confirm one event at a time, and the office keeps trying.
+test "an introduction closes just when each caller has confirmed all that was revealed to them" (
+  acts: Acts,
+  first: Side,
+) {
+  with_server(() => {
+    sign_in_office("office")
+    var model = start_case(:short)
+    for at, (_, act) in acts { play(:short, edit model, act, "text {at}") }
+    for side in [first, first.other()] {
+      for number in 0..=model.transcript.size {
+        expect send(connection_of(:short, side), "GOT {number}") == model.confirm(side, number)
+        reply = send("office", "CLOSE case-1")
+        expect reply == model.reply_to_close()
+        if reply == "OK" { return }
+      }
+    }
+
+    expect false
   })
 }
 

@@ -111,6 +111,12 @@ pub fn State.open(edit self, name: Name, for_inventor: Digest, for_company: Dige
 pub fn State.close(edit self, name: Name) {
   claim if succeeds and (old self).is_valid() { @is_valid() }
   claim succeeds == (old @vaults).has(name)
+
+  // **Nobody loses a fact that was revealed to them,** unless they've confirmed that they have it.
+  claim every side: Side {
+    if succeeds { not (old self).is_owed(name, side) }
+  }
+
   claim if succeeds { @is_erased(name) }
   claim @is_same_but_for(old self, name)
 

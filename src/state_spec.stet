@@ -132,6 +132,26 @@ spec fn State.has_acted_only_as(self, before: State, key: Digest) -> Bool {
     }
 }
 
+// ## What a caller has confirmed
+
+spec fn State.has_confirmed(self, introduction: Name, side: Side, number: Int) -> Bool {
+  any id: SeatId {
+    id.0 == introduction
+      and @seats.row(id) is some(seat)
+      and seat.side == side
+      and number <= seat.confirmed
+  }
+}
+
+// Whether one of the other side's facts has been revealed in an event that `side` hasn't confirmed.
+spec fn State.is_owed(self, introduction: Name, side: Side) -> Bool {
+  any number: Int {
+    @events.row((introduction, number)) is some(:revealed(given))
+      and given.label.owner == side.other()
+      and not @has_confirmed(introduction, side, number)
+  }
+}
+
 // ## What's true of all saved data
 // `State.rules` says that every change keeps this true. Nothing checks it as the server runs.
 
