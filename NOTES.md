@@ -4,7 +4,6 @@
 - **Should a condition be able to test a value,** as in "a budget of at least 100,000"? Here it can't. It only asks for a fact by name. Whether such a test passed would tell a caller something about a value that's still hidden, and a few tries would narrow it down. `FOR budget=100000 = …` is refused, but `FOR budget = 100000 = …` asks for any budget, since a value may have `=` in it. Refusing that too would rule out values such as `E = mc2`.
 - **Are a fact's name and conditions secret?** Here they aren't, since nobody could meet a demand that they can't see. Only the value is hidden.
 - **Who vouches for a value?** Nobody. A caller can get a real budget in return for made-up test results. The relay shows who gave what, and the rest is up to the office.
-- **Should the office be able to close before both callers have read an exchange?** Here it can, and it isn't told. An inventor who's away then loses the budget that their results paid for, while the company keeps the results. The relay could instead refuse such a `CLOSE`, but it would have to record what each caller has read, and the office would need a way to overrule it.
 - **Should each fact be saved by itself?** Here an offer or a withdrawal rewrites all of an introduction's facts, up to 530 KB. So its time shows roughly how long the hidden values are in total, by about 1 ms for each 75 KB on one test machine. And on a full store, the other caller's large facts can make a withdrawal fail. A row for each fact would cure both, but the saved data would have to be converted, with no way back but a backup, and the proofs about it reworked.
 
 ## Rules that must always hold
@@ -14,6 +13,8 @@
 4. Nothing that the relay says, including why we're stuck, contains a value that's still hidden.
 5. Once I've given something up, the other caller can't take back or change what I got for it, and a crash can't leave an exchange half done.
 6. Only the two of us can read or act in our introduction, and the relay tells neither of us who the other is.
+7. Unless the office says `ANYWAY`, an introduction is never closed while a fact revealed to me is unconfirmed, even if the exchange and the closing race.
+8. Only I can confirm what was revealed to me.
 
 ## Other rules
 - A deposit that's refused isn't a deposit. A second offer under a name that's in use is refused, and so is a 65th fact, so those do depend on which came first.
@@ -23,7 +24,8 @@
 - A caller may join on up to 16 connections at once, and each gets every event. One more gets `ERR too_many_joins`. A connection that has silently died counts until TCP's keepalive notices.
 - A caller who has used up their offers and messages can still withdraw, confirm, ask why and read.
 - A caller's highest `GOT` counts, from any of their connections. It adds no event, and a number beyond the last event gets `ERR missing`. Nothing else confirms, not even `JOIN key AFTER n`. Data from before there was a `GOT` has nothing confirmed.
-- An introduction lasts until the office closes it, which it may do even if a caller hasn't read everything. Its name can then be used again.
+- An introduction lasts until the office closes it. Its name can then be used again, with nothing confirmed.
+- A refused `CLOSE` changes nothing, and tells the office only which callers have a fact to confirm. Chat, offers and a caller's own facts needn't be confirmed.
 - What's withdrawn or closed can stay in the data folder's files for up to a day.
 - Spaces and tabs around a value or a message are dropped. One that still has a control character, a tab or a mark that changes the direction of text is refused.
 - `ERR unknown`, `ERR denied` and `ERR down` close the connection, as does any refusal before signing in. A line over 8,192 bytes gets `BYE too_long`.

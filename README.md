@@ -47,6 +47,10 @@ The company won't go first either, and doesn't have to. The inventor gets the sa
     EVENT 4 OFFERED company budget FOR results|demo
     EVENT 5 REVEALED company budget = $250,000
     EVENT 6 REVEALED inventor results = 91% yield over 400 cycles
+    > GOT 6
+    OK
+
+Once the inventor has confirmed the exchange too, the office can close the introduction.
 
 ## The protocol
 
@@ -59,6 +63,7 @@ It's lines of UTF-8 over TCP. Each request gets `OK …` once it's on disk, or `
 | | `JOIN key`, `JOIN key AFTER n` | Takes your seat, and sends the transcript, or its events after number n |
 | Office | `OPEN name` | Returns the two invitations |
 | | `CLOSE name` | Ends the introduction, and erases its facts and transcript |
+| | `CLOSE name ANYWAY` | Does that even if a caller hasn't confirmed what was revealed to them |
 | Caller | `OFFER name FOR a b\|c = value` | Deposits a fact, in return for the other side's `a`, and their `b` or `c` |
 | | `OFFER name FREE = value` | Reveals a fact at once |
 | | `WITHDRAW name` | Takes back a hidden fact. To change one, withdraw it and offer it again |
@@ -68,12 +73,13 @@ It's lines of UTF-8 over TCP. Each request gets `OK …` once it's on disk, or `
 
 - **Only values are hidden.** Both callers see every fact's name and conditions, so put nothing secret in a name.
 - The first `=` ends an offer's conditions, which can't test a value. It needs a space on each side if the line has another `=`.
+- `CLOSE name` is refused until each caller has confirmed every `REVEALED` event of the other side's facts, free ones included. The reply is `ERR unread inventor`, `ERR unread company` or `ERR unread inventor company`.
 - `WHY` lists the `MISSING` conditions first, for which nothing has been offered. Meeting or dropping those ends the stalemate. A `WAITING` one asks for a fact that has been offered, but is blocked too.
 - `EVENT n …` lines arrive between replies, and are `JOINED`, `SAID`, `OFFERED`, `WITHDREW` or `REVEALED`. `BYE word` means that the server is ending the connection.
 - After `ERR down` or no reply, a request may or may not have been saved. Join again, and the transcript shows which. That's for a request that the server had begun: one that was still on its way, or waiting behind another, may yet be run.
 - A name is up to 32 of `a-z`, `0-9`, `_` and `-`, and a value or a message is up to 2,000 bytes. A fact may have 16 conditions, each with 4 alternatives. Each caller may have 64 facts and 16 connections, and make 2,000 offers and messages in all.
 
-The callers have to trust the office to invite the right people, not to use an invitation itself, and not to close before both have read an exchange. They also trust whoever runs the server, since values are saved unencrypted. The relay can't tell whether a value is true.
+The callers have to trust the office to invite the right people, not to use an invitation itself, and not to say `ANYWAY` while one of them may still come back. They also trust whoever runs the server, since values are saved unencrypted. The relay can't tell whether a value is true.
 
 ## What's proved
 

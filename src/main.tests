@@ -566,6 +566,7 @@ fn heard_with(steps: [Step], hidden: fn(Int) -> Text) -> List<Text> {
     heard.push(send("inventor again", "JOIN {keys.0}\nWHY"))
     heard.push(send("company again", "JOIN {keys.1}\nWHY"))
     heard.push(send("office again", "OFFICE {office_token}\nOPEN case-1\nCLOSE case-1"))
+    heard.push(send("office again", "CLOSE case-1 ANYWAY"))
     for caller in ["inventor again", "company again"] { heard.push(receive(caller)) }
     expect heard.last() == "BYE closed" and not began.was_logged("secret")
   })
@@ -707,15 +708,17 @@ fn start_case(case: Case) -> Model {
 }
 
 // Closes an introduction and opens another of the same name, in which the old keys are no use.
-fn reopen(case: Case, old_keys: (Text, Text)) -> Model {
-  expect send("office", "CLOSE {case.title}") == "OK"
+fn reopen(case: Case, former: Model) -> Model {
+  reply = send("office", "CLOSE {case.title}")
+  expect reply == former.reply_to_close()
+  if reply != "OK" { expect send("office", "CLOSE {case.title} ANYWAY") == "OK" }
   for side in Side.all {
     expect receive(connection_of(case, side)) == "BYE closed"
     close(connection_of(case, side))
   }
 
   model = start_case(case)
-  for key in [old_keys.0, old_keys.1] {
+  for key in [former.keys.0, former.keys.1] {
     expect is_last_reply("former caller", "JOIN {key}", "ERR denied")
     close("former caller")
   }
@@ -744,7 +747,7 @@ fn play(case: Case, edit model: Model, act: Act, text: Str) {
       (caller, "JOIN {key}", "OK {caller.name}\n{model.transcript.join("\n")}")
     }
     :reopen => {
-      model = reopen(case, model.keys)
+      model = reopen(case, model)
       return
     }
   }
@@ -774,7 +777,7 @@ test "each key reads and acts only in its own seat and introduction" (acts: Acts
 test "a connection can't use another role's commands, or switch to another seat" {
   with_callers((ann_key, acme_key) => {
     callers = ["SAY hello", "OFFER a FREE = x", "WITHDRAW a", "WHY", "GOT 1"]
-    offices = ["OPEN case-2", "CLOSE case-1"]
+    offices = ["OPEN case-2", "CLOSE case-1", "CLOSE case-1 ANYWAY"]
     greetings = ["JOIN {acme_key}", "ACCEPT {acme_key}", "OFFICE {office_token}"]
     for line in callers { expect is_last_reply("stranger {line}", line, "ERR unknown") }
     for line in offices { expect is_last_reply("stranger {line}", line, "ERR unknown") }
@@ -847,6 +850,20 @@ test "closing ends an introduction for both callers, and leaves the others alone
   })
 }
 
+test "ANYWAY closes an introduction whatever is unconfirmed" {
+  with_callers((ann_key, acme_key) => {
+    exchange("ann", "acme")
+    for line in ["CLOSE case-1 NOW", "CLOSE case-1 ANYWAY NOW"] {
+      expect send("office", line) == "ERR bad_syntax"
+    }
+
+    expect send("office", "CLOSE case-2 ANYWAY") == "ERR missing"
+    expect send("office", "CLOSE case-1 ANYWAY") == "OK"
+    for caller in ["ann", "acme"] { expect receive(caller) == "BYE closed" }
+    for key in [ann_key, acme_key] { expect is_last_reply(key, "JOIN {key}", "ERR denied") }
+  })
+}
+
 // After any history, the callers confirm one event at a time, and the office keeps trying.
 test "an introduction closes just when each caller has confirmed all that was revealed to them" (
   acts: Acts,
@@ -887,7 +904,7 @@ test "an offer that races with a close doesn't reach the next introduction of th
       only: [],
       () => tasks.all(
         () => send("ann", "OFFER name FREE = Ann Lee"),
-        () => send("office", "CLOSE case-1\nOPEN case-1"),
+        () => send("office", "CLOSE case-1 ANYWAY\nOPEN case-1"),
       ),
     )
     key = accept("bolt", reply.words().last() else panic("the office got no reply"))

@@ -22,14 +22,17 @@ pub fn serve(edit connection: listener.Connection) {
 }
 
 fn run(request: protocol.OfficeRequest) -> Text fails Refusal {
+  // **Only the office's ANYWAY** skips the check that the callers have what was revealed to them.
+  claim before State.close(_, name, anyway) { request == :close(name, anyway) }
+
   match request {
     :open(name) => {
       (inventor, company) = (secret.generate(), secret.generate())
       state.change(draft => draft.open(name, secret.digest(inventor), secret.digest(company)))
       "OK inventor {inventor} company {company}\n"
     }
-    :close(name) => {
-      state.change(removes: true, draft => draft.close(name))
+    :close(name, anyway) => {
+      state.change(removes: true, draft => draft.close(name, anyway))
       "OK\n"
     }
   }

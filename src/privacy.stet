@@ -71,7 +71,7 @@ pub fn reads_agree(one: State, other: State, key: Digest, seen: Int, limit: Size
 // Every change that the server makes, apart from an offer.
 pub type Change =
   | open(Name, Digest, Digest)
-  | close(Name)
+  | close(Name, Bool)
   | accept(Digest, Digest)
   | join(Digest)
   | say(Digest, Content)
@@ -86,7 +86,7 @@ pub fn changes_agree(edit one: State, edit other: State, change: Change) -> Proo
   match change {
     :open(name, inventor, company) =>
       agree_on(edit one, edit other, state => state.open(name, inventor, company))
-    :close(name) => agree_on(edit one, edit other, state => state.close(name))
+    :close(name, anyway) => agree_on(edit one, edit other, state => state.close(name, anyway))
     :accept(invitation, key) =>
       agree_on(edit one, edit other, state => state.accept(invitation, key))
     :join(key) => agree_on(edit one, edit other, state => state.join(key))

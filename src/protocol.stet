@@ -9,7 +9,7 @@ pub const max_line_size = 8_192
 // What a connection may send before it has signed in.
 pub type Greeting = office(token: Text) | accept(invitation: Text) | join(key: Text, seen: Size)
 
-pub type OfficeRequest = open(Name) | close(Name)
+pub type OfficeRequest = open(Name) | close(name: Name, anyway: Bool)
 
 pub type CallerRequest =
   | say(Content)
@@ -33,7 +33,8 @@ pub fn parse_greeting(line: [u8]) -> Greeting fails Refusal {
 pub fn parse_office_request(line: [u8]) -> OfficeRequest fails Refusal {
   match text_of(line).words().list() {
     ["OPEN", name] => :open(parse_name(name))
-    ["CLOSE", name] => :close(parse_name(name))
+    ["CLOSE", name] => :close(parse_name(name), false)
+    ["CLOSE", name, "ANYWAY"] => :close(parse_name(name), true)
     ["OPEN" | "CLOSE", ..] => fail Refusal.bad_syntax
     else => fail Refusal.unknown
   }

@@ -1,4 +1,4 @@
-// Why a request was refused. The client gets "ERR" and the case's name, and never any of what it
+// Why a request was refused. The client gets "ERR" and a few fixed words, and never any of what it
 // sent, which might be a hidden value.
 pub table Refusal | ends_connection: Bool {
   unknown         | true  // There's no such command here, so the client may speak another protocol.
@@ -14,9 +14,19 @@ pub table Refusal | ends_connection: Bool {
   bad_text        | false  // A value or a message is empty, too long, or has a control character.
   too_many_posts  | false  // The caller has used up their allowance of messages and offers.
   too_many_terms  | false  // An offer has too many conditions, or a condition too many alternatives.
+  unread_inventor | false  // The inventor hasn't confirmed a fact that was revealed to them.
+  unread_company  | false  // The company hasn't.
+  unread_both     | false  // Each of them has such a fact.
 }
 
-pub fn Refusal.line(self) -> Text { "ERR {@name}\n" }
+pub fn Refusal.line(self) -> Text {
+  match self {
+    :unread_inventor => "ERR unread inventor\n"
+    :unread_company => "ERR unread company\n"
+    :unread_both => "ERR unread inventor company\n"
+    else => "ERR {@name}\n"
+  }
+}
 
 // Returns the reply if the connection can carry on, and otherwise fails, for `talk` to end it.
 pub fn Refusal.reply(self) -> Text fails Refusal {

@@ -107,23 +107,60 @@ pub fn State.open(edit self, name: Name, for_inventor: Digest, for_company: Dige
 }
 
 // Removes all of an introduction in one change, so nothing is left for a later one of the same
-// name.
-pub fn State.close(edit self, name: Name) {
+// name, and no exchange can come between the check and the removal.
+pub fn State.close(edit self, name: Name, anyway: Bool = false) {
   claim if succeeds and (old self).is_valid() { @is_valid() }
-  claim succeeds == (old @vaults).has(name)
+  claim if succeeds { @is_erased(name) } else { identical(self, old self) }
+  claim @is_same_but_for(old self, name)
 
   // **Nobody loses a fact that was revealed to them,** unless they've confirmed that they have it.
   claim every side: Side {
-    if succeeds { not (old self).is_owed(name, side) }
+    if succeeds and not anyway { not (old self).is_owed(name, side) }
   }
 
-  claim if succeeds { @is_erased(name) }
-  claim @is_same_but_for(old self, name)
+  // Nothing else holds it up, and the office learns only who is owed something.
+  claim if (old @vaults).has(name) {
+    match ((old self).is_owed(name, :inventor), (old self).is_owed(name, :company)) {
+      (true, true) if not anyway => fails :unread_both
+      (true, false) if not anyway => fails :unread_inventor
+      (false, true) if not anyway => fails :unread_company
+      else => succeeds
+    }
+  } else {
+    fails :missing
+  }
 
   if not @vaults.has(name) { fail Refusal.missing }
+  if not anyway {
+    match (@has_unread(name, :inventor), @has_unread(name, :company)) {
+      (true, true) => fail Refusal.unread_both
+      (true, false) => fail Refusal.unread_inventor
+      (false, true) => fail Refusal.unread_company
+      (false, false) => {}
+    }
+  }
+
   @vaults.remove(name)
   @remove_seats(name)
   @remove_transcript(name)
+}
+
+fn State.has_unread(self, name: Name, side: Side) -> Bool {
+  claim result == @is_owed(name, side)
+
+  @events.all().under(name).keys().any(id => {
+    @events.get(id) is some(:revealed(given))
+      and given.label.owner != side
+      and not @is_confirmed(name, side, id.1)
+  })
+}
+
+fn State.is_confirmed(self, name: Name, side: Side, number: Int) -> Bool {
+  claim result == @has_confirmed(name, side, number)
+
+  @seats.all().under(name).keys().any(id => {
+    @seats.get(id) is some(seat) and seat.side == side and number <= seat.confirmed
+  })
 }
 
 fn State.remove_seats(edit self, name: Name) {

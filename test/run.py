@@ -136,7 +136,11 @@ def check_load_and_restart():
         server = start_server()
         after = Client().join(before.key)
         assert after.transcript(len(before.events)) == before.events
-        assert sign_in_office().ask("CLOSE largest") == "OK"
+        office = sign_in_office()
+        assert office.ask("CLOSE largest") == "ERR unread inventor company"
+        assert after.ask(f"GOT {len(after.events)}") == "OK"
+        assert office.ask("CLOSE largest") == "ERR unread company"
+        assert office.ask("CLOSE largest ANYWAY") == "OK"
         assert after.read() == "BYE closed"
 
         server.terminate()
