@@ -2,8 +2,8 @@
 import random
 import tasks
 import server/scenarios {
-  checkpoint, close, count_files_containing, count_writes_containing, day, power_loss, send_sigterm,
-  set_disk_fault, start, wait, write_bytes,
+  checkpoint, close, count_files_containing, count_writes_containing, day, kill, power_loss,
+  send_sigterm, set_disk_fault, start, wait, write_bytes,
 }
 import ./offers { Label, Offers, terms_text }
 import ./samples { best_subset, Letter, offers_of, Sample }
@@ -821,6 +821,44 @@ test "a caller can confirm any event that has happened, and that adds no event" 
   })
 }
 
+test "the highest number counts, from any connection and after a kill, and joining confirms nothing" {
+  with_callers((ann_key, acme_key) => {
+    exchange("ann", "acme")
+    expect send("ann", "GOT 6\nGOT 2") == "OK\nOK"
+    expect send("ann's phone", "JOIN {ann_key} AFTER 6\nGOT 1") == "OK inventor\nOK"
+    expect send("acme", "GOT 5\nGOT 7") == "OK\nERR missing"
+
+    kill()
+    start([])
+    expect send("acme-later", "JOIN {acme_key} AFTER 6") == "OK company"
+    sign_in_office("later")
+    expect send("later", "CLOSE case-1") == "ERR unread company"
+  })
+}
+
+test "a caller can confirm on several connections at once" {
+  with_callers((ann_key, _) => {
+    exchange("ann", "acme")
+    _ = simulate(only: [], () => tasks.map([2, 5, 4], number => {
+      send("connection {number}", "JOIN {ann_key} AFTER 6\nGOT {number}")
+    }))
+
+    expect send("office", "CLOSE case-1") == "ERR unread company"
+  })
+}
+
+test "whatever fails, a GOT that was answered is kept, and confirms nothing for the other caller" {
+  with_callers((_, _) => {
+    exchange("ann", "acme")
+    reply = simulate(() => send("ann", "GOT 6"))
+
+    sign_in_office("later")
+    refusal = send("later", "CLOSE case-1")
+    expect refusal == "ERR unread company"
+      or (refusal == "ERR unread inventor company" and reply != "OK")
+  })
+}
+
 // ## Closing
 
 test "closing waits for a caller who was away during the exchange" {
@@ -847,6 +885,60 @@ test "closing ends an introduction for both callers, and leaves the others alone
     expect is_last_reply("ann-again", "JOIN {ann_key}", "ERR denied")
     expect send("office", "CLOSE case-1") == "ERR missing"
     expect send("bob", "SAY hello") == "OK\nEVENT 3 SAID inventor hello"
+  })
+}
+
+test "closing waits for a free fact too, but not for a message or the caller's own fact" {
+  with_callers((_, _) => {
+    exchange("ann", "acme")
+    for caller in ["ann", "acme"] { expect send(caller, "GOT 6") == "OK" }
+    expect send("acme", "OFFER name FREE = Acme").ends_with("EVENT 8 REVEALED company name = Acme")
+    expect send("office", "CLOSE case-1") == "ERR unread inventor"
+    expect send("ann", "GOT 8\nSAY thanks").ends_with("OK\nOK\nEVENT 9 SAID inventor thanks")
+    expect send("office", "CLOSE case-1") == "OK"
+  })
+}
+
+test "chat and hidden facts needn't be confirmed, whatever is unread in another introduction" {
+  with_callers((_, _) => {
+    _ = introduce("case-10", "bob", "bolt")
+    exchange("bob", "bolt")
+    _ = send("ann", "SAY hello\nOFFER name FOR name = Ann Lee")
+    _ = send("acme", "SAY hello\nOFFER budget FOR results = $250,000")
+    expect send("office", "CLOSE case-1") == "OK"
+  })
+}
+
+test "an introduction that reuses a name starts with nothing confirmed" {
+  with_callers((_, _) => {
+    exchange("ann", "acme")
+    for caller in ["ann", "acme"] { expect send(caller, "GOT 6") == "OK" }
+    expect send("office", "CLOSE case-1") == "OK"
+
+    _ = introduce("case-1", "bob", "bolt")
+    exchange("bob", "bolt")
+    expect send("office", "CLOSE case-1") == "ERR unread inventor company"
+  })
+}
+
+test "an exchange that races with a close either stops the close or never happens" {
+  with_callers((ann_key, _) => {
+    _ = send("ann", "OFFER name FOR name = Ann Lee")
+    close("ann")
+    _ = receive("acme")
+    set_disk_fault(each(:ok, :slow(2s)))
+    (heard, reply) = simulate(
+      only: [],
+      () => tasks.all(
+        () => send("acme", "OFFER name FOR name = Acme"),
+        () => send("office", "CLOSE case-1"),
+      ),
+    )
+    if reply == "OK" {
+      expect heard + receive("acme") == "BYE closed" or heard == "ERR denied"
+    } else {
+      expect reply == "ERR unread inventor company" and revealed("ann", ann_key) == both_names
+    }
   })
 }
 

@@ -79,6 +79,21 @@ test "on a full disk, a caller can still withdraw and the office can still close
   }
 }
 
+test "on a full disk a caller can't confirm any more, and the office can still close anyway" {
+  with saved_state.Store = database.open_in("data", saved_state.Options {}) {
+    change(state => introduce(edit state))
+    change(state => state.offer(acme, "name", wants(""), "Acme"))
+    change(state => state.confirm(ann, 3))
+    chat_until_full()
+
+    change(state => state.confirm(ann, 3))
+    expect change(state => state.confirm(ann, 4)) fails :down
+    expect change(removes: true, state => state.close("case-1")) fails :unread_inventor
+    change(removes: true, state => state.close("case-1", anyway: true))
+    expect database.state().offers(ann) fails :denied
+  }
+}
+
 test "withdrawals from a large vault can use up that room, and joining and closing still work" {
   with saved_state.Store = database.open_in("data", saved_state.Options {}) {
     change(state => introduce(edit state))
