@@ -302,6 +302,27 @@ test "a condition that tries to test a value is refused, and isn't taken for a w
   })
 }
 
+test "a mistyped offer is refused, and only a free one can have a spaced = in its value" {
+  with_callers((_, _) => {
+    for line in [
+      "OFFER results FOR budget = 100000 name = 91% yield",
+      "OFFER data FOR terms yield 91 percent p=0.01",
+      "OFFER a FOR b=x",
+      "OFFER a FOR b = yield, n = 12",
+    ] {
+      expect send("ann", line) == "ERR bad_syntax"
+    }
+
+    expect send("ann", "OFFER a FOR b = yield, n=12") == "OK\nEVENT 3 OFFERED inventor a FOR b"
+    expect send("acme", "OFFER b FREE = E = mc2").lines().has("OK")
+    expect receive("ann") == """
+      EVENT 4 OFFERED company b FREE
+      EVENT 5 REVEALED company b = E = mc2
+      EVENT 6 REVEALED inventor a = yield, n=12
+      """
+  })
+}
+
 test "an offer that's cut off, too slow or too long isn't made" {
   with_callers((_, _) => {
     _ = write_bytes("ann", "OFFER budget FREE = 25", 1s)
