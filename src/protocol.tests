@@ -35,15 +35,31 @@ table Piece | spelling: Str {
 type Word = List<Piece> where 1 <= it.size <= 3
 type Wishes = List<Word> where 1 <= it.size <= 3
 
-test "an offer is refused, or keeps every condition that was written before its ` = `" (
-  wishes: Wishes,
-  value: Word,
+fn spell(wishes: Wishes) -> Text {
+  wishes.map(word => word.map(piece => piece.spelling).join("")).join(" ")
+}
+
+test "an offer is refused, or has just the conditions and the value that were meant" (
+  conditions: Wishes,
+  value: Wishes,
 ) {
-  words = wishes.map(word => word.map(piece => piece.spelling).join(""))
-  conditions = words[..words.find("=") else words.size].join(" ")
-  line = "OFFER a FOR {words.join(" ")} = {value.map(piece => piece.spelling).join("")}"
+  line = "OFFER a FOR {spell(conditions)} = {spell(value)}"
   request = parse_caller_request(line) catch _ { return }
-  expect request is :offer(_, terms, _) and offers.terms_text(terms) == "FOR {conditions}"
+  expect request is :offer(_, terms, given)
+    and offers.terms_text(terms) == "FOR {spell(conditions)}"
+    and given == spell(value)
+}
+
+// A line whose only `=` is a spaced one is a well-formed offer, so nothing could tell that slip.
+test "a value that an offer can have is accepted, and never taken for conditions" (value: Wishes) {
+  text = spell(value)
+  if " {text}".contains(" = ") { return }
+  expect parse_caller_request("OFFER a FOR b = {text}") == :offer("a", wants("b"), Content(text))
+  for slip in [" ", "=", " =", "= "] {
+    line = "OFFER a FOR b{slip}{text}"
+    if line.contains(" = ") { continue }
+    expect parse_caller_request(line) fails :bad_syntax
+  }
 }
 
 test "the largest offer fits in a line, and no larger one is accepted" {
