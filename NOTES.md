@@ -1,7 +1,6 @@
 # Notes
 
 ## Open questions
-- **Should a condition be able to test a value,** as in "a budget of at least 100,000"? Here it can't. It only asks for a fact by name. Whether such a test passed would tell a caller something about a value that's still hidden, and a few tries would narrow it down. `FOR budget=100000 = …` is refused, but `FOR budget = 100000 = …` asks for any budget, since a value may have `=` in it. Refusing that too would rule out values such as `E = mc2`.
 - **Are a fact's name and conditions secret?** Here they aren't, since nobody could meet a demand that they can't see. Only the value is hidden.
 - **Who vouches for a value?** Nobody. A caller can get a real budget in return for made-up test results. The relay shows who gave what, and the rest is up to the office.
 - **Should each fact be saved by itself?** Here an offer or a withdrawal rewrites all of an introduction's facts, up to 530 KB. So its time shows roughly how long the hidden values are in total, by about 1 ms for each 75 KB on one test machine. And on a full store, the other caller's large facts can make a withdrawal fail. A row for each fact would cure both, but the saved data would have to be converted, with no way back but a backup, and the proofs about it reworked.
@@ -17,6 +16,8 @@
 8. Only I can confirm what was revealed to me.
 
 ## Other rules
+- A condition never tests a value. It only asks for a fact by name, since whether a test passed would tell a caller something about a value that's still hidden.
+- A slip that leaves a well-formed offer can't be refused. `FOR terms yield p = 0.01` asks for three facts, and `FOR budget = 100000` offers the value 100000 for any budget.
 - A deposit that's refused isn't a deposit. A second offer under a name that's in use is refused, and so is a 65th fact, so those do depend on which came first.
 - An exchange happens as soon as it can, even if the other caller is away. They get it when they join.
 - A hidden value isn't shown to its owner either.

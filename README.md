@@ -72,7 +72,7 @@ It's lines of UTF-8 over TCP. Each request gets `OK …` once it's on disk, or `
 | | `WHY` | Returns `OK n`, and a line for each of the n unmet conditions |
 
 - **Only values are hidden.** Both callers see every fact's name and conditions, so put nothing secret in a name.
-- The first `=` ends an offer's conditions, which can't test a value. It needs a space on each side if the line has another `=`.
+- The first `=` ends an offer's conditions, which can't test a value. In an offer with conditions, it must have a space on each side, and no later `=` may, or the reply is `ERR bad_syntax`. So such a value can say `n=12`, but not `n = 12`. After `FREE` a value can say either, and the first `=` needs the spaces only if there's another.
 - `CLOSE name` is refused until each caller has confirmed every `REVEALED` event of the other side's facts, free ones included. The reply is `ERR unread inventor`, `ERR unread company` or `ERR unread inventor company`.
 - `WHY` lists the `MISSING` conditions first, for which nothing has been offered. Meeting or dropping those ends the stalemate. A `WAITING` one asks for a fact that has been offered, but is blocked too.
 - `EVENT n …` lines arrive between replies, and are `JOINED`, `SAID`, `OFFERED`, `WITHDREW` or `REVEALED`. `BYE word` means that the server is ending the connection.

@@ -58,14 +58,13 @@ fn parse_offer(arguments: Str) -> CallerRequest fails Refusal {
   (head, rest) = arguments.cut('=')
   value = rest else fail Refusal.bad_syntax
 
-  // In `FOR budget=100 name = x`, the first `=` isn't meant to end the conditions.
+  // It has to be plain which `=` starts the value. In `FOR budget = 100 name = x` the first
+  // doesn't, and in `FOR terms yield p=0.01` none does.
   is_spaced = head.ends_with(" ") and value.starts_with(" ")
-  if value.has('=') and not is_spaced { fail Refusal.bad_syntax }
-
   words = head.words().list()
   terms = match words {
-    [_, "FREE"] => Terms([])
-    [_, "FOR", _, ..] =>
+    [_, "FREE"] if is_spaced or not value.has('=') => Terms([])
+    [_, "FOR", _, ..] if is_spaced and not value.contains(" = ") =>
       Terms.of(words[2..].map(word => parse_condition(word))) else fail Refusal.too_many_terms
     else => fail Refusal.bad_syntax
   }

@@ -1,6 +1,9 @@
 import ./samples { Sample, wants }
 
-expect parse_caller_request("OFFER a FOR b c|d = x = 1") == :offer("a", wants("b c|d"), "x = 1")
+expect parse_caller_request("OFFER a FOR b c|d = x =1, y= 2")
+  == :offer("a", wants("b c|d"), "x =1, y= 2")
+
+expect parse_caller_request("OFFER a FREE = x = 1") == :offer("a", wants(""), "x = 1")
 expect parse_caller_request("OFFER a FREE=x") == :offer("a", wants(""), "x")
 
 test "a slip in an offer never gives the fact away" {
@@ -9,6 +12,10 @@ test "a slip in an offer never gives the fact away" {
     ("OFFER a FOR = x", Refusal.bad_syntax),
     ("OFFER a FREE b = x", Refusal.bad_syntax),
     ("OFFER a FOR b x", Refusal.bad_syntax),
+    ("OFFER a FOR b c|d = x = 1", Refusal.bad_syntax),
+    ("OFFER a FOR b = 100 name = ", Refusal.bad_syntax),
+    ("OFFER a FOR b\t=\tx", Refusal.bad_syntax),
+    ("OFFER a FREE=x=1", Refusal.bad_syntax),
     ("OFFER a FOR FREE = x", Refusal.bad_name),
     ("OFFER a FOR b| = x", Refusal.bad_name),
     ("OFFER a FOR b,c = x", Refusal.bad_name),
