@@ -258,6 +258,13 @@ test "a line that isn't a command closes the connection, and the lines after it 
   })
 }
 
+test "pressing Enter gets no reply, and doesn't hang up" {
+  with_callers((_, _) => {
+    expect send("ann", "\n   \nWHY") == "OK 0"
+    expect send("office", "\nCLOSE case-1") == "OK"
+  })
+}
+
 test "a caller can wait for hours, and is told of a shutdown" {
   with_callers((_, _) => {
     wait(3h)
