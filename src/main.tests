@@ -265,6 +265,48 @@ test "pressing Enter gets no reply, and doesn't hang up" {
   })
 }
 
+table Gap | spelling: Str {
+  space   | " "
+  tab     | "\t"
+}
+
+data Blank { gaps: List<Gap>, has_crlf: Bool }
+type Blanks = List<Blank> where it.size <= 4
+
+fn typed(blanks: Blanks) -> Text {
+  blanks
+    .map(blank => {
+      blank.gaps.map(gap => gap.spelling).join("") + if blank.has_crlf { "\r\n" } else { "\n" }
+    })
+    .join("")
+}
+
+test "after signing in, blank lines around a request change nothing that anyone is sent" (
+  before: Blanks,
+  after: Blanks,
+) {
+  with_callers((_, _) => {
+    for (connection, line, reply) in [
+      ("ann", "SAY hello", "OK\nEVENT 3 SAID inventor hello\n"),
+      ("acme", "GOT 9", "EVENT 3 SAID inventor hello\nERR missing\n"),
+      ("office", "CLOSE case-2", "ERR missing\n"),
+    ] {
+      heard = write_bytes(connection, "{typed(before)}{line}\n{typed(after)}", 10s)
+      expect heard.bytes().utf8_lossy() == reply and not heard.is_closed()
+    }
+
+    expect send("office", "CLOSE case-1") == "OK"
+    for caller in ["ann", "acme"] { expect receive(caller) == "BYE closed" }
+  })
+}
+
+test "a blank line is no command before signing in, and only spaces and tabs are blank" {
+  with_callers((_, _) => {
+    expect is_last_reply("stranger", each("", " \t"), "ERR unknown")
+    for connection in ["ann", "office"] { expect is_last_reply(connection, "\u{c}", "ERR unknown") }
+  })
+}
+
 test "a caller can wait for hours, and is told of a shutdown" {
   with_callers((_, _) => {
     wait(3h)
