@@ -30,6 +30,6 @@
 - What's withdrawn or closed can stay in the data folder's files for up to a day.
 - Spaces and tabs around a value or a message are dropped. One that still has a control character, a tab or a mark that changes the direction of text is refused.
 - `ERR unknown`, `ERR denied` and `ERR down` close the connection, as does any refusal before signing in. A line over 8,192 bytes gets `BYE too_long`.
-- A caller who has joined may stay silent indefinitely. Any other connection is closed after five quiet minutes, and a line has 30 seconds to arrive once it has begun.
+- A caller who has joined may stay silent indefinitely. Any other connection is closed after five minutes with no line, not even a blank one. A line has 30 seconds to arrive once it has begun.
 - `JOIN` waits for whatever is being saved. While the disk is failing, and not just full, it gets `ERR down`, since nobody can tell what was saved.
 - While the server's memory or disk is full, a request that adds data gets `ERR down`. So does a `GOT` with a higher number, and the office may then need `ANYWAY`. Closing and withdrawing use a small reserve. In a large introduction, one withdrawal can use it up, and the next gets `ERR down`. With a memory limit as low as 64 MB, a withdrawal or a `WHY` there may lose its connection instead.

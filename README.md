@@ -54,7 +54,7 @@ Once the inventor has confirmed the exchange too, the office can close the intro
 
 ## The protocol
 
-It's lines of UTF-8 over TCP. Each request gets `OK …` once it's on disk, or `ERR word` (src/refusal.stet explains the words).
+It's lines of UTF-8 over TCP. Each request gets `OK …` once it's on disk, or `ERR word` (src/refusal.stet explains the words). Once you've signed in, a line that's empty, or only spaces and tabs, is ignored.
 
 | Who | Request | What it does |
 |-|-|-|

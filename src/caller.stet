@@ -61,6 +61,7 @@ fn converse(edit connection: listener.Connection, key: Digest, already_seen: Siz
     connection.mark_idle()
     line =
       connection.read_line_or(protocol.max_line_size, news.key, () => news.is_due()) else continue
+    if protocol.is_blank(line) { continue }
     reply = run(key, protocol.parse_caller_request(line)) catch refusal { refusal.reply() }
     connection.send(reply)
   }

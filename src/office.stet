@@ -16,6 +16,7 @@ pub fn serve(edit connection: listener.Connection) {
   loop {
     connection.mark_idle()
     line = connection.read_line(protocol.max_line_size)
+    if protocol.is_blank(line) { continue }
     reply = run(protocol.parse_office_request(line)) catch refusal { refusal.reply() }
     connection.send(reply)
   }

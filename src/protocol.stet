@@ -18,6 +18,9 @@ pub type CallerRequest =
   | why
   | got(Size)
 
+// Such a line is no request, and is ignored once a connection has signed in.
+pub fn is_blank(line: [u8]) -> Bool { line.all(byte => byte is ' ' | '\t') }
+
 pub fn parse_greeting(line: [u8]) -> Greeting fails Refusal {
   text = text_of(line)
   match text.words().list() {
