@@ -445,6 +445,15 @@ test "offers that cross are exchanged once" {
   })
 }
 
+test "a withdrawn fact isn't revealed when its price is offered" {
+  with_callers((ann_key, _) => {
+    _ = send("ann", "OFFER results FOR budget = 91% yield\nWITHDRAW results")
+    _ = send("acme", "OFFER budget FOR results = $250,000")
+    expect revealed("reader", ann_key) == []
+    expect send("acme", "WHY") == "OK 1\nMISSING company budget NEEDS results"
+  })
+}
+
 test "a withdrawal that races with an exchange either stops all of it or is refused" {
   with_callers((ann_key, _) => {
     _ = send("ann", "OFFER name FOR name = Ann Lee")
