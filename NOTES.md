@@ -14,6 +14,7 @@
 6. Only the two of us can read or act in our introduction, and the relay tells neither of us who the other is.
 7. Unless the office says `ANYWAY`, an introduction is never closed while a fact revealed to me is unconfirmed, even if the exchange and the closing race.
 8. Only I can confirm what was revealed to me.
+9. A fact that I've withdrawn is never revealed, unless I offer it again.
 
 ## Other rules
 - A condition never tests a value. It only asks for a fact by name, since whether a test passed would tell a caller something about a value that's still hidden.

@@ -90,6 +90,10 @@ The numbers are those of the rules in NOTES.md. `stet prove --list-claims` lists
 - An offer adds to the transcript the offer itself, then each fact that it newly reveals, once, and nothing else.
 - A revealed fact can't be withdrawn or replaced, and a transcript only grows until it's closed.
 
+**Withdrawals (9).** See src/state.stet, src/state_spec.stet and src/caller.stet.
+- A `WITHDRAW` gets `OK` only once the fact and its value are out of the saved vault, and the transcript shows the withdrawal.
+- A transcript never reveals a fact that it shows as withdrawn, unless it shows a later offer of it. This is proved of every change too.
+
 **Order (3).** See src/vault_order.stet.
 - The same deposits let the same values out of a vault in any order. If none is refused in one order, none is in another. The allowance of 2,000 posts is outside this proof.
 

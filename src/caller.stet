@@ -83,6 +83,9 @@ fn send_events(edit connection: listener.Connection, key: Digest, seen: Int) -> 
 fn run(key: Digest, request: protocol.CallerRequest) -> Text fails Refusal {
   claim before State.confirm(_, _, number) { request == :got(number) }
 
+  // A withdrawal gets its OK only once it has been made.
+  claim if succeeds and request is :withdraw(name) { State.withdraw(_, key, name) returned _ }
+
   // A reply is a bare OK, or else the whole explanation of the caller's own offers.
   claim before stalemate.explain(given) { last State.offers returned own and identical(own, given) }
   claim if succeeds {

@@ -300,6 +300,12 @@ pub fn State.withdraw(edit self, key: Digest, name: Name) {
   claim if succeeds and (old self).is_valid() { @is_valid() }
   claim @keeps_confirmations(old self)
 
+  // **The saved vault loses the fact,** and the transcript says so.
+  claim if succeeds {
+    (old self).seat(key) returns ((own, _), seat)
+      and @has_recorded_withdrawal(old self, own, Label { owner: seat.side, name })
+  }
+
   introduction = @introduction_of(key)
   label = Label { owner: @side_of(key), name }
   var vault = @vault(introduction)
@@ -392,11 +398,11 @@ pub fn State.has_news(self, key: Digest, seen: Int) -> Bool {
 
 fn State.record(edit self, introduction: Name, added: [Event]) {
   claim @keeps_events(old self) and @has_added(old self, introduction, added)
-  claim every event in added { @has_event(introduction, event) }
+  claim every event in added { @has_new_event(old self, introduction, event) }
 
   for done, event in added {
     invariant @keeps_events(old self) and @has_added(old self, introduction, added[..done])
-    invariant every earlier in added[..done] { @has_event(introduction, earlier) }
+    invariant every earlier in added[..done] { @has_new_event(old self, introduction, earlier) }
 
     @events.insert((introduction, @events.count_under(introduction) + 1), event)
   }

@@ -5,8 +5,12 @@ spec fn State.transcript_size(self, introduction: Name) -> Int {
   @events.count_in(:under(introduction))
 }
 
-spec fn State.has_event(self, introduction: Name, event: Event) -> Bool {
-  any number: Int { identical(@events.row((introduction, number)), some(event)) }
+// Whether this event is in the part of the transcript that `before` didn't have.
+spec fn State.has_new_event(self, before: State, introduction: Name, event: Event) -> Bool {
+  any number: Int {
+    number > before.transcript_size(introduction)
+      and identical(@events.row((introduction, number)), some(event))
+  }
 }
 
 // Whether every event of `before` is still there, unchanged.
@@ -97,6 +101,21 @@ spec fn State.has_recorded_offer(
     }
 }
 
+// Whether just this fact left the introduction's vault, and its transcript gained the withdrawal.
+spec fn State.has_recorded_withdrawal(
+  self,
+  before: State,
+  introduction: Name,
+  label: Label,
+) -> Bool {
+  was = before.vaults.row(introduction) else return false
+  now = @vaults.row(introduction) else return false
+  not now.offers.has(label)
+    and now.value_of(label) is none
+    and every other: Label { other == label or now.has_same_fact(was, other) }
+    and @has_added(before, introduction, [Event.withdrew(label)])
+}
+
 // ## What a key may do
 
 spec fn State.is_seat_of(self, key: Digest, id: SeatId) -> Bool {
@@ -157,7 +176,10 @@ spec fn State.is_owed(self, introduction: Name, side: Side) -> Bool {
 
 spec fn State.is_valid(self) -> Bool {
   every name: Name {
-    @is_numbered(name) and @tells_the_truth(name) and @tells_it_all(name)
+    @is_numbered(name)
+      and @tells_the_truth(name)
+      and @tells_it_all(name)
+      and @heeds_withdrawals(name)
   }
 }
 
@@ -193,6 +215,25 @@ spec fn State.tells_it_all(self, introduction: Name) -> Bool {
   }
 }
 
+// A fact that a transcript shows as withdrawn is out of its vault, unless it was offered again.
+spec fn State.heeds_withdrawals(self, introduction: Name) -> Bool {
+  every number: Int {
+    if @events.row((introduction, number)) is some(:withdrew(label)) {
+      not @is_on_deposit(introduction, label) or @has_offered_after(introduction, label, number)
+    }
+  }
+}
+
+spec fn State.is_on_deposit(self, introduction: Name, label: Label) -> Bool {
+  @vaults.row(introduction) is some(vault) and vault.offers.has(label)
+}
+
+spec fn State.has_offered_after(self, introduction: Name, label: Label, number: Int) -> Bool {
+  any later: Int {
+    later > number and @events.row((introduction, later)) is some(:offered(it, _)) and it == label
+  }
+}
+
 spec fn State.has_revealed(self, introduction: Name, label: Label) -> Bool {
   any number: Int {
     @events.row((introduction, number)) is some(:revealed(given)) and given.label == label
@@ -213,7 +254,16 @@ pub proof fn nobody_is_short_changed(state: State, introduction: Name, mine: Lab
     }
 }
 
-// A change to a vault keeps the data valid, if what's `added` reveals just what the vault let out.
+// **A fact that I've withdrawn is never revealed,** unless I offer it again.
+pub proof fn withdrawn_stays_hidden(state: State, introduction: Name, mine: Label, number: Int) {
+  require state.is_valid(), state.events.row((introduction, number)) == some(Event.withdrew(mine))
+
+  claim not state.has_revealed(introduction, mine)
+    or state.has_offered_after(introduction, mine, number)
+}
+
+// A change to a vault keeps the data valid, if what's `added` reveals just what the vault let out,
+// has the offer of any new fact, and withdraws none that's still there.
 proof fn exchange_is_valid(
   before: State,
   after: State,
@@ -230,6 +280,14 @@ proof fn exchange_is_valid(
     if event is :revealed(it) { given.has(it) }
   }
 
-  require every it in given { after.has_event(introduction, :revealed(it)) }
+  require every it in given { after.has_new_event(before, introduction, :revealed(it)) }
+  require every label: Label {
+    if after.is_on_deposit(introduction, label) {
+      not added.has(:withdrew(label))
+        and (before.is_on_deposit(introduction, label)
+          or after.has_offered_after(introduction, label, before.transcript_size(introduction)))
+    }
+  }
+
   claim if before.is_valid() { after.is_valid() }
 }
