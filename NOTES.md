@@ -1,9 +1,7 @@
 # Notes
 
 ## Open questions
-- **Are a fact's name and conditions secret?** Here they aren't, since nobody could meet a demand that they can't see. Only the value is hidden.
-- **Who vouches for a value?** Nobody. A caller can get a real budget in return for made-up test results. The relay shows who gave what, and the rest is up to the office.
-- **Should each fact be saved by itself?** Here an offer or a withdrawal rewrites all of an introduction's facts, up to 530 KB. So its time shows roughly how long the hidden values are in total, by about 1 ms for each 75 KB on one test machine. And on a full store, the other caller's large facts can make a withdrawal fail. A row for each fact would cure both, but the saved data would have to be converted, with no way back but a backup, and the proofs about it reworked.
+None.
 
 ## Rules that must always hold
 1. My fact is revealed only if I get what I asked for it, in the same exchange or an earlier one.
@@ -18,6 +16,9 @@
 
 ## Other rules
 - A condition never tests a value. It only asks for a fact by name, since whether a test passed would tell a caller something about a value that's still hidden.
+- A fact's name and conditions are public to both callers, since nobody could meet a demand that they can't see. Only its value is hidden.
+- Nobody vouches for a value, so a caller can get a real budget in return for made-up test results. Vouching will have its own ticket.
+- An introduction's facts are saved together, so an offer or a withdrawal rewrites all of them, up to 530 KB. The owner accepts two limits that follow. Its time shows roughly how long the hidden values are in total, by about 1 ms for each 75 KB on one test machine. And a withdrawal may get `ERR down` on a full store.
 - A slip that leaves a well-formed offer can't be refused. `FOR terms yield p = 0.01` asks for three facts, and `FOR budget = 100000` offers the value 100000 for any budget.
 - A deposit that's refused isn't a deposit. A second offer under a name that's in use is refused, and so is a 65th fact, so those do depend on which came first.
 - An exchange happens as soon as it can, even if the other caller is away. They get it when they join.
@@ -25,7 +26,7 @@
 - Until a key is first used, its invitation can be accepted again, and the earlier key then stops working. A key that's lost after that can't be replaced.
 - A caller may join on up to 16 connections at once, and each gets every event. One more gets `ERR too_many_joins`. A connection that has silently died counts until TCP's keepalive notices.
 - A caller who has used up their offers and messages can still withdraw, confirm, ask why and read.
-- A caller's highest `GOT` counts, from any of their connections. It adds no event, and a number beyond the last event gets `ERR missing`. Nothing else confirms, not even `JOIN key AFTER n`. Data from before there was a `GOT` has nothing confirmed.
+- A caller's highest `GOT` counts, from any of their connections. It adds no event, and a number beyond the last event gets `ERR missing`. Nothing else confirms, not even `JOIN key AFTER n`. Data from before there was a `GOT` has nothing confirmed, and a release from then won't start on data in which something is.
 - An introduction lasts until the office closes it. Its name can then be used again, with nothing confirmed.
 - A refused `CLOSE` changes nothing, and tells the office only which callers have a fact to confirm. Chat, offers and a caller's own facts needn't be confirmed.
 - What's withdrawn or closed can stay in the data folder's files for up to a day.

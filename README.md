@@ -106,16 +106,20 @@ The numbers are those of the rules in NOTES.md. `stet prove --list-claims` lists
 - No change adds a seat to an open introduction, or gives a joined caller's seat to someone else. Closing removes all of one introduction, and nothing of another.
 - A caller's connection uses only the key that it joined with, and an invitation changes no seat but its own. A connection can open or close an introduction only after the office's token was accepted, and the office's commands never look up a caller's key.
 
-**Where the proofs stop.** They begin with a request that has been parsed, and an exchange ends for them when it's in the transcript, whether or not a caller reads it. They're about calls that return, and not ones that panic. They take the store's word for its tables and transactions, and the library's for checking a token. They start from an empty data folder, and nothing checks the rows that are in one already.
+**Closing (7 and 8).** See src/state.stet, src/caller.stet and src/office.stet.
+- Unless the office's request says `ANYWAY`, closing is refused just when a caller hasn't confirmed one of the other side's revealed facts. The refusal says just which callers those are, and changes nothing. The check and the removal are one change.
+- A `GOT` changes nothing but the number in its own key's seat, which it can only raise, and no further than the last event. None of today's other requests confirms anything, and a new seat starts with nothing confirmed.
+
+**Where the proofs stop.** They begin with a request that has been parsed, and they take a `GOT` at its word, whether or not the caller kept the events. They're about calls that return, and not ones that panic. They take the store's word for its tables and transactions, and the library's for checking a token. They start from an empty data folder, and nothing checks the rows that are in one already.
 
 Two of these rules are also checked on every change as the server runs: that a transcript only grows, and that nobody is added or takes a caller's place.
 
 ## What's only tested
 
-- Parsing requests, the wording of events and refusals, and that each event is sent once and in order to both callers. Generated requests are compared with a plain model, across two introductions.
+- Parsing requests, including the rule for `=` and blank lines, the wording of events and refusals, and that each event is sent once and in order to both callers. Generated requests are compared with a plain model, across two introductions.
 - That callers and the office are sent the same bytes when only hidden values differ, and that a reordering of offers gets the same answer to `WHY`.
 - That a valid request is accepted, the limits and TLS.
-- That an exchange or a withdrawal is saved whole or not at all, through races, crashes and disk failures.
+- That an exchange or a withdrawal is saved whole or not at all, and that a `GOT` is kept once it's answered, through races, crashes and disk failures.
 - That withdrawing and closing work on a full disk, as far as NOTES.md says.
 - That keys and invitations aren't logged or saved as text, and that a withdrawn or closed value leaves the files within a day.
 

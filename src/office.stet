@@ -8,7 +8,7 @@ import ./state { State }
 
 pub fn serve(edit connection: listener.Connection) {
   // **The office can't look inside.** All that it does with the saved data is make a change, which
-  // returns nothing, and no change of its own goes through a caller's seat.
+  // returns nothing, and no change of its own looks up a caller's key.
   claim never uses saved_state.Store except [state.change]
   claim never uses State.seat
 
