@@ -60,6 +60,19 @@ fn introduce(name: Str, inventor: Str, company: Str) -> (Text, Text) {
   keys
 }
 
+// Returns the pass.
+fn appoint(name: Str, side: Side) -> Text {
+  reply = send("office", "APPOINT {name} {side.name}")
+  reply.strip_prefix("OK ") else panic("no referee was appointed")
+}
+
+// Appoints a referee, who signs in on this connection. Returns the pass.
+fn engage(connection: Str, name: Str, side: Side) -> Text {
+  pass = appoint(name, side)
+  expect send(connection, "REFEREE {pass}") == "OK {name} {side.name}"
+  pass
+}
+
 // Runs `scenario` with Ann as the inventor and Acme as the company, and passes it their keys.
 fn with_callers(scenario: fn(Str, Str)) {
   with_server(() => {
@@ -154,14 +167,15 @@ test "of two people who race with one invitation, exactly one gets the seat" {
   })
 }
 
-test "no token, invitation or key is ever written to disk or logged" {
+test "no token, invitation, key or pass is ever written to disk or logged" {
   with_server(() => {
     began = checkpoint()
     sign_in_office("office")
     (invitation, _) = open("case-1")
     key = accept("ann", invitation)
     expect send("ann", "JOIN {key}").starts_with("OK inventor")
-    for secret in [office_token, invitation[..], key[..]] {
+    pass = engage("lab", "case-1", :inventor)
+    for secret in [office_token, invitation[..], key[..], pass[..]] {
       expect count_writes_containing(secret) == 0 and not began.was_logged(secret)
     }
   })
@@ -856,8 +870,9 @@ test "each key reads and acts only in its own seat and introduction" (acts: Acts
 test "a connection can't use another role's commands, or switch to another seat" {
   with_callers((ann_key, acme_key) => {
     callers = ["SAY hello", "OFFER a FREE = x", "WITHDRAW a", "WHY", "GOT 1"]
-    offices = ["OPEN case-2", "CLOSE case-1", "CLOSE case-1 ANYWAY"]
-    greetings = ["JOIN {acme_key}", "ACCEPT {acme_key}", "OFFICE {office_token}"]
+    offices = ["OPEN case-2", "CLOSE case-1", "CLOSE case-1 ANYWAY", "APPOINT case-1 company"]
+    sign_in = "REFEREE {appoint("case-1", :company)}"
+    greetings = ["JOIN {acme_key}", "ACCEPT {acme_key}", "OFFICE {office_token}", sign_in]
     for line in callers { expect is_last_reply("stranger {line}", line, "ERR unknown") }
     for line in offices { expect is_last_reply("stranger {line}", line, "ERR unknown") }
     for line in callers[..] + greetings {
@@ -870,6 +885,10 @@ test "a connection can't use another role's commands, or switch to another seat"
         "JOIN {ann_key} AFTER 2\n{line}",
         "OK inventor\nERR unknown",
       )
+    }
+
+    for line in callers[..] + offices + greetings {
+      expect is_last_reply("audit {line}", "{sign_in}\n{line}", "OK case-1 company\nERR unknown")
     }
 
     expect receive("acme") == ""
@@ -1091,5 +1110,60 @@ test "what's withdrawn or closed is gone from the files a day later" {
     expect send(connection, line).starts_with("OK")
     wait(day)
     expect count_files_containing("Ann Lee") == 0
+  })
+}
+
+// ## Referees
+
+test "the office can appoint referees before anyone has joined, and that adds no event" {
+  with_server(() => {
+    sign_in_office("office")
+    (invitation, _) = open("c")
+    (lab, audit) = (engage("lab", "c", :inventor), engage("audit", "c", :company))
+    expect lab.size == 32 and lab != audit
+    expect send("office", "APPOINT d company") == "ERR missing"
+    expect send("office", "APPOINT c! company") == "ERR bad_name"
+    for line in ["APPOINT c judge", "APPOINT d judge", "APPOINT c", "APPOINT c company now"] {
+      expect send("office", line) == "ERR bad_syntax"
+    }
+
+    expect send("ann", "JOIN {accept("ann", invitation)}") == "OK inventor\nEVENT 1 JOINED inventor"
+    for referee in ["lab", "audit"] { expect receive(referee) == "" }
+  })
+}
+
+test "a pass is no key or invitation, and neither of those is a pass" {
+  with_server(() => {
+    sign_in_office("office")
+    (accepted, unused) = open("c")
+    (key, pass) = (accept("ann", accepted), appoint("c", :inventor))
+    for command in ["JOIN", "ACCEPT", "OFFICE"] {
+      expect is_last_reply(command, "{command} {pass}", "ERR denied")
+    }
+
+    for secret in [key[..], accepted[..], unused[..], office_token] {
+      expect is_last_reply(secret, "REFEREE {secret}", "ERR denied")
+    }
+  })
+}
+
+test "of two clerks who appoint at once, just one is left with a pass that works" {
+  with_callers((_, _) => {
+    for clerk in ["a", "b"] { sign_in_office(clerk) }
+    replies =
+      simulate(only: [], () => tasks.map(["a", "b"], it => send(it, "APPOINT case-1 company")))
+    greetings = replies.map(reply => send(reply, reply.replace("OK", "REFEREE")))
+    expect greetings.sorted() == ["ERR denied", "OK case-1 company"]
+  })
+}
+
+test "closing ends an introduction's passes, and no other's" {
+  with_callers((_, _) => {
+    _ = open("case-10")
+    (ended, kept) = (Side.all.map(side => appoint("case-1", side)), appoint("case-10", :company))
+    expect send("office", "CLOSE case-1") == "OK"
+    _ = open("case-1")
+    for pass in ended { expect is_last_reply(pass, "REFEREE {pass}", "ERR denied") }
+    expect send("audit", "REFEREE {kept}") == "OK case-10 company"
   })
 }

@@ -1,4 +1,5 @@
-// Serves the licensing office, which opens and closes introductions but can't look inside them.
+// Serves the licensing office, which opens and closes introductions and appoints their referees,
+// but can't look inside them.
 import server/listener
 import server/saved_state
 import ./protocol
@@ -35,6 +36,11 @@ fn run(request: protocol.OfficeRequest) -> Text fails Refusal {
     :close(name, anyway) => {
       state.change(removes: true, draft => draft.close(name, anyway))
       "OK\n"
+    }
+    :appoint(name, side) => {
+      pass = secret.generate()
+      state.change(draft => draft.appoint(name, side, secret.digest(pass)))
+      "OK {pass}\n"
     }
   }
 }

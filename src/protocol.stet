@@ -1,15 +1,19 @@
 // Parses request lines. Which commands there are depends on how the connection has signed in.
 import ./offers { Condition, Terms }
 import ./refusal { Refusal }
-import ./words { Content, Name }
+import ./words { Content, Name, Side }
 
 // This has room for the largest offer.
 pub const max_line_size = 8_192
 
 // What a connection may send before it has signed in.
-pub type Greeting = office(token: Text) | accept(invitation: Text) | join(key: Text, seen: Size)
+pub type Greeting =
+  | office(token: Text)
+  | accept(invitation: Text)
+  | join(key: Text, seen: Size)
+  | referee(pass: Text)
 
-pub type OfficeRequest = open(Name) | close(name: Name, anyway: Bool)
+pub type OfficeRequest = open(Name) | close(name: Name, anyway: Bool) | appoint(Name, Side)
 
 pub type CallerRequest =
   | say(Content)
@@ -28,7 +32,8 @@ pub fn parse_greeting(line: [u8]) -> Greeting fails Refusal {
     ["ACCEPT", invitation] => :accept(invitation)
     ["JOIN", key] => :join(key, 0)
     ["JOIN", key, "AFTER", seen] => :join(key, parse_count(seen) else fail Refusal.bad_syntax)
-    ["OFFICE" | "ACCEPT" | "JOIN", ..] => fail Refusal.bad_syntax
+    ["REFEREE", pass] => :referee(pass)
+    ["OFFICE" | "ACCEPT" | "JOIN" | "REFEREE", ..] => fail Refusal.bad_syntax
     else => fail Refusal.unknown
   }
 }
@@ -38,7 +43,11 @@ pub fn parse_office_request(line: [u8]) -> OfficeRequest fails Refusal {
     ["OPEN", name] => :open(parse_name(name))
     ["CLOSE", name] => :close(parse_name(name), false)
     ["CLOSE", name, "ANYWAY"] => :close(parse_name(name), true)
-    ["OPEN" | "CLOSE", ..] => fail Refusal.bad_syntax
+    ["APPOINT", name, word] => {
+      side = Side.from_name(word) else fail Refusal.bad_syntax
+      :appoint(parse_name(name), side)
+    }
+    ["OPEN" | "CLOSE" | "APPOINT", ..] => fail Refusal.bad_syntax
     else => fail Refusal.unknown
   }
 }

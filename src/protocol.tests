@@ -118,6 +118,8 @@ test "a malformed sign-in is refused" {
     "JOIN",
     "JOIN key 3",
     "JOIN key AFTER -1",
+    "REFEREE",
+    "REFEREE a b",
     "JOIN key AFTER 99999999999999999999",
   )
   expect parse_greeting(line) fails :bad_syntax

@@ -2,7 +2,7 @@
 // sent, which might be a hidden value.
 pub table Refusal | ends_connection: Bool {
   unknown         | true  // There's no such command here, so the client may speak another protocol.
-  denied          | true  // The token, invitation or key is wrong, or no longer works.
+  denied          | true  // The token, invitation, key or pass is wrong, or no longer works.
   down            | true  // The change couldn't be confirmed, and may or may not have been saved.
   too_many_joins  | true  // The key is in use on as many connections as it may be.
   bad_syntax      | false  // The command's arguments are malformed.

@@ -1,4 +1,4 @@
-// The random secrets that let a caller into a seat. Only their digests are saved.
+// The random secrets that let a caller or a referee in. Only their digests are saved.
 import codec
 import sha256
 

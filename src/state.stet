@@ -38,10 +38,21 @@ SeatIndexes is store.Indexes<SeatId, Seat> {
   }
 }
 
+// The referee of one side's seat. Referees are saved apart from seats and vaults, so that nothing
+// that the callers do shows in a referee's requests, or in how much those save.
+data Referee { pass: Digest }
+
+data RefereeIndexes { pass: store.Index<Digest> }
+
+RefereeIndexes is store.Indexes<SeatId, Referee> {
+  fn add_keys(edit self, _id: SeatId, referee: Referee) { @pass.add_unique(referee.pass) }
+}
+
 pub type State {
   seats: store.Table<SeatId, Seat, store.InMemory, SeatIndexes> = store.Table(),
   vaults: store.Table<Name, Vault> = store.Table(),
   events: store.Table<(Name, Int), Event> = store.Table(),  // Each transcript counts from 1.
+  referees: store.Table<SeatId, Referee, store.InMemory, RefereeIndexes> = store.Table(),
 }
 
 pub State is store.Tables
@@ -143,6 +154,7 @@ pub fn State.close(edit self, name: Name, anyway: Bool = false) {
   @vaults.remove(name)
   @remove_seats(name)
   @remove_transcript(name)
+  _ = @referees.remove_range(:under(name))
 }
 
 fn State.has_unread(self, name: Name, side: Side) -> Bool {
@@ -267,6 +279,21 @@ fn State.spend_post(edit self, key: Digest) -> (Name, Side) {
   if seat.posts >= max_posts { fail Refusal.too_many_posts }
   @seats.put(id, Seat { ..seat, posts: seat.posts + 1 })
   (id.0, seat.side)
+}
+
+// ## Referees
+
+// This takes the place of any earlier referee, whose pass stops working.
+pub fn State.appoint(edit self, name: Name, side: Side, pass: Digest) {
+  if not @vaults.has(name) { fail Refusal.missing }
+  @referees.put((name, side.name), Referee { pass })
+}
+
+pub fn State.appointment_of(self, pass: Digest) -> SeatId { @referee(pass).0 }
+
+// Everything that a referee does starts here, since a connection can outlive its pass.
+fn State.referee(self, pass: Digest) -> (SeatId, Referee) {
+  @referees.find(it => it.pass, pass) else fail Refusal.denied
 }
 
 // ## Facts

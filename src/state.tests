@@ -47,8 +47,10 @@ test "confirming spends no post" {
 test "closing leaves no rows behind" {
   var state = introduced()
   state.offer(ann, "name", wants("name"), "Ann Lee")
+  for side in Side.all { state.appoint("case-1", side, secret.digest(side.name)) }
   state.close("case-1")
   expect state.seats.size() + state.vaults.size() + state.events.size() == 0
+  expect state.referees.size() == 0
 }
 
 // ## A full disk

@@ -6,6 +6,7 @@ import server/listener
 import ./caller
 import ./office
 import ./protocol
+import ./referee
 import ./refusal { Refusal }
 import ./secret
 import ./state { State }
@@ -49,6 +50,7 @@ fn greet(edit connection: listener.Connection, office_tokens: config.Tokens) {
       }
       :accept(invitation) => connection.send("OK {caller.accept(invitation)}\n")
       :join(key, seen) => return caller.serve(edit connection, secret.digest(key), seen)
+      :referee(pass) => return referee.serve(edit connection, secret.digest(pass))
     }
   }
 }
