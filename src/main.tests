@@ -300,7 +300,9 @@ test "after signing in, blank lines around a request change nothing that anyone 
   after: Blanks,
 ) {
   with_callers((_, _) => {
+    _ = engage("lab", "case-1", :inventor)
     for (connection, line, reply) in [
+      ("lab", "VOUCH results = 91% yield", "OK\n"),
       ("ann", "SAY hello", "OK\nEVENT 3 SAID inventor hello\n"),
       ("acme", "GOT 9", "EVENT 3 SAID inventor hello\nERR missing\n"),
       ("office", "CLOSE case-2", "ERR missing\n"),
@@ -887,6 +889,14 @@ test "a connection can't use another role's commands, or switch to another seat"
       )
     }
 
+    for at, greeting in ["JOIN {ann_key} AFTER 2", "OFFICE {office_token}"] {
+      expect send("voucher {at}", greeting).starts_with("OK")
+    }
+
+    for voucher in ["voucher 0", "voucher 1", "stranger"] {
+      expect is_last_reply(voucher, "VOUCH a = x", "ERR unknown")
+    }
+
     for line in callers[..] + offices + greetings {
       expect is_last_reply("audit {line}", "{sign_in}\n{line}", "OK case-1 company\nERR unknown")
     }
@@ -1115,6 +1125,16 @@ test "what's withdrawn or closed is gone from the files a day later" {
 
 // ## Referees
 
+// Runs `scenario` in the introduction c. Ann's referee is the lab, and Acme's is the audit firm.
+// It's passed their passes.
+fn with_referees(scenario: fn(Str, Str)) {
+  with_server(() => {
+    sign_in_office("office")
+    _ = introduce("c", "ann", "acme")
+    scenario(engage("lab", "c", :inventor), engage("audit", "c", :company))
+  })
+}
+
 test "the office can appoint referees before anyone has joined, and that adds no event" {
   with_server(() => {
     sign_in_office("office")
@@ -1165,5 +1185,37 @@ test "closing ends an introduction's passes, and no other's" {
     _ = open("case-1")
     for pass in ended { expect is_last_reply(pass, "REFEREE {pass}", "ERR denied") }
     expect send("audit", "REFEREE {kept}") == "OK case-10 company"
+  })
+}
+
+test "a referee can vouch for 64 names, and then only change those, and nobody hears of it" {
+  with_referees((_, _) => {
+    for n in 0..64 { expect send("audit", "VOUCH fact-{n} = x") == "OK" }
+    expect send("audit", "VOUCH more = x") == "ERR too_many_facts"
+    expect send("audit", "VOUCH fact-0 = y") == "OK"
+    expect send("audit", "VOUCH budget=x\nVOUCH budget! = x") == "ERR bad_syntax\nERR bad_name"
+    expect send("lab", "VOUCH more = x") == "OK"
+
+    _ = engage("second audit", "c", :company)
+    expect send("second audit", "VOUCH more = x") == "OK"
+    for bystander in ["ann", "acme", "office"] { expect receive(bystander) == "" }
+  })
+}
+
+test "a referee's connections share the 64 names, even when they vouch at once" {
+  with_referees((_, pass) => {
+    for n in 0..63 { _ = send("audit", "VOUCH fact-{n} = x") }
+    for name in ["a", "b"] { _ = send(name, "REFEREE {pass}") }
+    replies = simulate(only: [], () => tasks.map(["a", "b"], it => send(it, "VOUCH {it} = x")))
+    expect replies.sorted() == ["ERR too_many_facts", "OK"]
+  })
+}
+
+test "a pass that has ended is no use on a connection that's still open" {
+  with_referees((_, pass) => {
+    expect send("office", each("APPOINT c company", "CLOSE c", "CLOSE c\nOPEN c")).starts_with("OK")
+    expect receive("audit") == ""
+    expect is_last_reply("audit", "VOUCH budget = $1", "ERR denied")
+    expect is_last_reply("audit again", "REFEREE {pass}", "ERR denied")
   })
 }

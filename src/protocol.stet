@@ -22,6 +22,9 @@ pub type CallerRequest =
   | why
   | got(Size)
 
+// A referee's one request.
+pub data Vouch { name: Name, value: Content }
+
 // Such a line is no request, and is ignored once a connection has signed in.
 pub fn is_blank(line: [u8]) -> Bool { line.all(byte => byte is ' ' | '\t') }
 
@@ -65,6 +68,20 @@ pub fn parse_caller_request(line: [u8]) -> CallerRequest fails Refusal {
   }
 }
 
+pub fn parse_referee_request(line: [u8]) -> Vouch fails Refusal {
+  (command, arguments) = line.cut(' ')
+  if text_of(command) != "VOUCH" { fail Refusal.unknown }
+  (head, rest) = ((arguments else []).utf8() else fail Refusal.bad_text).cut('=')
+  value = rest else fail Refusal.bad_syntax
+  match head.words().list() {
+    [name] if is_spaced(head, value) and not value.contains(" = ") => Vouch {
+      name: parse_name(name),
+      value: parse_content(value),
+    }
+    else => fail Refusal.bad_syntax
+  }
+}
+
 // Giving a fact away takes the word FREE, so that forgetting the conditions doesn't do it.
 fn parse_offer(arguments: Str) -> CallerRequest fails Refusal {
   (head, rest) = arguments.cut('=')
@@ -72,17 +89,19 @@ fn parse_offer(arguments: Str) -> CallerRequest fails Refusal {
 
   // It has to be plain which `=` starts the value. In `FOR budget = 100 name = x` the first
   // doesn't, and in `FOR terms yield p=0.01` none does.
-  is_spaced = head.ends_with(" ") and value.starts_with(" ")
   words = head.words().list()
   terms = match words {
-    [_, "FREE"] if is_spaced or not value.has('=') => Terms([])
-    [_, "FOR", _, ..] if is_spaced and not value.contains(" = ") =>
+    [_, "FREE"] if is_spaced(head, value) or not value.has('=') => Terms([])
+    [_, "FOR", _, ..] if is_spaced(head, value) and not value.contains(" = ") =>
       Terms.of(words[2..].map(word => parse_condition(word))) else fail Refusal.too_many_terms
     else => fail Refusal.bad_syntax
   }
 
   :offer(parse_name(words[0]), terms, parse_content(value))
 }
+
+// Whether the `=` between these has a space on each side.
+fn is_spaced(head: Str, value: Str) -> Bool { head.ends_with(" ") and value.starts_with(" ") }
 
 fn parse_condition(word: Str) -> Condition fails Refusal {
   Condition.of(word.split('|').map(name => parse_name(name))) else fail Refusal.too_many_terms

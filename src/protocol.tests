@@ -69,6 +69,36 @@ test "a value that an offer can have is accepted, and never taken for conditions
   }
 }
 
+expect parse_referee_request("VOUCH  a  =   x=1 ") == Vouch { name: "a", value: "x=1" }
+
+test "a malformed VOUCH is refused" {
+  for rest in ["", " budget=x", " a =x", " a = n = 12", " a b = x", " = x", " a x", " a FREE = x"] {
+    expect parse_referee_request("VOUCH{rest}") fails :bad_syntax
+  }
+
+  for name in ["budget!", "Budget", "a|b", "n".repeat(33)[..]] {
+    expect parse_referee_request("VOUCH {name} = x") fails :bad_name
+  }
+
+  for value in ["", "a\tb", "v".repeat(2_001)[..]] {
+    expect parse_referee_request("VOUCH a = {value}") fails :bad_text
+  }
+}
+
+test "a VOUCH reads its = and its value just as an offer with conditions does" (
+  value: Wishes,
+  bytes: [u8],
+) {
+  rest = concat([each(" = ", "=", " =", "= "), spell(value), each("", " = ", " ="), bytes])
+  offer = parse_caller_request(concat(["OFFER a FOR b", rest])) catch refusal {
+    expect parse_referee_request(concat(["VOUCH a", rest])) fails e and e == refusal
+    return
+  }
+
+  vouch = parse_referee_request(concat(["VOUCH a", rest]))
+  expect offer == :offer(vouch.name, wants("b"), vouch.value)
+}
+
 test "the largest offer fits in a line, and no larger one is accepted" {
   name = "n".repeat(32)
   condition = List.filled(4, name).join("|")
@@ -93,6 +123,8 @@ test "no arguments cause a panic" (arguments: [u8]) {
   for command in ["SAY ", "OFFER ", "OFFER a FOR ", "OFFER a FREE =", "WITHDRAW "] {
     _ = parse_caller_request(concat([command, arguments])) catch _ {}
   }
+
+  _ = parse_referee_request(concat(["VOUCH ", arguments])) catch _ {}
 }
 
 test "a value or a message loses its outer spaces, and can't hold what would mislead a reader" {

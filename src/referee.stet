@@ -12,6 +12,13 @@ pub fn serve(edit connection: listener.Connection, pass: Digest) {
   loop {
     connection.mark_idle()
     line = connection.read_line(protocol.max_line_size)
-    if not protocol.is_blank(line) { fail Refusal.unknown }
+    if protocol.is_blank(line) { continue }
+    reply = run(pass, protocol.parse_referee_request(line)) catch refusal { refusal.reply() }
+    connection.send(reply)
   }
+}
+
+fn run(pass: Digest, request: protocol.Vouch) -> Text fails Refusal {
+  state.change(draft => draft.vouch(pass, request.name, request.value))
+  "OK\n"
 }

@@ -10,7 +10,7 @@ pub table Refusal | ends_connection: Bool {
   exists          | false  // That name is in use.
   missing         | false  // There's nothing with that name or number.
   revealed        | false  // The fact has been revealed, so it can't be withdrawn.
-  too_many_facts  | false  // The caller has as many facts on deposit as one side may.
+  too_many_facts  | false  // As many facts are on deposit, or vouched for, as one side may have.
   bad_text        | false  // A value or a message is empty, too long, or has a control character.
   too_many_posts  | false  // The caller has used up their allowance of messages and offers.
   too_many_terms  | false  // An offer has too many conditions, or a condition too many alternatives.

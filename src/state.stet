@@ -16,6 +16,8 @@ import ./words { Content, Name, Side }
 // to remove in one change.
 const max_posts = 2_000
 
+const max_vouched = 64
+
 // One caller's place in an introduction. They trade the invitation for a key, which the office
 // never sees. The invitation lasts until the key is first used, in case that reply is lost.
 data Seat {
@@ -40,7 +42,10 @@ SeatIndexes is store.Indexes<SeatId, Seat> {
 
 // The referee of one side's seat. Referees are saved apart from seats and vaults, so that nothing
 // that the callers do shows in a referee's requests, or in how much those save.
-data Referee { pass: Digest }
+data Referee {
+  pass: Digest,
+  vouched: Map<Name, Digest> = Map(),  // The values aren't kept, so the relay has none to show.
+}
 
 data RefereeIndexes { pass: store.Index<Digest> }
 
@@ -283,13 +288,21 @@ fn State.spend_post(edit self, key: Digest) -> (Name, Side) {
 
 // ## Referees
 
-// This takes the place of any earlier referee, whose pass stops working.
+// This takes the place of any earlier referee, and drops their pass and all that they vouched for.
 pub fn State.appoint(edit self, name: Name, side: Side, pass: Digest) {
   if not @vaults.has(name) { fail Refusal.missing }
   @referees.put((name, side.name), Referee { pass })
 }
 
 pub fn State.appointment_of(self, pass: Digest) -> SeatId { @referee(pass).0 }
+
+pub fn State.vouch(edit self, pass: Digest, name: Name, value: Content) {
+  (id, referee) = @referee(pass)
+  var vouched = referee.vouched
+  vouched[name] = secret.digest(value)
+  if vouched.size > max_vouched { fail Refusal.too_many_facts }
+  @referees.put(id, Referee { ..referee, vouched })
+}
 
 // Everything that a referee does starts here, since a connection can outlive its pass.
 fn State.referee(self, pass: Digest) -> (SeatId, Referee) {
