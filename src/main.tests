@@ -1219,3 +1219,114 @@ test "a pass that has ended is no use on a connection that's still open" {
     expect is_last_reply("audit again", "REFEREE {pass}", "ERR denied")
   })
 }
+
+// ## Vouched facts
+
+// The company's junk doesn't buy the results, and its vouched budget does, in events 7 and 8.
+fn vouched_exchange() {
+  _ = send("ann", "OFFER results FOR budget! = 91% yield")
+  expect send("acme", "OFFER budget FREE = n/a") == """
+    EVENT 3 OFFERED inventor results FOR budget!
+    OK
+    EVENT 4 OFFERED company budget FREE
+    EVENT 5 REVEALED company budget = n/a
+    """
+  expect receive("ann").ends_with("EVENT 5 REVEALED company budget = n/a")
+  expect send("ann", "WHY") == "OK 1\nMISSING inventor results NEEDS budget!"
+
+  offer = "OFFER budget! FOR results = $250,000"
+  expect send("acme", offer) == "ERR unvouched"
+  expect send("audit", "VOUCH budget = $250,000") == "OK"
+  events = """
+    EVENT 6 OFFERED company budget! FOR results
+    EVENT 7 REVEALED company budget! = $250,000
+    EVENT 8 REVEALED inventor results = 91% yield
+    """
+  expect send("acme", offer) == "OK\n{events}"
+  expect receive("ann") == events
+}
+
+test "a demand for a vouched fact isn't met by junk, and the referees hear nothing" {
+  with_referees((_, _) => {
+    vouched_exchange()
+    for bystander in ["lab", "audit", "office"] { expect receive(bystander) == "" }
+  })
+}
+
+test "a vouch is for one value, name, side and introduction, and survives a kill" {
+  with_server(() => {
+    sign_in_office("office")
+    (_, key) = introduce("c", "ann", "acme")
+    _ = introduce("c2", "bob", "bolt")
+    _ = engage("lab", "c", :inventor)
+    pass = engage("audit", "c", :company)
+    expect send("audit", "VOUCH budget = $250,000") == "OK"
+    for (caller, line) in [
+      ("acme", "OFFER budget! FREE = $250000"),
+      ("acme", "OFFER funds! FREE = $250,000"),
+      ("ann", "OFFER budget! FREE = $250,000"),
+      ("bolt", "OFFER budget! FREE = $250,000"),
+    ] {
+      expect send(caller, line) == "ERR unvouched"
+    }
+
+    kill()
+    start([])
+    expect send("audit-later", "REFEREE {pass}") == "OK c company"
+    expect send("acme-later", "JOIN {key} AFTER 2\nOFFER budget! FREE =  $250,000\t") == """
+      OK company
+      OK
+      EVENT 3 OFFERED company budget! FREE
+      EVENT 4 REVEALED company budget! = $250,000
+      """
+  })
+}
+
+test "a plain fact and a vouched one of the same name are revealed and withdrawn separately" {
+  with_referees((_, _) => {
+    _ = send("audit", "VOUCH budget = $250,000")
+    _ = send("acme", "OFFER budget FOR name = about $200,000\nOFFER budget! FOR results = $250,000")
+    _ = receive("ann")
+    events = """
+      EVENT 5 OFFERED inventor name FOR budget
+      EVENT 6 REVEALED company budget = about $200,000
+      EVENT 7 REVEALED inventor name = Ada
+      """
+    expect send("ann", "OFFER name FOR budget = Ada") == "OK\n{events}"
+    expect send("acme", "WITHDRAW budget") == "{events}\nERR revealed"
+    expect send("acme", "WITHDRAW budget!") == "OK\nEVENT 8 WITHDREW company budget!"
+    expect send("acme", "OFFER budget! FOR demo = $250,000")
+      == "OK\nEVENT 9 OFFERED company budget! FOR demo"
+  })
+}
+
+test "vouching again counts for later offers, and leaves a deposited fact as it is" {
+  with_referees((_, _) => {
+    _ = send("audit", "VOUCH budget = $100")
+    _ = send("acme", "OFFER budget! FOR results = $100")
+    expect send("audit", "VOUCH budget = $200") == "OK"
+    expect send("acme", "OFFER budget! FREE = $300") == "ERR exists"
+    if each(true, false) {
+      expect send("acme", "WITHDRAW budget!") == "OK\nEVENT 4 WITHDREW company budget!"
+      expect send("acme", "OFFER budget! FREE = $100") == "ERR unvouched"
+      expect send("acme", "OFFER budget! FREE = $200")
+        == "OK\nEVENT 5 OFFERED company budget! FREE\nEVENT 6 REVEALED company budget! = $200"
+    } else {
+      expect send("ann", "OFFER results FREE = x").contains("REVEALED company budget! = $100\n")
+    }
+  })
+}
+
+test "closing waits for a vouched fact too, and erases the passes and what was vouched for" {
+  with_referees((lab, audit) => {
+    vouched_exchange()
+    expect send("ann", "GOT 5") == "OK" and send("acme", "GOT 8") == "OK"
+    expect send("office", "CLOSE c") == "ERR unread inventor"
+    expect send("ann", "GOT 7") == "OK"
+    expect send("office", "CLOSE c") == "OK"
+
+    _ = introduce("c", "bob", "bolt")
+    for pass in [lab, audit] { expect is_last_reply(pass, "REFEREE {pass}", "ERR denied") }
+    expect send("bolt", "OFFER budget! FREE = $250,000") == "ERR unvouched"
+  })
+}

@@ -2,16 +2,16 @@
 //
 // A condition can only ask for more to be revealed, and never for less. So two fair exchanges make
 // a fair one together, and there's a single largest one, which contains all the others.
-import ./words { Name, Side }
+import ./words { FactName, Side }
 
 pub const max_conditions = 16
 pub const max_alternatives = 4
 
 // Identifies a fact. Each side has its own names, so both can have a "budget".
-pub data Label { owner: Side, name: Name }
+pub data Label { owner: Side, name: FactName }
 
 // Names some of the other side's facts, of which any one will do.
-pub type Condition = List<Name> where 1 <= it.size <= max_alternatives
+pub type Condition = List<FactName> where 1 <= it.size <= max_alternatives
 
 // All that an owner wants in return for a fact. With no conditions, it's given freely.
 pub type Terms = List<Condition> where it.size <= max_conditions

@@ -75,7 +75,7 @@ pub type Change =
   | accept(Digest, Digest)
   | join(Digest)
   | say(Digest, Content)
-  | withdraw(Digest, Name)
+  | withdraw(Digest, FactName)
   | confirm(Digest, Size)
 
 pub fn changes_agree(edit one: State, edit other: State, change: Change) -> ProofOnly<Bool>
@@ -112,7 +112,7 @@ pub fn offers_agree(
   edit one: State,
   edit other: State,
   key: Digest,
-  name: Name,
+  name: FactName,
   terms: Terms,
   value: Content,
   other_value: Content,

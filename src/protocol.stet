@@ -1,7 +1,7 @@
 // Parses request lines. Which commands there are depends on how the connection has signed in.
 import ./offers { Condition, Terms }
 import ./refusal { Refusal }
-import ./words { Content, Name, Side }
+import ./words { Content, FactName, Name, Side }
 
 // This has room for the largest offer.
 pub const max_line_size = 8_192
@@ -17,8 +17,8 @@ pub type OfficeRequest = open(Name) | close(name: Name, anyway: Bool) | appoint(
 
 pub type CallerRequest =
   | say(Content)
-  | offer(Name, Terms, Content)
-  | withdraw(Name)
+  | offer(FactName, Terms, Content)
+  | withdraw(FactName)
   | why
   | got(Size)
 
@@ -61,7 +61,7 @@ pub fn parse_caller_request(line: [u8]) -> CallerRequest fails Refusal {
   match text_of(command) {
     "SAY" => :say(parse_content(arguments))
     "OFFER" => parse_offer(arguments)
-    "WITHDRAW" => :withdraw(parse_name(arguments.trim()))
+    "WITHDRAW" => :withdraw(parse_fact_name(arguments.trim()))
     "WHY" => if arguments.is_blank() { :why } else { fail Refusal.bad_syntax }
     "GOT" => :got(arguments.trim().parse_size_clamped() else fail Refusal.bad_syntax)
     else => fail Refusal.unknown
@@ -97,19 +97,23 @@ fn parse_offer(arguments: Str) -> CallerRequest fails Refusal {
     else => fail Refusal.bad_syntax
   }
 
-  :offer(parse_name(words[0]), terms, parse_content(value))
+  :offer(parse_fact_name(words[0]), terms, parse_content(value))
 }
 
 // Whether the `=` between these has a space on each side.
 fn is_spaced(head: Str, value: Str) -> Bool { head.ends_with(" ") and value.starts_with(" ") }
 
 fn parse_condition(word: Str) -> Condition fails Refusal {
-  Condition.of(word.split('|').map(name => parse_name(name))) else fail Refusal.too_many_terms
+  Condition.of(word.split('|').map(name => parse_fact_name(name))) else fail Refusal.too_many_terms
 }
 
 fn text_of(line: [u8]) -> Str fails Refusal { line.utf8() else fail Refusal.unknown }
 
 fn parse_name(word: Str) -> Name fails Refusal { Name.of(word) else fail Refusal.bad_name }
+
+fn parse_fact_name(word: Str) -> FactName fails Refusal {
+  FactName.of(word) else fail Refusal.bad_name
+}
 
 fn parse_count(word: Str) -> Size? { Size.of(try word.parse_digits(10)) }
 

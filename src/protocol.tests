@@ -100,17 +100,32 @@ test "a VOUCH reads its = and its value just as an offer with conditions does" (
 }
 
 test "the largest offer fits in a line, and no larger one is accepted" {
-  name = "n".repeat(32)
+  name = "n".repeat(32) + each("", "!")
   condition = List.filled(4, name).join("|")
   terms = List.filled(16, condition).join(" ")
   value = "v".repeat(2_000)
   largest = "OFFER {name} FOR {terms} = {value}"
   expect largest.size <= max_line_size and parse_caller_request(largest) is :offer(_, _, _)
 
-  expect parse_caller_request("OFFER {name}n FREE = x") fails :bad_name
+  expect parse_caller_request("OFFER n{name} FREE = x") fails :bad_name
   expect parse_caller_request("OFFER a FOR {condition}|b = x") fails :too_many_terms
   expect parse_caller_request("OFFER a FOR {terms} b = x") fails :too_many_terms
   expect parse_caller_request("OFFER a FREE = {value}v") fails :bad_text
+}
+
+test "a ! can only end a fact's name" {
+  expect parse_caller_request("OFFER a! FOR b!|c d! = x") == :offer("a!", wants("b!|c d!"), "x")
+  expect parse_caller_request("WITHDRAW a!") == :withdraw("a!")
+  for name in ["!", "b!!", "!b", "a!b"] {
+    for line in ["OFFER {name} FREE = x", "OFFER a FOR {name} = x", "WITHDRAW {name}"] {
+      expect parse_caller_request(line) fails :bad_name
+    }
+  }
+
+  for line in ["OPEN d!", "CLOSE d!"] { expect parse_office_request(line) fails :bad_name }
+  for line in ["OFFER a FOR b != 0", "OFFER a FOR b!= 0"] {
+    expect parse_caller_request(line) fails :bad_syntax
+  }
 }
 
 test "an offer reads back as it's shown" (sample: Sample) {

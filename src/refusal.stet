@@ -14,6 +14,7 @@ pub table Refusal | ends_connection: Bool {
   bad_text        | false  // A value or a message is empty, too long, or has a control character.
   too_many_posts  | false  // The caller has used up their allowance of messages and offers.
   too_many_terms  | false  // An offer has too many conditions, or a condition too many alternatives.
+  unvouched       | false  // The caller's referee doesn't vouch for that value under that name.
   unread_inventor | false  // The inventor hasn't confirmed a fact that was revealed to them.
   unread_company  | false  // The company hasn't.
   unread_both     | false  // Each of them has such a fact.

@@ -1,13 +1,13 @@
 // Offers for tests, and a slow model of which ones can be exchanged.
 import ./offers { Condition, Label, Offers, Terms }
-import ./words { Name, Side }
+import ./words { FactName, Side }
 
-pub fn inventor(name: Name) -> Label { Label { owner: :inventor, name } }
-pub fn company(name: Name) -> Label { Label { owner: :company, name } }
+pub fn inventor(name: FactName) -> Label { Label { owner: :inventor, name } }
+pub fn company(name: FactName) -> Label { Label { owner: :company, name } }
 
 // Reads terms such as "a b|c", which asks for a, and for b or c.
 pub fn wants(text: Str) -> Terms {
-  Terms(text.words().map(word => Condition(word.split('|').map(name => Name(name)))))
+  Terms(text.words().map(word => Condition(word.split('|').map(name => FactName(name)))))
 }
 
 // There are few names, so that generated offers often ask for each other.
@@ -16,7 +16,7 @@ pub data Demand { first: Letter, second: Letter? }
 pub type Demands = List<Demand> where it.size <= 2
 pub data Sample { owner: Side, letter: Letter, demands: Demands }
 
-pub fn Sample.label(self) -> Label { Label { owner: @owner, name: Name(@letter.name) } }
+pub fn Sample.label(self) -> Label { Label { owner: @owner, name: FactName(@letter.name) } }
 
 pub fn Sample.terms(self) -> Terms {
   words = @demands.map(demand => match demand.second {

@@ -10,7 +10,7 @@ import ./offers { is_exchangeable, Label, newly_revealed, Offers, Terms }
 import ./refusal { Refusal }
 import ./secret { Digest }
 import ./vault { Disclosure, Vault }
-import ./words { Content, Name, Side }
+import ./words { Content, FactName, is_vouched, Name, Side, without_mark }
 
 // How many messages and offers each caller may add to a transcript. This also keeps it short enough
 // to remove in one change.
@@ -304,6 +304,11 @@ pub fn State.vouch(edit self, pass: Digest, name: Name, value: Content) {
   @referees.put(id, Referee { ..referee, vouched })
 }
 
+fn State.vouches_for(self, introduction: Name, label: Label, value: Content) -> Bool {
+  referee = @referees.get((introduction, label.owner.name)) else return false
+  referee.vouched.get(without_mark(label.name)) == secret.digest(value)
+}
+
 // Everything that a referee does starts here, since a connection can outlive its pass.
 fn State.referee(self, pass: Digest) -> (SeatId, Referee) {
   @referees.find(it => it.pass, pass) else fail Refusal.denied
@@ -312,7 +317,7 @@ fn State.referee(self, pass: Digest) -> (SeatId, Referee) {
 // ## Facts
 
 // The deposit and all that it reveals are one change, so a crash can't leave half an exchange.
-pub fn State.offer(edit self, key: Digest, name: Name, terms: Terms, value: Content) {
+pub fn State.offer(edit self, key: Digest, name: FactName, terms: Terms, value: Content) {
   claim @has_acted_only_as(old self, key)
   claim if succeeds and (old self).is_valid() { @is_valid() }
   claim @keeps_confirmations(old self)
@@ -328,6 +333,9 @@ pub fn State.offer(edit self, key: Digest, name: Name, terms: Terms, value: Cont
   label = Label { owner, name }
   var vault = @vault(introduction)
   disclosures = vault.deposit(label, terms, value)
+
+  // This comes after every other refusal. So far, only this copy of the vault has the fact.
+  if is_vouched(name) and not @vouches_for(introduction, label, value) { fail Refusal.unvouched }
   @vaults.put(introduction, vault)
   added = [Event.offered(label, terms)] + disclosures.map(it => Event.revealed(it))
   @record(introduction, added)
@@ -335,7 +343,7 @@ pub fn State.offer(edit self, key: Digest, name: Name, terms: Terms, value: Cont
 }
 
 // This spends no post, so a caller who has run out can still take their secrets back.
-pub fn State.withdraw(edit self, key: Digest, name: Name) {
+pub fn State.withdraw(edit self, key: Digest, name: FactName) {
   claim @has_acted_only_as(old self, key)
   claim if succeeds and (old self).is_valid() { @is_valid() }
   claim @keeps_confirmations(old self)

@@ -28,10 +28,25 @@ test "one caller can't use up the other's posts" {
   state.offer(acme, "name", wants("name"), "Acme")
   for _ in 0..1_999 { state.say(acme, "well?") }
   expect state.offer(acme, "budget", wants(""), "9") fails :too_many_posts
+  expect state.offer(acme, "budget!", wants(""), "9") fails :too_many_posts
   expect state.say(acme, "well?") fails :too_many_posts
   state.withdraw(acme, "name")
   state.confirm(acme, state.event_count(acme))
   state.say(ann, "patience")
+}
+
+test "a plain and a vouched fact each count towards the 64, which is checked before the value" {
+  var state = introduced()
+  pass = secret.digest("the audit firm's pass")
+  state.appoint("case-1", :company, pass)
+  for n in 0..32 {
+    state.vouch(pass, Name("fact-{n}"), "x")
+    for mark in ["", "!"] {
+      state.offer(acme, FactName("fact-{n}{mark}"), wants("more"), "x")
+    }
+  }
+
+  expect state.offer(acme, "more!", wants(""), "x") fails :too_many_facts
 }
 
 test "confirming spends no post" {

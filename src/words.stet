@@ -15,8 +15,19 @@ pub fn Side.other(self) -> Side {
   }
 }
 
-// The name of a fact or of an introduction.
-pub type Name = Text where 1 <= it.size <= max_name_size and it.bytes.all(is_name_byte)
+// The name of an introduction, or of what a referee vouches for.
+pub type Name = Text where is_name(it)
+
+// A fact's name, which ends with `!` if its owner's referee vouched for it.
+pub type FactName = Text where is_name(it) or (it.strip_suffix("!") is some(bare) and is_name(bare))
+
+pub fn is_vouched(name: FactName) -> Bool { name.ends_with("!") }
+
+pub fn without_mark(name: FactName) -> Name { Name(name.strip_suffix("!") else name) }
+
+fn is_name(text: Str) -> Bool {
+  1 <= text.size <= max_name_size and text.bytes.all(is_name_byte)
+}
 
 fn is_name_byte(byte: u8) -> Bool { byte is 'a'..='z' | '0'..='9' | '_' | '-' }
 
