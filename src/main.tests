@@ -1330,3 +1330,55 @@ test "closing waits for a vouched fact too, and erases the passes and what was v
     expect send("bolt", "OFFER budget! FREE = $250,000") == "ERR unvouched"
   })
 }
+
+test "a circle of plain and vouched facts is explained, and its last offer reveals it in any order" {
+  var offers: List<(Text, Text)> = [
+    ("ann", "OFFER results! FOR budget name = 91% yield"),
+    ("acme", "OFFER budget! FOR results! = $250,000"),
+    ("acme", "OFFER name FOR demo!|results = Acme"),
+  ]
+  last = each(0..3)
+  (closer, closing_offer) = offers.remove(last)
+  if each(false, true) { offers.reverse() }
+  with_referees((_, _) => {
+    _ = send("lab", "VOUCH results = 91% yield")
+    _ = send("audit", "VOUCH budget = $250,000")
+    for (caller, line) in offers { _ = send(caller, line) }
+    for caller in ["ann", "acme"] { _ = receive(caller) }
+    if last == 2 {
+      expect send("ann", "WHY") == """
+        OK 3
+        MISSING inventor results! NEEDS name
+        WAITING company budget! NEEDS results!
+        WAITING inventor results! NEEDS budget
+        """
+    }
+
+    expect send(closer, closing_offer).lines()[2..].join("\n") == """
+      EVENT 6 REVEALED company budget! = $250,000
+      EVENT 7 REVEALED company name = Acme
+      EVENT 8 REVEALED inventor results! = 91% yield
+      """
+  })
+}
+
+test "appointing again drops what was vouched for, but no deposit, and nothing of the other side's" {
+  with_referees((_, earlier) => {
+    expect send("audit", "VOUCH budget = $250,000\nVOUCH name = Acme") == "OK\nOK"
+    _ = send("lab", "VOUCH results = 91% yield")
+    _ = send("acme", "OFFER name! FOR name = Acme")
+    expect appoint("c", :company) != earlier
+    expect is_last_reply("audit", "VOUCH budget = $250,000", "ERR denied")
+    expect is_last_reply("audit again", "REFEREE {earlier}", "ERR denied")
+    expect send("acme", "OFFER budget! FREE = $250,000") == "ERR unvouched"
+    expect send("ann", "OFFER name FOR name! = Ada") == """
+      EVENT 3 OFFERED company name! FOR name
+      OK
+      EVENT 4 OFFERED inventor name FOR name!
+      EVENT 5 REVEALED company name! = Acme
+      EVENT 6 REVEALED inventor name = Ada
+      """
+    expect send("lab", "VOUCH demo = it works") == "OK"
+    expect send("ann", "OFFER results! FREE = 91% yield").starts_with("OK")
+  })
+}

@@ -2,7 +2,7 @@
 //
 // A condition can only ask for more to be revealed, and never for less. So two fair exchanges make
 // a fair one together, and there's a single largest one, which contains all the others.
-import ./words { FactName, Side }
+import ./words { FactName, is_vouched, Side, without_mark }
 
 pub const max_conditions = 16
 pub const max_alternatives = 4
@@ -26,10 +26,17 @@ pub fn terms_text(terms: Terms) -> Text {
   if terms.is_empty() { "FREE" } else { "FOR {terms.map(condition_text).join(" ")}" }
 }
 
+// Whether this fact will do for one who asks for `wanted`. A vouched fact will do for a plain one.
+pub spec fn Label.meets(self, wanted: Label) -> Bool {
+  @owner == wanted.owner and (@name == wanted.name or @name == "{wanted.name}!")
+}
+
 // Whether `owner` gets all that `terms` asks for, if just the facts in `revealed` are revealed.
 pub spec fn is_paid(owner: Side, terms: Terms, revealed: Set<Label>) -> Bool {
   every condition in terms {
-    any name in condition { revealed.has(Label { owner: owner.other(), name }) }
+    any name in condition {
+      any given in revealed { given.meets(Label { owner: owner.other(), name }) }
+    }
   }
 }
 
@@ -48,7 +55,9 @@ pub spec fn is_exchangeable(offers: Offers, label: Label) -> Bool {
 
 // Whether any fact that would meet `owner`'s condition has been offered.
 pub spec fn is_offered(owner: Side, condition: Condition, offers: Offers) -> Bool {
-  any name in condition { offers.has(Label { owner: owner.other(), name }) }
+  any name in condition {
+    any label, _ in offers { label.meets(Label { owner: owner.other(), name }) }
+  }
 }
 
 // Starts with everything, and drops the facts whose terms aren't met until none is left to drop.
@@ -91,7 +100,8 @@ pub fn largest_exchange(offers: Offers) -> Set<Label> {
 
     decreases candidates.size
 
-    kept = candidates.filter(label => are_met(label.owner, offers[label], candidates))
+    met = demands_met_by(candidates)
+    kept = candidates.filter(label => are_met(label.owner, offers[label], met))
     if kept.size == candidates.size { return candidates }
     prove every other: Set<Label> {
       if is_fair(offers, other) {
@@ -118,14 +128,27 @@ pub fn newly_revealed(offers: Offers, earlier: Set<Label>) -> List<Label> {
   fresh.sorted_by(label => label.text())
 }
 
-fn are_met(owner: Side, terms: Terms, revealed: Set<Label>) -> Bool {
-  claim result == is_paid(owner, terms, revealed)
+// Returns these facts, and the plain name of each vouched one.
+pub fn demands_met_by(facts: Set<Label>) -> Set<Label> {
+  claim every wanted: Label {
+    result.has(wanted) == any fact in facts { fact.meets(wanted) }
+  }
 
-  terms.all(condition => is_met(owner, condition, revealed))
+  var met = copy facts
+  for fact in facts {
+    if is_vouched(fact.name) { met.add(Label { ..fact, name: without_mark(fact.name) }) }
+  }
+
+  met
 }
 
-pub fn is_met(owner: Side, condition: Condition, revealed: Set<Label>) -> Bool {
-  condition.any(name => revealed.has(Label { owner: owner.other(), name }))
+fn are_met(owner: Side, terms: Terms, met: Set<Label>) -> Bool {
+  terms.all(condition => is_met(owner, condition, met))
+}
+
+// `met` comes from `demands_met_by`.
+pub fn is_met(owner: Side, condition: Condition, met: Set<Label>) -> Bool {
+  condition.any(name => met.has(Label { owner: owner.other(), name }))
 }
 
 // Revealing more than a fair exchange does leaves all of its owners paid.

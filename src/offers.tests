@@ -31,6 +31,15 @@ test "every condition has to be met, by any of its alternatives" {
   expect exchanged([(inventor("x"), "a|b"), (company("b"), "x")]) == [inventor("x"), company("b")]
 }
 
+test "a vouched fact meets a plain demand, and a plain fact doesn't meet a vouched one" {
+  expect exchanged([(inventor("x"), "a"), (company("a!"), "x")]).size == 2
+  expect exchanged([(inventor("x"), "a!"), (company("a!"), "x")]).size == 2
+  expect exchanged([(inventor("x"), "a!"), (company("a"), "x")]) == []
+  expect exchanged([(inventor("x"), "a"), (inventor("a!"), "")]) == [inventor("a!")]
+  expect exchanged([(inventor("x"), "a"), (company("a!"), "y"), (company("ab!"), "")])
+    == [company("ab!")]
+}
+
 test "matches a search of every subset" (samples: List<Sample>) {
   offers = offers_of(samples)
   expect largest_exchange(offers) == best_subset(offers)

@@ -1,5 +1,8 @@
 // Explains why facts are still hidden. It's given only the offers, so it has no value to give away.
-import ./offers { Condition, condition_text, is_met, is_offered, Label, largest_exchange, Offers }
+import ./offers {
+  Condition, condition_text, demands_met_by, is_met, is_offered, Label, largest_exchange, Offers,
+  Terms,
+}
 import ./words { Side }
 
 pub type Cause =
@@ -10,7 +13,9 @@ pub type Cause =
 pub data Blocker { cause: Cause, label: Label, condition: Condition }
 
 spec fn is_revealed(owner: Side, condition: Condition, revealed: Set<Label>) -> Bool {
-  any name in condition { revealed.has(Label { owner: owner.other(), name }) }
+  any name in condition {
+    any given in revealed { given.meets(Label { owner: owner.other(), name }) }
+  }
 }
 
 spec fn is_accurate(blocker: Blocker, offers: Offers, revealed: Set<Label>) -> Bool {
@@ -42,8 +47,9 @@ pub fn blockers(offers: Offers) -> List<Blocker> {
     every label, _ in offers { exchange.has(label) }
   }
 
-  revealed = largest_exchange(offers)
-  found = offers.keys().flat_map(label => blockers_of(label, offers, revealed))
+  met = demands_met_by(largest_exchange(offers))
+  on_offer = demands_met_by(Set.of(offers.keys()))
+  found = offers.keys().flat_map(label => blockers_of(label, offers[label], met, on_offer))
   prove every label, terms in offers {
     every condition in terms {
       is_revealed(label.owner, condition, exchange) or is_listed(label, condition, found)
@@ -59,29 +65,14 @@ pub fn blockers(offers: Offers) -> List<Blocker> {
   found
 }
 
-fn blockers_of(label: Label, offers: Offers, revealed: Set<Label>) -> List<Blocker> {
-  require offers.has(label)
-  claim every blocker in result { is_accurate(blocker, offers, revealed) }
-  claim every condition in offers[label] {
-    is_revealed(label.owner, condition, revealed) or is_listed(label, condition, result)
-  }
-
-  unmet = offers[label].filter(condition => not is_met(label.owner, condition, revealed))
+// `met` has the demands that the revealed facts meet, and `on_offer` those that any fact would.
+fn blockers_of(label: Label, terms: Terms, met: Set<Label>, on_offer: Set<Label>) -> List<Blocker> {
+  unmet = terms.filter(condition => not is_met(label.owner, condition, met))
   unmet.map(condition => Blocker {
-    cause: cause_of(label.owner, condition, offers),
+    cause: if is_met(label.owner, condition, on_offer) { :waiting } else { :missing },
     label,
     condition,
   })
-}
-
-fn cause_of(owner: Side, condition: Condition, offers: Offers) -> Cause {
-  claim (result is :waiting) == is_offered(owner, condition, offers)
-
-  if condition.any(name => offers.has(Label { owner: owner.other(), name })) {
-    :waiting
-  } else {
-    :missing
-  }
 }
 
 // Returns a line for each blocker. The missing ones come first, since the rest follow from them.

@@ -241,7 +241,7 @@ spec fn State.has_revealed(self, introduction: Name, label: Label) -> Bool {
 }
 
 // **Nobody is short-changed.** If a transcript gives my fact away, then for each of my conditions
-// it also gives me one of the other side's facts that I named.
+// it also gives me one of the other side's facts that I named, or its vouched form.
 pub proof fn nobody_is_short_changed(state: State, introduction: Name, mine: Label) {
   require state.is_valid(), state.has_revealed(introduction, mine)
 
@@ -249,7 +249,10 @@ pub proof fn nobody_is_short_changed(state: State, introduction: Name, mine: Lab
     and vault.offers.get(mine) is some(terms)
     and every condition in terms {
       any name in condition {
-        state.has_revealed(introduction, Label { owner: mine.owner.other(), name })
+        any got: Label {
+          got.meets(Label { owner: mine.owner.other(), name })
+            and state.has_revealed(introduction, got)
+        }
       }
     }
 }
