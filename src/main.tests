@@ -7,7 +7,7 @@ import server/scenarios {
 }
 import ./offers { Label, Offers, terms_text }
 import ./samples { best_subset, Letter, offers_of, Sample }
-import ./words { Name, Side }
+import ./words { FactName, Side }
 
 with scenarios
 
@@ -72,6 +72,9 @@ fn engage(connection: Str, name: Str, side: Side) -> Text {
   expect send(connection, "REFEREE {pass}") == "OK {name} {side.name}"
   pass
 }
+
+// Returns the line that a referee has to send before this fact can be offered, if there is one.
+fn vouch_for(fact: Str, value: Str) -> Text? { "VOUCH {try fact.strip_suffix("!")} = {value}" }
 
 // Runs `scenario` with Ann as the inventor and Acme as the company, and passes it their keys.
 fn with_callers(scenario: fn(Str, Str)) {
@@ -424,7 +427,12 @@ const both_names: List<Text> = ["company name = Acme", "inventor name = Ann Lee"
 // Offers each fact in turn, in a new introduction. Returns what's revealed, and the answer to WHY.
 fn outcome_of(name: Str, offers: Offers, order: [Label]) -> (List<Text>, Text) {
   (key, _) = introduce(name, "{name} inventor", "{name} company")
+  for side in Side.all { _ = engage("{name} {side.name} referee", name, side) }
   for label in order {
+    if vouch_for(label.name, "the {label.text()}") is some(vouch) {
+      expect send("{name} {label.owner.name} referee", vouch) == "OK"
+    }
+
     line = "OFFER {label.name} {terms_text(offers[label])} = the {label.text()}"
     expect send("{name} {label.owner.name}", line).lines().has("OK")
   }
@@ -607,12 +615,17 @@ test "callers hear exactly the values that were paid for, whatever they try" (mo
   with_server(() => {
     sign_in_office("office")
     _ = introduce("case-1", "inventor", "company")
+    for side in Side.all { _ = engage("{side.name} referee", "case-1", side) }
     var offers = Offers(), values = Map<Label, Text>(), heard = Map<Side, Text>()
     for at, move in moves {
       value = "<value {at}>"
       (side, line) = match move {
         :offer(sample) => {
           (label, terms) = (sample.label(), sample.terms())
+          if vouch_for(label.name, value) is some(vouch) {
+            expect send("{label.owner.name} referee", vouch) == "OK"
+          }
+
           if not offers.has(label) {
             offers[label] = terms
             values[label] = value
@@ -621,7 +634,7 @@ test "callers hear exactly the values that were paid for, whatever they try" (mo
           (label.owner, "OFFER {label.name} {terms_text(terms)} = {value}")
         }
         :withdraw(owner, letter) => {
-          label = Label { owner, name: Name(letter.name) }
+          label = Label { owner, name: letter.text }
           if not best_subset(offers).has(label) { _ = offers.swap_remove(label) }
           (owner, "WITHDRAW {label.name}")
         }
@@ -644,15 +657,24 @@ test "callers hear exactly the values that were paid for, whatever they try" (mo
 data Step { side: Side, line: Text }
 
 // Plays the steps on a new server, which then restarts and closes the introduction. Returns what
-// the callers and the office are sent, with `hidden` giving the value for each step's number.
+// everyone is sent, with `hidden` giving the value for each step's number. A referee vouches for
+// each value that's offered with a `!`.
 fn heard_with(steps: [Step], hidden: fn(Int) -> Text) -> List<Text> {
   var heard = List<Text>()
   with_server(() => {
     began = checkpoint()
     sign_in_office("office")
     keys = introduce("case-1", "inventor", "company")
+    passes = Side.all.map(side => appoint("case-1", side))
     for at, step in steps {
-      heard.push(send(step.side.name, step.line.replace("<hidden>", hidden(at))))
+      line = step.line.replace("<hidden>", hidden(at))
+      if line.words().list() is ["OFFER", fact, ..]
+          and vouch_for(fact, line.cut('=').1 else "") is some(vouch) {
+        heard.push(send("referee {at}", "REFEREE {passes[Int(step.side)]}\n{vouch}"))
+        expect heard.last() == "OK case-1 {step.side.name}\nOK"
+      }
+
+      heard.push(send(step.side.name, line))
       for bystander in [step.side.other().name, "office"] { heard.push(receive(bystander)) }
     }
 
@@ -683,7 +705,7 @@ test "nobody is sent anything different when only the hidden values differ" (mov
       offers[sample.label()] = sample.terms()
       offered_at[sample.label()] = at
     } else if move is :withdraw(owner, letter) {
-      label = Label { owner, name: Name(letter.name) }
+      label = Label { owner, name: letter.text }
       if not best_subset(offers).has(label) { _ = offers.swap_remove(label) }
     }
   }
@@ -692,10 +714,10 @@ test "nobody is sent anything different when only the hidden values differ" (mov
   expect_no_leak(List.filled_by(moves.size, at => match moves[at] {
     :offer(sample) => {
       value = if paid_for.has(at) { "paid" } else { "<hidden>" }
-      line = "OFFER {sample.letter.name} {terms_text(sample.terms())} = {value}"
+      line = "OFFER {sample.letter.text} {terms_text(sample.terms())} = {value}"
       Step { side: sample.owner, line }
     }
-    :withdraw(side, letter) => Step { side, line: "WITHDRAW {letter.name}" }
+    :withdraw(side, letter) => Step { side, line: "WITHDRAW {letter.text}" }
     :why(side) => Step { side, line: "WHY" }
   }))
 }
@@ -735,15 +757,21 @@ table Case | title: Str {
 // A confirmed number is counted back from the last event, so -1 is one that hasn't happened.
 type Lag = Int where -1 <= it <= 2
 
+// There are few values to vouch for, so that offers often match one that's stale or someone else's.
+type Figure = low | high
+
 type Act =
-  | offer(Sample)
+  | offer(Sample, Figure)  // If it has a `!`, it has this value, and is vouched for first.
+  | bluff(Sample, Figure)  // The same, but nobody is asked to vouch.
+  | vouch(Side, Letter, Figure)
+  | appoint(Side)
   | withdraw(Side, Letter)
   | say(Side)
   | confirm(Side, Lag)
   | rejoin(Side)
   | reopen
 
-type Acts = List<(Case, Act)> where it.size <= 12
+type Acts = List<(Case, Act)> where it.size <= 18
 
 // A plain model of one introduction. It's never told what happens in another.
 data Model {
@@ -752,6 +780,8 @@ data Model {
   values: Map<Label, Text> = Map(),
   transcript: List<Text> = ["EVENT 1 JOINED inventor", "EVENT 2 JOINED company"],
   confirmed: Set<(Side, Int)> = Set(),
+  passes: Map<Side, Text> = Map(),
+  vouched: Map<Label, Text> = Map(),  // These names have their `!`.
 }
 
 fn Model.note(edit self, event: Str) { @transcript.push("EVENT {@transcript.size + 1} {event}") }
@@ -760,6 +790,7 @@ fn Model.note(edit self, event: Str) { @transcript.push("EVENT {@transcript.size
 fn Model.offer(edit self, sample: Sample, value: Str) -> Text {
   (label, earlier) = (sample.label(), best_subset(@offers))
   if @offers.has(label) { return "ERR exists" }
+  if label.name.has('!') and @vouched.get(label) != Text(value) { return "ERR unvouched" }
   @offers[label] = sample.terms()
   @values[label] = value
   @note("OFFERED {label.text()} {terms_text(sample.terms())}")
@@ -796,6 +827,31 @@ fn Model.reply_to_close(self) -> Text {
 
 fn connection_of(case: Case, side: Side) -> Text { "{case.title} {side.name}" }
 
+fn referee_of(case: Case, side: Side) -> Text { "{case.title} {side.name} referee" }
+
+// Checks that a referee has heard nothing, and that their pass has ended.
+fn expect_dismissed(case: Case, side: Side, pass: Str) {
+  for line in ["VOUCH a = low", "REFEREE {pass}"] {
+    expect is_last_reply(referee_of(case, side), line, "ERR denied")
+    close(referee_of(case, side))
+  }
+}
+
+fn replace_referee(case: Case, edit model: Model, side: Side) {
+  pass = appoint(case.title, side)
+  if model.passes.get(side) is some(earlier) { expect_dismissed(case, side, earlier) }
+  expect send(referee_of(case, side), "REFEREE {pass}") == "OK {case.title} {side.name}"
+  model.passes[side] = pass
+  model.vouched.retain((label, _) => label.owner != side)
+}
+
+// Has the side's referee vouch, after appointing one if there's none.
+fn have_vouched(case: Case, edit model: Model, side: Side, name: Str, figure: Figure) {
+  if not model.passes.has(side) { replace_referee(case, edit model, side) }
+  expect send(referee_of(case, side), "VOUCH {name} = {figure.name}") == "OK"
+  model.vouched[Label { owner: side, name: FactName("{name}!") }] = figure.name
+}
+
 fn start_case(case: Case) -> Model {
   Model {
     keys: introduce(case.title, connection_of(case, :inventor), connection_of(case, :company)),
@@ -813,6 +869,7 @@ fn reopen(case: Case, former: Model) -> Model {
   }
 
   model = start_case(case)
+  for side, pass in former.passes { expect_dismissed(case, side, pass) }
   for key in [former.keys.0, former.keys.1] {
     expect is_last_reply("former caller", "JOIN {key}", "ERR denied")
     close("former caller")
@@ -825,12 +882,21 @@ fn reopen(case: Case, former: Model) -> Model {
 fn play(case: Case, edit model: Model, act: Act, text: Str) {
   seen = model.transcript.size
   (side, line, reply) = match act {
-    :offer(sample) => {
-      offer = "OFFER {sample.letter.name} {terms_text(sample.terms())} = {text}"
-      (sample.owner, offer, model.offer(sample, text))
+    :offer(sample, figure) | :bluff(sample, figure) => {
+      bare = sample.letter.text.strip_suffix("!")
+      if act is :offer(_, _) and bare is some(name) {
+        have_vouched(case, edit model, sample.owner, name, figure)
+      }
+
+      value = if bare is none { text } else { figure.name }
+      offer = "OFFER {sample.letter.text} {terms_text(sample.terms())} = {value}"
+      (sample.owner, offer, model.offer(sample, value))
     }
+    :vouch(owner, letter, figure) =>
+      return have_vouched(case, edit model, owner, letter.text.trim_suffix("!"), figure)
+    :appoint(owner) => return replace_referee(case, edit model, owner)
     :withdraw(owner, letter) =>
-      (owner, "WITHDRAW {letter.name}", model.withdraw(Label { owner, name: Name(letter.name) }))
+      (owner, "WITHDRAW {letter.text}", model.withdraw(Label { owner, name: letter.text }))
     :say(speaker) => {
       model.note("SAID {speaker.name} {text}")
       (speaker, "SAY {text}", Text("OK"))
@@ -865,6 +931,17 @@ test "each key reads and acts only in its own seat and introduction" (acts: Acts
 
     for case in Case.all {
       for side in Side.all { play(case, edit models[Int(case)], :rejoin(side), "") }
+      for side, _ in models[Int(case)].passes { expect receive(referee_of(case, side)) == "" }
+
+      // Whatever is still vouched for can be offered, and nothing else can.
+      for owner in Side.all {
+        for letter in [Letter.vouched_a, Letter.vouched_b] {
+          sample = Sample { owner, letter, demands: [] }
+          for figure in Figure.all {
+            play(case, edit models[Int(case)], :bluff(sample, figure), "")
+          }
+        }
+      }
     }
   })
 }

@@ -11,17 +11,25 @@ pub fn wants(text: Str) -> Terms {
 }
 
 // There are few names, so that generated offers often ask for each other.
-pub type Letter = a | b | c | d
+pub table Letter | text: FactName {
+  a              | "a"
+  b              | "b"
+  c              | "c"
+  d              | "d"
+  vouched_a      | "a!"
+  vouched_b      | "b!"
+}
+
 pub data Demand { first: Letter, second: Letter? }
 pub type Demands = List<Demand> where it.size <= 2
 pub data Sample { owner: Side, letter: Letter, demands: Demands }
 
-pub fn Sample.label(self) -> Label { Label { owner: @owner, name: FactName(@letter.name) } }
+pub fn Sample.label(self) -> Label { Label { owner: @owner, name: @letter.text } }
 
 pub fn Sample.terms(self) -> Terms {
   words = @demands.map(demand => match demand.second {
-    some(second) => "{demand.first.name}|{second.name}"
-    none => "{demand.first.name}"
+    some(second) => "{demand.first.text}|{second.text}"
+    none => "{demand.first.text}"
   })
 
   wants(words.join(" "))
@@ -29,6 +37,8 @@ pub fn Sample.terms(self) -> Terms {
 
 // If two samples have the same label, the later one counts.
 pub fn offers_of(samples: [Sample]) -> Offers { Map.of(samples, it => (it.label(), it.terms())) }
+
+fn will_do(got: Str, wanted: Str) -> Bool { got == wanted or got.trim_suffix("!") == wanted }
 
 // Tries every subset, and returns the largest in which each owner gets what they asked for.
 pub fn best_subset(offers: Offers) -> Set<Label> {
@@ -41,7 +51,7 @@ pub fn best_subset(offers: Offers) -> Set<Label> {
     }
 
     is_acceptable = subset.all(given => offers[given].all(condition => {
-      subset.any(got => got.owner != given.owner and condition.has(got.name))
+      subset.any(got => got.owner != given.owner and condition.any(name => will_do(got.name, name)))
     }))
 
     if is_acceptable and subset.size > best.size { best = subset }
