@@ -1459,3 +1459,99 @@ test "appointing again drops what was vouched for, but no deposit, and nothing o
     expect send("ann", "OFFER results! FREE = 91% yield").starts_with("OK")
   })
 }
+
+const offer_budget = "OFFER budget! FREE = $100"
+
+test "an offer that races with the end of its vouch is made whole or not at all" {
+  with_referees((_, _) => {
+    _ = send("audit", "VOUCH budget = $100")
+    (rival, line) = each(("audit", "VOUCH budget = $200"), ("office", "APPOINT c company"))
+    set_disk_fault(each(:ok, :slow(2s)))
+    (reply, _) =
+      simulate(only: [], () => tasks.all(() => send("acme", offer_budget), () => send(rival, line)))
+    events = "EVENT 3 OFFERED company budget! FREE\nEVENT 4 REVEALED company budget! = $100"
+    expect [("OK\n{events}", Text(events)), ("ERR unvouched", "")].has((reply, receive("ann")))
+  })
+}
+
+test "a VOUCH that races with the end of its pass never counts afterwards" {
+  with_referees((_, _) => {
+    request = each("APPOINT c company", "CLOSE c")
+    set_disk_fault(each(:ok, :slow(2s)))
+    _ = simulate(
+      only: [],
+      () => tasks.all(() => send("audit", "VOUCH budget = $100"), () => send("office", request)),
+    )
+    set_disk_fault(:ok)
+    wait(1m)
+    if request == "CLOSE c" { _ = introduce("c", "bob", "bolt") }
+    expect send(if request == "CLOSE c" { "bolt" } else { "acme" }, offer_budget) == "ERR unvouched"
+  })
+}
+
+// Runs `scenario` once Acme's referee has vouched for a budget of $100. It's passed Acme's key and
+// that referee's pass.
+fn with_vouched_budget(scenario: fn(Str, Str)) {
+  with_callers((_, key) => {
+    pass = engage("audit", "case-1", :company)
+    expect send("audit", "VOUCH budget = $100") == "OK"
+    scenario(key, pass)
+  })
+}
+
+test "whatever fails, just one value is vouched for, and it's the new one if that was answered" {
+  with_vouched_budget((key, _) => {
+    reply = simulate(() => send("audit", "VOUCH budget = $200"))
+
+    expect send("acme-later", "JOIN {key} AFTER 2") == "OK company"
+    accepted = ["$100", "$200"].filter(value => {
+      send("acme-later", "OFFER budget! FOR x = {value}\nWITHDRAW budget!").starts_with("OK")
+    })
+
+    expect accepted == ["$200"] or (accepted == ["$100"] and reply != "OK")
+  })
+}
+
+test "whatever fails, a referee's pass and vouches end together, and do if APPOINT was answered" {
+  with_vouched_budget((key, pass) => {
+    reply = simulate(() => send("office", "APPOINT case-1 company"))
+
+    expect send("acme-later", "JOIN {key} AFTER 2") == "OK company"
+    has_ended = send("audit-later", "REFEREE {pass}") == "ERR denied"
+    expect has_ended == (send("acme-later", offer_budget) == "ERR unvouched")
+    if reply.strip_prefix("OK ") is some(new_pass) {
+      expect has_ended and send("successor", "REFEREE {new_pass}") == "OK case-1 company"
+    }
+  })
+}
+
+test "a vouched value reaches the files only by an offer, and leaves them after a withdrawal" {
+  with_referees((_, _) => {
+    began = checkpoint()
+    _ = send("audit", "VOUCH budget = $250,000")
+    expect count_writes_containing("$250,000") == 0
+    _ = send("acme", "OFFER budget! FOR results = $250,000")
+    expect count_files_containing("$250,000") > 0
+    expect send("acme", "WITHDRAW budget!").starts_with("OK")
+    wait(day)
+    expect count_files_containing("$250,000") == 0 and not began.was_logged("$250,000")
+  })
+}
+
+test "the names that were vouched for are gone from the files a day after they're dropped" {
+  with_referees((_, _) => {
+    _ = send("audit", "VOUCH takeover-plan = x")
+    expect count_files_containing("takeover-plan") > 0
+    expect send("office", each("CLOSE c", "APPOINT c company")).starts_with("OK")
+    wait(day)
+    expect count_files_containing("takeover-plan") == 0
+  })
+}
+
+test "a referee who has been silent for five minutes is told so, and can sign in again" {
+  with_referees((pass, _) => {
+    wait(6m)
+    expect receive("lab") == "BYE idle"
+    expect send("lab again", "REFEREE {pass}\nVOUCH a = x") == "OK c inventor\nOK"
+  })
+}

@@ -111,6 +111,20 @@ test "on a full disk a caller can't confirm any more, and the office can still c
   }
 }
 
+test "on a full disk nobody can appoint or vouch, and closing still erases the referees" {
+  with saved_state.Store = database.open_in("data", saved_state.Options {}) {
+    pass = secret.digest("the audit firm's pass")
+    change(state => introduce(edit state))
+    change(state => state.appoint("case-1", :company, pass))
+    chat_until_full()
+
+    expect change(state => state.vouch(pass, "budget", "9")) fails :down
+    expect change(state => state.appoint("case-1", :inventor, secret.digest("other"))) fails :down
+    change(removes: true, state => state.close("case-1"))
+    expect database.state().appointment_of(pass) fails :denied
+  }
+}
+
 test "withdrawals from a large vault can use up that room, and joining and closing still work" {
   with saved_state.Store = database.open_in("data", saved_state.Options {}) {
     change(state => introduce(edit state))

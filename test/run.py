@@ -74,33 +74,55 @@ def introduce(name):
     return [Client().join(key) for key in keys]
 
 
+def engage(name, side):
+    referee = Client()
+    secret = sign_in_office().ask(f"APPOINT {name} {side}").split()[1]
+    assert referee.ask(f"REFEREE {secret}") == f"OK {name} {side}"
+    return referee
+
+
 def long_name(name):
     return str(name).rjust(32, "x")
 
 
-def slowest_offer(number, wanted):
+def slowest_offer(number, wanted, mark, wanted_mark):
     """An offer of the largest size, in which each condition is met only by its last alternative."""
-    absent = [long_name(f"absent-{n}") for n in range(3)]
-    conditions = ["|".join([*absent, long_name(name)]) for name in [0] * 15 + [wanted]]
-    return f"OFFER {long_name(number)} FOR {' '.join(conditions)} = {'V' * 2000}"
+    absent = [long_name(f"absent-{n}") + wanted_mark for n in range(3)]
+    present = [long_name(name) + wanted_mark for name in [0] * 15 + [wanted]]
+    conditions = ["|".join([*absent, name]) for name in present]
+    return f"OFFER {long_name(number)}{mark} FOR {' '.join(conditions)} = {'V' * 2000}"
 
 
-def fill_an_introduction():
-    """Builds one long chain of conditions, whose last link reveals all of it."""
-    inventor, company = introduce("largest")
+def fill_an_introduction(name, mark="", wanted_mark=""):
+    """Builds one long chain of conditions, whose last link reveals all of it.
+
+    `mark` ends each fact's name, and `wanted_mark` each name in a condition.
+    """
+    inventor, company = introduce(name)
+    if mark:
+        for referee in (engage(name, "inventor"), engage(name, "company")):
+            for number in range(64):
+                assert referee.ask(f"VOUCH {long_name(number)} = {'V' * 2000}") == "OK"
+            assert referee.ask("VOUCH more = x") == "ERR too_many_facts"
+
+    def offer(caller, number, wanted):
+        assert caller.ask(slowest_offer(number, wanted, mark, wanted_mark)) == "OK"
+
     for caller in (inventor, company):
-        assert caller.ask(slowest_offer(0, 0)) == "OK"
+        offer(caller, 0, 0)
     for number in range(1, 63):
-        assert inventor.ask(slowest_offer(number, number)) == "OK"
-        assert company.ask(slowest_offer(number, number + 1)) == "OK"
-    assert inventor.ask(slowest_offer(63, 63)) == "OK"
+        offer(inventor, number, number)
+        offer(company, number, number + 1)
+    offer(inventor, 63, 63)
 
     assert inventor.ask("WHY") == "OK 125"
     reasons = [inventor.read() for _ in range(125)]
-    assert reasons[0].startswith(f"MISSING inventor {long_name(63)} NEEDS ")
+    assert reasons[0].startswith(f"MISSING inventor {long_name(63)}{mark} NEEDS ")
     assert not any("VV" in reason for reason in reasons)
 
-    assert company.ask(slowest_offer(63, 1)) == "OK"
+    # Only the last byte is wrong. The count of posts below shows that a refusal spends none.
+    assert company.ask(f"OFFER {long_name(63)}! FREE = {'V' * 1999}v") == "ERR unvouched"
+    offer(company, 63, 1)
     assert company.ask("OFFER more FREE = x") == "ERR too_many_facts"
     for _ in range(2000 - 64):
         assert company.ask(f"SAY {'m' * 2000}") == "OK"
@@ -127,7 +149,7 @@ def swap_names(number):
 def check_load_and_restart():
     server = start_server()
     try:
-        before = fill_an_introduction()
+        before = fill_an_introduction("largest")
         with ThreadPoolExecutor(50) as pool:
             list(pool.map(swap_names, range(200)))
 
@@ -147,6 +169,17 @@ def check_load_and_restart():
         assert server.wait(10) == 0
     finally:
         server.kill()
+
+
+def check_largest_vouched():
+    server = start_server()
+    try:
+        for name, wanted_mark in [("plain-demands", ""), ("vouched-demands", "!")]:
+            fill_an_introduction(name, "!", wanted_mark)
+            assert sign_in_office().ask(f"CLOSE {name} ANYWAY") == "OK"
+    finally:
+        server.kill()
+        server.wait()
 
 
 def check_greedy_caller():
@@ -192,5 +225,6 @@ def check_tls():
 
 
 check_load_and_restart()
+check_largest_vouched()
 check_greedy_caller()
 check_tls()
