@@ -28,16 +28,21 @@ pub fn terms_text(terms: Terms) -> Text {
 
 // Whether this fact will do for one who asks for `wanted`. A vouched fact will do for a plain one.
 pub spec fn Label.meets(self, wanted: Label) -> Bool {
+  opaque
   @owner == wanted.owner and (@name == wanted.name or @name == "{wanted.name}!")
+}
+
+// Whether one of these facts meets `owner`'s condition.
+pub spec fn is_met_by(owner: Side, condition: Condition, facts: Set<Label>) -> Bool {
+  opaque
+  any name in condition {
+    any fact in facts { fact.meets(Label { owner: owner.other(), name }) }
+  }
 }
 
 // Whether `owner` gets all that `terms` asks for, if just the facts in `revealed` are revealed.
 pub spec fn is_paid(owner: Side, terms: Terms, revealed: Set<Label>) -> Bool {
-  every condition in terms {
-    any name in condition {
-      any given in revealed { given.meets(Label { owner: owner.other(), name }) }
-    }
-  }
+  every condition in terms { is_met_by(owner, condition, revealed) }
 }
 
 // Whether every fact in `revealed` was offered, and its owner gets what they asked for it.
@@ -100,8 +105,12 @@ pub fn largest_exchange(offers: Offers) -> Set<Label> {
 
     decreases candidates.size
 
-    met = demands_met_by(candidates)
-    kept = candidates.filter(label => are_met(label.owner, offers[label], met))
+    supply = Supply(candidates)
+    kept = candidates.filter(label => are_met(label.owner, offers[label], supply))
+    prove every label in candidates {
+      kept.has(label) == is_paid(label.owner, offers[label], candidates)
+    }
+
     if kept.size == candidates.size { return candidates }
     prove every other: Set<Label> {
       if is_fair(offers, other) {
@@ -128,27 +137,49 @@ pub fn newly_revealed(offers: Offers, earlier: Set<Label>) -> List<Label> {
   fresh.sorted_by(label => label.text())
 }
 
-// Returns these facts, and the plain name of each vouched one.
-pub fn demands_met_by(facts: Set<Label>) -> Set<Label> {
-  claim every wanted: Label {
-    result.has(wanted) == any fact in facts { fact.meets(wanted) }
+// The demands that some facts meet: their own names, and the plain name of each vouched one.
+pub type Supply { pub readonly facts: ProofOnly<Set<Label>>, met: Set<Label> }
+  claim stands_for(@met, @facts)
+
+spec fn stands_for(met: Set<Label>, facts: Set<Label>) -> Bool {
+  opaque
+  every wanted: Label {
+    met.has(wanted) == any fact in facts { fact.meets(wanted) }
   }
+}
+
+pub fn Supply.new(facts: Set<Label>) -> Supply {
+  claim identical(result.facts, facts)
 
   var met = copy facts
   for fact in facts {
+    invariant every wanted: Label {
+      met.has(wanted)
+        == (facts.has(wanted) or any done in facts { not _rest.has(done) and done.meets(wanted) })
+    }
+
+    prove every wanted: Label {
+      fact.meets(wanted)
+        == (wanted == fact
+          or (is_vouched(fact.name) and wanted == Label { ..fact, name: without_mark(fact.name) }))
+    }
+
     if is_vouched(fact.name) { met.add(Label { ..fact, name: without_mark(fact.name) }) }
   }
 
-  met
+  Supply { facts: proof_only(facts), met }
 }
 
-fn are_met(owner: Side, terms: Terms, met: Set<Label>) -> Bool {
-  terms.all(condition => is_met(owner, condition, met))
+fn are_met(owner: Side, terms: Terms, revealed: Supply) -> Bool {
+  claim result == is_paid(owner, terms, revealed.facts)
+
+  terms.all(condition => is_met(owner, condition, revealed))
 }
 
-// `met` comes from `demands_met_by`.
-pub fn is_met(owner: Side, condition: Condition, met: Set<Label>) -> Bool {
-  condition.any(name => met.has(Label { owner: owner.other(), name }))
+pub fn is_met(owner: Side, condition: Condition, supply: Supply) -> Bool {
+  claim result == is_met_by(owner, condition, supply.facts)
+
+  condition.any(name => supply.met.has(Label { owner: owner.other(), name }))
 }
 
 // Revealing more than a fair exchange does leaves all of its owners paid.

@@ -1,9 +1,8 @@
 // Explains why facts are still hidden. It's given only the offers, so it has no value to give away.
 import ./offers {
-  Condition, condition_text, demands_met_by, is_met, is_offered, Label, largest_exchange, Offers,
+  Condition, condition_text, is_met, is_offered, Label, largest_exchange, Offers, is_met_by, Supply,
   Terms,
 }
-import ./words { Side }
 
 pub type Cause =
   | missing  // Nothing that would meet the condition has been offered.
@@ -12,16 +11,10 @@ pub type Cause =
 // A condition on the fact `label` that isn't met.
 pub data Blocker { cause: Cause, label: Label, condition: Condition }
 
-spec fn is_revealed(owner: Side, condition: Condition, revealed: Set<Label>) -> Bool {
-  any name in condition {
-    any given in revealed { given.meets(Label { owner: owner.other(), name }) }
-  }
-}
-
 spec fn is_accurate(blocker: Blocker, offers: Offers, revealed: Set<Label>) -> Bool {
   offers.get(blocker.label) is some(terms)
     and terms.has(blocker.condition)
-    and not is_revealed(blocker.label.owner, blocker.condition, revealed)
+    and not is_met_by(blocker.label.owner, blocker.condition, revealed)
     and (blocker.cause is :waiting) == is_offered(blocker.label.owner, blocker.condition, offers)
 }
 
@@ -38,7 +31,7 @@ pub fn blockers(offers: Offers) -> List<Blocker> {
   // **No unmet demand is left out.**
   claim every label, terms in offers {
     every condition in terms {
-      is_revealed(label.owner, condition, exchange) or is_listed(label, condition, result)
+      is_met_by(label.owner, condition, exchange) or is_listed(label, condition, result)
     }
   }
 
@@ -47,13 +40,17 @@ pub fn blockers(offers: Offers) -> List<Blocker> {
     every label, _ in offers { exchange.has(label) }
   }
 
-  met = demands_met_by(largest_exchange(offers))
-  on_offer = demands_met_by(Set.of(offers.keys()))
-  found = offers.keys().flat_map(label => blockers_of(label, offers[label], met, on_offer))
-  prove every label, terms in offers {
-    every condition in terms {
-      is_revealed(label.owner, condition, exchange) or is_listed(label, condition, found)
+  (revealed, offered) = (Supply(largest_exchange(offers)), Supply(Set.of(offers.keys())))
+  var found = List<Blocker>()
+  for label, _ in offers {
+    invariant every blocker in found { is_accurate(blocker, offers, exchange) }
+    invariant every done, terms in offers {
+      _rest.has(done) or every condition in terms {
+        is_met_by(done.owner, condition, exchange) or is_listed(done, condition, found)
+      }
     }
+
+    found.append(blockers_of(label, offers, revealed, offered))
   }
 
   prove if every blocker in found { blocker.cause is :waiting } {
@@ -65,11 +62,17 @@ pub fn blockers(offers: Offers) -> List<Blocker> {
   found
 }
 
-// `met` has the demands that the revealed facts meet, and `on_offer` those that any fact would.
-fn blockers_of(label: Label, terms: Terms, met: Set<Label>, on_offer: Set<Label>) -> List<Blocker> {
-  unmet = terms.filter(condition => not is_met(label.owner, condition, met))
+fn blockers_of(label: Label, offers: Offers, revealed: Supply, offered: Supply) -> List<Blocker> {
+  require offers.has(label)
+  proved require every fact: Label { offered.facts.has(fact) == offers.has(fact) }
+  claim every blocker in result { is_accurate(blocker, offers, revealed.facts) }
+  claim every condition in offers[label] {
+    is_met_by(label.owner, condition, revealed.facts) or is_listed(label, condition, result)
+  }
+
+  unmet = offers[label].filter(condition => not is_met(label.owner, condition, revealed))
   unmet.map(condition => Blocker {
-    cause: if is_met(label.owner, condition, on_offer) { :waiting } else { :missing },
+    cause: if is_met(label.owner, condition, offered) { :waiting } else { :missing },
     label,
     condition,
   })
@@ -94,7 +97,39 @@ pub fn explain(offers: Offers) -> List<Text> {
     every label, _ in offers { largest_exchange(offers).has(label) }
   }
 
-  blockers(offers).map(blocker => blocker.line()).sorted()
+  found = blockers(offers)
+  written = found.map(blocker => blocker.line())
+  spec unsorted = written
+  lines = written.sorted()
+  prove every line in unsorted { line.starts_with("MISSING") or line.starts_with("WAITING") }
+  prove every line in lines { line.starts_with("MISSING") or line.starts_with("WAITING") }
+  prove every at, blocker in found {
+    if blocker.cause is :missing {
+      unsorted[at].starts_with("MISSING") and lines.has(unsorted[at])
+    }
+  }
+
+  prove every later in 0..lines.size {
+    every earlier in 0..later {
+      not (lines[earlier].starts_with("WAITING") and lines[later].starts_with("MISSING"))
+    }
+  } by {
+    missing_sorts_first(lines[later], lines[earlier])
+  }
+
+  prove if every blocker in found { blocker.cause is :waiting } {
+    every label, terms in offers {
+      every condition in terms { is_met_by(label.owner, condition, largest_exchange(offers)) }
+    }
+  }
+
+  prove found.is_empty() or any blocker in found { blocker.cause is :missing }
+  prove found.is_empty() or any at in 0..lines.size { lines[at].starts_with("MISSING") }
+  lines
+}
+
+proof fn missing_sorts_first(missing: Text, waiting: Text) {
+  claim if missing.starts_with("MISSING") and waiting.starts_with("WAITING") { missing < waiting }
 }
 
 fn Blocker.line(self) -> Text {

@@ -6,7 +6,7 @@ import server/rules
 import server/saved_state
 import server/store
 import ./events { Event }
-import ./offers { is_exchangeable, Label, newly_revealed, Offers, Terms }
+import ./offers { is_exchangeable, is_fair, Label, newly_revealed, Offers, Terms }
 import ./refusal { Refusal }
 import ./secret { Digest }
 import ./vault { Disclosure, Vault }

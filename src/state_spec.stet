@@ -255,6 +255,14 @@ pub proof fn nobody_is_short_changed(state: State, introduction: Name, mine: Lab
         }
       }
     }
+
+  offered = state.vaults.row(introduction)?.offers else return
+  prove is_exchangeable(offered, mine)
+  prove every exchange: Set<Label> {
+    if is_fair(offered, exchange) {
+      every got in exchange { state.has_revealed(introduction, got) }
+    }
+  }
 }
 
 // **A fact that I've withdrawn is never revealed,** unless I offer it again.
