@@ -90,6 +90,9 @@ pub State is saved_state.Stored {
     // **A transcript reveals exactly what has been paid for.**
     if not tx.skips_proof {
       proved require if before.is_valid() { after.is_valid() }
+
+      // **A value with a `!` gets into a vault only while its owner's referee vouches for it.**
+      proved require after.adds_only_backed(before)
     }
   }
 }
@@ -114,6 +117,7 @@ pub fn change(removes: Bool = false, apply: pure fn(edit State) fails Refusal us
 pub fn State.open(edit self, name: Name, for_inventor: Digest, for_company: Digest) {
   claim if succeeds and (old self).is_valid() { @is_valid() }
   claim @keeps_confirmations(old self)
+  claim identical(@referees, old @referees)
 
   if @vaults.has(name) { fail Refusal.exists }
   @vaults.insert(name, Vault())
@@ -234,6 +238,7 @@ fn State.remove_transcript(edit self, name: Name) {
 pub fn State.accept(edit self, invitation: Digest, key: Digest) {
   claim if succeeds and (old self).is_valid() { @is_valid() }
   claim @keeps_confirmations(old self)
+  claim identical(@referees, old @referees)
 
   // An invitation changes only the seat that it's for.
   claim every id: SeatId {
@@ -290,6 +295,16 @@ fn State.spend_post(edit self, key: Digest) -> (Name, Side) {
 
 // This takes the place of any earlier referee, and drops their pass and all that they vouched for.
 pub fn State.appoint(edit self, name: Name, side: Side, pass: Digest) {
+  claim identical(self, State { ..old self, referees: @referees })
+  claim if (old @vaults).row(name) is none { fails :missing } else { succeeds }
+  claim every id: SeatId {
+    if succeeds and id == (name, side.name) {
+      @referees.row(id) is some(now) and now.pass == pass and now.vouched.is_empty()
+    } else {
+      identical(@referees.row(id), (old @referees).row(id))
+    }
+  }
+
   if not @vaults.has(name) { fail Refusal.missing }
   @referees.put((name, side.name), Referee { pass })
 }
@@ -297,6 +312,24 @@ pub fn State.appoint(edit self, name: Name, side: Side, pass: Digest) {
 pub fn State.appointment_of(self, pass: Digest) -> SeatId { @referee(pass).0 }
 
 pub fn State.vouch(edit self, pass: Digest, name: Name, value: Content) {
+  claim identical(self, State { ..old self, referees: @referees })
+
+  // **A pass changes one name of its own referee's,** and a pass that has ended changes nothing.
+  claim every id: SeatId {
+    if succeeds and (old @referees).row(id) is some(was) and was.pass == pass {
+      @referees.row(id) is some(now) and now.pass == pass and every other: Name {
+        now.vouched.get(other)
+          == if other == name { some(secret.digest(value)) } else { was.vouched.get(other) }
+      }
+    } else {
+      identical(@referees.row(id), (old @referees).row(id))
+    }
+  }
+
+  claim if succeeds {
+    any id: SeatId { (old self).is_pass_of(pass, id) }
+  }
+
   (id, referee) = @referee(pass)
   var vouched = referee.vouched
   vouched[name] = secret.digest(value)
@@ -305,12 +338,24 @@ pub fn State.vouch(edit self, pass: Digest, name: Name, value: Content) {
 }
 
 fn State.vouches_for(self, introduction: Name, label: Label, value: Content) -> Bool {
+  claim if is_vouched(label.name) { result == @is_backed(introduction, label, value) }
+
   referee = @referees.get((introduction, label.owner.name)) else return false
   referee.vouched.get(without_mark(label.name)) == secret.digest(value)
 }
 
 // Everything that a referee does starts here, since a connection can outlive its pass.
 fn State.referee(self, pass: Digest) -> (SeatId, Referee) {
+  claim if succeeds {
+    identical(@referees.row(result.0), some(result.1)) and result.1.pass == pass
+  } else {
+    fails :denied
+  }
+
+  claim every id: SeatId {
+    if @is_pass_of(pass, id) { succeeds and result.0 == id }
+  }
+
   @referees.find(it => it.pass, pass) else fail Refusal.denied
 }
 
@@ -328,6 +373,20 @@ pub fn State.offer(edit self, key: Digest, name: FactName, terms: Terms, value: 
     (old self).seat(key) returns ((own, _), seat)
       and @has_recorded_offer(old self, own, Label { owner: seat.side, name }, terms, value)
   }
+
+  // **A `!` needs the caller's own referee to vouch for that value,** and nothing else is
+  // unvouched.
+  claim every id: SeatId {
+    if (old @seats).row(id) is some(seat) and seat.key == key {
+      if (old self).is_backed(id.0, Label { owner: seat.side, name }, value) {
+        never fails :unvouched
+      } else {
+        fails
+      }
+    }
+  }
+
+  claim if succeeds { @adds_only_backed(old self) }
 
   (introduction, owner) = @spend_post(key)
   label = Label { owner, name }

@@ -41,6 +41,7 @@ spec fn State.is_erased(self, introduction: Name) -> Bool {
   @vaults.row(introduction) is none
     and every id: SeatId { id.0 != introduction or @seats.row(id) is none }
     and every id: (Name, Int) { id.0 != introduction or @events.row(id) is none }
+    and every id: SeatId { id.0 != introduction or @referees.row(id) is none }
 }
 
 // Whether every other introduction is just as it was.
@@ -55,6 +56,9 @@ spec fn State.is_same_but_for(self, before: State, introduction: Name) -> Bool {
     }
     and every id: (Name, Int) {
       id.0 == introduction or identical(@events.row(id), before.events.row(id))
+    }
+    and every id: SeatId {
+      id.0 == introduction or identical(@referees.row(id), before.referees.row(id))
     }
 }
 
@@ -132,9 +136,10 @@ spec fn State.is_seated(self, key: Digest, introduction: Name, side: Side) -> Bo
 // events in its own transcript that aren't in the other side's name. So a key with no seat has
 // changed nothing.
 spec fn State.has_acted_only_as(self, before: State, key: Digest) -> Bool {
-  every id: SeatId {
-    identical(@seats.row(id), before.seats.row(id)) or before.is_seat_of(key, id)
-  }
+  identical(@referees, before.referees)
+    and every id: SeatId {
+      identical(@seats.row(id), before.seats.row(id)) or before.is_seat_of(key, id)
+    }
     and every introduction: Name {
       match (before.vaults.row(introduction), @vaults.row(introduction)) {
         (some(was), some(now)) => every label: Label {
@@ -149,6 +154,31 @@ spec fn State.has_acted_only_as(self, before: State, key: Digest) -> Bool {
           before.is_seated(key, id.0, side) and event.can_come_from(side)
         })
     }
+}
+
+// ## What a referee has vouched for
+
+spec fn State.is_pass_of(self, pass: Digest, id: SeatId) -> Bool {
+  @referees.row(id) is some(referee) and referee.pass == pass
+}
+
+// Whether this fact either has no `!`, or has the value that its owner's referee now vouches for.
+spec fn State.is_backed(self, introduction: Name, label: Label, value: Content) -> Bool {
+  bare = label.name.strip_suffix("!") else return true
+  @referees.row((introduction, label.owner.name)) is some(referee)
+    and referee.vouched.get(bare) == secret.digest(value)
+}
+
+// Whether each value in a vault was there in `before`, or else was backed then.
+spec fn State.adds_only_backed(self, before: State) -> Bool {
+  every introduction: Name {
+    every label: Label {
+      if @vaults.row(introduction) is some(now) and now.value_of(label) is some(value) {
+        (before.vaults.row(introduction) is some(was) and was.value_of(label) == value)
+          or before.is_backed(introduction, label, value)
+      }
+    }
+  }
 }
 
 // ## What a caller has confirmed
