@@ -9,7 +9,7 @@ import ./events { Event }
 import ./offers { is_exchangeable, is_fair, Label, newly_revealed, Offers, Terms }
 import ./refusal { Refusal }
 import ./secret { Digest }
-import ./vault { Disclosure, Vault }
+import ./vault { Disclosure, Vault, with_offer }
 import ./words { Content, FactName, is_vouched, Name, Side, without_mark }
 
 // How many messages and offers each caller may add to a transcript. This also keeps it short enough

@@ -90,13 +90,17 @@ spec fn State.has_recorded_offer(
 ) -> Bool {
   was = before.vaults.row(introduction) else return false
   now = @vaults.row(introduction) else return false
-  not was.offers.has(label)
+  @vaults.differs_only_at(before.vaults, introduction)
+    and not was.offers.has(label)
     and now.offers.get(label) == terms
+    and identical(now.offers, with_offer(was.offers, label, terms))
     and now.value_of(label) == value
     and every other: Label { other == label or now.has_same_fact(was, other) }
     and any disclosures: List<Disclosure> {
       disclosures.map(it => it.label) == newly_revealed(now.offers, was.revealed())
-        and every given in disclosures { now.value_of(given.label) == given.value }
+        and every given in disclosures {
+          is_exchangeable(now.offers, given.label) and now.value_of(given.label) == given.value
+        }
         and @has_added(
           before,
           introduction,

@@ -27,6 +27,7 @@ pub fn Vault.deposit(edit self, label: Label, terms: Terms, value: Content) -> L
   claim succeeds == (not (old @offers).has(label) and (old self).has_room_for(label))
   claim if fails { identical(self, old self) }
   claim if succeeds { @offers.get(label) == terms and @values.get(label) == value }
+  claim if succeeds { identical(@offers, with_offer(old @offers, label, terms)) }
   claim every other: Label { other == label or @has_same_fact(old self, other) }
 
   // **A value comes out only if its owner is paid,** and it's the one that they deposited.
@@ -123,4 +124,11 @@ pub spec fn Vault.value_of(self, label: Label) -> Content? { @values.get(label) 
 
 pub spec fn Vault.has_same_fact(self, other: Vault, label: Label) -> Bool {
   @offers.get(label) == other.offers.get(label) and @values.get(label) == other.values.get(label)
+}
+
+// Only claims call this, to say what a deposit does to the order of the offers too.
+pub fn with_offer(offers: Offers, label: Label, terms: Terms) -> Offers {
+  var more = offers
+  more[label] = terms
+  more
 }
