@@ -27,6 +27,9 @@ fn run(request: protocol.OfficeRequest) -> Text fails Refusal {
   // **Only the office's ANYWAY** skips the check that the callers have what was revealed to them.
   claim before State.close(_, name, anyway) { request == :close(name, anyway) }
 
+  // A pass is for the introduction and the side that the office named.
+  claim before State.appoint(_, name, side, _) { request == :appoint(name, side) }
+
   match request {
     :open(name) => {
       (inventor, company) = (secret.generate(), secret.generate())

@@ -1,13 +1,20 @@
 // Serves a referee, who checks one side's facts away from the relay and sees none of the
 // introduction.
 import server/listener
+import server/saved_state
 import ./protocol
 import ./refusal { Refusal }
 import ./secret { Digest }
-import ./state { database }
+import ./state { database, State }
 
 pub fn serve(edit connection: listener.Connection, pass: Digest) {
-  (introduction, side) = database.state().appointment_of(pass)
+  // **A referee reads only their own appointment, and changes only what they vouch for.**
+  claim never uses saved_state.Store except [appointment_of, run]
+  claim before State.referee(_, used) { used == pass }
+  claim never uses State.seat
+  claim State.accept never called
+
+  (introduction, side) = appointment_of(pass)
   connection.send("OK {introduction} {side}\n")
   loop {
     connection.mark_idle()
@@ -18,7 +25,15 @@ pub fn serve(edit connection: listener.Connection, pass: Digest) {
   }
 }
 
+fn appointment_of(pass: Digest) -> (Text, Text) { database.state().appointment_of(pass) }
+
 fn run(pass: Digest, request: protocol.Vouch) -> Text fails Refusal {
+  claim never uses saved_state.Store except [state.change]
+
+  // What's saved is what the referee sent, and it gets a bare OK only once that's done.
+  claim before State.vouch(_, _, name, value) { name == request.name and value == request.value }
+  claim if succeeds { State.vouch returned _ and result == "OK\n" }
+
   state.change(draft => draft.vouch(pass, request.name, request.value))
   "OK\n"
 }

@@ -20,13 +20,15 @@ pub const options: listener.Options = listener.Options {
 }
 
 pub fn handle_connection(edit connection: listener.Connection, office_tokens: config.Tokens) {
-  // **Only a connection that has given the office's token** can open or close an introduction.
+  // **Only a connection that has given the office's token** can open or close an introduction, or
+  // appoint a referee.
   claim before office.serve(_) {
     last auth_throttle.verify_token_text(tokens: office_tokens) returned :valid(_)
   }
 
   claim never uses State.open except [office.serve]
   claim never uses State.close except [office.serve]
+  claim never uses State.appoint except [office.serve]
 
   // A connection takes the seat of the key that it sent, and reaches a seat in no other way.
   claim before caller.serve(_, key, _) {
@@ -34,6 +36,13 @@ pub fn handle_connection(edit connection: listener.Connection, office_tokens: co
   }
 
   claim never uses State.seat except [caller.serve]
+
+  // **Only a connection that has given a referee's pass** can vouch, and only with that pass.
+  claim before referee.serve(_, pass) {
+    last protocol.parse_greeting returned :referee(sent) and pass == secret.digest(sent)
+  }
+
+  claim never uses State.referee except [referee.serve]
 
   greet(edit connection, office_tokens) catch Refusal(refusal) { connection.send(refusal.line()) }
 }
