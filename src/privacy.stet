@@ -192,11 +192,6 @@ proof fn recorded_offers_agree(
   require after.1.has_recorded_offer(before.1, introduction, label, terms, values.1)
   claim after.0.tells_the_same(after.1)
 
-  prove after.0.has_same_offers(after.1)
-  prove every name: Name {
-    after.0.transcript_size(name) == after.1.transcript_size(name)
-  }
-
   if not after.0.has_same_paid_values(after.1) { return }
   now = after.0.vaults.row(introduction) else return
   other_now = after.1.vaults.row(introduction) else return
