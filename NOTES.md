@@ -25,6 +25,7 @@
 - Appointing again doesn't recall a vouched fact that's already deposited. Only its owner can, by withdrawing it.
 - A referee isn't told when their pass ends. Their next well-formed `VOUCH` gets `ERR denied`, whether they were replaced or the introduction was closed.
 - An `APPOINT` that gets `ERR down` or no reply may have ended the earlier pass. Appointing again settles it. A `VOUCH` can safely be sent again too.
+- Data from before there were referees opens with none. A release from then won't start on data that has a referee, or a name with a `!`.
 - An introduction's facts are saved together, so an offer or a withdrawal rewrites all of them, up to 540 KB. The owner accepts two limits that follow. Its time shows roughly how long the hidden values are in total, by about 1 ms for each 75 KB on one test machine. And a withdrawal may get `ERR down` on a full store.
 - A slip that leaves a well-formed offer can't be refused. `FOR terms yield p = 0.01` asks for three facts, and `FOR budget = 100000` offers the value 100000 for any budget.
 - A deposit that's refused isn't a deposit. A second offer under a name that's in use is refused, and so are a 65th fact and one that isn't vouched for yet, so those do depend on which came first.

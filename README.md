@@ -1,6 +1,6 @@
 # Reveal Together
 
-An introduction relay for a licensing office. An inventor and a company each deposit private facts, with conditions such as "my results for their budget". The relay reveals the largest set whose conditions can all be met at once, even if they go in a circle. It also carries their anonymous chat, and says which demands are blocking the rest.
+An introduction relay for a licensing office. An inventor and a company each deposit private facts, with conditions such as "my results for their budget". The relay reveals the largest set whose conditions can all be met at once, even if they go in a circle. It also carries their anonymous chat, and says which demands are blocking the rest. A caller can insist on a fact that an outside referee has vouched for.
 
 ## Running it
 
@@ -52,6 +52,36 @@ The company won't go first either, and doesn't have to. The inventor gets the sa
 
 Once the inventor has confirmed the exchange too, the office can close the introduction.
 
+## A vouched exchange
+
+**A plain condition still accepts junk.** Above, `OFFER budget FREE = n/a` would have bought the results too. To insist on a budget that someone has checked, the inventor asks for `budget!`.
+
+    > OFFER results FOR budget! = 91% yield
+    OK
+    EVENT 3 OFFERED inventor results FOR budget!
+
+The office appoints a referee for the company, such as an accountant, and sends them the pass.
+
+    > APPOINT case-43 company
+    OK <pass>
+
+The referee sees the company's evidence away from the relay, and vouches for the figure.
+
+    > REFEREE <pass>
+    OK case-43 company
+    > VOUCH budget = $250,000
+    OK
+
+The company can now offer exactly that value as `budget!`, on its own conditions.
+
+    > OFFER budget! FOR results = $900,000
+    ERR unvouched
+    > OFFER budget! FOR results = $250,000
+    OK
+    EVENT 4 OFFERED company budget! FOR results
+    EVENT 5 REVEALED company budget! = $250,000
+    EVENT 6 REVEALED inventor results = 91% yield
+
 ## The protocol
 
 It's lines of UTF-8 over TCP. Each request gets `OK …` once it's on disk, or `ERR word` (src/refusal.stet explains the words). Once you've signed in, a line that's empty, or only spaces and tabs, is ignored.
@@ -61,8 +91,10 @@ It's lines of UTF-8 over TCP. Each request gets `OK …` once it's on disk, or `
 | Anyone | `OFFICE token` | Signs in as the office |
 | | `ACCEPT invitation` | Returns a key. Keep it, since the invitation stops working at the first `JOIN` |
 | | `JOIN key`, `JOIN key AFTER n` | Takes your seat, and sends the transcript, or its events after number n |
+| | `REFEREE pass` | Signs in as a referee, and returns the introduction's name and the side |
 | Office | `OPEN name` | Returns the two invitations |
-| | `CLOSE name` | Ends the introduction, and erases its facts and transcript |
+| | `APPOINT name side` | Returns a pass for the referee of the `inventor` or the `company`. Any earlier one's pass ends, and what they vouched for is dropped |
+| | `CLOSE name` | Ends the introduction, and erases its facts, its transcript, its passes and all that was vouched for |
 | | `CLOSE name ANYWAY` | Does that even if a caller hasn't confirmed what was revealed to them |
 | Caller | `OFFER name FOR a b\|c = value` | Deposits a fact, in return for the other side's `a`, and their `b` or `c` |
 | | `OFFER name FREE = value` | Reveals a fact at once |
@@ -70,23 +102,26 @@ It's lines of UTF-8 over TCP. Each request gets `OK …` once it's on disk, or `
 | | `SAY text` | Sends a chat message |
 | | `GOT n` | Confirms that you have the events up to number n |
 | | `WHY` | Returns `OK n`, and a line for each of the n unmet conditions |
+| Referee | `VOUCH name = value` | Lets their side offer that value as `name!`. It replaces any earlier value, for later offers. A referee gets no events |
 
 - **Only values are hidden.** Both callers see every fact's name and conditions, so put nothing secret in a name.
-- The first `=` ends an offer's conditions, which can't test a value. In an offer with conditions, it must have a space on each side, and no later `=` may, or the reply is `ERR bad_syntax`. So such a value can say `n=12`, but not `n = 12`. After `FREE` a value can say either, and the first `=` needs the spaces only if there's another.
+- The first `=` ends an offer's conditions, which can't test a value. In an offer with conditions, it must have a space on each side, and no later `=` may, or the reply is `ERR bad_syntax`. So such a value can say `n=12`, but not `n = 12`. The same goes for `VOUCH`. After `FREE` a value can say either, and the first `=` needs the spaces only if there's another.
+- A fact whose name ends with `!` must have exactly the value that its owner's referee now vouches for, or the reply is `ERR unvouched`. Any other refusal comes first. `budget` and `budget!` are two facts. `FOR budget` is met by either, and `FOR budget!` only by `budget!`.
 - `CLOSE name` is refused until each caller has confirmed every `REVEALED` event of the other side's facts, free ones included. The reply is `ERR unread inventor`, `ERR unread company` or `ERR unread inventor company`.
-- `WHY` lists the `MISSING` conditions first, for which nothing has been offered. Meeting or dropping those ends the stalemate. A `WAITING` one asks for a fact that has been offered, but is blocked too.
+- `WHY` lists the `MISSING` conditions first, for which nothing that would meet them has been offered. Meeting or dropping those ends the stalemate. A `WAITING` one asks for a fact that has been offered, but is blocked too.
 - `EVENT n …` lines arrive between replies, and are `JOINED`, `SAID`, `OFFERED`, `WITHDREW` or `REVEALED`. `BYE word` means that the server is ending the connection.
 - After `ERR down` or no reply, a request may or may not have been saved. Join again, and the transcript shows which. That's for a request that the server had begun: one that was still on its way, or waiting behind another, may yet be run.
-- A name is up to 32 of `a-z`, `0-9`, `_` and `-`, and a value or a message is up to 2,000 bytes. A fact may have 16 conditions, each with 4 alternatives. Each caller may have 64 facts and 16 connections, and make 2,000 offers and messages in all.
+- A name is up to 32 of `a-z`, `0-9`, `_` and `-`, not counting a fact's `!`, and a value or a message is up to 2,000 bytes. A fact may have 16 conditions, each with 4 alternatives. Each caller may have 64 facts and 16 connections, and make 2,000 offers and messages in all. A referee may vouch for 64 names.
 
-The callers have to trust the office to invite the right people, not to use an invitation itself, and not to say `ANYWAY` while one of them may still come back. They also trust whoever runs the server, since values are saved unencrypted. The relay can't tell whether a value is true.
+The callers have to trust the office to invite the right people, not to use an invitation itself, and not to say `ANYWAY` while one of them may still come back. They also trust whoever runs the server, since values are saved unencrypted. The relay can't tell whether a value is true. For a fact with a `!`, they trust that the referee really checks, and that the office gives a pass only to a fit referee, and not to the fact's owner or to itself.
 
 ## What's proved
 
 The numbers are those of the rules in NOTES.md. `stet prove --list-claims` lists the claims.
 
-**Exchanges (1, 2 and 5).** See src/offers.stet, src/vault.stet and src/state_spec.stet.
+**Exchanges (1, 2, 5 and 12).** See src/offers.stet, src/vault.stet and src/state_spec.stet.
 - A transcript reveals a fact only if it also gives its owner what they asked for, and the value is the one that was deposited. It reveals everything that any fair exchange could, circles included. This is proved of every change to the saved data, so one that's added later has to keep it too.
+- In that, a demand for `budget!` is met only by `budget!`, and one for `budget` by either.
 - An offer adds to the transcript the offer itself, then each fact that it newly reveals, once, and nothing else.
 - A revealed fact can't be withdrawn or replaced, and a transcript only grows until it's closed.
 
@@ -94,33 +129,43 @@ The numbers are those of the rules in NOTES.md. `stet prove --list-claims` lists
 - A `WITHDRAW` gets `OK` only once the fact and its value are out of the saved vault, and the transcript shows the withdrawal.
 - A transcript never reveals a fact that it shows as withdrawn, unless it shows a later offer of it. This is proved of every change too.
 
-**Order (3).** See src/vault_order.stet.
-- The same deposits let the same values out of a vault in any order. If none is refused in one order, none is in another. The allowance of 2,000 posts is outside this proof.
+**Order (3 and 12).** See src/vault_order.stet.
+- The same deposits let the same values out of a vault in any order. If none is refused in one order, none is in another. The allowance of 2,000 posts, and whether a value is vouched for, are outside this proof.
 
-**Hidden values (4).** See src/privacy.stet and src/stalemate.stet.
-- Changing the hidden values changes nothing that's read for a caller, and no request's acceptance or refusal, the office's included. That holds until a changed value has been paid for. It covers the reads and changes that src/privacy.stet lists, which today is all of them. It doesn't cover timing, or a full memory or disk, from which a caller can tell roughly how long the hidden values are in total.
+**Vouched facts (10).** See src/state.stet, src/state_spec.stet, src/referee.stet and src/talk.stet.
+- A fact with a `!` is deposited only with the value that its owner's referee vouches for at that moment, under that name and in that introduction. This is proved of every change too, and what's revealed is the deposited value. An offer of the right value never gets `ERR unvouched`.
+- A `VOUCH` gets `OK` only once it has been made, and changes just that name for that pass's own referee. A pass that has ended changes nothing, and a connection vouches only with the pass that it signed in with.
+- An `APPOINT` replaces just that side's referee, with a new one who has vouched for nothing. Neither it nor a `VOUCH` changes a seat, a fact or a transcript, and no caller's request changes a referee.
+
+**Referees (11).** See src/privacy.stet, src/referee.stet and src/state.stet.
+- Whether a referee can sign in or vouch, and which introduction and side they're told, depends only on what's saved of the referees. So nothing that the callers say, offer or exchange affects it. This doesn't cover timing, or a full memory or disk.
+- On those terms, whether an `APPOINT` is refused depends only on whether the introduction exists.
+
+**Hidden values (4 and 11).** See src/privacy.stet and src/stalemate.stet.
+- Changing the hidden values changes nothing that's read for a caller, and no request's acceptance or refusal, the office's included. Values that are vouched for count as hidden too. That holds until a changed value has been paid for, with one exception: a caller who offers a fact with a `!` learns whether their own referee vouches for the value that they sent. It covers the reads and changes that src/privacy.stet lists, which today is all of them. It doesn't cover timing, or a full memory or disk, from which a caller can tell roughly how long the hidden values are in total.
 - Only the vault's own module can read the stored values, and the reply to `WHY` is made from names and conditions alone. That reply has a line for every unmet condition and no others, each rightly marked, with the missing ones first. If anything is still hidden, at least one is missing.
 
 **Seats (6).** See src/state.stet, src/talk.stet, src/caller.stet and src/office.stet.
 - A key fetches only its own introduction's events and offers. It changes only its own seat, its own side's facts and its own transcript, and never adds a message, an offer or a withdrawal in the other side's name. A key with no seat changes nothing.
-- No change adds a seat to an open introduction, or gives a joined caller's seat to someone else. Closing removes all of one introduction, and nothing of another.
-- A caller's connection uses only the key that it joined with, and an invitation changes no seat but its own. A connection can open or close an introduction only after the office's token was accepted, and the office's commands never look up a caller's key.
+- No change adds a seat to an open introduction, or gives a joined caller's seat to someone else. Closing removes all of one introduction, its referees included, and nothing of another.
+- A caller's connection uses only the key that it joined with, and an invitation changes no seat but its own. A connection can open or close an introduction, or appoint a referee, only after the office's token was accepted, and the office's commands never look up a caller's key.
 
 **Closing (7 and 8).** See src/state.stet, src/caller.stet and src/office.stet.
 - Unless the office's request says `ANYWAY`, closing is refused just when a caller hasn't confirmed one of the other side's revealed facts. The refusal says just which callers those are, and changes nothing. The check and the removal are one change.
 - A `GOT` changes nothing but the number in its own key's seat, which it can only raise, and no further than the last event. None of today's other requests confirms anything, and a new seat starts with nothing confirmed.
 
-**Where the proofs stop.** They begin with a request that has been parsed, and they take a `GOT` at its word, whether or not the caller kept the events. They're about calls that return, and not ones that panic. They take the store's word for its tables and transactions, and the library's for checking a token. They start from an empty data folder, and nothing checks the rows that are in one already.
+**Where the proofs stop.** They begin with a request that has been parsed, and they take a `GOT` at its word, whether or not the caller kept the events. They're about calls that return, and not ones that panic. They take the store's word for its tables and transactions, and the library's for checking a token. They compare keys, passes and vouched values by their SHA-256 digests. They start from an empty data folder, and nothing checks the rows that are in one already.
 
 Two of these rules are also checked on every change as the server runs: that a transcript only grows, and that nobody is added or takes a caller's place.
 
 ## What's only tested
 
 - Parsing requests, including the rule for `=` and blank lines, the wording of events and refusals, and that each event is sent once and in order to both callers. Generated requests are compared with a plain model, across two introductions.
-- That callers and the office are sent the same bytes when only hidden values differ, and that a reordering of offers gets the same answer to `WHY`.
+- That a referee is sent no events, and that `ERR unvouched` comes after any other refusal.
+- That callers, referees and the office are sent the same bytes when only hidden values differ, and that a reordering of offers gets the same answer to `WHY`.
 - That a valid request is accepted, the limits and TLS.
-- That an exchange or a withdrawal is saved whole or not at all, and that a `GOT` is kept once it's answered, through races, crashes and disk failures.
+- That an exchange or a withdrawal is saved whole or not at all, and that a `GOT`, a `VOUCH` or an `APPOINT` is kept once it's answered, through races, crashes and disk failures.
 - That withdrawing and closing work on a full disk, as far as NOTES.md says.
-- That keys and invitations aren't logged or saved as text, and that a withdrawn or closed value leaves the files within a day.
+- That keys, invitations and passes aren't logged or saved as text, and that a withdrawn or closed value leaves the files within a day.
 
 Nothing checks that a caller keeps their own name out of the chat, or out of a fact's name.
