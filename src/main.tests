@@ -1297,6 +1297,38 @@ test "a pass that has ended is no use on a connection that's still open" {
   })
 }
 
+test "a pass can be signed in on 16 connections, which keeps no other referee out" {
+  with_referees((lab, audit) => {
+    for n in 2..=16 {
+      expect send("audit {n}", "REFEREE {audit}") == "OK c company"
+    }
+
+    expect is_last_reply("audit 17", "REFEREE {audit}\nVOUCH a = x", "ERR too_many_joins")
+    expect send("acme", "OFFER a! FREE = x") == "ERR unvouched"
+    expect send("lab 2", "REFEREE {lab}") == "OK c inventor"
+
+    _ = engage("successor", "c", :company)
+    expect is_last_reply("audit 18", "REFEREE {audit}", "ERR denied")
+  })
+}
+
+test "however a referee's connection ends, just one of those that race for its place gets it" {
+  with_referees((_, pass) => {
+    wait(3m)
+    for n in 2..=16 { expect send("audit {n}", "REFEREE {pass}") == "OK c company" }
+    match each("hang up", "nonsense", "too long", "idle") {
+      "hang up" => close("audit")
+      "nonsense" => expect is_last_reply("audit", "nonsense", "ERR unknown")
+      "too long" => expect is_last_reply("audit", "x".repeat(8_193), "BYE too_long")
+      else => wait(3m)
+    }
+
+    wait(1s)
+    replies = tasks.map(["a", "b", "c"], it => send(it, "REFEREE {pass}"))
+    expect replies.sorted() == ["ERR too_many_joins", "ERR too_many_joins", "OK c company"]
+  })
+}
+
 // ## Vouched facts
 
 // The company's junk doesn't buy the results, and its vouched budget does, in events 7 and 8.
