@@ -970,8 +970,9 @@ test "a connection can't use another role's commands, or switch to another seat"
       expect send("voucher {at}", greeting).starts_with("OK")
     }
 
+    request = each("VOUCH a = x", "RETRACT budget")
     for voucher in ["voucher 0", "voucher 1", "stranger"] {
-      expect is_last_reply(voucher, "VOUCH a = x", "ERR unknown")
+      expect is_last_reply(voucher, request, "ERR unknown")
     }
 
     for line in callers[..] + offices + greetings {
@@ -1292,7 +1293,7 @@ test "a pass that has ended is no use on a connection that's still open" {
   with_referees((_, pass) => {
     expect send("office", each("APPOINT c company", "CLOSE c", "CLOSE c\nOPEN c")).starts_with("OK")
     expect receive("audit") == ""
-    expect is_last_reply("audit", "VOUCH budget = $1", "ERR denied")
+    expect is_last_reply("audit", each("VOUCH budget = $1", "RETRACT budget"), "ERR denied")
     expect is_last_reply("audit again", "REFEREE {pass}", "ERR denied")
   })
 }
@@ -1585,5 +1586,33 @@ test "a referee who has been silent for five minutes is told so, and can sign in
     wait(6m)
     expect receive("lab") == "BYE idle"
     expect send("lab again", "REFEREE {pass}\nVOUCH a = x") == "OK c inventor\nOK"
+  })
+}
+
+// ## Retracting
+
+test "what's retracted can't be offered until it's vouched for again, and nobody hears of it" {
+  with_referees((_, _) => {
+    _ = send("audit", "VOUCH budget = $100")
+    expect send("audit", "RETRACT budget") == "OK"
+    expect send("audit", "RETRACT budget") == "ERR missing"
+    for bystander in ["ann", "acme", "lab", "office"] { expect receive(bystander) == "" }
+    expect send("acme", offer_budget) == "ERR unvouched"
+
+    expect send("audit", "VOUCH budget = $100") == "OK"
+    expect send("acme", offer_budget).starts_with("OK\nEVENT 3 OFFERED")
+  })
+}
+
+test "a malformed RETRACT changes nothing, and a good one makes room for another name" {
+  with_referees((_, _) => {
+    for n in 0..63 { _ = send("audit", "VOUCH fact-{n} = x") }
+    expect send("audit", "VOUCH budget = $100") == "OK"
+    for line in ["RETRACT", "RETRACT a b"] { expect send("audit", line) == "ERR bad_syntax" }
+    expect send("audit", "RETRACT budget!") == "ERR bad_name"
+    expect send("audit", "VOUCH more = x") == "ERR too_many_facts"
+
+    expect send("audit", "RETRACT budget") == "OK"
+    expect send("audit", "VOUCH more = x\nVOUCH budget = $100") == "OK\nERR too_many_facts"
   })
 }

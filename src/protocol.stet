@@ -22,8 +22,7 @@ pub type CallerRequest =
   | why
   | got(Size)
 
-// A referee's one request.
-pub data Vouch { name: Name, value: Content }
+pub type RefereeRequest = vouch(Name, Content) | retract(Name)
 
 // Such a line is no request, and is ignored once a connection has signed in.
 pub fn is_blank(line: [u8]) -> Bool { line.all(byte => byte is ' ' | '\t') }
@@ -68,16 +67,27 @@ pub fn parse_caller_request(line: [u8]) -> CallerRequest fails Refusal {
   }
 }
 
-pub fn parse_referee_request(line: [u8]) -> Vouch fails Refusal {
-  (command, arguments) = line.cut(' ')
-  if text_of(command) != "VOUCH" { fail Refusal.unknown }
-  (head, rest) = ((arguments else []).utf8() else fail Refusal.bad_text).cut('=')
+pub fn parse_referee_request(line: [u8]) -> RefereeRequest fails Refusal {
+  (command, rest) = line.cut(' ')
+  arguments = (rest else []).utf8()
+  match text_of(command) {
+    "VOUCH" => parse_vouch(arguments else fail Refusal.bad_text)
+    "RETRACT" => parse_retract(arguments else fail Refusal.bad_text)
+    else => fail Refusal.unknown
+  }
+}
+
+fn parse_retract(arguments: Str) -> RefereeRequest fails Refusal {
+  [name] = arguments.words().list() else fail Refusal.bad_syntax
+  :retract(parse_name(name))
+}
+
+fn parse_vouch(arguments: Str) -> RefereeRequest fails Refusal {
+  (head, rest) = arguments.cut('=')
   value = rest else fail Refusal.bad_syntax
   match head.words().list() {
-    [name] if is_spaced(head, value) and not value.contains(" = ") => Vouch {
-      name: parse_name(name),
-      value: parse_content(value),
-    }
+    [name] if is_spaced(head, value) and not value.contains(" = ") =>
+      :vouch(parse_name(name), parse_content(value))
     else => fail Refusal.bad_syntax
   }
 }

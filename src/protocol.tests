@@ -69,7 +69,7 @@ test "a value that an offer can have is accepted, and never taken for conditions
   }
 }
 
-expect parse_referee_request("VOUCH  a  =   x=1 ") == Vouch { name: "a", value: "x=1" }
+expect parse_referee_request("VOUCH  a  =   x=1 ") == :vouch("a", "x=1")
 
 test "a malformed VOUCH is refused" {
   for rest in ["", " budget=x", " a =x", " a = n = 12", " a b = x", " = x", " a x", " a FREE = x"] {
@@ -95,8 +95,20 @@ test "a VOUCH reads its = and its value just as an offer with conditions does" (
     return
   }
 
-  vouch = parse_referee_request(concat(["VOUCH a", rest]))
-  expect offer == :offer(vouch.name, wants("b"), vouch.value)
+  expect parse_referee_request(concat(["VOUCH a", rest])) is :vouch(name, vouched)
+    and offer == :offer(name, wants("b"), vouched)
+}
+
+expect parse_referee_request("RETRACT  budget \t") == :retract("budget")
+
+test "a malformed RETRACT is refused" {
+  for rest in ["", " ", " a b", " a\tb", " a! b", " budget = $100"] {
+    expect parse_referee_request("RETRACT{rest}") fails :bad_syntax
+  }
+
+  for name in ["budget!", "Budget", "a|b", "n".repeat(33)[..]] {
+    expect parse_referee_request("RETRACT {name}") fails :bad_name
+  }
 }
 
 test "the largest offer fits in a line, and no larger one is accepted" {
@@ -139,7 +151,9 @@ test "no arguments cause a panic" (arguments: [u8]) {
     _ = parse_caller_request(concat([command, arguments])) catch _ {}
   }
 
-  _ = parse_referee_request(concat(["VOUCH ", arguments])) catch _ {}
+  for command in ["VOUCH ", "RETRACT "] {
+    _ = parse_referee_request(concat([command, arguments])) catch _ {}
+  }
 }
 
 test "a value or a message loses its outer spaces, and can't hold what would mislead a reader" {

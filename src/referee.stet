@@ -37,13 +37,20 @@ fn converse(edit connection: listener.Connection, pass: Digest) {
 
 fn appointment_of(pass: Digest) -> (Text, Text) { database.state().appointment_of(pass) }
 
-fn run(pass: Digest, request: protocol.Vouch) -> Text fails Refusal {
+fn run(pass: Digest, request: protocol.RefereeRequest) -> Text fails Refusal {
   claim never uses saved_state.Store except [state.change]
 
   // What's saved is what the referee sent, and it gets a bare OK only once that's done.
-  claim before State.vouch(_, _, name, value) { name == request.name and value == request.value }
-  claim if succeeds { State.vouch returned _ and result == "OK\n" }
+  claim before State.vouch(_, _, name, value) { request == :vouch(name, value) }
+  claim before State.retract(_, _, name) { request == :retract(name) }
+  claim if succeeds and request is :vouch(_, _) { State.vouch returned _ }
+  claim if succeeds and request is :retract(_) { State.retract returned _ }
+  claim if succeeds { result == "OK\n" }
 
-  state.change(draft => draft.vouch(pass, request.name, request.value))
+  match request {
+    :vouch(name, value) => state.change(draft => draft.vouch(pass, name, value))
+    :retract(name) => state.change(removes: true, draft => draft.retract(pass, name))
+  }
+
   "OK\n"
 }

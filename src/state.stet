@@ -337,6 +337,13 @@ pub fn State.vouch(edit self, pass: Digest, name: Name, value: Content) {
   @referees.put(id, Referee { ..referee, vouched })
 }
 
+pub fn State.retract(edit self, pass: Digest, name: Name) {
+  (id, referee) = @referee(pass)
+  var vouched = referee.vouched
+  if vouched.swap_remove(name) is none { fail Refusal.missing }
+  @referees.put(id, Referee { ..referee, vouched })
+}
+
 fn State.vouches_for(self, introduction: Name, label: Label, value: Content) -> Bool {
   claim if is_vouched(label.name) { result == @is_backed(introduction, label, value) }
 
