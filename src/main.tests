@@ -1616,3 +1616,98 @@ test "a malformed RETRACT changes nothing, and a good one makes room for another
     expect send("audit", "VOUCH more = x\nVOUCH budget = $100") == "OK\nERR too_many_facts"
   })
 }
+
+// Acme's budget of $100, which its referee has vouched for, waits for the results as event 3.
+fn deposit_budget() {
+  expect send("audit", "VOUCH budget = $100") == "OK"
+  expect send("acme", "OFFER budget! FOR results = $100").starts_with("OK")
+  expect receive("ann") == "EVENT 3 OFFERED company budget! FOR results"
+}
+
+const budget_withdrawn = "EVENT 4 WITHDREW company budget!"
+
+test "a retracted figure buys nothing, and the corrected one does" {
+  with_referees((_, _) => {
+    first_offer = "OFFER budget! FOR results = $2,500,000"
+    _ = send("audit", "VOUCH budget = $2,500,000")
+    _ = send("acme", first_offer)
+    _ = receive("ann")
+    expect send("audit", "RETRACT budget") == "OK"
+    for caller in ["ann", "acme"] { expect receive(caller) == budget_withdrawn }
+
+    offered = "EVENT 5 OFFERED inventor results FOR budget!"
+    expect send("ann", "OFFER results FOR budget! = 91% yield") == "OK\n{offered}"
+    expect send("ann", "WHY") == "OK 1\nMISSING inventor results NEEDS budget!"
+    expect send("acme", first_offer) == "{offered}\nERR unvouched"
+
+    expect send("audit", "VOUCH budget = $250,000") == "OK"
+    expect send("acme", "OFFER budget! FOR results = $250,000") == """
+      OK
+      EVENT 6 OFFERED company budget! FOR results
+      EVENT 7 REVEALED company budget! = $250,000
+      EVENT 8 REVEALED inventor results = 91% yield
+      """
+  })
+}
+
+test "a RETRACT leaves the plain fact, the other side's and another introduction's" {
+  with_referees((_, _) => {
+    _ = introduce("c2", "bob", "bolt")
+    _ = engage("bolt's audit", "c2", :company)
+    for referee in ["audit", "bolt's audit"] { _ = send(referee, "VOUCH budget = $100") }
+    _ = send("lab", "VOUCH budget = $50")
+    _ = send("acme", "OFFER budget FOR name = about $100")
+    for company in ["acme", "bolt"] { _ = send(company, "OFFER budget! FOR demo = $100") }
+    _ = send("ann", "OFFER budget! FOR demo = $50")
+    for caller in ["acme", "bob"] { _ = receive(caller) }
+
+    expect send("audit", "RETRACT budget") == "OK"
+    for caller in ["ann", "acme"] { expect receive(caller) == "EVENT 6 WITHDREW company budget!" }
+    expect send("ann", "WHY")
+      == "OK 2\nMISSING company budget NEEDS name\nMISSING inventor budget! NEEDS demo"
+    expect send("bob", "WHY") == "OK 1\nMISSING company budget! NEEDS demo"
+    for referee in ["lab", "bolt's audit"] { expect send(referee, "RETRACT budget") == "OK" }
+  })
+}
+
+test "a new referee can retract an earlier one's fact, once they vouch for that name" {
+  with_referees((_, _) => {
+    deposit_budget()
+    _ = engage("successor", "c", :company)
+    expect is_last_reply("audit", "RETRACT budget", "ERR denied")
+    expect send("successor", "RETRACT budget") == "ERR missing"
+    expect send("successor", "VOUCH budget = $200") == "OK"
+    for caller in ["ann", "acme"] { expect receive(caller) == "" }
+
+    expect send("successor", "RETRACT budget") == "OK"
+    for caller in ["ann", "acme"] { expect receive(caller) == budget_withdrawn }
+    expect send("acme", "WITHDRAW budget!") == "ERR missing"
+  })
+}
+
+test "callers who were away learn of a RETRACT when they join, even after a kill" {
+  with_server(() => {
+    sign_in_office("office")
+    (ann_key, acme_key) = introduce("c", "ann", "acme")
+    _ = engage("audit", "c", :company)
+    deposit_budget()
+    for caller in ["ann", "acme"] { close(caller) }
+    expect send("audit", "RETRACT budget") == "OK"
+
+    kill()
+    start([])
+    expect send("ann-later", "JOIN {ann_key} AFTER 3") == "OK inventor\n{budget_withdrawn}"
+    expect send("acme-later", "JOIN {acme_key} AFTER 3") == "OK company\n{budget_withdrawn}"
+    expect send("acme-later", "OFFER budget! FOR results = $100") == "ERR unvouched"
+  })
+}
+
+test "a revealed fact stays when it's retracted, and the referee can't tell that it was revealed" {
+  with_referees((_, _) => {
+    vouched_exchange()
+    expect send("audit", "RETRACT budget\nRETRACT budget") == "OK\nERR missing"
+    for caller in ["ann", "acme"] { expect receive(caller) == "" }
+    expect send("acme", "WITHDRAW budget!") == "ERR revealed"
+    expect send("ann", "OFFER demo FOR budget! = it works").ends_with("inventor demo = it works")
+  })
+}

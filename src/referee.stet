@@ -12,7 +12,7 @@ import ./state { database, State }
 const connections_per_pass = slots.Limit { name: "referee connections", max_per_key: 16 }
 
 pub fn serve(edit connection: listener.Connection, pass: Digest) {
-  // **A referee reads only their own appointment, and changes only what they vouch for.**
+  // **A referee reads only their own appointment, and can only vouch and retract.**
   claim never uses saved_state.Store except [appointment_of, run]
   claim before State.referee(_, used) { used == pass }
   claim never uses State.seat

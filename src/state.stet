@@ -10,7 +10,7 @@ import ./offers { is_exchangeable, is_fair, Label, newly_revealed, Offers, Terms
 import ./refusal { Refusal }
 import ./secret { Digest }
 import ./vault { Disclosure, Vault, with_offer }
-import ./words { Content, FactName, is_vouched, Name, Side, without_mark }
+import ./words { Content, FactName, is_vouched, Name, Side, with_mark, without_mark }
 
 // How many messages and offers each caller may add to a transcript. This also keeps it short enough
 // to remove in one change.
@@ -41,7 +41,7 @@ SeatIndexes is store.Indexes<SeatId, Seat> {
 }
 
 // The referee of one side's seat. Referees are saved apart from seats and vaults, so that nothing
-// that the callers do shows in a referee's requests, or in how much those save.
+// that the callers do shows in signing in or vouching, or in how much that saves.
 data Referee {
   pass: Digest,
   vouched: Map<Name, Digest> = Map(),  // The values aren't kept, so the relay has none to show.
@@ -337,11 +337,22 @@ pub fn State.vouch(edit self, pass: Digest, name: Name, value: Content) {
   @referees.put(id, Referee { ..referee, vouched })
 }
 
+// The vouch and the deposit go in one change, so no offer or crash can come between them.
 pub fn State.retract(edit self, pass: Digest, name: Name) {
   (id, referee) = @referee(pass)
   var vouched = referee.vouched
   if vouched.swap_remove(name) is none { fail Refusal.missing }
   @referees.put(id, Referee { ..referee, vouched })
+
+  owner = Side.from_name(id.1) else panic("every referee has a side")
+  label = Label { owner, name: with_mark(name) }
+  is_deposited =
+    @vaults.read(id.0, found => found.offers.has(label)) else panic("every seat has a vault")
+
+  // A fact that has been revealed stays. A refusal would tell the referee of the exchange.
+  if is_deposited {
+    @withdraw_fact(id.0, label) catch :revealed {}
+  }
 }
 
 fn State.vouches_for(self, introduction: Name, label: Label, value: Content) -> Bool {
@@ -420,8 +431,10 @@ pub fn State.withdraw(edit self, key: Digest, name: FactName) {
       and @has_recorded_withdrawal(old self, own, Label { owner: seat.side, name })
   }
 
-  introduction = @introduction_of(key)
-  label = Label { owner: @side_of(key), name }
+  @withdraw_fact(@introduction_of(key), Label { owner: @side_of(key), name })
+}
+
+fn State.withdraw_fact(edit self, introduction: Name, label: Label) {
   var vault = @vault(introduction)
   vault.withdraw(label)
   @vaults.put(introduction, vault)

@@ -49,6 +49,22 @@ test "a plain and a vouched fact each count towards the 64, which is checked bef
   expect state.offer(acme, "more!", wants(""), "x") fails :too_many_facts
 }
 
+test "retracting spends no post, and works when the owner has none left" {
+  var state = introduced()
+  pass = secret.digest("the audit firm's pass")
+  state.appoint("case-1", :company, pass)
+  for name in [Name("budget"), Name("name")] {
+    state.vouch(pass, name, "x")
+    state.offer(acme, with_mark(name), wants("more"), "x")
+  }
+
+  state.retract(pass, "budget")
+  for _ in 0..1_998 { state.say(acme, "well?") }
+  expect state.say(acme, "well?") fails :too_many_posts
+  state.retract(pass, "name")
+  expect state.offers(acme).is_empty()
+}
+
 test "confirming spends no post" {
   var state = introduced()
   for number in 1..=2_000 {

@@ -23,6 +23,8 @@ pub type FactName = Text where is_name(it) or (it.strip_suffix("!") is some(bare
 
 pub fn is_vouched(name: FactName) -> Bool { name.ends_with("!") }
 
+pub fn with_mark(name: Name) -> FactName { FactName("{name}!") }
+
 pub fn without_mark(name: FactName) -> Name { Name(name.strip_suffix("!") else name) }
 
 fn is_name(text: Str) -> Bool {
