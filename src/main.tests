@@ -764,6 +764,8 @@ type Act =
   | offer(Sample, Figure)  // If it has a `!`, it has this value, and is vouched for first.
   | bluff(Sample, Figure)  // The same, but nobody is asked to vouch.
   | vouch(Side, Letter, Figure)
+  | retract(Side, Letter)
+  | recall(Sample, Figure)  // An offer, whose name the owner's referee then retracts.
   | appoint(Side)
   | withdraw(Side, Letter)
   | say(Side)
@@ -786,7 +788,7 @@ data Model {
 
 fn Model.note(edit self, event: Str) { @transcript.push("EVENT {@transcript.size + 1} {event}") }
 
-// This, `withdraw` and `confirm` return the reply.
+// This, `withdraw`, `retract` and `confirm` return the reply.
 fn Model.offer(edit self, sample: Sample, value: Str) -> Text {
   (label, earlier) = (sample.label(), best_subset(@offers))
   if @offers.has(label) { return "ERR exists" }
@@ -803,6 +805,12 @@ fn Model.withdraw(edit self, label: Label) -> Text {
   if best_subset(@offers).has(label) { return "ERR revealed" }
   if @offers.swap_remove(label) is none { return "ERR missing" }
   @note("WITHDREW {label.text()}")
+  "OK"
+}
+
+fn Model.retract(edit self, label: Label) -> Text {
+  if @vouched.swap_remove(label) is none { return "ERR missing" }
+  _ = @withdraw(label)
   "OK"
 }
 
@@ -852,6 +860,17 @@ fn have_vouched(case: Case, edit model: Model, side: Side, name: Str, figure: Fi
   model.vouched[Label { owner: side, name: FactName("{name}!") }] = figure.name
 }
 
+// Has the side's referee retract, and checks just what they and the callers are sent.
+fn have_retracted(case: Case, edit model: Model, side: Side, name: Str) {
+  if not model.passes.has(side) { replace_referee(case, edit model, side) }
+  seen = model.transcript.size
+  reply = model.retract(Label { owner: side, name: FactName("{name}!") })
+  expect send(referee_of(case, side), "RETRACT {name}") == reply
+  for caller in Side.all {
+    expect receive(connection_of(case, caller)) == model.transcript[seen..].join("\n")
+  }
+}
+
 fn start_case(case: Case) -> Model {
   Model {
     keys: introduce(case.title, connection_of(case, :inventor), connection_of(case, :company)),
@@ -894,6 +913,12 @@ fn play(case: Case, edit model: Model, act: Act, text: Str) {
     }
     :vouch(owner, letter, figure) =>
       return have_vouched(case, edit model, owner, letter.text.trim_suffix("!"), figure)
+    :retract(owner, letter) =>
+      return have_retracted(case, edit model, owner, letter.text.trim_suffix("!"))
+    :recall(sample, figure) => {
+      play(case, edit model, :offer(sample, figure), text)
+      return play(case, edit model, :retract(sample.owner, sample.letter), text)
+    }
     :appoint(owner) => return replace_referee(case, edit model, owner)
     :withdraw(owner, letter) =>
       (owner, "WITHDRAW {letter.text}", model.withdraw(Label { owner, name: letter.text }))
@@ -1709,5 +1734,90 @@ test "a revealed fact stays when it's retracted, and the referee can't tell that
     for caller in ["ann", "acme"] { expect receive(caller) == "" }
     expect send("acme", "WITHDRAW budget!") == "ERR revealed"
     expect send("ann", "OFFER demo FOR budget! = it works").ends_with("inventor demo = it works")
+  })
+}
+
+test "a RETRACT that races with an exchange either stops all of it or undoes none" {
+  with_referees((_, _) => {
+    deposit_budget()
+    set_disk_fault(each(:ok, :slow(2s)))
+    (reply, _) = simulate(
+      only: [],
+      () => tasks.all(
+        () => send("audit", "RETRACT budget"),
+        () => send("ann", "OFFER results FOR budget! = 91% yield"),
+      ),
+    )
+
+    wait(1m)
+    stopped = "{budget_withdrawn}\nEVENT 5 OFFERED inventor results FOR budget!"
+    exchanged = """
+      EVENT 4 OFFERED inventor results FOR budget!
+      EVENT 5 REVEALED company budget! = $100
+      EVENT 6 REVEALED inventor results = 91% yield
+      """
+    heard = receive("acme")
+    expect reply == "OK" and (heard == stopped or heard == exchanged)
+  })
+}
+
+test "an offer that races with a RETRACT is refused or withdrawn, and never left to be bought" {
+  with_referees((_, _) => {
+    _ = send("audit", "VOUCH budget = $100")
+    set_disk_fault(each(:ok, :slow(2s)))
+    (reply, offer_reply) = simulate(
+      only: [],
+      () => tasks.all(
+        () => send("audit", "RETRACT budget"),
+        () => send("acme", "OFFER budget! FOR results = $100"),
+      ),
+    )
+
+    wait(1m)
+    events = "EVENT 3 OFFERED company budget! FOR results\n{budget_withdrawn}"
+    expect reply == "OK"
+      and receive("ann") == if offer_reply == "ERR unvouched" { "" } else { events }
+    expect send("ann", "WHY") == "OK 0"
+  })
+}
+
+test "when two of a referee's connections and the owner take a fact back at once, it goes once" {
+  with_referees((_, pass) => {
+    deposit_budget()
+    _ = send("audit 2", "REFEREE {pass}")
+    requests = [
+      ("audit", "RETRACT budget"),
+      ("audit 2", "RETRACT budget"),
+      ("acme", "WITHDRAW budget!"),
+    ]
+    replies = simulate(only: [], () => tasks.map(requests, ((name, line)) => send(name, line)))
+    expect replies[..2].sorted() == ["ERR missing", "OK"] and receive("ann") == budget_withdrawn
+  })
+}
+
+test "whatever fails, a vouch and its fact go together, and do if RETRACT was answered" {
+  with_vouched_budget((key, pass) => {
+    _ = send("acme", "OFFER budget! FOR results = $100")
+    reply = simulate(() => send("audit", "RETRACT budget"))
+
+    was_withdrawn = send("acme-later", "JOIN {key}").ends_with(budget_withdrawn)
+    expect was_withdrawn or reply != "OK"
+
+    // Trying again is safe, and says whether the first was saved.
+    expect send("audit-later", "REFEREE {pass}") == "OK case-1 company"
+    expect send("audit-later", "RETRACT budget") == if was_withdrawn { "ERR missing" } else { "OK" }
+    expect send("reader", "JOIN {key} AFTER 3\n{offer_budget}")
+      == "OK company\n{budget_withdrawn}\nERR unvouched"
+  })
+}
+
+test "a retracted value is gone from the files a day later" {
+  with_referees((_, _) => {
+    _ = send("audit", "VOUCH budget = $2,500,000")
+    _ = send("acme", "OFFER budget! FOR results = $2,500,000")
+    expect count_files_containing("$2,500,000") > 0
+    expect send("audit", "RETRACT budget") == "OK"
+    wait(day)
+    expect count_files_containing("$2,500,000") == 0
   })
 }
