@@ -89,12 +89,15 @@ test "closing leaves no rows behind" {
 
 with Fs, Disk, FileInfo, FileControl = FakeDisk.new()
 
+// Both callers talk, since that room can outlast one's allowance.
 fn chat_until_full() {
   Disk.free_bytes = 0
   loop {
-    change(state => state.say(acme, Content("m".repeat(2_000)))) catch refusal {
-      expect refusal == :down
-      return
+    for key in [ann, acme] {
+      change(state => state.say(key, Content("m".repeat(2_000)))) catch refusal {
+        expect refusal == :down
+        return
+      }
     }
   }
 }
@@ -158,6 +161,31 @@ test "withdrawals from a large vault can use up that room, and joining and closi
 
     expect 0 < withdrawn < 64 and database.state().offers(acme).size == 64 - withdrawn
     change(state => state.join(ann))
+    change(removes: true, state => state.close("case-1"))
+  }
+}
+
+test "on a full disk, a referee can retract as far as the owner could withdraw" {
+  with saved_state.Store = database.open_in("data", saved_state.Options {}) {
+    pass = secret.digest("the audit firm's pass")
+    change(state => introduce(edit state))
+    change(state => state.appoint("case-1", :company, pass))
+    (count, value) = (each(1, 64), Content("v".repeat(2_000)))
+    names = List.filled_by(count, n => Name("fact-{n}"))
+    for name in names {
+      change(state => state.vouch(pass, name, value))
+      change(state => state.offer(acme, with_mark(name), wants("more"), value))
+    }
+
+    chat_until_full()
+    var retracted = 0
+    for name in names {
+      change(removes: true, state => state.retract(pass, name)) catch :down { continue }
+      retracted += 1
+    }
+
+    expect 0 < retracted < 64 and database.state().offers(acme).size == count - retracted
+    expect database.state().referee(pass).1.vouched.size == count - retracted
     change(removes: true, state => state.close("case-1"))
   }
 }

@@ -182,6 +182,39 @@ def check_largest_vouched():
         server.wait()
 
 
+def check_largest_retraction():
+    """Both referees retract all of the largest vault at once, and then the server is killed."""
+    server = start_server()
+    try:
+        callers = introduce("retracted")
+        sides = ["inventor", "company"]
+        referees = [engage("retracted", side) for side in sides]
+        for number in range(64):
+            for caller, referee in zip(callers, referees):
+                assert referee.ask(f"VOUCH {long_name(number)} = {'V' * 2000}") == "OK"
+                assert caller.ask(slowest_offer(number, number + 1, "!", "!")) == "OK"
+
+        def retract_all(referee):
+            for number in range(64):
+                assert referee.ask(f"RETRACT {long_name(number)}") == "OK"
+            assert not referee.events
+
+        with ThreadPoolExecutor(2) as pool:
+            list(pool.map(retract_all, referees))
+
+        server.kill()
+        server.wait()
+        server = start_server()
+        after = Client().join(callers[0].key)
+        assert after.ask("WHY") == "OK 0"
+        assert sorted(event.split(" ", 2)[2] for event in after.events[2 + 128:]) == sorted(
+            f"WITHDREW {side} {long_name(number)}!" for side in sides for number in range(64)
+        )
+    finally:
+        server.kill()
+        server.wait()
+
+
 def check_greedy_caller():
     """One caller joins as often as they can, on a server that has room for a few hundred."""
     server = start_server(max_files=512)
@@ -226,5 +259,6 @@ def check_tls():
 
 check_load_and_restart()
 check_largest_vouched()
+check_largest_retraction()
 check_greedy_caller()
 check_tls()
