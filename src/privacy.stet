@@ -81,7 +81,7 @@ pub fn reads_agree(one: State, other: State, key: Digest, seen: Int, limit: Size
   proof_only(identical(ours, theirs))
 }
 
-// Every change that the server makes, apart from an offer or a vouch.
+// Every change that the server makes, apart from an offer, a vouch or a retraction.
 pub type Change =
   | open(Name, Digest, Digest)
   | close(Name, Bool)
@@ -230,6 +230,28 @@ pub fn vouches_agree(
       and ours == theirs
       and one.has_same_referees(other)
       and if looked_alike { one.looks_like(other) }
+  )
+}
+
+// **Nor does the reply to a RETRACT,** whether the fact is hidden, revealed or was never offered.
+pub fn retractions_agree(
+  edit one: State,
+  edit other: State,
+  pass: Digest,
+  name: Name,
+) -> ProofOnly<Bool> fails nothing {
+  proved require one.has_same_referees(other)
+  claim result
+
+  spec looked_alike = one.looks_like(other)
+  ours = refusal_of(() => one.retract(pass, name))
+  theirs = refusal_of(() => other.retract(pass, name))
+  prove ours == theirs
+  prove one.has_same_referees(other)
+  prove if looked_alike { one.has_same_offers(other) }
+  prove if looked_alike { one.tells_the_same(other) }
+  proof_only(
+    ours == theirs and one.has_same_referees(other) and if looked_alike { one.looks_like(other) }
   )
 }
 

@@ -47,6 +47,9 @@ fn run(pass: Digest, request: protocol.RefereeRequest) -> Text fails Refusal {
   claim if succeeds and request is :retract(_) { State.retract returned _ }
   claim if succeeds { result == "OK\n" }
 
+  // A retraction may use a full store's reserve, as a withdrawal may, and a vouch may not.
+  claim before state.change(removes, _) { removes == (request is :retract(_)) }
+
   match request {
     :vouch(name, value) => state.change(draft => draft.vouch(pass, name, value))
     :retract(name) => state.change(removes: true, draft => draft.retract(pass, name))

@@ -339,6 +339,43 @@ pub fn State.vouch(edit self, pass: Digest, name: Name, value: Content) {
 
 // The vouch and the deposit go in one change, so no offer or crash can come between them.
 pub fn State.retract(edit self, pass: Digest, name: Name) {
+  claim if succeeds and (old self).is_valid() { @is_valid() }
+  claim @keeps_confirmations(old self) and identical(@seats, old @seats)
+  claim if fails { identical(self, old self) }
+  claim if succeeds {
+    any id: SeatId { (old self).is_pass_of(pass, id) }
+  }
+
+  // **The reply depends only on whether this referee vouches for the name.**
+  claim every id: SeatId {
+    if (old @referees).row(id) is some(was) and was.pass == pass {
+      if was.vouched.has(name) { succeeds } else { fails :missing }
+    }
+  }
+
+  // **A pass drops one name of its own referee's,** and no other.
+  claim every id: SeatId {
+    if succeeds and (old @referees).row(id) is some(was) and was.pass == pass {
+      @referees.row(id) is some(now) and now.pass == pass and every other: Name {
+        now.vouched.get(other) == if other == name { none } else { was.vouched.get(other) }
+      }
+    } else {
+      identical(@referees.row(id), (old @referees).row(id))
+    }
+  }
+
+  // **Their own side's `name!` is withdrawn if it's hidden,** and no other fact or event changes.
+  claim every id: SeatId {
+    if succeeds and (old self).is_pass_of(pass, id) {
+      any label: Label {
+        label.owner.name == id.1
+          and label.name == "{name}!"
+          and @has_recalled(old self, id.0, label)
+          and if (old self).is_valid() { @is_out_of_reach(old self, id.0, label) }
+      }
+    }
+  }
+
   (id, referee) = @referee(pass)
   var vouched = referee.vouched
   if vouched.swap_remove(name) is none { fail Refusal.missing }

@@ -185,6 +185,25 @@ spec fn State.adds_only_backed(self, before: State) -> Bool {
   }
 }
 
+// Whether this fact was withdrawn if it was hidden, and the vaults and transcripts are otherwise as
+// they were.
+spec fn State.has_recalled(self, before: State, introduction: Name, label: Label) -> Bool {
+  was = before.vaults.row(introduction) else return false
+  if was.offers.has(label) and not is_exchangeable(was.offers, label) {
+    @vaults.differs_only_at(before.vaults, introduction)
+      and @has_recorded_withdrawal(before, introduction, label)
+  } else {
+    identical(@vaults, before.vaults) and identical(@events, before.events)
+  }
+}
+
+// Whether nobody can now buy this fact: it can't be offered with any value, and it isn't on deposit
+// unless `before` had already revealed it.
+spec fn State.is_out_of_reach(self, before: State, introduction: Name, label: Label) -> Bool {
+  every value: Content { not @is_backed(introduction, label, value) }
+    and (not @is_on_deposit(introduction, label) or before.has_revealed(introduction, label))
+}
+
 // ## What a caller has confirmed
 
 spec fn State.has_confirmed(self, introduction: Name, side: Side, number: Int) -> Bool {

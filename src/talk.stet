@@ -37,7 +37,8 @@ pub fn handle_connection(edit connection: listener.Connection, office_tokens: co
 
   claim never uses State.seat except [caller.serve]
 
-  // **Only a connection that has given a referee's pass** can vouch, and only with that pass.
+  // **Only a connection that has given a referee's pass** can vouch or retract, and only with that
+  // pass.
   claim before referee.serve(_, pass) {
     last protocol.parse_greeting returned :referee(sent) and pass == secret.digest(sent)
   }
