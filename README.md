@@ -82,6 +82,26 @@ The company can now offer exactly that value as `budget!`, on its own conditions
     EVENT 5 REVEALED company budget! = $250,000
     EVENT 6 REVEALED inventor results = 91% yield
 
+## Correcting a figure
+
+Say that the referee vouched for $2,500,000 by mistake, and the company has offered that as `budget!`. **Another `VOUCH` leaves that offer standing.** So the referee retracts first, and then vouches for the right figure.
+
+    > RETRACT budget
+    OK
+    > VOUCH budget = $250,000
+    OK
+
+Both callers see the offer withdrawn, and the company can make it again only with the new figure.
+
+    EVENT 4 WITHDREW company budget!
+    > OFFER budget! FOR results = $2,500,000
+    ERR unvouched
+    > OFFER budget! FOR results = $250,000
+    OK
+    EVENT 5 OFFERED company budget! FOR results
+
+**A fact that has already been revealed stays revealed.** The referee gets the same `OK` then, and the callers get no event. So a referee who finds a slip or a forgery should tell the office too.
+
 ## The protocol
 
 It's lines of UTF-8 over TCP. Each request gets `OK …` once it's on disk, or `ERR word` (src/refusal.stet explains the words). Once you've signed in, a line that's empty, or only spaces and tabs, is ignored.
@@ -103,6 +123,7 @@ It's lines of UTF-8 over TCP. Each request gets `OK …` once it's on disk, or `
 | | `GOT n` | Confirms that you have the events up to number n |
 | | `WHY` | Returns `OK n`, and a line for each of the n unmet conditions |
 | Referee | `VOUCH name = value` | Lets their side offer that value as `name!`. It replaces any earlier value, for later offers. A referee gets no events |
+| | `RETRACT name` | Stops vouching for that name, and withdraws their side's `name!` if it's still hidden. A name that they don't now vouch for gets `ERR missing` |
 
 - **Only values are hidden.** Both callers see every fact's name and conditions, so put nothing secret in a name.
 - The first `=` ends an offer's conditions, which can't test a value. In an offer with conditions, it must have a space on each side, and no later `=` may, or the reply is `ERR bad_syntax`. So such a value can say `n=12`, but not `n = 12`. The same goes for `VOUCH`. After `FREE` a value can say either, and the first `=` needs the spaces only if there's another.
@@ -111,7 +132,7 @@ It's lines of UTF-8 over TCP. Each request gets `OK …` once it's on disk, or `
 - `WHY` lists the `MISSING` conditions first, for which nothing that would meet them has been offered. Meeting or dropping those ends the stalemate. A `WAITING` one asks for a fact that has been offered, but is blocked too.
 - `EVENT n …` lines arrive between replies, and are `JOINED`, `SAID`, `OFFERED`, `WITHDREW` or `REVEALED`. `BYE word` means that the server is ending the connection.
 - After `ERR down` or no reply, a request may or may not have been saved. Join again, and the transcript shows which. That's for a request that the server had begun: one that was still on its way, or waiting behind another, may yet be run.
-- A name is up to 32 of `a-z`, `0-9`, `_` and `-`, not counting a fact's `!`, and a value or a message is up to 2,000 bytes. A fact may have 16 conditions, each with 4 alternatives. Each caller may have 64 facts and 16 connections, and make 2,000 offers and messages in all. A referee may vouch for 64 names.
+- A name is up to 32 of `a-z`, `0-9`, `_` and `-`, not counting a fact's `!`, and a value or a message is up to 2,000 bytes. A fact may have 16 conditions, each with 4 alternatives. Each caller may have 64 facts and 16 connections, and make 2,000 offers and messages in all. A referee may vouch for 64 names at a time, and have 16 connections.
 
 The callers have to trust the office to invite the right people, not to use an invitation itself, and not to say `ANYWAY` while one of them may still come back. They also trust whoever runs the server, since values are saved unencrypted. The relay can't tell whether a value is true. For a fact with a `!`, they trust that the referee really checks, and that the office gives a pass only to a fit referee, and not to the fact's owner or to itself.
 
@@ -134,11 +155,16 @@ The numbers are those of the rules in NOTES.md. `stet prove --list-claims` lists
 
 **Vouched facts (10).** See src/state.stet, src/state_spec.stet, src/referee.stet and src/talk.stet.
 - A fact with a `!` is deposited only with the value that its owner's referee vouches for at that moment, under that name and in that introduction. This is proved of every change too, and what's revealed is the deposited value. An offer of the right value never gets `ERR unvouched`.
-- A `VOUCH` gets `OK` only once it has been made, and changes just that name for that pass's own referee. A pass that has ended changes nothing, and a connection vouches only with the pass that it signed in with.
+- A `VOUCH` gets `OK` only once it has been made, and changes just that name for that pass's own referee. A pass that has ended changes nothing, and a connection vouches or retracts only with the pass that it signed in with.
 - An `APPOINT` replaces just that side's referee, with a new one who has vouched for nothing. Neither it nor a `VOUCH` changes a seat, a fact or a transcript, and no caller's request changes a referee.
 
+**Retractions (13 and 14).** See src/state.stet, src/state_spec.stet and src/referee.stet.
+- A `RETRACT` gets `OK` only once it has been made. No value is then vouched for under that name, and that side's `name!` is out of the saved vault, unless it had already been revealed. By the rules above, revealing it then takes a new offer of a value that's vouched for again.
+- If the fact was hidden, the transcript gets just the event that its owner's withdrawal would add. Otherwise no fact or transcript changes.
+- It changes no other name, fact, referee or introduction, and no seat, so it uses nobody's allowance. If it's refused, it changes nothing.
+
 **Referees (11).** See src/privacy.stet, src/referee.stet and src/state.stet.
-- Whether a referee can sign in or vouch, and which introduction and side they're told, depends only on what's saved of the referees. So nothing that the callers say, offer or exchange affects it. This doesn't cover timing, or a full memory or disk.
+- Whether a referee can sign in, vouch or retract, and which introduction and side they're told, depends only on what's saved of the referees. So nothing that the callers say, offer or exchange affects it. This doesn't cover the limit on a pass's connections. Nor does it cover timing, or a full memory or disk, from which a referee who retracts may be able to tell that the fact was offered, whether it was still hidden, and roughly how large the introduction is.
 - On those terms, whether an `APPOINT` is refused depends only on whether the introduction exists.
 
 **Hidden values (4 and 11).** See src/privacy.stet and src/stalemate.stet.
@@ -164,8 +190,8 @@ Two of these rules are also checked on every change as the server runs: that a t
 - That a referee is sent no events, and that `ERR unvouched` comes after any other refusal.
 - That callers, referees and the office are sent the same bytes when only hidden values differ, and that a reordering of offers gets the same answer to `WHY`.
 - That a valid request is accepted, the limits and TLS.
-- That an exchange or a withdrawal is saved whole or not at all, and that a `GOT`, a `VOUCH` or an `APPOINT` is kept once it's answered, through races, crashes and disk failures.
-- That withdrawing and closing work on a full disk, as far as NOTES.md says.
-- That keys, invitations and passes aren't logged or saved as text, and that a withdrawn or closed value leaves the files within a day.
+- That an exchange, a withdrawal or a retraction is saved whole or not at all, and that a `GOT`, a `VOUCH`, a `RETRACT` or an `APPOINT` is kept once it's answered, through races, crashes and disk failures.
+- That withdrawing, retracting and closing work on a full disk, as far as NOTES.md says.
+- That keys, invitations and passes aren't logged or saved as text, and that a withdrawn, retracted or closed value leaves the files within a day.
 
 Nothing checks that a caller keeps their own name out of the chat, or out of a fact's name.
