@@ -138,51 +138,64 @@ The callers have to trust the office to invite the right people, not to use an i
 
 ## What's proved
 
-The numbers are those of the rules in NOTES.md. `stet prove --list-claims` lists the claims.
+The numbers are those of the rules in NOTES.md, and `stet prove --list-claims` lists the claims. An introduction's *vault* holds its facts, and its *transcript* is its list of events. A *seat* is one caller's place in it. All of these rules have the limits under "Where the proofs stop".
 
 **Exchanges (1, 2, 5 and 12).** See src/offers.stet, src/vault.stet and src/state_spec.stet.
-- A transcript reveals a fact only if it also gives its owner what they asked for, and the value is the one that was deposited. It reveals everything that any fair exchange could, circles included. This is proved of every change to the saved data, so one that's added later has to keep it too.
-- In that, a demand for `budget!` is met only by `budget!`, and one for `budget` by either.
+- A fact is revealed only if its owner also gets what its saved conditions ask for, and the value revealed is the saved one.
+- Everything that can be exchanged is, even if the conditions go in a circle.
+- A demand for `budget!` is met only by `budget!`, and one for `budget` by either.
 - An offer adds to the transcript the offer itself, then each fact that it newly reveals, once, and nothing else.
 - A revealed fact can't be withdrawn or replaced, and a transcript only grows until it's closed.
 
 **Withdrawals (9).** See src/state.stet, src/state_spec.stet and src/caller.stet.
-- A `WITHDRAW` gets `OK` only once the fact and its value are out of the saved vault, and the transcript shows the withdrawal.
-- A transcript never reveals a fact that it shows as withdrawn, unless it shows a later offer of it. This is proved of every change too.
+- A `WITHDRAW` gets `OK` only once the fact is out of the vault, and the transcript shows the withdrawal.
+- A withdrawn fact is never revealed, unless it's offered again.
 
 **Order (3 and 12).** See src/vault_order.stet.
-- The same deposits let the same values out of a vault in any order. If none is refused in one order, none is in another. The allowance of 2,000 posts, and whether a value is vouched for, are outside this proof.
+- The same deposits reveal the same values in any order. If none is refused in one order, none is in another. This leaves out two refusals: for a value that isn't vouched for, and for passing 2,000 offers and messages.
 
 **Vouched facts (10).** See src/state.stet, src/state_spec.stet, src/referee.stet and src/talk.stet.
-- A fact with a `!` is deposited only with the value that its owner's referee vouches for at that moment, under that name and in that introduction. This is proved of every change too, and what's revealed is the deposited value. An offer of the right value never gets `ERR unvouched`.
-- A `VOUCH` gets `OK` only once it has been made, and changes just that name for that pass's own referee. A pass that has ended changes nothing, and a connection vouches or retracts only with the pass that it signed in with.
-- An `APPOINT` replaces just that side's referee, with a new one who has vouched for nothing. Neither it nor a `VOUCH` changes a seat, a fact or a transcript, and no caller's request changes a referee.
+- A fact with a `!` is deposited only with the value that its owner's referee vouches for at that moment, under that name and in that introduction. An offer of the right value never gets `ERR unvouched`.
+- A `VOUCH` gets `OK` only once it has been made, and changes just that name for that referee.
+- A connection vouches or retracts only with the pass that it signed in with. A pass that has ended changes nothing.
+- An `APPOINT` replaces just that side's referee, with a new one who has vouched for nothing.
+- Neither `APPOINT` nor `VOUCH` changes a seat, a fact or a transcript, and no caller's request changes a referee.
 
 **Retractions (13 and 14).** See src/state.stet, src/state_spec.stet and src/referee.stet.
-- A `RETRACT` gets `OK` only once it has been made. No value is then vouched for under that name, and that side's `name!` is out of the saved vault, unless it had already been revealed. By the rules above, revealing it then takes a new offer of a value that's vouched for again.
-- If the fact was hidden, the transcript gets just the event that its owner's withdrawal would add. Otherwise no fact or transcript changes.
-- It changes no other name, fact, referee or introduction, and no seat, so it uses nobody's allowance. If it's refused, it changes nothing.
+- A `RETRACT` gets `OK` only once that name is no longer vouched for, and that side's `name!`, if it was hidden, is out of the vault. Revealing it then takes a new `VOUCH` and a new offer.
+- If the fact was hidden, the transcript gets just the event that its owner's withdrawal would add. Otherwise no fact or transcript changes. So a `name!` that was already revealed stays, and still meets the conditions of later offers.
+- It changes no other name, fact, referee or introduction, and uses nobody's allowance. If it's refused, it changes nothing.
 
 **Referees (11).** See src/privacy.stet, src/referee.stet and src/state.stet.
-- Whether a referee can sign in, vouch or retract, and which introduction and side they're told, depends only on what's saved of the referees. So nothing that the callers say, offer or exchange affects it. This doesn't cover the limit on a pass's connections. Nor does it cover timing, or a full memory or disk, from which a referee who retracts may be able to tell that the fact was offered, whether it was still hidden, and roughly how large the introduction is.
-- On those terms, whether an `APPOINT` is refused depends only on whether the introduction exists.
+- Nothing that the callers say, offer or exchange affects whether a referee can sign in, vouch or retract, or which introduction and side they're told.
+- Whether an `APPOINT` is refused depends only on whether the introduction exists.
 
 **Hidden values (4 and 11).** See src/privacy.stet and src/stalemate.stet.
-- Changing the hidden values changes nothing that's read for a caller, and no request's acceptance or refusal, the office's included. Values that are vouched for count as hidden too. That holds until a changed value has been paid for, with one exception: a caller who offers a fact with a `!` learns whether their own referee vouches for the value that they sent. It covers the reads and changes that src/privacy.stet lists, which today is all of them. It doesn't cover timing, or a full memory or disk, from which a caller can tell roughly how long the hidden values are in total.
-- Only the vault's own module can read the stored values, and the reply to `WHY` is made from names and conditions alone. That reply has a line for every unmet condition and no others, each rightly marked, with the missing ones first. If anything is still hidden, at least one is missing.
+- Until a value has been paid for, it affects no event, no explanation, and no request's acceptance or refusal, the office's included.
+- That goes for a vouched value too, with one exception. A caller who offers a fact with a `!` learns whether their own referee vouches for the value that they sent.
+- The reply to `WHY` is made from names and conditions alone. It has a line for every unmet condition and no others, each rightly marked, with the `MISSING` ones first. If anything is still hidden, at least one is `MISSING`.
 
 **Seats (6).** See src/state.stet, src/talk.stet, src/caller.stet and src/office.stet.
-- A key fetches only its own introduction's events and offers. It changes only its own seat, its own side's facts and its own transcript, and never adds a message, an offer or a withdrawal in the other side's name. A key with no seat changes nothing.
-- No change adds a seat to an open introduction, or gives a joined caller's seat to someone else. Closing removes all of one introduction, its referees included, and nothing of another.
-- A caller's connection uses only the key that it joined with, and an invitation changes no seat but its own. A connection can open or close an introduction, or appoint a referee, only after the office's token was accepted, and the office's commands never look up a caller's key.
+- A key reads only its own introduction's events and offers. It changes only its own seat, its own side's facts and its own transcript. It never adds a message, an offer or a withdrawal in the other side's name, and a key with no seat changes nothing.
+- Nobody is added to an open introduction. Once a caller's invitation has ended, nobody else can take their seat. That their first `JOIN` ends it is only tested.
+- A caller's connection uses only the key that it joined with, and an invitation changes no seat but its own.
+- Only a connection that has given the office's token can open or close an introduction, or appoint a referee. The office's commands never look up a caller's key.
 
 **Closing (7 and 8).** See src/state.stet, src/caller.stet and src/office.stet.
-- Unless the office's request says `ANYWAY`, closing is refused just when a caller hasn't confirmed one of the other side's revealed facts. The refusal says just which callers those are, and changes nothing. The check and the removal are one change.
-- A `GOT` changes nothing but the number in its own key's seat, which it can only raise, and no further than the last event. None of today's other requests confirms anything, and a new seat starts with nothing confirmed.
+- Unless the office says `ANYWAY`, closing is refused just when a caller hasn't confirmed one of the other side's revealed facts. The refusal says just which callers those are, and changes nothing. No exchange can come between the check and the closing.
+- Closing removes all of one introduction, its referees included, and nothing of another.
+- A `GOT` only raises what its own caller has confirmed, and no further than the last event. No other request confirms anything, and a new seat starts with nothing confirmed.
 
-**Where the proofs stop.** They begin with a request that has been parsed, and they take a `GOT` at its word, whether or not the caller kept the events. They're about calls that return, and not ones that panic. They take the store's word for its tables and transactions, and the library's for checking a token. They compare keys, passes and vouched values by their SHA-256 digests. They start from an empty data folder, and nothing checks the rows that are in one already.
+**Where the proofs stop.**
+- They begin with a request that has been parsed. For an `OFFER` they begin later, with the name, conditions and value that are handed over to be saved. That these are the ones that the caller sent is only tested, and so is that requests such as `JOIN` and `SAY` leave a hidden fact as it was offered.
+- "Refused" doesn't include `ERR down`, after which a request may or may not have been saved.
+- They don't cover the limits on connections, timing, or a full memory or disk. From timing or a full store, a caller can tell roughly how long the hidden values are in total. A referee who retracts may be able to tell that the fact was offered, whether it was still hidden, and roughly how large the introduction is.
+- They take a `GOT` at its word, whether or not the caller kept the events.
+- They cover today's requests, and AGENTS.md says what a new one needs. But any change to the saved data has to keep the rules on what a transcript reveals, on withdrawn facts staying hidden, and on depositing only what's vouched for.
+- They're about calls that return, and not ones that panic. They trust the store's tables and transactions, and the library's check of a token. They compare keys, passes and vouched values by their SHA-256 digests.
+- They start from an empty data folder, and nothing checks the rows that are in one already.
 
-Two of these rules are also checked on every change as the server runs: that a transcript only grows, and that nobody is added or takes a caller's place.
+Two of these rules are also checked on every change as the server runs: that a transcript only grows, and that nobody is added or takes a seat whose invitation has ended.
 
 ## What's only tested
 
