@@ -29,3 +29,32 @@ These other gaps could hurt a user too. Each was tried, and is as README.md or N
 - Whoever has an invitation, the office included, can take the seat until its caller joins.
 - A caller made 3,000 guesses at their own referee's value, with no limit.
 - A withdrawn value can be read in the data folder until it's erased.
+
+## 2027-01-07, a second look, where the first didn't
+
+There are two bugs, both in closing on a full store, and one gap for the owner to decide. Nothing was found that loses data, gives a wrong exchange or shows a caller a hidden value.
+
+### What was tried
+This was all on the built server, apart from the full disk, which was simulated.
+- Closing, reading and restarting with memory full, at limits from 64 MB to 1 GB. Closing and erasing with the disk full.
+- Over both TCP and TLS: half-closed and reset connections, callers who stop reading, 200,000 requests sent without waiting, lines of 8,191 to 8,193 bytes, and the 30-second and five-minute limits on a real clock.
+- TLS 1.1 to 1.3, strangers who stall in or after the handshake, a killed TLS helper process, and bad certificates, tokens and folders at startup.
+- 48 clean stops and takeovers while 20 callers were sending. Every message that got `OK` was kept, once and in order.
+- Data from three earlier releases, after a kill and after a clean stop, and going back to each of them. All was as NOTES.md says.
+- Every Unicode character in a value, and 3,600 odd values sent to both `VOUCH` and `OFFER`, which always agreed.
+- Refused offers in the slowest introduction, on 15 connections, which held others up for 0.2 s. Rewriting its vault 3,800 times kept the folder to about 40 MB, and 16,000 joins leaked no memory or places.
+
+### Bugs
+1. **With a small memory limit that's full, the office can't close a long introduction, which is how it would make room.**
+   - Input: start with `STET_MEMORY=64M`. Open introductions, and have each caller send 2,000 `SAY`s of 2,000 bytes, until one gets `ERR down` (in the sixth). Then send `CLOSE case-0`, with or without `ANYWAY`.
+   - The right answer is `OK`. NOTES.md says that closing uses a reserve while memory is full, and names only a withdrawal and `WHY` as losing their connection.
+   - The program reset the office's connection with no reply, for each of the five full introductions, and again on a retry. It logged `task stopped: Memory`. Messages of 100 bytes did the same, after 86 introductions. A restart cured both.
+   - It's worse with the longest transcript: a 32-character name for the introduction, and 2,000 offers of the largest size from each caller, each then withdrawn. At 128 MB none of the six introductions could be closed, and `OPEN` got `ERR down`. At 64 MB none of the three could be closed even after a restart, until the limit was raised.
+   - Closing worked at 192 MB and above, and for transcripts of up to 2,000 events.
+2. **While the disk stays full, a closed introduction's hidden values aren't erased within a day.**
+   - Input, on the fake disk of src/state.tests with the store's upkeep running: `OFFER name FOR name = Ann Lee` in one introduction, and 1,000 messages of 2,000 bytes in each of three others. Fill the disk by `chat_until_full`, close the first introduction, which succeeds, and wait three days.
+   - The right answer is that no file has `Ann Lee`. README.md and NOTES.md say that closing works on a full disk, and that what's closed leaves the files within a day, with no exception.
+   - The value was still in a file, and a new introduction was still refused. Closing two of the other three as well made no difference. It went once all were closed, or within an hour of the disk getting room. If the store can't do better, the documents should say that erasing needs free space.
+
+### For the owner to decide
+1. **Should an offer that's stuck on an old connection still be made after its caller has joined again?** The company sent 200 long messages, which the inventor's first connection, with a small receive buffer, didn't read. The inventor's `OFFER results FOR budget = …` there got no reply. On a new connection the transcript showed no offer, and `WITHDRAW results` got `ERR missing`. When the first connection was read again, a few seconds later, the offer was made and the results were revealed. README.md warns of a request that's "still on its way, or waiting behind another", but this one had arrived, and waited behind the other side's chat. A caller has no way to cancel it from the new connection. A connection that reads nothing is dropped after a minute or so.
