@@ -1727,17 +1727,64 @@ test "callers who were away learn of a RETRACT when they join, even after a kill
   })
 }
 
+test "both callers are told once that a revealed figure was retracted, and it survives a kill" {
+  with_server(() => {
+    sign_in_office("office")
+    (key, _) = introduce("c", "ann", "acme")
+    pass = engage("audit", "c", :company)
+    _ = send("audit", "VOUCH budget = $9M")
+    _ = send("acme", "OFFER budget! FREE = $9M")
+    expect receive("ann").ends_with("EVENT 4 REVEALED company budget! = $9M")
+
+    notice = "EVENT 5 RETRACTED company budget!"
+    expect send("audit", "RETRACT budget") == "OK"
+    for caller in ["ann", "acme"] { expect receive(caller) == notice }
+
+    kill()
+    start([])
+    expect send("ann-later", "JOIN {key} AFTER 4") == "OK inventor\n{notice}"
+    expect send("audit-later", "REFEREE {pass}") == "OK c company"
+    expect send("audit-later", "VOUCH budget = $1M\nRETRACT budget") == "OK\nOK"
+    expect send("ann-later", "OFFER design FOR budget! = plans") == """
+      OK
+      EVENT 6 OFFERED inventor design FOR budget!
+      EVENT 7 REVEALED inventor design = plans
+      """
+  })
+}
+
+test "only a revealed fact with a ! gets a RETRACTED, and closing doesn't wait for it" {
+  with_referees((_, _) => {
+    _ = send("audit", "VOUCH x = 1\nVOUCH y = 2\nVOUCH z = 3")
+    _ = send("acme", "OFFER x! FOR results = 1\nOFFER y FREE = 2\nOFFER z! FREE = 3")
+    expect send("ann", "GOT 7").ends_with("EVENT 7 REVEALED company z! = 3\nOK")
+    for (name, news) in [
+      ("x", "EVENT 8 WITHDREW company x!"),
+      ("y", ""),
+      ("z", "EVENT 9 RETRACTED company z!"),
+    ] {
+      expect send("audit", "RETRACT {name}") == "OK"
+      for caller in ["ann", "acme"] { expect receive(caller) == news }
+    }
+
+    expect send("office", "CLOSE c") == "OK"
+  })
+}
+
 test "a revealed fact stays when it's retracted, and the referee can't tell that it was revealed" {
   with_referees((_, _) => {
     vouched_exchange()
     expect send("audit", "RETRACT budget\nRETRACT budget") == "OK\nERR missing"
-    for caller in ["ann", "acme"] { expect receive(caller) == "" }
+    for caller in ["ann", "acme"] {
+      expect receive(caller) == "EVENT 9 RETRACTED company budget!"
+    }
+
     expect send("acme", "WITHDRAW budget!") == "ERR revealed"
     expect send("ann", "OFFER demo FOR budget! = it works").ends_with("inventor demo = it works")
   })
 }
 
-test "a RETRACT that races with an exchange either stops all of it or undoes none" {
+test "a RETRACT that races with an exchange either stops all of it or is announced after it" {
   with_referees((_, _) => {
     deposit_budget()
     set_disk_fault(each(:ok, :slow(2s)))
@@ -1755,6 +1802,7 @@ test "a RETRACT that races with an exchange either stops all of it or undoes non
       EVENT 4 OFFERED inventor results FOR budget!
       EVENT 5 REVEALED company budget! = $100
       EVENT 6 REVEALED inventor results = 91% yield
+      EVENT 7 RETRACTED company budget!
       """
     heard = receive("acme")
     expect reply == "OK" and (heard == stopped or heard == exchanged)
