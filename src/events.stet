@@ -9,6 +9,7 @@ pub type Event =
   | offered(Label, Terms)
   | withdrew(Label)
   | revealed(Disclosure)
+  | retracted(Label)  // The fact had been revealed, and its owner's referee took back their word.
 
 pub fn Event.line(self, number: Int) -> Text {
   description = match self {
@@ -17,6 +18,7 @@ pub fn Event.line(self, number: Int) -> Text {
     :offered(label, terms) => "OFFERED {label.text()} {offers.terms_text(terms)}"
     :withdrew(label) => "WITHDREW {label.text()}"
     :revealed(disclosure) => "REVEALED {disclosure.label.text()} = {disclosure.value}"
+    :retracted(label) => "RETRACTED {label.text()}"
   }
 
   "EVENT {number} {description}\n"
@@ -29,5 +31,6 @@ pub spec fn Event.can_come_from(self, side: Side) -> Bool {
     :joined(author) | :said(author, _) => author == side
     :offered(label, _) | :withdrew(label) => label.owner == side
     :revealed(_) => true
+    :retracted(_) => false
   }
 }

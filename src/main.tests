@@ -811,6 +811,9 @@ fn Model.withdraw(edit self, label: Label) -> Text {
 fn Model.retract(edit self, label: Label) -> Text {
   if @vouched.swap_remove(label) is none { return "ERR missing" }
   _ = @withdraw(label)
+  notice = "RETRACTED {label.text()}"
+  was_revealed = @transcript.any(line => line.contains(" REVEALED {label.text()} = "))
+  if was_revealed and not @transcript.any(line => line.ends_with(notice)) { @note(notice) }
   "OK"
 }
 
@@ -964,6 +967,11 @@ test "each key reads and acts only in its own seat and introduction" (acts: Acts
           sample = Sample { owner, letter, demands: [] }
           for figure in Figure.all {
             play(case, edit models[Int(case)], :bluff(sample, figure), "")
+          }
+
+          // Whatever has become of the fact, the callers hear of its retraction once at most.
+          for act in [Act.retract(owner, letter), :recall(sample, :low)] {
+            play(case, edit models[Int(case)], act, "")
           }
         }
       }

@@ -364,14 +364,18 @@ pub fn State.retract(edit self, pass: Digest, name: Name) {
     }
   }
 
-  // **Their own side's `name!` is withdrawn if it's hidden,** and no other fact or event changes.
+  // **Their own side's `name!` is withdrawn if it's hidden, and if it has been revealed, the
+  // transcript says that it's retracted.** No other fact or event changes.
   claim every id: SeatId {
     if succeeds and (old self).is_pass_of(pass, id) {
       any label: Label {
         label.owner.name == id.1
           and label.name == "{name}!"
           and @has_recalled(old self, id.0, label)
-          and if (old self).is_valid() { @is_out_of_reach(old self, id.0, label) }
+          and if (old self).is_valid() {
+            @is_out_of_reach(old self, id.0, label)
+              and if (old self).has_revealed(id.0, label) { @has_retracted(id.0, label) }
+          }
       }
     }
   }

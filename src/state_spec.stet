@@ -185,15 +185,23 @@ spec fn State.adds_only_backed(self, before: State) -> Bool {
   }
 }
 
-// Whether this fact was withdrawn if it was hidden, and the vaults and transcripts are otherwise as
-// they were.
+// Whether this fact was withdrawn if it was hidden, or else marked as retracted if it was revealed
+// and hadn't been marked yet, and the vaults and transcripts are otherwise as they were.
 spec fn State.has_recalled(self, before: State, introduction: Name, label: Label) -> Bool {
   was = before.vaults.row(introduction) else return false
   if was.offers.has(label) and not is_exchangeable(was.offers, label) {
     @vaults.differs_only_at(before.vaults, introduction)
       and @has_recorded_withdrawal(before, introduction, label)
+  } else if was.offers.has(label) and not before.has_retracted(introduction, label) {
+    identical(@vaults, before.vaults) and @has_added(before, introduction, [Event.retracted(label)])
   } else {
     identical(@vaults, before.vaults) and identical(@events, before.events)
+  }
+}
+
+spec fn State.has_retracted(self, introduction: Name, label: Label) -> Bool {
+  any number: Int {
+    @events.row((introduction, number)) is some(:retracted(it)) and it == label
   }
 }
 
@@ -233,6 +241,7 @@ spec fn State.is_valid(self) -> Bool {
       and @tells_the_truth(name)
       and @tells_it_all(name)
       and @heeds_withdrawals(name)
+      and @retracts_once(name)
   }
 }
 
@@ -273,6 +282,19 @@ spec fn State.heeds_withdrawals(self, introduction: Name) -> Bool {
   every number: Int {
     if @events.row((introduction, number)) is some(:withdrew(label)) {
       not @is_on_deposit(introduction, label) or @has_offered_after(introduction, label, number)
+    }
+  }
+}
+
+// A transcript shows a fact as retracted once at most.
+spec fn State.retracts_once(self, introduction: Name) -> Bool {
+  every number: Int {
+    every other: Int {
+      if @events.row((introduction, number)) is some(:retracted(label))
+          and @events.row((introduction, other)) is some(:retracted(it))
+          and it == label {
+        other == number
+      }
     }
   }
 }
@@ -341,7 +363,7 @@ proof fn exchange_is_valid(
   require after.vaults.differs_only_at(before.vaults, introduction)
   require after.has_added(before, introduction, added)
   require every event in added {
-    if event is :revealed(it) { given.has(it) }
+    if event is :revealed(it) { given.has(it) } else { event is not :retracted(_) }
   }
 
   require every it in given { after.has_new_event(before, introduction, :revealed(it)) }
