@@ -1,8 +1,7 @@
 # Notes
 
 ## Open questions
-- Should anyone be told when a referee retracts a fact that has already been revealed? The ticket doesn't say. The fact stays (rule 5), the referee gets the usual `OK` (rule 11), and there's no event, so the caller who paid for it isn't warned.
-- Is it acceptable that a `RETRACT` does more work when the fact is on deposit? Its time, or an `ERR down` on a full store, can hint to the referee that `name!` was offered, whether it's still hidden, and roughly how large the introduction is. That falls short of rule 11, in the two ways that the owner accepts for a withdrawal.
+None.
 
 ## Rules that must always hold
 1. My fact is revealed only if I get what I asked for it, in the same exchange or an earlier one.
@@ -19,6 +18,7 @@
 12. Rules 1 to 3 hold with plain and vouched facts mixed. `budget!` meets a demand for `budget` or `budget!`, and `budget` only one for `budget`.
 13. Once a `RETRACT` has its `OK`, no later event reveals that vouched fact, even after a crash, unless it's vouched for and offered again.
 14. A referee's `RETRACT` touches only that name, for their own side, in their own introduction.
+15. If a vouched fact that was revealed to me is retracted, my transcript says so, once, and the referee learns nothing from that.
 
 ## Other rules
 - A condition never tests a value. It only asks for a fact by name, since whether a test passed would tell a caller something about a value that's still hidden.
@@ -26,7 +26,9 @@
 - A caller isn't told that a referee was appointed, or what they vouched for. They can test a guess at their own referee's value by offering it, as often as they like, since a refusal uses no allowance.
 - Only a digest of what's vouched for is saved, so a withdrawn value leaves the files like any other. Whoever can read the files can still test a guess against that digest, until it's replaced or dropped.
 - Neither `VOUCH` nor `APPOINT` recalls a vouched fact that's already deposited. Its owner's `WITHDRAW` does, and so does their referee's `RETRACT`, whatever its value and whichever referee vouched for it. A new referee has to vouch for that name before they can retract it.
-- A `RETRACT` gets the same `OK` whether the fact was hidden, revealed or never offered. The callers can't tell its `WITHDREW` event from the owner's own, and it uses none of their allowance.
+- A `RETRACT` gets the same `OK` whether the fact was hidden, revealed or never offered. The callers can't tell its `WITHDREW` event from the owner's own, and neither that nor a `RETRACTED` uses their allowance.
+- A `RETRACT` does more work when the fact is on deposit. The owner accepts that its time, or an `ERR down` on a full store, can hint at that to the referee. The work also differs with whether the fact is still hidden, and with the size of the introduction's facts.
+- A revealed fact that was retracted before there was a `RETRACTED` event gets one only if it's vouched for and retracted again. A release from then won't start on data that has one.
 - A referee isn't told when their pass ends. Their next well-formed `VOUCH` or `RETRACT` gets `ERR denied`, whether they were replaced or the introduction was closed.
 - An `APPOINT` that gets `ERR down` or no reply may have ended the earlier pass. Appointing again settles it. A `VOUCH` can safely be sent again too, and so can a `RETRACT`, which gets `ERR missing` if the first was saved.
 - Data from before there were referees opens with none. A release from then won't start on data that has a referee, or a name with a `!`.
@@ -40,7 +42,7 @@
 - A caller who has used up their offers and messages can still withdraw, confirm, ask why and read.
 - A caller's highest `GOT` counts, from any of their connections. It adds no event, and a number beyond the last event gets `ERR missing`. Nothing else confirms, not even `JOIN key AFTER n`. Data from before there was a `GOT` has nothing confirmed, and a release from then won't start on data in which something is.
 - An introduction lasts until the office closes it. Its name can then be used again, with nothing confirmed.
-- A refused `CLOSE` changes nothing, and tells the office only which callers have a fact to confirm. Chat, offers and a caller's own facts needn't be confirmed.
+- A refused `CLOSE` changes nothing, and tells the office only which callers have a fact to confirm. Chat, offers, retractions and a caller's own facts needn't be confirmed.
 - What's withdrawn or closed can stay in the data folder's files for up to a day.
 - Spaces and tabs around a value or a message are dropped. One that still has a control character, a tab or a mark that changes the direction of text is refused.
 - `ERR unknown`, `ERR denied` and `ERR down` close the connection, as does any refusal before signing in. A line over 8,192 bytes gets `BYE too_long`.

@@ -100,7 +100,11 @@ Both callers see the offer withdrawn, and the company can make it again only wit
     OK
     EVENT 5 OFFERED company budget! FOR results
 
-**A fact that has already been revealed stays revealed.** The referee gets the same `OK` then, and the callers get no event. So a referee who finds a slip or a forgery should tell the office too.
+**A fact that has already been revealed stays revealed, and still meets conditions.** The referee gets the same `OK` then, and both callers are told, once for each fact.
+
+    EVENT 8 RETRACTED company budget!
+
+An offer `FOR budget!` or `FOR budget` is still paid for by the retracted figure. So if you no longer want to trade for it, make no such offer, and withdraw any that's still hidden.
 
 ## The protocol
 
@@ -123,14 +127,14 @@ It's lines of UTF-8 over TCP. Each request gets `OK …` once it's on disk, or `
 | | `GOT n` | Confirms that you have the events up to number n |
 | | `WHY` | Returns `OK n`, and a line for each of the n unmet conditions |
 | Referee | `VOUCH name = value` | Lets their side offer that value as `name!`. It replaces any earlier value, for later offers. A referee gets no events |
-| | `RETRACT name` | Stops vouching for that name, and withdraws their side's `name!` if it's still hidden. A name that they don't now vouch for gets `ERR missing` |
+| | `RETRACT name` | Stops vouching for that name, and withdraws their side's `name!` if it's still hidden, or else tells the callers if it was revealed. A name that they don't now vouch for gets `ERR missing` |
 
 - **Only values are hidden.** Both callers see every fact's name and conditions, so put nothing secret in a name.
 - The first `=` ends an offer's conditions, which can't test a value. In an offer with conditions, it must have a space on each side, and no later `=` may, or the reply is `ERR bad_syntax`. So such a value can say `n=12`, but not `n = 12`. The same goes for `VOUCH`. After `FREE` a value can say either, and the first `=` needs the spaces only if there's another.
 - A fact whose name ends with `!` must have exactly the value that its owner's referee now vouches for, or the reply is `ERR unvouched`. Any other refusal comes first. `budget` and `budget!` are two facts. `FOR budget` is met by either, and `FOR budget!` only by `budget!`.
 - `CLOSE name` is refused until each caller has confirmed every `REVEALED` event of the other side's facts, free ones included. The reply is `ERR unread inventor`, `ERR unread company` or `ERR unread inventor company`.
 - `WHY` lists the `MISSING` conditions first, for which nothing that would meet them has been offered. Meeting or dropping those ends the stalemate. A `WAITING` one asks for a fact that has been offered, but is blocked too.
-- `EVENT n …` lines arrive between replies, and are `JOINED`, `SAID`, `OFFERED`, `WITHDREW` or `REVEALED`. `BYE word` means that the server is ending the connection.
+- `EVENT n …` lines arrive between replies, and are `JOINED`, `SAID`, `OFFERED`, `WITHDREW`, `REVEALED` or `RETRACTED`. `BYE word` means that the server is ending the connection.
 - After `ERR down` or no reply, a request may or may not have been saved. Join again, and the transcript shows which. That's for a request that the server had begun: one that was still on its way, or waiting behind another, may yet be run.
 - A name is up to 32 of `a-z`, `0-9`, `_` and `-`, not counting a fact's `!`, and a value or a message is up to 2,000 bytes. A fact may have 16 conditions, each with 4 alternatives. Each caller may have 64 facts and 16 connections, and make 2,000 offers and messages in all. A referee may vouch for 64 names at a time, and have 16 connections.
 
@@ -161,9 +165,9 @@ The numbers are those of the rules in NOTES.md, and `stet prove --list-claims` l
 - An `APPOINT` replaces just that side's referee, with a new one who has vouched for nothing.
 - Neither `APPOINT` nor `VOUCH` changes a seat, a fact or a transcript, and no caller's request changes a referee.
 
-**Retractions (13 and 14).** See src/state.stet, src/state_spec.stet and src/referee.stet.
+**Retractions (13 to 15).** See src/state.stet, src/state_spec.stet and src/referee.stet.
 - A `RETRACT` gets `OK` only once that name is no longer vouched for, and that side's `name!`, if it was hidden, is out of the vault. Revealing it then takes a new `VOUCH` and a new offer.
-- If the fact was hidden, the transcript gets just the event that its owner's withdrawal would add. Otherwise no fact or transcript changes. So a `name!` that was already revealed stays, and still meets the conditions of later offers.
+- If the fact was hidden, the transcript gets just the event that its owner's withdrawal would add. If it was revealed, the transcript gets a `RETRACTED`, unless it has one for that fact already, and it never has two. Otherwise no fact or transcript changes. So a `name!` that was already revealed stays, and still meets the conditions of later offers.
 - It changes no other name, fact, referee or introduction, and uses nobody's allowance. If it's refused, it changes nothing.
 
 **Referees (11).** See src/privacy.stet, src/referee.stet and src/state.stet.

@@ -1867,6 +1867,20 @@ test "whatever fails, a vouch and its fact go together, and do if RETRACT was an
   })
 }
 
+test "whatever fails, a revealed fact's vouch goes only with its RETRACTED, which comes once" {
+  with_vouched_budget((key, pass) => {
+    _ = send("acme", offer_budget)
+    reply = simulate(() => send("audit", "RETRACT budget"))
+
+    notice = "EVENT 5 RETRACTED company budget!"
+    was_announced = send("acme-later", "JOIN {key}").ends_with(notice)
+    expect was_announced or reply != "OK"
+    expect send("audit-later", "REFEREE {pass}") == "OK case-1 company"
+    expect send("audit-later", "RETRACT budget") == if was_announced { "ERR missing" } else { "OK" }
+    expect send("reader", "JOIN {key} AFTER 4") == "OK company\n{notice}"
+  })
+}
+
 test "a retracted value is gone from the files a day later" {
   with_referees((_, _) => {
     _ = send("audit", "VOUCH budget = $2,500,000")

@@ -53,10 +53,21 @@ RefereeIndexes is store.Indexes<SeatId, Referee> {
   fn add_keys(edit self, _id: SeatId, referee: Referee) { @pass.add_unique(referee.pass) }
 }
 
+// This lets a RETRACT find an earlier one in a time that doesn't show how much the callers have
+// said.
+data EventIndexes { retracted: store.Index<(Name, Text, FactName)> }
+
+EventIndexes is store.Indexes<(Name, Int), Event> {
+  fn add_keys(edit self, id: (Name, Int), event: Event) {
+    if event is :retracted(label) { @retracted.add_unique((id.0, label.owner.name, label.name)) }
+  }
+}
+
 pub type State {
   seats: store.Table<SeatId, Seat, store.InMemory, SeatIndexes> = store.Table(),
   vaults: store.Table<Name, Vault> = store.Table(),
-  events: store.Table<(Name, Int), Event> = store.Table(),  // Each transcript counts from 1.
+  // Each transcript counts from 1.
+  events: store.Table<(Name, Int), Event, store.InMemory, EventIndexes> = store.Table(),
   referees: store.Table<SeatId, Referee, store.InMemory, RefereeIndexes> = store.Table(),
 }
 
@@ -392,7 +403,22 @@ pub fn State.retract(edit self, pass: Digest, name: Name) {
 
   // A fact that has been revealed stays. A refusal would tell the referee of the exchange.
   if is_deposited {
-    @withdraw_fact(id.0, label) catch :revealed {}
+    @withdraw_fact(id.0, label) catch :revealed { @announce_retraction(id.0, label) }
+  }
+}
+
+fn State.announce_retraction(edit self, introduction: Name, label: Label) {
+  claim if (old self).is_valid() { @is_valid() }
+  claim identical(self, State { ..old self, events: @events }) and @keeps_events(old self)
+  claim @has_retracted(introduction, label)
+  claim if (old self).has_retracted(introduction, label) {
+    identical(@events, old @events)
+  } else {
+    @has_added(old self, introduction, [Event.retracted(label)])
+  }
+
+  if @events.find(it => it.retracted, (introduction, label.owner.name, label.name)) is none {
+    @record(introduction, [:retracted(label)])
   }
 }
 

@@ -65,6 +65,23 @@ test "retracting spends no post, and works when the owner has none left" {
   expect state.offers(acme).is_empty()
 }
 
+test "nor does retracting what has been revealed" {
+  var state = introduced()
+  pass = secret.digest("the audit firm's pass")
+  state.appoint("case-1", :company, pass)
+  for name in [Name("budget"), Name("name")] {
+    state.vouch(pass, name, "x")
+    state.offer(acme, with_mark(name), wants(""), "x")
+  }
+
+  state.retract(pass, "budget")
+  for _ in 0..1_998 { state.say(acme, "well?") }
+  expect state.say(acme, "well?") fails :too_many_posts
+  state.retract(pass, "name")
+  last = state.events_after(ann, state.event_count(ann) - 1, 1)
+  expect last == [:retracted(Label { owner: :company, name: "name!" })]
+}
+
 test "confirming spends no post" {
   var state = introduced()
   for number in 1..=2_000 {
