@@ -170,6 +170,27 @@ test "of two people who race with one invitation, exactly one gets the seat" {
   })
 }
 
+test "an invitation can be in use on 16 connections, and one more doesn't end the latest key" {
+  with_server(() => {
+    sign_in_office("office")
+    (invitation, for_company) = open("c")
+    keys = List.filled_by(16, n => accept("ann {n + 1}", invitation))
+    latest = accept("ann 16", invitation)
+    expect not keys.has(latest)
+    expect is_last_reply("ann 17", "ACCEPT {invitation}", "ERR too_many_joins")
+    _ = accept("acme", for_company)
+
+    if each(true, false) {
+      expect send(each("ann 16", "ann 18"), "JOIN {latest}").starts_with("OK inventor")
+      expect is_last_reply("ann 19", "ACCEPT {invitation}", "ERR denied")
+    } else {
+      close("ann 3")
+      wait(1s)
+      _ = accept("ann 18", invitation)
+    }
+  })
+}
+
 test "no token, invitation, key or pass is ever written to disk or logged" {
   with_server(() => {
     began = checkpoint()
