@@ -252,6 +252,70 @@ test "a caller can always have 16 connections, and never more, whatever the othe
   })
 }
 
+// All that gets a connection a reply and keeps it open, apart from the office's token.
+table Credential   | signs_in: Bool {
+  invitation       | false
+  other_invitation | false
+  key              | true
+  pass             | true
+}
+
+// Some new connections show a credential, or the newest that hasn't signed in does, or one ends.
+type Visit = arrive(Credential, Burst) | show(Credential) | leave(u8)
+type Visits = List<Visit> where it.size <= 10
+
+data Visitor { name: Text, shown: Set<Credential> }
+
+test "whatever anyone was given can be in use on 16 connections, and never on more" (
+  visits: Visits,
+) {
+  with_server(() => {
+    sign_in_office("office")
+    (key, _) = introduce("joined", "ann", "acme")
+    close("ann")
+    wait(1s)
+    (for_inventor, for_company) = open("unjoined")
+    lines = [
+      "ACCEPT {for_inventor}",
+      "ACCEPT {for_company}",
+      "JOIN {key}",
+      "REFEREE {appoint("joined", :company)}",
+    ]
+
+    // In the end each credential is pushed to its limit, which shows any place that was lost.
+    var present = List<Visitor>()
+    for at, visit in visits[..] + Credential.all.map(it => Visit.arrive(it, 17)) {
+      (credential, visitors) = match visit {
+        :arrive(shown, burst) =>
+          (shown, List.filled_by(burst, n => Visitor { name: "visitor {at}-{n}", shown: Set() }))
+        :show(shown) => {
+          newest =
+            present.find_last_where(it => not it.shown.any(had => had.signs_in)) else continue
+          (shown, List.filled(1, present.remove(newest)))
+        }
+        :leave(pick) => {
+          if not present.is_empty() { close(present.remove(Int(pick) % present.size).name) }
+          wait(1s)
+          continue
+        }
+      }
+
+      room = 16 - present.count(it => it.shown.has(credential))
+      replies = tasks.map(visitors, it => send(it.name, lines[Int(credential)]))
+      expect replies.count(reply => reply.starts_with("OK ")) == min(visitors.size, room)
+      for n, visitor in visitors {
+        if replies[n].starts_with("OK ") {
+          var shown = if credential.signs_in { Set<Credential>() } else { visitor.shown }
+          shown.add(credential)
+          present.push(Visitor { ..visitor, shown })
+        } else {
+          expect replies[n] == "ERR too_many_joins"
+        }
+      }
+    }
+  })
+}
+
 // ## Chat
 
 test "a message reaches both callers, and nobody in another introduction" {

@@ -216,14 +216,18 @@ def check_largest_retraction():
 
 
 def check_greedy_caller():
-    """One caller joins as often as they can, on a server that has room for a few hundred."""
+    """One party connects as often as they can, on a server that has room for a few hundred."""
     server = start_server(max_files=512)
     try:
         greedy, _ = introduce("greedy")
         bystander, _ = introduce("bystander")
-        held = [Client()]
-        while held[-1].ask(f"JOIN {greedy.key}").startswith("OK "):
+        invitation = sign_in_office().ask("OPEN unjoined").split()[2]
+        held = []
+        for greeting in (f"JOIN {greedy.key}", f"ACCEPT {invitation}"):
             held.append(Client())
+            while (reply := held[-1].ask(greeting)).startswith("OK "):
+                held.append(Client())
+            assert reply == "ERR too_many_joins"
 
         Client().join(bystander.key)
         assert sign_in_office().ask("CLOSE greedy") == "OK"
