@@ -38,7 +38,7 @@ None.
 - An exchange happens as soon as it can, even if the other caller is away. They get it when they join.
 - A hidden value isn't shown to its owner either.
 - Until a key is first used, its invitation can be accepted again, and the earlier key then stops working. A key that's lost after that can't be replaced.
-- A caller may join on up to 16 connections at once, and each gets every event. A pass may be signed in on 16 too. One more gets `ERR too_many_joins`. A connection that has silently died counts until TCP's keepalive notices.
+- A caller may join on up to 16 connections at once, and each gets every event. A pass may be signed in on 16 too, and an invitation in use on 16. One more gets `ERR too_many_joins`, which ends no key, or `ERR denied` if what it sent no longer works. A connection that accepts several invitations counts once for each. A connection that has silently died counts until TCP's keepalive notices.
 - A caller who has used up their offers and messages can still withdraw, confirm, ask why and read.
 - A caller's highest `GOT` counts, from any of their connections. It adds no event, and a number beyond the last event gets `ERR missing`. Nothing else confirms, not even `JOIN key AFTER n`. Data from before there was a `GOT` has nothing confirmed, and a release from then won't start on data in which something is.
 - An introduction lasts until the office closes it. Its name can then be used again, with nothing confirmed.

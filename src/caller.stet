@@ -1,7 +1,6 @@
 // Serves one of the two callers in an introduction.
-import codec
 import server/listener
-import server/slots
+import ./places { Place }
 import ./protocol
 import ./refusal { Refusal }
 import ./secret { Digest }
@@ -10,14 +9,12 @@ import ./state { database, State }
 
 const events_per_batch = 8
 
-// A connection has one request under way at a time, so this also bounds the processor time and the
-// memory that one caller can take from the others.
-const connections_per_key = slots.Limit { name: "connections", max_per_key: 16 }
-
-// Trades an invitation for a key.
-pub fn accept(invitation: Str) -> Text {
+// Trades an invitation for a key. `held` has the connection's place for each one that it has sent.
+pub fn accept(invitation: Digest, edit held: Map<Digest, Place>) -> Text {
+  if not database.state().has_invitation(invitation) { fail Refusal.denied }
+  if not held.has(invitation) { held[invitation] = places.reserve(invitation) }
   key = secret.generate()
-  state.change(draft => draft.accept(secret.digest(invitation), secret.digest(key)))
+  state.change(draft => draft.accept(invitation, secret.digest(key)))
   key
 }
 
@@ -30,14 +27,8 @@ pub fn serve(edit connection: listener.Connection, key: Digest, already_seen: Si
   claim never uses State.confirm except [run]
 
   if already_seen > database.state().event_count(key) { fail Refusal.missing }
-  slots.try_run(
-    connections_per_key,
-    codec.hex(key),
-    () => take_seat(edit connection, key, already_seen),
-  ) else fail Refusal.too_many_joins
-}
+  _place = places.reserve(key)
 
-fn take_seat(edit connection: listener.Connection, key: Digest, already_seen: Size) {
   // Coming back saves nothing, so it works even when the disk is full. It's a change all the same,
   // so that it waits for the earlier ones, and the transcript shows whether they were saved.
   state.change(draft => draft.join(key))

@@ -81,6 +81,14 @@ pub fn reads_agree(one: State, other: State, key: Digest, seen: Int, limit: Size
   proof_only(identical(ours, theirs))
 }
 
+// All that it reads before they have a key.
+pub fn invitations_agree(one: State, other: State, invitation: Digest) -> ProofOnly<Bool> {
+  proved require one.looks_like(other)
+  claim result
+
+  proof_only(one.has_invitation(invitation) == other.has_invitation(invitation))
+}
+
 // Every change that the server makes, apart from an offer, a vouch or a retraction.
 pub type Change =
   | open(Name, Digest, Digest)

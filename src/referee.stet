@@ -1,15 +1,12 @@
 // Serves a referee, who checks one side's facts away from the relay and sees none of the
 // introduction.
-import codec
 import server/listener
 import server/saved_state
-import server/slots
+import ./places
 import ./protocol
 import ./refusal { Refusal }
 import ./secret { Digest }
 import ./state { database, State }
-
-const connections_per_pass = slots.Limit { name: "referee connections", max_per_key: 16 }
 
 pub fn serve(edit connection: listener.Connection, pass: Digest) {
   // **A referee reads only their own appointment, and can only vouch and retract.**
@@ -19,13 +16,8 @@ pub fn serve(edit connection: listener.Connection, pass: Digest) {
   claim State.accept never called
 
   (introduction, side) = appointment_of(pass)
-  slots.try_run(connections_per_pass, codec.hex(pass), () => {
-    connection.send("OK {introduction} {side}\n")
-    converse(edit connection, pass)
-  }) else fail Refusal.too_many_joins
-}
-
-fn converse(edit connection: listener.Connection, pass: Digest) {
+  _place = places.reserve(pass)
+  connection.send("OK {introduction} {side}\n")
   loop {
     connection.mark_idle()
     line = connection.read_line(protocol.max_line_size)

@@ -4,7 +4,7 @@ pub table Refusal | ends_connection: Bool {
   unknown         | true  // There's no such command here, so the client may speak another protocol.
   denied          | true  // The token, invitation, key or pass is wrong, or no longer works.
   down            | true  // The change couldn't be confirmed, and may or may not have been saved.
-  too_many_joins  | true  // The key or pass is in use on as many connections as it may be.
+  too_many_joins  | true  // The invitation, key or pass is in use on 16 connections already.
   bad_syntax      | false  // The command's arguments are malformed.
   bad_name        | false  // A name is too long, or has a character that names can't have.
   exists          | false  // That name is in use.

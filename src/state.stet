@@ -246,6 +246,10 @@ fn State.remove_transcript(edit self, name: Name) {
 
 // ## Seats
 
+pub fn State.has_invitation(self, invitation: Digest) -> Bool {
+  @seats.find(it => it.invitation, invitation) is not none
+}
+
 pub fn State.accept(edit self, invitation: Digest, key: Digest) {
   claim if succeeds and (old self).is_valid() { @is_valid() }
   claim @keeps_confirmations(old self)

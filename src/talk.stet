@@ -5,10 +5,11 @@ import server/config
 import server/listener
 import ./caller
 import ./office
+import ./places { Place }
 import ./protocol
 import ./referee
 import ./refusal { Refusal }
-import ./secret
+import ./secret { Digest }
 import ./state { State }
 
 pub const options: listener.Options = listener.Options {
@@ -50,15 +51,21 @@ pub fn handle_connection(edit connection: listener.Connection, office_tokens: co
 
 // Any refusal here ends the connection.
 fn greet(edit connection: listener.Connection, office_tokens: config.Tokens) {
+  var accepted = Map<Digest, Place>()
   loop {
     connection.mark_idle()
-    match protocol.parse_greeting(connection.read_line(protocol.max_line_size)) {
+    greeting = protocol.parse_greeting(connection.read_line(protocol.max_line_size))
+
+    // Any other greeting signs in or is refused, so the invitations are no longer in use here.
+    if greeting is not :accept(_) { accepted.clear() }
+    match greeting {
       :office(token) => {
         outcome = auth_throttle.verify_token_text(connection.socket, token, office_tokens)
         if outcome is not :valid(_) { fail Refusal.denied }
         return office.serve(edit connection)
       }
-      :accept(invitation) => connection.send("OK {caller.accept(invitation)}\n")
+      :accept(invitation) =>
+        connection.send("OK {caller.accept(secret.digest(invitation), edit accepted)}\n")
       :join(key, seen) => return caller.serve(edit connection, secret.digest(key), seen)
       :referee(pass) => return referee.serve(edit connection, secret.digest(pass))
     }
