@@ -670,6 +670,50 @@ test "while the disk is failing, a caller isn't shown a transcript that may be w
   })
 }
 
+// ## Joining alone
+
+// Acme says more than a connection of Ann's can take without being read.
+fn flood(messages: Int) {
+  for _ in 0..messages {
+    expect send("acme", "SAY {"m".repeat(2_000)}").starts_with("OK")
+  }
+}
+
+// Sends a line, and reads nothing.
+fn post(connection: Str, line: Str) { _ = write_bytes(connection, "{line}\n", 0s) }
+
+test "an offer that's stuck behind unread chat isn't made once its caller has joined alone" {
+  with_callers((key, _) => {
+    flood(200)
+    post("ann", "OFFER results FOR budget = 91%")
+    transcript = send("ann again", "JOIN {key} ALONE")
+    expect transcript.starts_with("OK inventor\n") and transcript.count("EVENT") == 202
+
+    expect send("ann again", "OFFER results FOR budget = 91%").contains("EVENT 203 OFFERED")
+    expect send("ann again", "WITHDRAW results").contains("EVENT 204 WITHDREW")
+    expect send("acme", "OFFER budget FOR results = $1").contains("EVENT 205 OFFERED")
+    expect receive("ann").ends_with("BYE replaced")
+    expect send("acme", "WHY") == "OK 1\nMISSING company budget NEEDS results"
+  })
+}
+
+test "joining alone ends just that caller's other connections, and a refused one ends none" {
+  with_callers((key, _) => {
+    expect send("ann's phone", "JOIN {key} AFTER 2") == "OK inventor"
+    expect is_last_reply("ahead", "JOIN {key} AFTER 99 ALONE", "ERR missing")
+    expect is_last_reply("muddled", "JOIN {key} ALONE AFTER 2", "ERR bad_syntax")
+    for earlier in ["ann", "ann's phone"] { expect send(earlier, "WHY") == "OK 0" }
+
+    expect send("alone", "JOIN {key} AFTER 2 ALONE") == "OK inventor"
+    for earlier in ["ann", "ann's phone"] { expect is_last_reply(earlier, "", "BYE replaced") }
+    expect receive("acme") == ""
+
+    expect send("later", "JOIN {key} AFTER 2") == "OK inventor"
+    expect send("acme", "SAY hi") == "OK\nEVENT 3 SAID company hi"
+    for listener in ["alone", "later"] { expect receive(listener) == "EVENT 3 SAID company hi" }
+  })
+}
+
 // ## Stalemates
 
 test "both callers are told what's in the way, and can loosen their terms" {
