@@ -3,7 +3,7 @@ import random
 import tasks
 import server/scenarios {
   checkpoint, close, count_files_containing, count_writes_containing, day, kill, power_loss,
-  send_sigterm, set_disk_fault, start, wait, write_bytes,
+  send_sigterm, set_disk_fault, start, stored_rows, wait, write_bytes,
 }
 import ./offers { Label, Offers, terms_text }
 import ./samples { best_subset, Letter, offers_of, Sample }
@@ -711,6 +711,55 @@ test "joining alone ends just that caller's other connections, and a refused one
     expect send("later", "JOIN {key} AFTER 2") == "OK inventor"
     expect send("acme", "SAY hi") == "OK\nEVENT 3 SAID company hi"
     for listener in ["alone", "later"] { expect receive(listener) == "EVENT 3 SAID company hi" }
+  })
+}
+
+table Late | line: Str {
+  say      | "SAY hello"
+  offer    | "OFFER demo FREE = it works"
+  withdraw | "WITHDRAW results"
+  confirm  | "GOT 5"
+}
+
+// What keeps the requests on an earlier connection from being answered.
+type Holdup = unread_chat | slow_disk | slow_join | slow_network
+type Backlog = List<Late> where 1 <= it.size <= 4
+
+test "whatever held them up, requests on an earlier connection change nothing after ALONE's OK" (
+  holdup: Holdup,
+  backlog: Backlog,
+) {
+  with_callers((key, _) => {
+    _ = send("ann", "OFFER results FOR budget = 91%")
+    _ = send("acme", "OFFER name FREE = Acme")
+    lines = backlog.map(late => late.line).join("\n")
+    match holdup {
+      :unread_chat => {
+        flood(50)
+        post("ann", lines)
+      }
+      :slow_disk => {
+        set_disk_fault(:slow(2s))
+        post("ann", lines)
+      }
+      :slow_join => {
+        set_disk_fault(:slow(2s))
+        post("acme", "SAY hello")
+        post("ann's phone", "JOIN {key}\n{lines}")
+      }
+      :slow_network => _ = write_bytes("ann", lines[..3], 1s)
+    }
+
+    at_once = send("alone", "JOIN {key} ALONE")
+    expect at_once.starts_with("OK inventor\n")
+    set_disk_fault(:ok)
+    rows = stored_rows()
+
+    if holdup is :slow_network { post("ann", lines[3..]) }
+    expect receive("ann").ends_with("BYE replaced")
+    if holdup is :slow_join { expect receive("ann's phone").ends_with("BYE replaced") }
+    wait(1m)
+    expect stored_rows() == rows and send("later", "JOIN {key}") == at_once
   })
 }
 
