@@ -19,6 +19,7 @@ None.
 13. Once a `RETRACT` has its `OK`, no later event reveals that vouched fact, even after a crash, unless it's vouched for and offered again.
 14. A referee's `RETRACT` touches only that name, for their own side, in their own introduction.
 15. If a vouched fact that was revealed to me is retracted, my transcript says so, once, and the referee learns nothing from that.
+16. Once my `JOIN … ALONE` has its `OK`, nothing that I sent on a connection that had joined earlier changes anything.
 
 ## Other rules
 - A condition never tests a value. It only asks for a fact by name, since whether a test passed would tell a caller something about a value that's still hidden.
@@ -39,6 +40,8 @@ None.
 - A hidden value isn't shown to its owner either.
 - Until a key is first used, its invitation can be accepted again, and the earlier key then stops working. A key that's lost after that can't be replaced.
 - A caller may join on up to 16 connections at once, and each gets every event. A pass may be signed in on 16 too, and an invitation in use on 16. One more gets `ERR too_many_joins`, which ends no key, or `ERR denied` if what it sent no longer works. A connection that accepts several invitations counts once for each. A connection that has silently died counts until TCP's keepalive notices.
+- `JOIN … ALONE` is refused wherever a plain `JOIN` is, as when the caller has 16 connections already, and then ends nothing. One that gets `ERR down` or no reply may have ended the others. It also ends a `JOIN` that's still waiting for its `OK`, and of several at once, the last to be saved stays. A release from before there was an `ALONE` won't start on data in which it has been used.
+- A connection that was replaced no longer counts towards the 16. If it isn't being read, it has five seconds to take its `BYE`, and is then reset, perhaps partway through a line. Only 16 of a caller's are given that time at once.
 - A caller who has used up their offers and messages can still withdraw, confirm, ask why and read.
 - A caller's highest `GOT` counts, from any of their connections. It adds no event, and a number beyond the last event gets `ERR missing`. Nothing else confirms, not even `JOIN key AFTER n`. Data from before there was a `GOT` has nothing confirmed, and a release from then won't start on data in which something is.
 - An introduction lasts until the office closes it. Its name can then be used again, with nothing confirmed.
@@ -48,4 +51,4 @@ None.
 - `ERR unknown`, `ERR denied` and `ERR down` close the connection, as does any refusal before signing in. A line over 8,192 bytes gets `BYE too_long`.
 - A caller who has joined may stay silent indefinitely. Any other connection, a referee's included, is closed after five minutes with no line, not even a blank one. A line has 30 seconds to arrive once it has begun.
 - `JOIN` waits for whatever is being saved. While the disk is failing, and not just full, it gets `ERR down`, since nobody can tell what was saved.
-- While the server's memory or disk is full, a request that adds data gets `ERR down`, as `APPOINT` and `VOUCH` do. So does a `GOT` with a higher number, and the office may then need `ANYWAY`. Closing, withdrawing and retracting use a small reserve. In a large introduction, one withdrawal can use it up, whether it's the owner's or a referee's, and the next gets `ERR down`. With a memory limit as low as 64 MB, a withdrawal or a `WHY` there may lose its connection instead.
+- While the server's memory or disk is full, a request that adds data gets `ERR down`, as `APPOINT` and `VOUCH` do. So does a `GOT` with a higher number, and the office may then need `ANYWAY`. Closing, withdrawing, retracting and joining again with `ALONE` use a small reserve. In a large introduction, one withdrawal can use it up, whether it's the owner's or a referee's, and the next gets `ERR down`. With a memory limit as low as 64 MB, a withdrawal or a `WHY` there may lose its connection instead.

@@ -115,6 +115,7 @@ It's lines of UTF-8 over TCP. Each request gets `OK …` once it's on disk, or `
 | Anyone | `OFFICE token` | Signs in as the office |
 | | `ACCEPT invitation` | Returns a key. Keep it, since the invitation stops working at the first `JOIN` |
 | | `JOIN key`, `JOIN key AFTER n` | Takes your seat, and sends the transcript, or its events after number n |
+| | `JOIN key ALONE`, `JOIN key AFTER n ALONE` | Also ends your other connections, which get `BYE replaced` if they can still take it |
 | | `REFEREE pass` | Signs in as a referee, and returns the introduction's name and the side |
 | Office | `OPEN name` | Returns the two invitations |
 | | `APPOINT name side` | Returns a pass for the referee of the `inventor` or the `company`. Any earlier one's pass ends, and what they vouched for is dropped |
@@ -135,7 +136,7 @@ It's lines of UTF-8 over TCP. Each request gets `OK …` once it's on disk, or `
 - `CLOSE name` is refused until each caller has confirmed every `REVEALED` event of the other side's facts, free ones included. The reply is `ERR unread inventor`, `ERR unread company` or `ERR unread inventor company`.
 - `WHY` lists the `MISSING` conditions first, for which nothing that would meet them has been offered. Meeting or dropping those ends the stalemate. A `WAITING` one asks for a fact that has been offered, but is blocked too.
 - `EVENT n …` lines arrive between replies, and are `JOINED`, `SAID`, `OFFERED`, `WITHDREW`, `REVEALED` or `RETRACTED`. `BYE word` means that the server is ending the connection.
-- After `ERR down` or no reply, a request may or may not have been saved. Join again, and the transcript shows which. That's for a request that the server had begun: one that was still on its way, or waiting behind another, may yet be run.
+- After `ERR down` or no reply, a request may or may not have been saved. **Join again with `ALONE`,** and the transcript shows which: whatever you sent on a connection that had joined earlier is saved before the `OK`, or never. After a plain `JOIN`, a request that was still on its way, or waiting behind unread events, may yet be run.
 - A name is up to 32 of `a-z`, `0-9`, `_` and `-`, not counting a fact's `!`, and a value or a message is up to 2,000 bytes. A fact may have 16 conditions, each with 4 alternatives. Each caller may have 64 facts and 16 connections, and make 2,000 offers and messages in all. A referee may vouch for 64 names at a time, and have 16 connections. An invitation may be in use on 16 too, each of which counts from its `ACCEPT` until it signs in or closes. One more gets `ERR too_many_joins`.
 
 The callers have to trust the office to invite the right people, not to use an invitation itself, and not to say `ANYWAY` while one of them may still come back. They also trust whoever runs the server, since values are saved unencrypted. The relay can't tell whether a value is true. For a fact with a `!`, they trust that the referee really checks, and that the office gives a pass only to a fit referee, and not to the fact's owner or to itself.

@@ -1,13 +1,15 @@
 // Serves one of the two callers in an introduction.
+import tasks
 import server/listener
 import ./places { Place }
 import ./protocol
 import ./refusal { Refusal }
 import ./secret { Digest }
 import ./stalemate
-import ./state { database, State }
+import ./state { database, Session, State }
 
 const events_per_batch = 8
+const time_to_take_bye = 5s
 
 // Trades an invitation for a key. `held` has the connection's place for each one that it has sent.
 pub fn accept(invitation: Digest, edit held: Map<Digest, Place>) -> Text {
@@ -18,7 +20,7 @@ pub fn accept(invitation: Digest, edit held: Map<Digest, Place>) -> Text {
   key
 }
 
-pub fn serve(edit connection: listener.Connection, key: Digest, already_seen: Size) {
+pub fn serve(edit connection: listener.Connection, key: Digest, already_seen: Size, alone: Bool) {
   // **A connection only ever uses the key that it joined with,** and can't do the office's work.
   claim before State.seat(_, used) { used == key }
   claim State.open never called and State.close never called and State.accept never called
@@ -27,42 +29,65 @@ pub fn serve(edit connection: listener.Connection, key: Digest, already_seen: Si
   claim never uses State.confirm except [run]
 
   if already_seen > database.state().event_count(key) { fail Refusal.missing }
-  _place = places.reserve(key)
+  var place: Place? = places.reserve(key)
+
+  // This is read before the wait, so that a JOIN … ALONE also ends a JOIN that's still waiting.
+  current = database.state().session(key)
 
   // Coming back saves nothing, so it works even when the disk is full. It's a change all the same,
   // so that it waits for the earlier ones, and the transcript shows whether they were saved.
   state.change(draft => draft.join(key))
+  session = if alone { state.replace_sessions(key) } else { current }
   connection.send("OK {database.state().side_of(key).name}\n")
 
   connection.idle_timeout = forever  // The other caller may take days.
+  tasks.cancel_when_with(
+    edit place,
+    () => converse(edit connection, session, already_seen) catch Refusal(refusal) {
+      // A key that has been used stops working only when the office closes the introduction.
+      connection.send(if refusal is :denied { "BYE closed\n" } else { refusal.line() })
+      connection.flush()
+    },
+    held => leave_when_replaced(session, edit held),
+  )
+}
 
-  // A key that has been used stops working only when the office closes the introduction.
-  converse(edit connection, key, already_seen) catch Refusal(:denied) {
-    connection.send("BYE closed\n")
+// A connection that isn't being read is stuck in a send, and can't notice that it was replaced. So
+// this gives up its place, and returns once it has had time to take its BYE.
+fn leave_when_replaced(session: Session, edit place: Place?) {
+  while not database.state().is_replaced(session) {
+    news = database.watch(saved => saved.is_replaced(session)) catch _ { return }
+    if not news.key.wait_until(() => news.is_due()) { return }
   }
+
+  place = none
+  _ = tasks.yield_now()  // One that isn't stuck takes its BYE now, however many others are.
+  place = places.reserve(session.key, is_leaving: true) catch _ { return }
+  _ = tasks.sleep(time_to_take_bye)
 }
 
 // Answers requests, and between them sends each event after the first `already_seen`. Events come
 // from what's on disk, so a slow caller needs no queue, and nobody sees what a crash could undo.
-fn converse(edit connection: listener.Connection, key: Digest, already_seen: Size) {
+fn converse(edit connection: listener.Connection, session: Session, already_seen: Size) {
   var seen: Int = already_seen
   loop {
-    seen = send_events(edit connection, key, seen)
-    news = database.watch(saved => saved.has_news(key, seen)) catch _ { fail Refusal.down }
+    seen = send_events(edit connection, session, seen)
+    news = database.watch(saved => saved.has_news(session, seen)) catch _ { fail Refusal.down }
     connection.mark_idle()
     line =
       connection.read_line_or(protocol.max_line_size, news.key, () => news.is_due()) else continue
     if protocol.is_blank(line) { continue }
-    reply = run(key, protocol.parse_caller_request(line)) catch refusal { refusal.reply() }
+    reply = run(session, protocol.parse_caller_request(line)) catch refusal { refusal.reply() }
     connection.send(reply)
   }
 }
 
 // Returns the number of the last event that the caller now has.
-fn send_events(edit connection: listener.Connection, key: Digest, seen: Int) -> Int {
+fn send_events(edit connection: listener.Connection, session: Session, seen: Int) -> Int {
   var number = seen
   loop {
-    batch = database.state().events_after(key, number, events_per_batch)
+    if database.state().is_replaced(session) { fail Refusal.replaced }
+    batch = database.state().events_after(session.key, number, events_per_batch)
     if batch.is_empty() { return number }
     for event in batch {
       number += 1
@@ -71,11 +96,13 @@ fn send_events(edit connection: listener.Connection, key: Digest, seen: Int) -> 
   }
 }
 
-fn run(key: Digest, request: protocol.CallerRequest) -> Text fails Refusal {
+fn run(session: Session, request: protocol.CallerRequest) -> Text fails Refusal {
   claim before State.confirm(_, _, number) { request == :got(number) }
 
   // A withdrawal gets its OK only once it has been made.
-  claim if succeeds and request is :withdraw(name) { State.withdraw(_, key, name) returned _ }
+  claim if succeeds and request is :withdraw(name) {
+    State.withdraw(_, session.key, name) returned _
+  }
 
   // A reply is a bare OK, or else the whole explanation of the caller's own offers.
   claim before stalemate.explain(given) { last State.offers returned own and identical(own, given) }
@@ -87,11 +114,13 @@ fn run(key: Digest, request: protocol.CallerRequest) -> Text fails Refusal {
     }
   }
 
+  key = session.key
   match request {
-    :say(message) => state.change(draft => draft.say(key, message))
-    :offer(name, terms, value) => state.change(draft => draft.offer(key, name, terms, value))
-    :withdraw(name) => state.change(removes: true, draft => draft.withdraw(key, name))
-    :got(number) => state.change(draft => draft.confirm(key, number))
+    :say(message) => state.change_as(session, draft => draft.say(key, message))
+    :offer(name, terms, value) =>
+      state.change_as(session, draft => draft.offer(key, name, terms, value))
+    :withdraw(name) => state.change_as(session, removes: true, draft => draft.withdraw(key, name))
+    :got(number) => state.change_as(session, draft => draft.confirm(key, number))
     :why => {
       lines = stalemate.explain(database.state().offers(key))
       return "OK {lines.size}\n{lines.join("")}"

@@ -679,7 +679,7 @@ fn flood(messages: Int) {
   }
 }
 
-// Sends a line, and reads nothing.
+// Sends a line without waiting for a reply. It reads only what has already arrived.
 fn post(connection: Str, line: Str) { _ = write_bytes(connection, "{line}\n", 0s) }
 
 test "an offer that's stuck behind unread chat isn't made once its caller has joined alone" {
@@ -735,7 +735,7 @@ test "whatever held them up, requests on an earlier connection change nothing af
     lines = backlog.map(late => late.line).join("\n")
     match holdup {
       :unread_chat => {
-        flood(50)
+        flood(100)
         post("ann", lines)
       }
       :slow_disk => {
@@ -755,11 +755,74 @@ test "whatever held them up, requests on an earlier connection change nothing af
     set_disk_fault(:ok)
     rows = stored_rows()
 
-    if holdup is :slow_network { post("ann", lines[3..]) }
-    expect receive("ann").ends_with("BYE replaced")
+    heard = if holdup is :slow_network { send("ann", lines[3..]) } else { receive("ann") }
+    expect heard.ends_with("BYE replaced")
     if holdup is :slow_join { expect receive("ann's phone").ends_with("BYE replaced") }
     wait(1m)
     expect stored_rows() == rows and send("later", "JOIN {key}") == at_once
+  })
+}
+
+test "replaced connections that aren't read give up their places at once, and are soon cut off" {
+  with_callers((key, _) => {
+    close("ann")
+    flood(100)
+    for n in 0..40 {
+      post("stuck {n}", "JOIN {key} ALONE")
+      wait(20ms)
+    }
+
+    expect send("alone", "JOIN {key} AFTER 102 ALONE") == "OK inventor"
+    replies = tasks.map_index(16, n => send("plain {n}", "JOIN {key} AFTER 102"))
+    expect replies.count(reply => reply == "OK inventor") == 15
+
+    // With 16, even JOIN … ALONE is refused. Those that can take their BYE always get it.
+    expect is_last_reply("one more", "JOIN {key} ALONE", "ERR too_many_joins")
+    expect is_last_reply("alone", "WHY\nnonsense", "OK 0\nERR unknown")
+    expect send("last", "JOIN {key} AFTER 102 ALONE") == "OK inventor"
+    expect tasks.map_index(16, n => receive("plain {n}")).count(it => it == "BYE replaced") == 15
+
+    is_late = each(false, true)
+    if is_late { wait(6s) }
+    ends = tasks.map_index(40, n => write_bytes("stuck {n}", "", 1s))
+    expect ends.all(end => end.is_closed())
+    expect ends.count(end => end.bytes().ends_with("BYE replaced\n"))
+      == if is_late { 0 } else { 16 }
+  })
+}
+
+test "of several connections that join alone at once, just one is left" {
+  with_callers((key, _) => {
+    names = ["a", "b", "c"]
+    set_disk_fault(each(:ok, :slow(2s)))
+    replies = simulate(only: [], () => tasks.map(names, it => send(it, "JOIN {key} AFTER 2 ALONE")))
+    expect replies.all(reply => reply.starts_with("OK inventor"))
+    expect names.count(name => send(name, "WHY") == "OK 0") == 1
+    expect receive("ann") == "BYE replaced"
+  })
+}
+
+test "an offer that races with JOIN … ALONE is in the transcript that it's sent, or is never made" {
+  with_callers((key, _) => {
+    (reply, at_once) = simulate(
+      only: [],
+      () => tasks.all(
+        () => send("ann", "OFFER name FOR name = Ann Lee"),
+        () => send("alone", "JOIN {key} AFTER 2 ALONE\nWITHDRAW name"),
+      ),
+    )
+    expect reply.starts_with("OK") == at_once.contains("WITHDREW")
+    expect send("alone", "WHY") == "OK 0"
+  })
+}
+
+test "a first JOIN can be alone, and whatever fails, a caller can join alone again" {
+  with_server(() => {
+    sign_in_office("office")
+    key = accept("ann", open("c").0)
+    _ = simulate(() => send("ann", "JOIN {key} ALONE"))
+    expect send("again", "JOIN {key} ALONE\nSAY hi")
+      == "OK inventor\nEVENT 1 JOINED inventor\nOK\nEVENT 2 SAID inventor hi"
   })
 }
 

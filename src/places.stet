@@ -5,33 +5,37 @@ import tasks
 import ./refusal { Refusal }
 import ./secret { Digest }
 
-const places_per_secret = 16
+const places_per_group = 16
 
 // A connection counts for as long as it has this, however it ends.
-pub unique type Place { secret: Digest, id: PlaceId } cleanup Places.remove(secret, id)
+pub unique type Place { group: Group, id: PlaceId } cleanup Places.remove(group, id)
+
+// A secret, and whether its connections have been replaced and are only waiting to take their BYE.
+type Group = (Digest, Bool)
 
 // These never repeat, so a cleanup that runs twice frees nobody else's place.
 type PlaceId = tasks.Notify
 
-pub fn reserve(secret: Digest) -> Place fails Refusal {
+pub fn reserve(secret: Digest, is_leaving: Bool = false) -> Place fails Refusal {
+  group = (secret, is_leaving)
   id = PlaceId.new()
-  if not Places.add(secret, id) { fail Refusal.too_many_joins }
-  Place { secret, id }
+  if not Places.add(group, id) { fail Refusal.too_many_joins }
+  Place { group, id }
 }
 
 pub shared port Places = Register { add, remove }
 
 default Places = Register {}
 
-pub type Register { taken: Map<Digest, Set<PlaceId>> = Map() }
+pub type Register { taken: Map<Group, Set<PlaceId>> = Map() }
 
-fn Register.add(edit self, secret: Digest, id: PlaceId) -> Bool {
-  edit ids = @taken.get_or_insert(secret, Set())
-  ids.size < places_per_secret and ids.add(id)
+fn Register.add(edit self, group: Group, id: PlaceId) -> Bool {
+  edit ids = @taken.get_or_insert(group, Set())
+  ids.size < places_per_group and ids.add(id)
 }
 
-fn Register.remove(edit self, secret: Digest, id: PlaceId) {
-  edit ids = @taken.get(secret) else return
+fn Register.remove(edit self, group: Group, id: PlaceId) {
+  edit ids = @taken.get(group) else return
   ids.swap_remove(id)
-  if ids.is_empty() { @taken.swap_remove(secret) }
+  if ids.is_empty() { @taken.swap_remove(group) }
 }

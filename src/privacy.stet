@@ -54,15 +54,26 @@ fn refusal_of(request: fn() fails Refusal) -> Refusal? {
 }
 
 // All that the server reads for a caller.
-data View { side: Side, event_count: Int, has_news: Bool, events: List<Event>, offers: Offers }
+data View {
+  side: Side,
+  latest: Session,
+  is_replaced: Bool,
+  event_count: Int,
+  has_news: Bool,
+  events: List<Event>,
+  offers: Offers,
+}
 
 type Reading = seen(View) | refused(Refusal)
 
-fn State.view(self, key: Digest, seen: Int, limit: Size) -> Reading {
+fn State.view(self, session: Session, seen: Int, limit: Size) -> Reading {
+  key = session.key
   view = View {
     side: @side_of(key),
+    latest: @session(key),
+    is_replaced: @is_replaced(session),
     event_count: @event_count(key),
-    has_news: @has_news(key, seen),
+    has_news: @has_news(session, seen),
     events: @events_after(key, seen, limit),
     offers: @offers(key),
   } catch refusal {
@@ -72,12 +83,17 @@ fn State.view(self, key: Digest, seen: Int, limit: Size) -> Reading {
   :seen(view)
 }
 
-pub fn reads_agree(one: State, other: State, key: Digest, seen: Int, limit: Size) -> ProofOnly<Bool>
-    fails nothing {
+pub fn reads_agree(
+  one: State,
+  other: State,
+  session: Session,
+  seen: Int,
+  limit: Size,
+) -> ProofOnly<Bool> fails nothing {
   proved require one.looks_like(other)
   claim result
 
-  (ours, theirs) = (one.view(key, seen, limit), other.view(key, seen, limit))
+  (ours, theirs) = (one.view(session, seen, limit), other.view(session, seen, limit))
   proof_only(identical(ours, theirs))
 }
 
@@ -95,6 +111,7 @@ pub type Change =
   | close(Name, Bool)
   | accept(Digest, Digest)
   | join(Digest)
+  | start_round(Digest)
   | say(Digest, Content)
   | withdraw(Digest, FactName)
   | confirm(Digest, Size)
@@ -112,6 +129,7 @@ pub fn changes_agree(edit one: State, edit other: State, change: Change) -> Proo
     :accept(invitation, key) =>
       agree_on(edit one, edit other, state => state.accept(invitation, key))
     :join(key) => agree_on(edit one, edit other, state => state.join(key))
+    :start_round(key) => agree_on(edit one, edit other, state => _ = state.start_round(key))
     :say(key, message) => agree_on(edit one, edit other, state => state.say(key, message))
     :withdraw(key, name) => agree_on(edit one, edit other, state => state.withdraw(key, name))
     :confirm(key, number) => agree_on(edit one, edit other, state => state.confirm(key, number))

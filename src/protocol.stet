@@ -10,7 +10,7 @@ pub const max_line_size = 8_192
 pub type Greeting =
   | office(token: Text)
   | accept(invitation: Text)
-  | join(key: Text, seen: Size)
+  | join(key: Text, seen: Size, alone: Bool)
   | referee(pass: Text)
 
 pub type OfficeRequest = open(Name) | close(name: Name, anyway: Bool) | appoint(Name, Side)
@@ -32,8 +32,10 @@ pub fn parse_greeting(line: [u8]) -> Greeting fails Refusal {
   match text.words().list() {
     ["OFFICE", _, ..] => :office(text.trim().trim_prefix("OFFICE").trim())  // It may have spaces.
     ["ACCEPT", invitation] => :accept(invitation)
-    ["JOIN", key] => :join(key, 0)
-    ["JOIN", key, "AFTER", seen] => :join(key, parse_count(seen) else fail Refusal.bad_syntax)
+    ["JOIN", key] => :join(key, 0, false)
+    ["JOIN", key, "ALONE"] => :join(key, 0, true)
+    ["JOIN", key, "AFTER", seen] => :join(key, parse_count(seen), false)
+    ["JOIN", key, "AFTER", seen, "ALONE"] => :join(key, parse_count(seen), true)
     ["REFEREE", pass] => :referee(pass)
     ["OFFICE" | "ACCEPT" | "JOIN" | "REFEREE", ..] => fail Refusal.bad_syntax
     else => fail Refusal.unknown
@@ -125,7 +127,10 @@ fn parse_fact_name(word: Str) -> FactName fails Refusal {
   FactName.of(word) else fail Refusal.bad_name
 }
 
-fn parse_count(word: Str) -> Size? { Size.of(try word.parse_digits(10)) }
+fn parse_count(word: Str) -> Size fails Refusal {
+  digits = word.parse_digits(10) else fail Refusal.bad_syntax
+  Size.of(digits) else fail Refusal.bad_syntax
+}
 
 fn parse_content(text: Str) -> Content fails Refusal {
   Content.of(text.trim()) else fail Refusal.bad_text

@@ -179,6 +179,9 @@ test "a malformed sign-in is refused" {
     "JOIN",
     "JOIN key 3",
     "JOIN key AFTER -1",
+    "JOIN key alone",
+    "JOIN key AFTER ALONE",
+    "JOIN key ALONE ALONE",
     "REFEREE",
     "REFEREE a b",
     "JOIN key AFTER 99999999999999999999",

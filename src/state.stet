@@ -26,7 +26,11 @@ data Seat {
   key: Digest? = none,
   posts: Size = 0,
   confirmed: Size = 0,  // The caller has said that they have every event up to this number.
+  round: Int = 0,       // How many times they have joined alone.
 }
+
+// A connection that has joined. It can change things only until its seat's next round begins.
+pub data Session { key: Digest, round: Int }
 
 // An introduction's name, and the name of a side.
 type SeatId = (Name, Text)
@@ -98,6 +102,13 @@ pub State is saved_state.Stored {
       tx.keeps_rule("nobody is added to an introduction, or takes a caller's place", seats_are_kept)
     proved require kept_seats
 
+    rounds_go_on = after.seats.all_changes(before.seats, (_, earlier, later) => {
+      if earlier is some(was) and later is some(now) { now.round >= was.round } else { true }
+    })
+
+    kept_rounds = tx.keeps_rule("a connection that was replaced stays replaced", rounds_go_on)
+    proved require kept_rounds
+
     // **A transcript reveals exactly what has been paid for.**
     if not tx.skips_proof {
       proved require if before.is_valid() { after.is_valid() }
@@ -114,6 +125,30 @@ pub const database = saved_state.Database<State>.new()
 // they're discarded. A change that `removes` data may use the full store's reserve, while it lasts.
 pub fn change(removes: Bool = false, apply: pure fn(edit State) fails Refusal uses nothing)
     fails Refusal {
+  transact(removes, apply)
+}
+
+// Makes a caller's change. The check is part of it, so a JOIN … ALONE can't come between them.
+pub fn change_as(
+  session: Session,
+  removes: Bool = false,
+  apply: pure fn(edit State) fails Refusal uses nothing,
+) fails Refusal {
+  change(removes, draft => {
+    if draft.is_replaced(session) { fail Refusal.replaced }
+    apply(edit draft)
+  })
+}
+
+// Ends every session of this key, and returns a new one.
+pub fn replace_sessions(key: Digest) -> Session fails Refusal {
+  transact(removes: true, draft => draft.start_round(key))
+}
+
+fn transact<T: Copy + Owned>(
+  removes: Bool,
+  apply: pure fn(edit State) -> T fails Refusal uses nothing,
+) -> T fails Refusal {
   database.change(rules.no_caller(), (state, tx) => {
     if removes { tx.allow_when_full() }
     apply(edit state)
@@ -276,6 +311,19 @@ pub fn State.join(edit self, key: Digest) {
   if seat.invitation is none { return }
   @seats.put(id, Seat { ..seat, invitation: none })
   @record(id.0, [:joined(seat.side)])
+}
+
+pub fn State.session(self, key: Digest) -> Session { Session { key, round: @seat(key).1.round } }
+
+pub fn State.is_replaced(self, session: Session) -> Bool {
+  latest = @session(session.key) catch _ { return false }
+  latest.round != session.round
+}
+
+fn State.start_round(edit self, key: Digest) -> Session {
+  (id, seat) = @seat(key)
+  @seats.put(id, Seat { ..seat, round: seat.round + 1 })
+  @session(key)
 }
 
 // Everything that a caller reads or does starts here, since a connection can outlive its seat.
@@ -588,10 +636,10 @@ pub fn State.events_after(self, key: Digest, seen: Int, limit: Size) -> List<Eve
   })
 }
 
-// Losing the seat counts as news.
-pub fn State.has_news(self, key: Digest, seen: Int) -> Bool {
-  introduction = @introduction_of(key) catch _ { return true }
-  @events.has((introduction, seen + 1))
+// Losing the seat counts as news, and so does being replaced.
+pub fn State.has_news(self, session: Session, seen: Int) -> Bool {
+  introduction = @introduction_of(session.key) catch _ { return true }
+  @events.has((introduction, seen + 1)) or @is_replaced(session)
 }
 
 fn State.record(edit self, introduction: Name, added: [Event]) {

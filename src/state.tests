@@ -182,6 +182,25 @@ test "withdrawals from a large vault can use up that room, and joining and closi
   }
 }
 
+test "on a full disk a caller can join alone, and can't stop the office from closing by it" {
+  with saved_state.Store = database.open_in("data", saved_state.Options {}) {
+    change(state => introduce(edit state))
+    change(state => state.offer(ann, "name", wants("name"), "Ann Lee"))
+    earlier = database.state().session(ann)
+    chat_until_full()
+
+    latest = replace_sessions(ann)
+    expect change_as(earlier, removes: true, state => state.withdraw(ann, "name")) fails :replaced
+    change_as(latest, removes: true, state => state.withdraw(ann, "name"))
+
+    loop {
+      _ = replace_sessions(ann) catch :down { break }
+    }
+
+    change(removes: true, state => state.close("case-1"))
+  }
+}
+
 test "on a full disk, a referee can retract as far as the owner could withdraw" {
   with saved_state.Store = database.open_in("data", saved_state.Options {}) {
     pass = secret.digest("the audit firm's pass")
@@ -245,6 +264,10 @@ test "a caller who has joined can't be replaced, moved or removed" {
   expect not is_allowed(state => _ = state.seats.update(ann_seat, seat => seat.invitation = bob))
   expect not is_allowed(state => _ = state.seats.update(ann_seat, seat => seat.side = :company))
   expect not is_allowed(state => state.seats.remove(ann_seat))
+}
+
+test "a connection that was replaced can't be let back in" {
+  expect not is_allowed(state => _ = state.seats.update(ann_seat, seat => seat.round -= 1))
 }
 
 test "only a new introduction gets new seats" {

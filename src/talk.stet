@@ -32,8 +32,10 @@ pub fn handle_connection(edit connection: listener.Connection, office_tokens: co
   claim never uses State.appoint except [office.serve]
 
   // A connection takes the seat of the key that it sent, and reaches a seat in no other way.
-  claim before caller.serve(_, key, _) {
-    last protocol.parse_greeting returned :join(sent, _) and key == secret.digest(sent)
+  claim before caller.serve(_, key, _, alone) {
+    last protocol.parse_greeting returned :join(sent, _, said_alone)
+      and key == secret.digest(sent)
+      and alone == said_alone
   }
 
   claim never uses State.seat except [caller.serve]
@@ -66,7 +68,8 @@ fn greet(edit connection: listener.Connection, office_tokens: config.Tokens) {
       }
       :accept(invitation) =>
         connection.send("OK {caller.accept(secret.digest(invitation), edit accepted)}\n")
-      :join(key, seen) => return caller.serve(edit connection, secret.digest(key), seen)
+      :join(key, seen, alone) =>
+        return caller.serve(edit connection, secret.digest(key), seen, alone)
       :referee(pass) => return referee.serve(edit connection, secret.digest(pass))
     }
   }

@@ -31,8 +31,12 @@ def start_server(*flags, max_files=None):
 
 
 class Client:
-    def __init__(self, tls=None):
-        self.socket = socket.create_connection(("127.0.0.1", PORT), timeout=60)
+    def __init__(self, tls=None, receive_buffer=None):
+        self.socket = socket.socket()
+        self.socket.settimeout(60)
+        if receive_buffer:
+            self.socket.setsockopt(socket.SOL_SOCKET, socket.SO_RCVBUF, receive_buffer)
+        self.socket.connect(("127.0.0.1", PORT))
         if tls:
             self.socket = tls.wrap_socket(self.socket, server_hostname="localhost")
         self.lines = self.socket.makefile(encoding="utf-8")
@@ -236,6 +240,28 @@ def check_greedy_caller():
         server.wait()
 
 
+def check_stuck_offer():
+    """An offer waits behind unread chat, while its caller joins alone and changes their mind."""
+    server = start_server()
+    try:
+        inventor, company = introduce("stuck")
+        stuck = Client(receive_buffer=4096).join(inventor.key)
+        for _ in range(200):
+            assert company.ask(f"SAY {'m' * 2000}") == "OK"
+        offer = "OFFER results FOR budget = 91%"
+        stuck.socket.sendall(f"{offer}\n".encode())
+
+        alone = Client().join(f"{inventor.key} ALONE")
+        assert alone.ask(offer) == alone.ask("WITHDRAW results") == "OK"
+        assert company.ask("OFFER budget FOR results = $1") == "OK"
+        assert stuck.lines.read().endswith("\nBYE replaced\n")
+        assert company.ask("WHY") == "OK 1" and len(company.events) == 205
+        assert company.read() == "MISSING company budget NEEDS results"
+    finally:
+        server.kill()
+        server.wait()
+
+
 def check_tls():
     make_certificate = (
         "openssl req -x509 -newkey rsa:2048 -nodes -keyout key.pem -out cert.pem"
@@ -265,4 +291,5 @@ check_load_and_restart()
 check_largest_vouched()
 check_largest_retraction()
 check_greedy_caller()
+check_stuck_offer()
 check_tls()
