@@ -3,9 +3,14 @@
 import contextlib
 import itertools
 import os
+import re
+import subprocess
 import tempfile
+from concurrent.futures import ThreadPoolExecutor
 
-from relay import engage, introduce, long_name, sign_in_office, slowest_offer, start_server
+from relay import (
+    PORT, TOKEN, Client, engage, introduce, long_name, sign_in_office, slowest_offer, start_server,
+)
 
 CHAT = [f"SAY {'m' * 2000}"]
 CHURN = [slowest_offer(0, 1, "", "!"), f"WITHDRAW {long_name(0)}"]
@@ -50,9 +55,12 @@ def check_closing(limit, post):
         close_all(fill_memory(post))
 
 
-def fill_vault(name):
+def fill_vault(name, withdrawals=0):
     """Gives each caller 64 hidden facts of the largest size. The company's are vouched for."""
     inventor, company = introduce(name)
+    for caller in (inventor, company):
+        for request in ["OFFER a FOR b = c", "WITHDRAW a"] * withdrawals:
+            assert caller.ask(request) == "OK"
     referee = engage(name, "company")
     for number in range(64):
         assert referee.ask(f"VOUCH {long_name(number)} = {'V' * 2000}") == "OK"
@@ -69,7 +77,41 @@ def check_retracting(limit):
         assert inventor.transcript(131)[-1] == f"EVENT 131 WITHDREW company {long_name(0)}!"
 
 
-for limit in ["64M", "128M"]:
+def check_every_removal(limit):
+    """Takes apart the longest transcript with the largest vault, while idlers use more memory."""
+    with serving(limit, new_folder()):
+        inventor, referee = fill_vault("largest", withdrawals=2000 - 64)
+        names = fill_memory(CHAT)
+        idlers = [sign_in_office() for _ in range(int(limit[:-1]) * 2)]
+
+        alone = Client().join(f"{inventor.key} ALONE")
+        with ThreadPoolExecutor(2) as pool:
+            asked = [(alone, f"WITHDRAW {long_name(0)}"), (referee, f"RETRACT {long_name(0)}")]
+            assert list(pool.map(lambda it: it[0].ask(it[1]), asked)) == ["OK", "OK"]
+        assert idlers[0].ask("CLOSE largest") == "OK"
+        close_all(names)
+
+
+def check_lowered_limit():
+    """A full store restarts as it was. With less, it either closes or says what limit it needs."""
+    folder = new_folder()
+    with serving("48M", folder):
+        names = fill_memory(CHAT)
+    with serving("48M", folder):
+        pass
+
+    environment = {**os.environ, "OFFICE_TOKEN": TOKEN, "STET_MEMORY": "24M"}
+    command = [os.environ["PROGRAM"], "--listen", f"127.0.0.1:{PORT}", "--data", folder]
+    refusal = subprocess.run(command, env=environment, capture_output=True, text=True, timeout=60)
+    assert refusal.returncode == 2
+    with serving(re.search(r"at least (\d+M)", refusal.stderr.splitlines()[-1])[1], folder):
+        close_all(names)
+
+
+for limit in ["32M", "64M"]:
+    check_every_removal(limit)
+check_lowered_limit()
+for limit in ["16M", "64M", "128M"]:  # The runtime refuses any limit under the first.
     check_closing(limit, CHAT)
     check_closing(limit, CHURN)
     check_retracting(limit)
