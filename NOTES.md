@@ -20,6 +20,7 @@ None.
 14. A referee's `RETRACT` touches only that name, for their own side, in their own introduction.
 15. If a vouched fact that was revealed to me is retracted, my transcript says so, once, and the referee learns nothing from that.
 16. Once my `JOIN … ALONE` has its `OK`, nothing that I sent on a connection that had joined earlier changes anything.
+17. Under any memory limit that the server starts with, the office can close an introduction when the store is full.
 
 ## Other rules
 - A condition never tests a value. It only asks for a fact by name, since whether a test passed would tell a caller something about a value that's still hidden.
@@ -51,4 +52,4 @@ None.
 - `ERR unknown`, `ERR denied` and `ERR down` close the connection, as does any refusal before signing in. A line over 8,192 bytes gets `BYE too_long`.
 - A caller who has joined may stay silent indefinitely. Any other connection, a referee's included, is closed after five minutes with no line, not even a blank one. A line has 30 seconds to arrive once it has begun.
 - `JOIN` waits for whatever is being saved. While the disk is failing, and not just full, it gets `ERR down`, since nobody can tell what was saved.
-- While the server's memory or disk is full, a request that adds data gets `ERR down`, as `APPOINT` and `VOUCH` do. So does a `GOT` with a higher number, and the office may then need `ANYWAY`. Closing, withdrawing, retracting and joining again with `ALONE` use a small reserve. In a large introduction, one withdrawal can use it up, whether it's the owner's or a referee's, and the next gets `ERR down`. With a memory limit as low as 64 MB, a withdrawal or a `WHY` there may lose its connection instead.
+- While the server's memory or disk is full, a request that adds data gets `ERR down`, as `APPOINT` and `VOUCH` do. So does a `GOT` with a higher number, and the office may then need `ANYWAY`. Closing, withdrawing, retracting and joining again with `ALONE` use a small reserve. On a full disk, one withdrawal in a large introduction can use it up, whether it's the owner's or a referee's, and the next gets `ERR down`. With a memory limit as low as 64 MB that's nearly full, an offer or a `WHY` in a large introduction may lose its connection.

@@ -10,6 +10,8 @@ An introduction relay for a licensing office. An inventor and a company each dep
 
 Beyond your own machine, add `--cert chain.pem --key key.pem`, and it speaks only TLS. Any line client will do, such as `nc` or `openssl s_client -quiet`.
 
+All introductions are held in memory, and `STET_MEMORY=512M` sets a limit on it. Once that's three quarters full, a request that adds data gets `ERR down`, and the office makes room by closing introductions. **The least limit is 32M,** or about 8/7 of what the saved data takes if that's more. Under it the server doesn't start: it exits with code 2, and says what limit it needs.
+
 ## An introduction
 
 The office opens one, and sends each party its invitation. Here `>` marks what's typed, and `<…>` stands for a secret.
@@ -136,7 +138,7 @@ It's lines of UTF-8 over TCP. Each request gets `OK …` once it's on disk, or `
 - `CLOSE name` is refused until each caller has confirmed every `REVEALED` event of the other side's facts, free ones included. The reply is `ERR unread inventor`, `ERR unread company` or `ERR unread inventor company`.
 - `WHY` lists the `MISSING` conditions first, for which nothing that would meet them has been offered. Meeting or dropping those ends the stalemate. A `WAITING` one asks for a fact that has been offered, but is blocked too.
 - `EVENT n …` lines arrive between replies, and are `JOINED`, `SAID`, `OFFERED`, `WITHDREW`, `REVEALED` or `RETRACTED`. `BYE word` means that the server is ending the connection.
-- After `ERR down` or no reply, a request may or may not have been saved. **Join again with `ALONE`,** and the transcript shows which: whatever you sent on a connection that had joined earlier is saved before the `OK`, or never. After a plain `JOIN`, a request that was still on its way, or waiting behind unread events, may yet be run.
+- After `ERR down` or no reply, a request may or may not have been saved. **Join again with `ALONE`,** and the transcript shows which: whatever you sent on a connection that had joined earlier is saved before the `OK`, or never. After a plain `JOIN`, a request that was still on its way, or waiting behind another or behind unread events, may yet be run.
 - A name is up to 32 of `a-z`, `0-9`, `_` and `-`, not counting a fact's `!`, and a value or a message is up to 2,000 bytes. A fact may have 16 conditions, each with 4 alternatives. Each caller may have 64 facts and 16 connections, and make 2,000 offers and messages in all. A referee may vouch for 64 names at a time, and have 16 connections. An invitation may be in use on 16 too, each of which counts from its `ACCEPT` until it signs in or closes. One more gets `ERR too_many_joins`.
 
 The callers have to trust the office to invite the right people, not to use an invitation itself, and not to say `ANYWAY` while one of them may still come back. They also trust whoever runs the server, since values are saved unencrypted. The relay can't tell whether a value is true. For a fact with a `!`, they trust that the referee really checks, and that the office gives a pass only to a fit referee, and not to the fact's owner or to itself.

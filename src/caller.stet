@@ -4,6 +4,7 @@ import server/listener
 import ./places { Place }
 import ./protocol
 import ./refusal { Refusal }
+import ./removals
 import ./secret { Digest }
 import ./stalemate
 import ./state { database, Session, State }
@@ -23,7 +24,14 @@ pub fn accept(invitation: Digest, edit held: Map<Digest, Place>) -> Text {
 pub fn serve(edit connection: listener.Connection, key: Digest, already_seen: Size, alone: Bool) {
   // **A connection only ever uses the key that it joined with,** and can't do the office's work.
   claim before State.seat(_, used) { used == key }
+  claim before removals.make(removal) { removal is :withdraw(used, _) and used.key == key }
   claim State.open never called and State.close never called and State.accept never called
+
+  // **Only a JOIN … ALONE ends other connections,** and it has done so before its OK.
+  claim if not alone { state.replace_sessions never called }
+  claim before listener.Connection.send(_, _) {
+    not alone or state.replace_sessions(key) returned _
+  }
 
   // **Only a GOT confirms,** and sending or skipping an event doesn't.
   claim never uses State.confirm except [run]
@@ -99,9 +107,15 @@ fn send_events(edit connection: listener.Connection, session: Session, seen: Int
 fn run(session: Session, request: protocol.CallerRequest) -> Text fails Refusal {
   claim before State.confirm(_, _, number) { request == :got(number) }
 
+  // **Every change is made as this session.** main.stet claims that none is once it's replaced.
+  claim never uses state.change except [state.change_as, removals.make]
+  claim never uses state.replace_sessions
+  claim before state.change_as(used, _, _) { used == session }
+  claim before removals.make(removal) { removal is :withdraw(used, _) and used == session }
+
   // A withdrawal gets its OK only once it has been made.
   claim if succeeds and request is :withdraw(name) {
-    State.withdraw(_, session.key, name) returned _
+    removals.make(:withdraw(session, name)) returned _
   }
 
   // A reply is a bare OK, or else the whole explanation of the caller's own offers.
@@ -119,7 +133,7 @@ fn run(session: Session, request: protocol.CallerRequest) -> Text fails Refusal 
     :say(message) => state.change_as(session, draft => draft.say(key, message))
     :offer(name, terms, value) =>
       state.change_as(session, draft => draft.offer(key, name, terms, value))
-    :withdraw(name) => state.change_as(session, removes: true, draft => draft.withdraw(key, name))
+    :withdraw(name) => removals.make(:withdraw(session, name))
     :got(number) => state.change_as(session, draft => draft.confirm(key, number))
     :why => {
       lines = stalemate.explain(database.state().offers(key))

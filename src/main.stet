@@ -9,8 +9,10 @@ import tasks
 import tls { Tls }
 import server/config
 import server/listener
+import server/mailbox
 import server/saved_state
-import ./state { database }
+import ./removals
+import ./state { database, State }
 import ./talk
 
 data Options is cli.Cli {
@@ -18,6 +20,23 @@ data Options is cli.Cli {
   data: cli.File?,      // the folder that holds the introductions (data by default)
   cert: cli.File?,      // a certificate chain in PEM, to serve over TLS
   key: cli.File?,       // that certificate's private key
+}
+
+// **A connection that was replaced changes nothing,** since each change checks that for itself.
+claim before State.say(_, key, _) inside state.change {
+  any State.is_replaced(_, session) returned false { session.key == key }
+}
+
+claim before State.offer(_, key, _, _, _) inside state.change {
+  any State.is_replaced(_, session) returned false { session.key == key }
+}
+
+claim before State.withdraw(_, key, _) inside state.change {
+  any State.is_replaced(_, session) returned false { session.key == key }
+}
+
+claim before State.confirm(_, key, _) inside state.change {
+  any State.is_replaced(_, session) returned false { session.key == key }
 }
 
 // The exit code is 2 for a bad setting, 3 if the data is in use, 4 if it's damaged, and 1 for any
@@ -28,8 +47,12 @@ fn main() {
   office_tokens = config.token_from_env("OFFICE_TOKEN", "office")
   identity = load_identity(options)
   folder: Path = options.data?.path() else "data"
-  with saved_state.Store = database.open_in(folder, saved_state.Options {}) {
-    database.upkeep().run(() => serve(options.listen, identity, office_tokens))
+  with saved_state.Store = database.open_in(folder, saved_state.Options {}),
+      removals.Waiting = mailbox.new() {
+    removals.check_memory_limit()
+    database.upkeep().run(() => {
+      tasks.cancel_when(() => serve(options.listen, identity, office_tokens), removals.serve)
+    })
   }
 }
 

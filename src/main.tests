@@ -1,5 +1,6 @@
 // These tests run the real main on a simulated network, disk and clock.
 import random
+import runtime
 import tasks
 import server/scenarios {
   checkpoint, close, count_files_containing, count_writes_containing, day, kill, power_loss,
@@ -1472,6 +1473,58 @@ test "what's withdrawn or closed is gone from the files a day later" {
     expect send(connection, line).starts_with("OK")
     wait(day)
     expect count_files_containing("Ann Lee") == 0
+  })
+}
+
+// ## Full memory
+// A scene's memory only seems to be full, so test/memory.py tries the real thing.
+
+test "while memory is full, removals that come at once are each made or refused as usual" {
+  with_referees((_, _) => {
+    deposit_budget()
+    _ = introduce("c2", "bob", "bolt")
+    exchange("bob", "bolt")
+    _ = send("ann", "OFFER name FOR name = Ann Lee")
+    sign_in_office("clerk")
+    runtime.simulate_memory_shortage(true)
+    expect is_last_reply("bob", "SAY hello", "ERR down")
+
+    requests = [
+      ("audit", "RETRACT budget"),
+      ("ann", "WITHDRAW name"),
+      ("bolt", "WITHDRAW budget"),
+      ("clerk", "CLOSE c2"),
+    ]
+    replies = simulate(only: [], () => tasks.map(requests, ((name, line)) => send(name, line)))
+    expect replies[0] == "OK" and replies[1].lines().has("OK")
+    expect replies[2..] == ["ERR revealed", "ERR unread inventor company"]
+    expect send("ann", "WHY").ends_with("OK 0")
+    expect send("office", "CLOSE c2 ANYWAY") == "OK"
+  })
+}
+
+test "while memory is full, a caller can join alone, and no earlier withdrawal comes after that" {
+  with_callers((key, _) => {
+    _ = send("ann", "OFFER name FOR name = Ann Lee")
+    _ = open("c2")
+    runtime.simulate_memory_shortage(true)
+
+    set_disk_fault(:slow(2s))
+    post("office", "CLOSE c2")
+    post("ann", "WITHDRAW name")
+    at_once = send("alone", "JOIN {key} ALONE")
+    set_disk_fault(:ok)
+    wait(1m)
+    expect at_once.starts_with("OK inventor") and receive("alone") == ""
+    expect receive("ann").starts_with("OK") == at_once.contains("WITHDREW")
+  })
+}
+
+test "whatever fails while memory is full, a CLOSE that was answered is kept" {
+  with_callers((key, _) => {
+    runtime.simulate_memory_shortage(true)
+    reply = simulate(() => send("office", "CLOSE case-1"))
+    expect send("later", "JOIN {key}") == "ERR denied" or reply != "OK"
   })
 }
 

@@ -4,14 +4,16 @@ import server/listener
 import server/saved_state
 import ./protocol
 import ./refusal { Refusal }
+import ./removals
 import ./secret
 import ./state { State }
 
 pub fn serve(edit connection: listener.Connection) {
   // **The office can't look inside.** All that it does with the saved data is make a change, which
   // returns nothing, and no change of its own looks up a caller's key.
-  claim never uses saved_state.Store except [state.change]
-  claim never uses State.seat
+  claim never uses saved_state.Store except [state.change, removals.make]
+  claim never uses State.seat except [removals.make]
+  claim before removals.make(removal) { removal is :close(_, _) }
 
   connection.send("OK\n")
   loop {
@@ -25,7 +27,9 @@ pub fn serve(edit connection: listener.Connection) {
 
 fn run(request: protocol.OfficeRequest) -> Text fails Refusal {
   // **Only the office's ANYWAY** skips the check that the callers have what was revealed to them.
-  claim before State.close(_, name, anyway) { request == :close(name, anyway) }
+  claim before removals.make(removal) {
+    removal is :close(name, anyway) and request == :close(name, anyway)
+  }
 
   // A pass is for the introduction and the side that the office named.
   claim before State.appoint(_, name, side, _) { request == :appoint(name, side) }
@@ -37,7 +41,7 @@ fn run(request: protocol.OfficeRequest) -> Text fails Refusal {
       "OK inventor {inventor} company {company}\n"
     }
     :close(name, anyway) => {
-      state.change(removes: true, draft => draft.close(name, anyway))
+      removals.make(:close(name, anyway))
       "OK\n"
     }
     :appoint(name, side) => {

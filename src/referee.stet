@@ -5,6 +5,7 @@ import server/saved_state
 import ./places
 import ./protocol
 import ./refusal { Refusal }
+import ./removals
 import ./secret { Digest }
 import ./state { database, State }
 
@@ -12,7 +13,8 @@ pub fn serve(edit connection: listener.Connection, pass: Digest) {
   // **A referee reads only their own appointment, and can only vouch and retract.**
   claim never uses saved_state.Store except [appointment_of, run]
   claim before State.referee(_, used) { used == pass }
-  claim never uses State.seat
+  claim before removals.make(removal) { removal is :retract(used, _) and used == pass }
+  claim never uses State.seat except [removals.make]
   claim State.accept never called
 
   (introduction, side) = appointment_of(pass)
@@ -30,13 +32,13 @@ pub fn serve(edit connection: listener.Connection, pass: Digest) {
 fn appointment_of(pass: Digest) -> (Text, Text) { database.state().appointment_of(pass) }
 
 fn run(pass: Digest, request: protocol.RefereeRequest) -> Text fails Refusal {
-  claim never uses saved_state.Store except [state.change]
+  claim never uses saved_state.Store except [state.change, removals.make]
 
   // What's saved is what the referee sent, and it gets a bare OK only once that's done.
   claim before State.vouch(_, _, name, value) { request == :vouch(name, value) }
-  claim before State.retract(_, _, name) { request == :retract(name) }
+  claim before removals.make(removal) { removal is :retract(_, name) and request == :retract(name) }
   claim if succeeds and request is :vouch(_, _) { State.vouch returned _ }
-  claim if succeeds and request is :retract(_) { State.retract returned _ }
+  claim if succeeds and request is :retract(_) { removals.make returned _ }
   claim if succeeds { result == "OK\n" }
 
   // A retraction may use a full store's reserve, as a withdrawal may, and a vouch may not.
@@ -44,7 +46,7 @@ fn run(pass: Digest, request: protocol.RefereeRequest) -> Text fails Refusal {
 
   match request {
     :vouch(name, value) => state.change(draft => draft.vouch(pass, name, value))
-    :retract(name) => state.change(removes: true, draft => draft.retract(pass, name))
+    :retract(name) => removals.make(:retract(pass, name))
   }
 
   "OK\n"

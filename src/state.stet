@@ -316,11 +316,31 @@ pub fn State.join(edit self, key: Digest) {
 pub fn State.session(self, key: Digest) -> Session { Session { key, round: @seat(key).1.round } }
 
 pub fn State.is_replaced(self, session: Session) -> Bool {
+  claim every id: SeatId {
+    if @seats.row(id) is some(seat) and seat.key == session.key {
+      result == (seat.round != session.round)
+    }
+  }
+
   latest = @session(session.key) catch _ { return false }
   latest.round != session.round
 }
 
 fn State.start_round(edit self, key: Digest) -> Session {
+  claim @has_acted_only_as(old self, key)
+  claim if succeeds and (old self).is_valid() { @is_valid() }
+  claim @keeps_confirmations(old self)
+  claim identical(self, State { ..old self, seats: @seats })
+
+  // **It begins a round that no earlier session of this key has,** since rounds never go back.
+  claim every id: SeatId {
+    if (old @seats).row(id) is some(was) and was.key == key {
+      succeeds
+        and result == Session { key, round: was.round + 1 }
+        and @seats.row(id) == Seat { ..was, round: result.round }
+    }
+  }
+
   (id, seat) = @seat(key)
   @seats.put(id, Seat { ..seat, round: seat.round + 1 })
   @session(key)

@@ -9,6 +9,7 @@ import ./places { Place }
 import ./protocol
 import ./referee
 import ./refusal { Refusal }
+import ./removals
 import ./secret { Digest }
 import ./state { State }
 
@@ -28,8 +29,12 @@ pub fn handle_connection(edit connection: listener.Connection, office_tokens: co
   }
 
   claim never uses State.open except [office.serve]
-  claim never uses State.close except [office.serve]
   claim never uses State.appoint except [office.serve]
+  claim never uses State.close except [removals.make]
+
+  // Each of these claims that it asks only for its own kind of removal.
+  claim never uses removals.make except [office.serve, caller.serve, referee.serve]
+  claim never uses removals.Waiting except [removals.make]
 
   // A connection takes the seat of the key that it sent, and reaches a seat in no other way.
   claim before caller.serve(_, key, _, alone) {
@@ -38,7 +43,7 @@ pub fn handle_connection(edit connection: listener.Connection, office_tokens: co
       and alone == said_alone
   }
 
-  claim never uses State.seat except [caller.serve]
+  claim never uses State.seat except [caller.serve, removals.make]
 
   // **Only a connection that has given a referee's pass** can vouch or retract, and only with that
   // pass.
@@ -46,7 +51,7 @@ pub fn handle_connection(edit connection: listener.Connection, office_tokens: co
     last protocol.parse_greeting returned :referee(sent) and pass == secret.digest(sent)
   }
 
-  claim never uses State.referee except [referee.serve]
+  claim never uses State.referee except [referee.serve, removals.make]
 
   greet(edit connection, office_tokens) catch Refusal(refusal) { connection.send(refusal.line()) }
 }

@@ -92,26 +92,34 @@ def check_every_removal(limit):
         close_all(names)
 
 
-def check_lowered_limit():
-    """A full store restarts as it was. With less, it either closes or says what limit it needs."""
-    folder = new_folder()
-    with serving("48M", folder):
-        names = fill_memory(CHAT)
-    with serving("48M", folder):
-        pass
-
-    environment = {**os.environ, "OFFICE_TOKEN": TOKEN, "STET_MEMORY": "24M"}
+def advised_limit(too_low, folder):
+    environment = {**os.environ, "OFFICE_TOKEN": TOKEN, "STET_MEMORY": too_low}
     command = [os.environ["PROGRAM"], "--listen", f"127.0.0.1:{PORT}", "--data", folder]
     refusal = subprocess.run(command, env=environment, capture_output=True, text=True, timeout=60)
     assert refusal.returncode == 2
-    with serving(re.search(r"at least (\d+M)", refusal.stderr.splitlines()[-1])[1], folder):
+    return re.search(r"at least (\d+M)", refusal.stderr.splitlines()[-1])[1]
+
+
+def check_restarting(limit, post, too_low=None):
+    """A full store restarts under its own limit, or under the one that a refusal advises."""
+    folder = new_folder()
+    with serving(limit, folder):
+        names = fill_memory(post)
+    with serving(advised_limit(too_low, folder) if too_low else limit, folder):
         close_all(names)
 
 
-for limit in ["32M", "64M"]:
-    check_every_removal(limit)
-check_lowered_limit()
-for limit in ["16M", "64M", "128M"]:  # The runtime refuses any limit under the first.
+def check_full_store(limit):
     check_closing(limit, CHAT)
     check_closing(limit, CHURN)
     check_retracting(limit)
+    check_every_removal(limit)
+
+
+if __name__ == "__main__":
+    for too_low in ["16M", "31M"]:
+        assert advised_limit(too_low, new_folder()) == "32M"
+    check_restarting("32M", CHURN)
+    check_restarting("48M", CHAT, too_low="38M")
+    for limit in ["32M", "64M"]:
+        check_full_store(limit)

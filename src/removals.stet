@@ -1,0 +1,98 @@
+// Makes the large changes that take data out, which have to work while memory is full.
+//
+// Once three quarters of the memory limit is in use, the runtime stops any connection whose request
+// needs more than a little, and one of these can need 5 MB. It doesn't stop main's own tasks, so
+// one of those then makes the changes, one at a time. Until then each connection makes its own, so
+// that they can share a sync, and a panic ends only that connection.
+import runtime
+import serving { Split }
+import server/config
+import server/mailbox
+import ./refusal { Refusal }
+import ./secret { Digest }
+import ./state { Session, State }
+import ./words { FactName, Name }
+
+pub type Removal =
+  | close(name: Name, anyway: Bool)
+  | withdraw(Session, FactName)
+  | retract(pass: Digest, name: Name)
+
+pub shared port Waiting = mailbox.Mailbox<Removal, Refusal?>
+
+// This is enough for a few of the largest removals at once.
+const room_to_spare = 16 << 20
+
+// Returns once the removal is on disk.
+pub fn make(removal: Removal) fails Refusal {
+  claim before save(saved) { saved == removal }
+  claim before ask_main(sent) { sent == removal }
+  claim if succeeds { save returned _ or ask_main returned none }
+
+  if not is_memory_short() { return save(removal) }
+  if ask_main(removal) is some(refusal) { fail refusal }
+}
+
+fn ask_main(removal: Removal) -> Refusal? {
+  mailbox.call(Waiting, removal) catch _ { Refusal.down }
+}
+
+// Main runs this beside the listener, until it's canceled.
+pub fn serve() { mailbox.serve(Waiting, removal => answer(removal)) }
+
+fn answer(removal: Removal) -> Refusal? {
+  claim before save(saved) { saved == removal }
+  claim if result is none { save returned _ }
+
+  save(removal) catch refusal { return refusal }
+  none
+}
+
+fn save(removal: Removal) fails Refusal {
+  // It makes just the change that was asked for, and that may use a full store's reserve.
+  claim before State.close(_, name, anyway) { removal == :close(name, anyway) }
+  claim before State.seat(_, key) { removal is :withdraw(session, _) and key == session.key }
+  claim before State.referee(_, pass) { removal is :retract(given, _) and pass == given }
+  claim before State.retract(_, pass, name) { removal == :retract(pass, name) }
+  claim before state.change_as(session, _, _) {
+    removal is :withdraw(given, _) and session == given
+  }
+
+  claim before state.change(removes, _) { removes }
+  claim if succeeds {
+    match removal {
+      :close(name, anyway) => State.close(_, name, anyway) returned _
+      :withdraw(session, name) => State.withdraw(_, session.key, name) returned _
+      :retract(pass, name) => State.retract(_, pass, name) returned _
+    }
+  }
+
+  match removal {
+    :close(name, anyway) => state.change(removes: true, draft => draft.close(name, anyway))
+    :withdraw(session, name) =>
+      state.change_as(session, removes: true, draft => draft.withdraw(session.key, name))
+    :retract(pass, name) => state.change(removes: true, draft => draft.retract(pass, name))
+  }
+}
+
+fn is_memory_short() -> Bool {
+  limit = runtime.read(:memory_limit) else return false
+  used = runtime.read(:memory) else return false
+  used > Split.large.of(limit) - room_to_spare
+}
+
+// Fails if the limit leaves the office no room to connect and close, as when the data was saved
+// under a higher one. Call it once the store is open.
+pub fn check_memory_limit() {
+  limit = runtime.read(:memory_limit) else return
+  used = runtime.read(:memory) else return
+  if limit >= least_limit_in_mb(used) << 20 { return }
+
+  // Each start uses a slightly different amount, and the advice has to hold for the next one.
+  advice = least_limit_in_mb(used + (1 << 20))
+  fail config.invalid("STET_MEMORY", "closing an introduction needs a limit of at least {advice}M")
+}
+
+// Listening takes about 2 MB more, and past seven eighths of the limit, connections are stopped.
+// Under 32 MB, that would leave no room to restart with a full store.
+fn least_limit_in_mb(used: Int) -> Int { max(32, ((used + (2 << 20)) * 8).ceil_div(7 << 20)) }
