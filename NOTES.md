@@ -47,7 +47,7 @@ None.
 - A caller's highest `GOT` counts, from any of their connections. It adds no event, and a number beyond the last event gets `ERR missing`. Nothing else confirms, not even `JOIN key AFTER n`. Data from before there was a `GOT` has nothing confirmed, and a release from then won't start on data in which something is.
 - An introduction lasts until the office closes it. Its name can then be used again, with nothing confirmed.
 - A refused `CLOSE` changes nothing, and tells the office only which callers have a fact to confirm. Chat, offers, retractions and a caller's own facts needn't be confirmed.
-- What's withdrawn or closed can stay in the data folder's files for up to a day.
+- What's withdrawn or closed can stay in the data folder's files for up to a day. Erasing it, and getting disk space back by closing, need about as much free space as the data folder takes. On a disk that has less, both wait, and follow within ten minutes of there being room, or by the end of that day if that's later.
 - Spaces and tabs around a value or a message are dropped. One that still has a control character, a tab or a mark that changes the direction of text is refused.
 - `ERR unknown`, `ERR denied` and `ERR down` close the connection, as does any refusal before signing in. A line over 8,192 bytes gets `BYE too_long`.
 - A caller who has joined may stay silent indefinitely. Any other connection, a referee's included, is closed after five minutes with no line, not even a blank one. A line has 30 seconds to arrive once it has begun.

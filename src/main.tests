@@ -1476,6 +1476,24 @@ test "what's withdrawn or closed is gone from the files a day later" {
   })
 }
 
+test "what was removed before the disk filled is erased once there's room, even after a restart" {
+  with_callers((_, _) => {
+    _ = send("ann", "OFFER name FOR name = Ann Lee")
+    (connection, line) = each(("ann", "WITHDRAW name"), ("office", "CLOSE case-1"))
+    expect send(connection, line).starts_with("OK")
+    set_disk_fault(:full)
+    wait(day)
+    if each(false, true) {
+      kill()
+      start([])
+    }
+
+    set_disk_fault(:ok)
+    wait(10m)
+    expect count_files_containing("Ann Lee") == 0
+  })
+}
+
 // ## Full memory
 // A scene's memory only seems to be full, so test/memory.py tries the real thing.
 

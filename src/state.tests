@@ -1,4 +1,5 @@
 import system { FakeDisk }
+import tasks
 import ./samples { wants }
 
 const ann = secret.digest("ann's key")
@@ -223,6 +224,41 @@ test "on a full disk, a referee can retract as far as the owner could withdraw" 
     expect 0 < retracted < 64 and database.state().offers(acme).size == count - retracted
     expect database.state().referee(pass).1.vouched.size == count - retracted
     change(removes: true, state => state.close("case-1"))
+  }
+}
+
+fn is_in_files(value: Str) -> Bool { Fs.files.any((_, contents) => contents.contains(value)) }
+
+test "what's closed on a full disk is erased within a day, or ten minutes after there's room" {
+  set_time_limit(120s)
+  (running_for, full_for) = (each(0s, 9h), each(1h, 25h))
+  with saved_state.Store = database.open_in("data", saved_state.Options {}) {
+    database.upkeep().run(() => {
+      for n in 0..3 {
+        key = secret.digest("key {n}")
+        change(state => {
+          state.open(Name("other-{n}"), key, secret.digest("unused {n}"))
+          state.accept(key, key)
+          for _ in 0..1_000 { state.say(key, Content("m".repeat(2_000))) }
+        })
+      }
+
+      _ = tasks.sleep(running_for)
+      change(state => introduce(edit state))
+      change(state => state.offer(ann, "name", wants("name"), "Ann Lee"))
+      chat_until_full()
+      for name in [Name("case-1"), Name("other-0")] {
+        change(removes: true, state => state.close(name))
+      }
+
+      _ = tasks.sleep(full_for)
+      expect is_in_files("Ann Lee")
+
+      // This is room for a copy of the two that are still open, and not for all of the files.
+      Disk.free_bytes = 5_000_000
+      _ = tasks.sleep(max(24h - full_for, 10m))
+      expect not is_in_files("Ann Lee") and Disk.free_bytes > 6_000_000
+    })
   }
 }
 
