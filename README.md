@@ -175,6 +175,10 @@ The numbers are those of the rules in NOTES.md, and `stet prove --list-claims` l
 - If the fact was hidden, the transcript gets just the event that its owner's withdrawal would add. If it was revealed, the transcript gets a `RETRACTED`, unless it has one for that fact already, and it never has two. Otherwise no fact or transcript changes. So a `name!` that was already revealed stays, and still meets the conditions of later offers.
 - It changes no other name, fact, referee or introduction, and uses nobody's allowance. If it's refused, it changes nothing.
 
+**Joining alone (16).** See src/main.stet, src/caller.stet, src/removals.stet and src/state.stet.
+- A `JOIN … ALONE` gets its `OK` only once its seat has begun a new *round*, and a plain `JOIN` begins none. Rounds never go back, and beginning one changes no fact, transcript, confirmation or other seat.
+- A `SAY`, `OFFER`, `WITHDRAW` or `GOT` is saved only if its connection's round is still the seat's, in that same change. That a connection has the round in which it joined is only tested.
+
 **Referees (11).** See src/privacy.stet, src/referee.stet and src/state.stet.
 - Nothing that the callers say, offer or exchange affects whether a referee can sign in, vouch or retract, or which introduction and side they're told.
 - Whether an `APPOINT` is refused depends only on whether the introduction exists.
@@ -201,10 +205,10 @@ The numbers are those of the rules in NOTES.md, and `stet prove --list-claims` l
 - They don't cover the limits on connections, timing, or a full memory or disk. From timing or a full store, a caller can tell roughly how long the hidden values are in total. A referee who retracts may be able to tell that the fact was offered, whether it was still hidden, and roughly how large the introduction is.
 - They take a `GOT` at its word, whether or not the caller kept the events.
 - They cover today's requests, and AGENTS.md says what a new one needs. But any change to the saved data has to keep the rules on what a transcript reveals, on withdrawn facts staying hidden, and on depositing only what's vouched for.
-- They're about calls that return, and not ones that panic. They trust the store's tables and transactions, and the library's check of a token. They compare keys, passes and vouched values by their SHA-256 digests.
+- They're about calls that return, and not ones that panic. They trust the store's tables and transactions, the library's check of a token, and its mailbox, which carries a withdrawal, a retraction or a closing to another task while memory is short. They compare keys, passes and vouched values by their SHA-256 digests.
 - They start from an empty data folder, and nothing checks the rows that are in one already.
 
-Two of these rules are also checked on every change as the server runs: that a transcript only grows, and that nobody is added or takes a seat whose invitation has ended.
+Three of these rules are also checked on every change as the server runs: that a transcript only grows, that rounds never go back, and that nobody is added or takes a seat whose invitation has ended.
 
 ## What's only tested
 
@@ -213,7 +217,8 @@ Two of these rules are also checked on every change as the server runs: that a t
 - That callers, referees and the office are sent the same bytes when only hidden values differ, and that a reordering of offers gets the same answer to `WHY`.
 - That a valid request is accepted, the limits and TLS.
 - That an exchange, a withdrawal or a retraction is saved whole or not at all, and that a `GOT`, a `VOUCH`, a `RETRACT` or an `APPOINT` is kept once it's answered, through races, crashes and disk failures.
-- That withdrawing, retracting and closing work on a full disk, as far as NOTES.md says.
+- That a replaced connection gets its `BYE`, gives up its place and is closed.
+- That withdrawing, retracting, joining alone and closing work on a full disk, as far as NOTES.md says, and with memory full (17), at limits from 32 MB to 192 MB. The gate tries up to 64 MB, and slow/more_memory.py the rest.
 - That keys, invitations and passes aren't logged or saved as text, and that a withdrawn, retracted or closed value leaves the files within a day, or after a full disk as "Running it" says.
 
 Nothing checks that a caller keeps their own name out of the chat, or out of a fact's name.

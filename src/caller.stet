@@ -37,7 +37,7 @@ pub fn serve(edit connection: listener.Connection, key: Digest, already_seen: Si
   claim never uses State.confirm except [run]
 
   if already_seen > database.state().event_count(key) { fail Refusal.missing }
-  var place: Place? = places.reserve(key)
+  place = places.reserve(key)
 
   // This is read before the wait, so that a JOIN … ALONE also ends a JOIN that's still waiting.
   current = database.state().session(key)
@@ -49,28 +49,40 @@ pub fn serve(edit connection: listener.Connection, key: Digest, already_seen: Si
   connection.send("OK {database.state().side_of(key).name}\n")
 
   connection.idle_timeout = forever  // The other caller may take days.
-  tasks.cancel_when_with(
-    edit place,
+  attend(edit connection, session, already_seen, place)
+}
+
+// Serves a connection that has joined, until it ends.
+fn attend(
+  edit connection: listener.Connection,
+  session: Session,
+  already_seen: Size,
+  place: Place,
+) {
+  claim before State.seat(_, used) { used == session.key }
+  claim before run(used, _) { used == session }
+
+  tasks.cancel_when(
     () => converse(edit connection, session, already_seen) catch Refusal(refusal) {
       // A key that has been used stops working only when the office closes the introduction.
       connection.send(if refusal is :denied { "BYE closed\n" } else { refusal.line() })
       connection.flush()
     },
-    held => leave_when_replaced(session, edit held),
+    () => leave_when_replaced(session, place),
   )
 }
 
 // A connection that isn't being read is stuck in a send, and can't notice that it was replaced. So
 // this gives up its place, and returns once it has had time to take its BYE.
-fn leave_when_replaced(session: Session, edit place: Place?) {
+fn leave_when_replaced(session: Session, place: Place) {
   while not database.state().is_replaced(session) {
     news = database.watch(saved => saved.is_replaced(session)) catch _ { return }
     if not news.key.wait_until(() => news.is_due()) { return }
   }
 
-  place = none
+  place.give_up()
   _ = tasks.yield_now()  // One that isn't stuck takes its BYE now, however many others are.
-  place = places.reserve(session.key, is_leaving: true) catch _ { return }
+  _leaving = places.reserve(session.key, is_leaving: true) catch _ { return }
   _ = tasks.sleep(time_to_take_bye)
 }
 

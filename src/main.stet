@@ -23,21 +23,13 @@ data Options is cli.Cli {
 }
 
 // **A connection that was replaced changes nothing,** since each change checks that for itself.
-claim before State.say(_, key, _) inside state.change {
-  any State.is_replaced(_, session) returned false { session.key == key }
-}
+claim before State.say(_, _, _) inside state.change { State.is_replaced returned false }
 
-claim before State.offer(_, key, _, _, _) inside state.change {
-  any State.is_replaced(_, session) returned false { session.key == key }
-}
+claim before State.offer(_, _, _, _, _) inside state.change { State.is_replaced returned false }
 
-claim before State.withdraw(_, key, _) inside state.change {
-  any State.is_replaced(_, session) returned false { session.key == key }
-}
+claim before State.withdraw(_, _, _) inside state.change { State.is_replaced returned false }
 
-claim before State.confirm(_, key, _) inside state.change {
-  any State.is_replaced(_, session) returned false { session.key == key }
-}
+claim before State.confirm(_, _, _) inside state.change { State.is_replaced returned false }
 
 // The exit code is 2 for a bad setting, 3 if the data is in use, 4 if it's damaged, and 1 for any
 // other failure.

@@ -13,7 +13,7 @@ pub unique type Place { group: Group, id: PlaceId } cleanup Places.remove(group,
 // A secret, and whether its connections have been replaced and are only waiting to take their BYE.
 type Group = (Digest, Bool)
 
-// These never repeat, so a cleanup that runs twice frees nobody else's place.
+// These never repeat, so freeing a place twice frees nobody else's.
 type PlaceId = tasks.Notify
 
 pub fn reserve(secret: Digest, is_leaving: Bool = false) -> Place fails Refusal {
@@ -22,6 +22,9 @@ pub fn reserve(secret: Digest, is_leaving: Bool = false) -> Place fails Refusal 
   if not Places.add(group, id) { fail Refusal.too_many_joins }
   Place { group, id }
 }
+
+// Frees the place before it's dropped.
+pub fn Place.give_up(self) { Places.remove(@group, @id) }
 
 pub shared port Places = Register { add, remove }
 

@@ -102,7 +102,8 @@ pub fn invitations_agree(one: State, other: State, invitation: Digest) -> ProofO
   proved require one.looks_like(other)
   claim result
 
-  proof_only(one.has_invitation(invitation) == other.has_invitation(invitation))
+  (ours, theirs) = (one.has_invitation(invitation), other.has_invitation(invitation))
+  proof_only(ours == theirs)
 }
 
 // Every change that the server makes, apart from an offer, a vouch or a retraction.
@@ -276,6 +277,10 @@ pub fn retractions_agree(
   prove one.has_same_referees(other)
   prove if looked_alike { one.has_same_offers(other) }
   prove if looked_alike { one.tells_the_same(other) }
+  prove if looked_alike {
+    every id: (Name, Int) { identical(one.events.row(id), other.events.row(id)) }
+  }
+
   proof_only(
     ours == theirs and one.has_same_referees(other) and if looked_alike { one.looks_like(other) }
   )

@@ -134,6 +134,8 @@ pub fn change_as(
   removes: Bool = false,
   apply: pure fn(edit State) fails Refusal uses nothing,
 ) fails Refusal {
+  claim before State.is_replaced(_, checked) { checked == session }
+
   change(removes, draft => {
     if draft.is_replaced(session) { fail Refusal.replaced }
     apply(edit draft)
@@ -142,6 +144,12 @@ pub fn change_as(
 
 // Ends every session of this key, and returns a new one.
 pub fn replace_sessions(key: Digest) -> Session fails Refusal {
+  claim if succeeds {
+    any State.start_round(_, given) returned begun { given == key and result == begun }
+  }
+
+  claim if succeeds { result.key == key }
+
   transact(removes: true, draft => draft.start_round(key))
 }
 
@@ -470,28 +478,38 @@ pub fn State.retract(edit self, pass: Digest, name: Name) {
 
   owner = Side.from_name(id.1) else panic("every referee has a side")
   label = Label { owner, name: with_mark(name) }
-  is_deposited =
-    @vaults.read(id.0, found => found.offers.has(label)) else panic("every seat has a vault")
+  @recall(id.0, label)
+  prove label.owner.name == id.1 and label.name == "{name}!"
+  prove @has_recalled(old self, id.0, label)
+  prove if (old self).is_valid() { @is_out_of_reach(old self, id.0, label) }
+}
 
-  // A fact that has been revealed stays. A refusal would tell the referee of the exchange.
-  if is_deposited {
-    @withdraw_fact(id.0, label) catch :revealed { @announce_retraction(id.0, label) }
+// A fact that has been revealed stays, and the callers are told. A refusal would tell the referee
+// of the exchange.
+fn State.recall(edit self, introduction: Name, label: Label) {
+  claim succeeds and identical(@seats, old @seats) and identical(@referees, old @referees)
+  claim @has_recalled(old self, introduction, label) and @keeps_events(old self)
+  claim if (old self).is_valid() {
+    @is_valid()
+      and if (old self).has_revealed(introduction, label) {
+        @has_retracted(introduction, label)
+      } else {
+        not @is_on_deposit(introduction, label)
+      }
+  }
+
+  is_deposited = @vaults.read(introduction, found => found.offers.has(label))
+    else panic("every seat has a vault")
+  if not is_deposited { return }
+  @withdraw_fact(introduction, label) catch :revealed {
+    if not @is_retracted(introduction, label) { @record(introduction, [:retracted(label)]) }
   }
 }
 
-fn State.announce_retraction(edit self, introduction: Name, label: Label) {
-  claim if (old self).is_valid() { @is_valid() }
-  claim identical(self, State { ..old self, events: @events }) and @keeps_events(old self)
-  claim @has_retracted(introduction, label)
-  claim if (old self).has_retracted(introduction, label) {
-    identical(@events, old @events)
-  } else {
-    @has_added(old self, introduction, [Event.retracted(label)])
-  }
+fn State.is_retracted(self, introduction: Name, label: Label) -> Bool {
+  claim result == @has_retracted(introduction, label)
 
-  if @events.find(it => it.retracted, (introduction, label.owner.name, label.name)) is none {
-    @record(introduction, [:retracted(label)])
-  }
+  @events.find(it => it.retracted, (introduction, label.owner.name, label.name)) is not none
 }
 
 fn State.vouches_for(self, introduction: Name, label: Label, value: Content) -> Bool {
