@@ -77,7 +77,9 @@ fn save(removal: Removal) fails Refusal {
 
 fn is_memory_short() -> Bool {
   limit = runtime.read(:memory_limit) else return false
-  used = runtime.read(:memory) else return false
+
+  // A test's simulated shortage shows only in the second.
+  used = runtime.read(:memory) else runtime.read(:memory_long_lived) else return false
   used > Split.large.of(limit) - room_to_spare
 }
 
