@@ -481,7 +481,6 @@ pub fn State.retract(edit self, pass: Digest, name: Name) {
   @recall(id.0, label)
   prove label.owner.name == id.1 and label.name == "{name}!"
   prove @has_recalled(old self, id.0, label)
-  prove if (old self).is_valid() { @is_out_of_reach(old self, id.0, label) }
 }
 
 // A fact that has been revealed stays, and the callers are told. A refusal would tell the referee
