@@ -10,7 +10,7 @@ An introduction relay for a licensing office. An inventor and a company each dep
 
 Beyond your own machine, add `--cert chain.pem --key key.pem`, and it speaks only TLS. Any line client will do, such as `nc` or `openssl s_client -quiet`.
 
-All introductions are held in memory, and `STET_MEMORY=512M` sets a limit on it. Once that's three quarters full, a request that adds data gets `ERR down`, and the office makes room by closing introductions. **The least limit is 32M,** or about 8/7 of what the saved data takes if that's more. Under it the server doesn't start: it exits with code 2, and says what limit it needs.
+All introductions are held in memory, and `STET_MEMORY=512M` sets a limit on it. Once that's three quarters full, a request that adds data gets `ERR down`, and the office makes room by closing introductions. **The least limit is 64M,** or about 8/7 of what the saved data takes if that's more. Under it the server doesn't start: it exits with code 2, and says what limit it needs.
 
 **Erasing needs free disk space,** and so does getting disk space back by closing, since the server does both by writing a new copy of what's still open. What's withdrawn, retracted or closed leaves the files within a day if the disk has about as much free as the data folder takes. While it doesn't, closing frees none, and the values stay. Both then follow within ten minutes of there being room, or by the end of that day if that's later.
 
@@ -218,7 +218,7 @@ Three of these rules are also checked on every change as the server runs: that a
 - That a valid request is accepted, the limits and TLS.
 - That an exchange, a withdrawal or a retraction is saved whole or not at all, and that a `GOT`, a `VOUCH`, a `RETRACT` or an `APPOINT` is kept once it's answered, through races, crashes and disk failures.
 - That a replaced connection gets its `BYE`, gives up its place and is closed.
-- That withdrawing, retracting, joining alone and closing work on a full disk, as far as NOTES.md says, and with memory full (17), at limits from 32 MB to 192 MB. The gate tries up to 64 MB, and slow/more_memory.py the rest.
+- That withdrawing, retracting, joining alone and closing work on a full disk, as far as NOTES.md says, and with memory full (17), at limits from 64 MB to 192 MB. The gate tries 64 MB, and slow/more_memory.py the rest.
 - That keys, invitations and passes aren't logged or saved as text, and that a withdrawn, retracted or closed value leaves the files within a day, or after a full disk as "Running it" says.
 
 Nothing checks that a caller keeps their own name out of the chat, or out of a fact's name.

@@ -96,5 +96,5 @@ pub fn check_memory_limit() {
 }
 
 // Listening takes about 2 MB more, and past seven eighths of the limit, connections are stopped.
-// Under 32 MB, that would leave no room to restart with a full store.
-fn least_limit_in_mb(used: Int) -> Int { max(32, ((used + (2 << 20)) * 8).ceil_div(7 << 20)) }
+// The store's reserve for removals shrinks with the limit, and at 32 MB it refused a few closings.
+fn least_limit_in_mb(used: Int) -> Int { max(64, ((used + (2 << 20)) * 8).ceil_div(7 << 20)) }

@@ -14,6 +14,7 @@ from relay import (
 
 CHAT = [f"SAY {'m' * 2000}"]
 CHURN = [slowest_offer(0, 1, "", "!"), f"WITHDRAW {long_name(0)}"]
+SMALL_CHURN = ["OFFER a FOR b = c", "WITHDRAW a"]
 
 
 @contextlib.contextmanager
@@ -59,7 +60,7 @@ def fill_vault(name, withdrawals=0):
     """Gives each caller 64 hidden facts of the largest size. The company's are vouched for."""
     inventor, company = introduce(name)
     for caller in (inventor, company):
-        for request in ["OFFER a FOR b = c", "WITHDRAW a"] * withdrawals:
+        for request in SMALL_CHURN * withdrawals:
             assert caller.ask(request) == "OK"
     referee = engage(name, "company")
     for number in range(64):
@@ -117,9 +118,8 @@ def check_full_store(limit):
 
 
 if __name__ == "__main__":
-    for too_low in ["16M", "31M"]:
-        assert advised_limit(too_low, new_folder()) == "32M"
-    check_restarting("32M", CHURN)
-    check_restarting("48M", CHAT, too_low="38M")
-    for limit in ["32M", "64M"]:
-        check_full_store(limit)
+    for too_low in ["16M", "63M"]:
+        assert advised_limit(too_low, new_folder()) == "64M"
+    check_restarting("64M", CHURN)
+    check_restarting("88M", CHAT, too_low="68M")
+    check_full_store("64M")
