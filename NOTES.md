@@ -1,7 +1,7 @@
 # Notes
 
 ## Open questions
-None.
+- Does what the owner accepts of a `RETRACT`'s time go beyond whether the fact is on deposit? A withdrawal, a first `RETRACTED` and a repeat each save a different amount, so it can also hint at whether the fact was revealed, and roughly how large the introduction's facts are. The reply is the same. This is taken to be accepted, as a limit on rules 11 and 15.
 
 ## Rules that must always hold
 1. My fact is revealed only if I get what I asked for it, in the same exchange or an earlier one.
@@ -29,7 +29,7 @@ None.
 - Only a digest of what's vouched for is saved, so a withdrawn value leaves the files like any other. Whoever can read the files can still test a guess against that digest, until it's replaced or dropped.
 - Neither `VOUCH` nor `APPOINT` recalls a vouched fact that's already deposited. Its owner's `WITHDRAW` does, and so does their referee's `RETRACT`, whatever its value and whichever referee vouched for it. A new referee has to vouch for that name before they can retract it.
 - A `RETRACT` gets the same `OK` whether the fact was hidden, revealed or never offered. The callers can't tell its `WITHDREW` event from the owner's own, and neither that nor a `RETRACTED` uses their allowance.
-- A `RETRACT` does more work when the fact is on deposit. The owner accepts that its time, or an `ERR down` on a full store, can hint at that to the referee. The work also differs with whether the fact is still hidden, and with the size of the introduction's facts.
+- A `RETRACT` does more work when the fact is on deposit. The owner accepts that its time, or an `ERR down` on a full store, can hint at that to the referee.
 - A revealed fact that was retracted before there was a `RETRACTED` event gets one only if it's vouched for and retracted again. A release from then won't start on data that has one.
 - A referee isn't told when their pass ends. Their next well-formed `VOUCH` or `RETRACT` gets `ERR denied`, whether they were replaced or the introduction was closed.
 - An `APPOINT` that gets `ERR down` or no reply may have ended the earlier pass. Appointing again settles it. A `VOUCH` can safely be sent again too, and so can a `RETRACT`, which gets `ERR missing` if the first was saved.
