@@ -149,41 +149,41 @@ The callers have to trust the office to invite the right people, not to use an i
 
 The numbers are those of the rules in NOTES.md, and `stet prove --list-claims` lists the claims. An introduction's *vault* holds its facts, and its *transcript* is its list of events. A *seat* is one caller's place in it. All of these rules have the limits under "Where the proofs stop".
 
-**Exchanges (1, 2, 5 and 12).** See src/offers.stet, src/vault.stet and src/state_spec.stet.
+**Exchanges (1, 2 and 5).** See src/offers.stet, src/vault.stet and src/state_spec.stet.
 - A fact is revealed only if its owner also gets what its saved conditions ask for, and the value revealed is the saved one.
 - Everything that can be exchanged is, even if the conditions go in a circle.
 - A demand for `budget!` is met only by `budget!`, and one for `budget` by either.
 - An offer adds to the transcript the offer itself, then each fact that it newly reveals, once, and nothing else.
 - A revealed fact can't be withdrawn or replaced, and a transcript only grows until it's closed.
 
-**Withdrawals (9).** See src/state.stet, src/state_spec.stet and src/caller.stet.
+**Withdrawals (8).** See src/state.stet, src/state_spec.stet and src/caller.stet.
 - A `WITHDRAW` gets `OK` only once the fact is out of the vault, and the transcript shows the withdrawal.
 - A withdrawn fact is never revealed, unless it's offered again.
 
-**Order (3 and 12).** See src/vault_order.stet.
+**Order (3).** See src/vault_order.stet.
 - The same deposits reveal the same values in any order. If none is refused in one order, none is in another. This leaves out two refusals: for a value that isn't vouched for, and for passing 2,000 offers and messages.
 
-**Vouched facts (10).** See src/state.stet, src/state_spec.stet, src/referee.stet and src/talk.stet.
+**Vouched facts (9).** See src/state.stet, src/state_spec.stet, src/referee.stet and src/talk.stet.
 - A fact with a `!` is deposited only with the value that its owner's referee vouches for at that moment, under that name and in that introduction. An offer of the right value never gets `ERR unvouched`.
 - A `VOUCH` gets `OK` only once it has been made, and changes just that name for that referee.
 - A connection vouches or retracts only with the pass that it signed in with. A pass that has ended changes nothing.
 - An `APPOINT` replaces just that side's referee, with a new one who has vouched for nothing.
 - Neither `APPOINT` nor `VOUCH` changes a seat, a fact or a transcript, and no caller's request changes a referee.
 
-**Retractions (13 to 15).** See src/state.stet, src/state_spec.stet and src/referee.stet.
+**Retractions (8 and 11).** See src/state.stet, src/state_spec.stet and src/referee.stet.
 - A `RETRACT` gets `OK` only once that name is no longer vouched for, and that side's `name!`, if it was hidden, is out of the vault. Revealing it then takes a new `VOUCH` and a new offer.
 - If the fact was hidden, the transcript gets just the event that its owner's withdrawal would add. If it was revealed, the transcript gets a `RETRACTED`, unless it has one for that fact already, and it never has two. Otherwise no fact or transcript changes. So a `name!` that was already revealed stays, and still meets the conditions of later offers.
 - It changes no other name, fact, referee or introduction, and uses nobody's allowance. If it's refused, it changes nothing.
 
-**Joining alone (16).** See src/main.stet, src/caller.stet, src/removals.stet and src/state.stet.
+**Joining alone (12).** See src/main.stet, src/caller.stet, src/removals.stet and src/state.stet.
 - A `JOIN … ALONE` gets its `OK` only once its seat has begun a new *round*, and a plain `JOIN` begins none. Rounds never go back, and beginning one changes no fact, transcript, confirmation or other seat.
 - A `SAY`, `OFFER`, `WITHDRAW` or `GOT` is saved only if its connection's round is still the seat's, in that same change. That a connection has the round in which it joined is only tested.
 
-**Referees (11).** See src/privacy.stet, src/referee.stet and src/state.stet.
+**Referees (10).** See src/privacy.stet, src/referee.stet and src/state.stet.
 - Nothing that the callers say, offer or exchange affects whether a referee can sign in, vouch or retract, or which introduction and side they're told.
 - Whether an `APPOINT` is refused depends only on whether the introduction exists.
 
-**Hidden values (4 and 11).** See src/privacy.stet and src/stalemate.stet.
+**Hidden values (4 and 10).** See src/privacy.stet and src/stalemate.stet.
 - Until a value has been paid for, it affects no event, no explanation, and no request's acceptance or refusal, the office's included.
 - That goes for a vouched value too, with one exception. A caller who offers a fact with a `!` learns whether their own referee vouches for the value that they sent.
 - The reply to `WHY` is made from names and conditions alone. It has a line for every unmet condition and no others, each rightly marked, with the `MISSING` ones first. If anything is still hidden, at least one is `MISSING`.
@@ -194,7 +194,7 @@ The numbers are those of the rules in NOTES.md, and `stet prove --list-claims` l
 - A caller's connection uses only the key that it joined with, and an invitation changes no seat but its own.
 - Only a connection that has given the office's token can open or close an introduction, or appoint a referee. The office's commands never look up a caller's key.
 
-**Closing (7 and 8).** See src/state.stet, src/caller.stet and src/office.stet.
+**Closing (7).** See src/state.stet, src/caller.stet and src/office.stet.
 - Unless the office says `ANYWAY`, closing is refused just when a caller hasn't confirmed one of the other side's revealed facts. The refusal says just which callers those are, and changes nothing. No exchange can come between the check and the closing.
 - Closing removes all of one introduction, its referees included, and nothing of another.
 - A `GOT` only raises what its own caller has confirmed, and no further than the last event. No other request confirms anything, and a new seat starts with nothing confirmed.
@@ -218,7 +218,7 @@ Three of these rules are also checked on every change as the server runs: that a
 - That a valid request is accepted, the limits and TLS.
 - That an exchange, a withdrawal or a retraction is saved whole or not at all, and that a `GOT`, a `VOUCH`, a `RETRACT` or an `APPOINT` is kept once it's answered, through races, crashes and disk failures.
 - That a replaced connection gets its `BYE`, gives up its place and is closed.
-- That withdrawing, retracting, joining alone and closing work on a full disk, as far as NOTES.md says, and with memory full (17), at limits from 64 MB to 192 MB. The gate tries 64 MB, and slow/more_memory.py the rest.
+- That withdrawing, retracting, joining alone and closing work on a full disk, as far as NOTES.md says, and with memory full (13), at limits from 64 MB to 192 MB. The gate tries 64 MB, and slow/more_memory.py the rest.
 - That keys, invitations and passes aren't logged or saved as text, and that a withdrawn, retracted or closed value leaves the files within a day, or after a full disk as "Running it" says.
 
 Nothing checks that a caller keeps their own name out of the chat, or out of a fact's name.
