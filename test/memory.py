@@ -1,31 +1,17 @@
 #!/usr/bin/env python3
 """Fills the built server's memory, which a scene can't, and then takes things out of it."""
-import contextlib
 import itertools
-import os
 import re
-import subprocess
 import tempfile
 from concurrent.futures import ThreadPoolExecutor
 
 from relay import (
-    PORT, TOKEN, Client, engage, introduce, long_name, sign_in_office, slowest_offer, start_server,
+    Client, engage, failed_start, introduce, long_name, serving, sign_in_office, slowest_offer,
 )
 
 CHAT = [f"SAY {'m' * 2000}"]
 CHURN = [slowest_offer(0, 1, "", "!"), f"WITHDRAW {long_name(0)}"]
 SMALL_CHURN = ["OFFER a FOR b = c", "WITHDRAW a"]
-
-
-@contextlib.contextmanager
-def serving(limit, folder):
-    os.environ["STET_MEMORY"] = limit
-    server = start_server("--data", folder)
-    try:
-        yield
-    finally:
-        server.kill()
-        server.wait()
 
 
 def new_folder():
@@ -52,7 +38,7 @@ def close_all(names):
 
 
 def check_closing(limit, post):
-    with serving(limit, new_folder()):
+    with serving("--data", new_folder(), memory=limit):
         close_all(fill_memory(post))
 
 
@@ -71,7 +57,7 @@ def fill_vault(name, withdrawals=0):
 
 
 def check_retracting(limit):
-    with serving(limit, new_folder()):
+    with serving("--data", new_folder(), memory=limit):
         inventor, referee = fill_vault("largest")
         fill_memory(CHAT)
         assert referee.ask(f"RETRACT {long_name(0)}") == "OK"
@@ -80,7 +66,7 @@ def check_retracting(limit):
 
 def check_every_removal(limit):
     """Takes apart the longest transcript with the largest vault, while idlers use more memory."""
-    with serving(limit, new_folder()):
+    with serving("--data", new_folder(), memory=limit):
         inventor, referee = fill_vault("largest", withdrawals=2000 - 64)
         names = fill_memory(CHAT)
         idlers = [sign_in_office() for _ in range(int(limit[:-1]) * 2)]
@@ -94,19 +80,17 @@ def check_every_removal(limit):
 
 
 def advised_limit(too_low, folder):
-    environment = {**os.environ, "OFFICE_TOKEN": TOKEN, "STET_MEMORY": too_low}
-    command = [os.environ["PROGRAM"], "--listen", f"127.0.0.1:{PORT}", "--data", folder]
-    refusal = subprocess.run(command, env=environment, capture_output=True, text=True, timeout=60)
+    refusal = failed_start("--data", folder, memory=too_low)
     assert refusal.returncode == 2
-    return re.search(r"at least (\d+M)", refusal.stderr.splitlines()[-1])[1]
+    return re.search(r"^error: STET_MEMORY: .* at least (\d+M)$", refusal.stderr, re.MULTILINE)[1]
 
 
 def check_restarting(limit, post, too_low=None):
     """A full store restarts under its own limit, or under the one that a refusal advises."""
     folder = new_folder()
-    with serving(limit, folder):
+    with serving("--data", folder, memory=limit):
         names = fill_memory(post)
-    with serving(advised_limit(too_low, folder) if too_low else limit, folder):
+    with serving("--data", folder, memory=advised_limit(too_low, folder) if too_low else limit):
         close_all(names)
 
 

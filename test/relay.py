@@ -2,6 +2,7 @@
 
 The test runner starts each script in an empty folder, and sets PROGRAM and PORT.
 """
+import contextlib
 import os
 import resource
 import secrets
@@ -12,18 +13,40 @@ PORT = int(os.environ["PORT"])
 TOKEN = secrets.token_hex(16)
 
 
-def start_server(*flags, max_files=None):
+def command_line(flags, port=PORT):
+    return [os.environ["PROGRAM"], "--listen", f"127.0.0.1:{port}", *flags]
+
+
+def environment(memory=None, token=TOKEN):
+    settings = {**os.environ, "OFFICE_TOKEN": token, "STET_MEMORY": memory}
+    return {name: value for name, value in settings.items() if value is not None}
+
+
+@contextlib.contextmanager
+def serving(*flags, memory=None, max_files=None):
+    """Runs the server for as long as the block does, and then kills it."""
     def limit_files():
         if max_files:
             resource.setrlimit(resource.RLIMIT_NOFILE, (max_files, max_files))
 
-    command = [os.environ["PROGRAM"], "--listen", f"127.0.0.1:{PORT}", *flags]
-    environment = {**os.environ, "OFFICE_TOKEN": TOKEN}
     server = subprocess.Popen(
-        command, env=environment, stdout=subprocess.PIPE, text=True, preexec_fn=limit_files
+        command_line(flags), env=environment(memory), stdout=subprocess.PIPE, text=True,
+        preexec_fn=limit_files,
     )
-    assert server.stdout.readline().startswith("listening on")
-    return server
+    try:
+        assert server.stdout.readline().startswith("listening on")
+        yield server
+    finally:
+        server.kill()
+        server.wait()
+
+
+def failed_start(*flags, port=PORT, **settings):
+    """Runs a server that should refuse to start, and returns how it ended."""
+    return subprocess.run(
+        command_line(flags, port), env=environment(**settings), capture_output=True, text=True,
+        timeout=60,
+    )
 
 
 class Client:

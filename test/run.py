@@ -6,7 +6,7 @@ import subprocess
 from concurrent.futures import ThreadPoolExecutor
 
 from relay import (
-    TOKEN, Client, engage, introduce, long_name, sign_in_office, slowest_offer, start_server,
+    TOKEN, Client, engage, introduce, long_name, serving, sign_in_office, slowest_offer,
 )
 
 
@@ -64,15 +64,12 @@ def swap_names(number):
 
 
 def check_load_and_restart():
-    server = start_server()
-    try:
+    with serving():
         before = fill_an_introduction("largest")
         with ThreadPoolExecutor(50) as pool:
             list(pool.map(swap_names, range(200)))
 
-        server.kill()
-        server.wait()
-        server = start_server()
+    with serving() as server:
         after = Client().join(before.key)
         assert after.transcript(len(before.events)) == before.events
         office = sign_in_office()
@@ -84,25 +81,18 @@ def check_load_and_restart():
 
         server.terminate()
         assert server.wait(10) == 0
-    finally:
-        server.kill()
 
 
 def check_largest_vouched():
-    server = start_server()
-    try:
+    with serving():
         for name, wanted_mark in [("plain-demands", ""), ("vouched-demands", "!")]:
             fill_an_introduction(name, "!", wanted_mark)
             assert sign_in_office().ask(f"CLOSE {name} ANYWAY") == "OK"
-    finally:
-        server.kill()
-        server.wait()
 
 
 def check_largest_retraction():
     """Both referees retract all of the largest vault at once, and then the server is killed."""
-    server = start_server()
-    try:
+    with serving():
         callers = introduce("retracted")
         sides = ["inventor", "company"]
         referees = [engage("retracted", side) for side in sides]
@@ -119,23 +109,17 @@ def check_largest_retraction():
         with ThreadPoolExecutor(2) as pool:
             list(pool.map(retract_all, referees))
 
-        server.kill()
-        server.wait()
-        server = start_server()
+    with serving():
         after = Client().join(callers[0].key)
         assert after.ask("WHY") == "OK 0"
         assert sorted(event.split(" ", 2)[2] for event in after.events[2 + 128:]) == sorted(
             f"WITHDREW {side} {long_name(number)}!" for side in sides for number in range(64)
         )
-    finally:
-        server.kill()
-        server.wait()
 
 
 def check_greedy_caller():
     """One party connects as often as they can, on a server that has room for a few hundred."""
-    server = start_server(max_files=512)
-    try:
+    with serving(max_files=512):
         greedy, _ = introduce("greedy")
         bystander, _ = introduce("bystander")
         invitation = sign_in_office().ask("OPEN unjoined").split()[2]
@@ -148,15 +132,11 @@ def check_greedy_caller():
 
         Client().join(bystander.key)
         assert sign_in_office().ask("CLOSE greedy") == "OK"
-    finally:
-        server.kill()
-        server.wait()
 
 
 def check_stuck_offer():
     """An offer waits behind unread chat, while its caller joins alone and changes their mind."""
-    server = start_server()
-    try:
+    with serving():
         inventor, company = introduce("stuck")
         stuck = Client(receive_buffer=4096).join(inventor.key)
         for _ in range(200):
@@ -170,9 +150,6 @@ def check_stuck_offer():
         assert stuck.lines.read().endswith("\nBYE replaced\n")
         assert company.ask("WHY") == "OK 1" and len(company.events) == 205
         assert company.read() == "MISSING company budget NEEDS results"
-    finally:
-        server.kill()
-        server.wait()
 
 
 def check_tls():
@@ -181,8 +158,7 @@ def check_tls():
         " -subj /CN=localhost -addext subjectAltName=DNS:localhost"
     )
     subprocess.run(make_certificate.split(), check=True, capture_output=True)
-    server = start_server("--cert", "cert.pem", "--key", "key.pem")
-    try:
+    with serving("--cert", "cert.pem", "--key", "key.pem"):
         tls = ssl.create_default_context(cafile="cert.pem")
         office, caller, watcher = Client(tls), Client(tls), Client(tls)
         assert office.ask(f"OFFICE {TOKEN}") == "OK"
@@ -196,8 +172,6 @@ def check_tls():
         plain.sendall(f"OFFICE {TOKEN}\n".encode())
         with contextlib.suppress(ConnectionResetError):
             assert not plain.recv(100).startswith(b"OK")
-    finally:
-        server.kill()
 
 
 check_load_and_restart()
