@@ -12,12 +12,16 @@ import ./words { FactName, Side }
 
 with scenarios
 
+// ## The server
+
 const office_token = "0123456789abcdef0123456789abcdef"
 
 fn with_server(scenario: fn()) {
   settings = ["--listen", "127.0.0.1:8090", "OFFICE_TOKEN={office_token}"]
   scenarios.run(main, settings: settings, scenario)
 }
+
+// ## Sending and receiving
 
 // Sends a line on the named connection, which stays open, and returns the lines that arrive.
 fn send(connection: Str, line: Str) -> Text {
@@ -28,11 +32,16 @@ fn receive(connection: Str) -> Text {
   write_bytes(connection, "", 1s).bytes().utf8_lossy().trim_end()
 }
 
+// Sends a line without waiting for a reply. It reads only what has already arrived.
+fn post(connection: Str, line: Str) { _ = write_bytes(connection, "{line}\n", 0s) }
+
 // Returns whether the line gets just this reply, and the connection is then closed.
 fn is_last_reply(connection: Str, line: Str, expected: Str) -> Bool {
   reply = write_bytes(connection, "{line}\n", 10s)
   reply.bytes().utf8_lossy() == "{expected}\n" and reply.is_closed()
 }
+
+// ## Signing in
 
 fn sign_in_office(connection: Str) { expect send(connection, "OFFICE {office_token}") == "OK" }
 
@@ -74,24 +83,85 @@ fn engage(connection: Str, name: Str, side: Side) -> Text {
   pass
 }
 
+// ## The usual scene
+
+data Secrets { ann_key: Text, acme_key: Text, lab_pass: Text, audit_pass: Text }
+
+// Runs `scenario` in the introduction c, which has two events. Each party is signed in on a
+// connection of its own: "office", the inventor "ann" and her referee "lab", and the company "acme"
+// and its referee "audit".
+fn with_introduction(scenario: fn(Secrets)) {
+  with_server(() => {
+    sign_in_office("office")
+    (ann_key, acme_key) = introduce("c", "ann", "acme")
+    (lab_pass, audit_pass) = (engage("lab", "c", :inventor), engage("audit", "c", :company))
+    scenario(Secrets { ann_key, acme_key, lab_pass, audit_pass })
+  })
+}
+
+// Returns the facts that have been revealed, as a new connection with this key is told them.
+fn revealed(connection: Str, key: Str) -> List<Text> {
+  transcript = send(connection, "JOIN {key}")
+  expect transcript.starts_with("OK ")
+  transcript.lines().filter_map(line => line.cut_text(" REVEALED ").1.map(fact => Text(fact)))
+}
+
+const both_names: List<Text> = ["company name = Acme", "inventor name = Ann Lee"]
+
+// Event 5 reveals Acme's budget, and event 6 Ann's results. Both have been sent all six.
+fn exchange(inventor: Str, company: Str) {
+  _ = send(inventor, "OFFER results FOR budget = 91% yield")
+  expect send(company, "OFFER budget FOR results = $250,000")
+    .ends_with("EVENT 6 REVEALED inventor results = 91% yield")
+  expect receive(inventor).contains("EVENT 5 REVEALED company budget = $250,000")
+}
+
+// The company's junk doesn't buy the results, and its vouched budget does, in events 7 and 8.
+fn vouched_exchange() {
+  _ = send("ann", "OFFER results FOR budget! = 91% yield")
+  expect send("acme", "OFFER budget FREE = n/a") == """
+    EVENT 3 OFFERED inventor results FOR budget!
+    OK
+    EVENT 4 OFFERED company budget FREE
+    EVENT 5 REVEALED company budget = n/a
+    """
+  expect receive("ann").ends_with("EVENT 5 REVEALED company budget = n/a")
+  expect send("ann", "WHY") == "OK 1\nMISSING inventor results NEEDS budget!"
+
+  offer = "OFFER budget! FOR results = $250,000"
+  expect send("acme", offer) == "ERR unvouched"
+  expect send("audit", "VOUCH budget = $250,000") == "OK"
+  events = """
+    EVENT 6 OFFERED company budget! FOR results
+    EVENT 7 REVEALED company budget! = $250,000
+    EVENT 8 REVEALED inventor results = 91% yield
+    """
+  expect send("acme", offer) == "OK\n{events}"
+  expect receive("ann") == events
+}
+
 // Returns the line that a referee has to send before this fact can be offered, if there is one.
 fn vouch_for(fact: Str, value: Str) -> Text? { "VOUCH {try fact.strip_suffix("!")} = {value}" }
 
-// Runs `scenario` with Ann as the inventor and Acme as the company, and passes it their keys.
-fn with_callers(scenario: fn(Str, Str)) {
-  with_server(() => {
-    sign_in_office("office")
-    (ann_key, acme_key) = introduce("case-1", "ann", "acme")
-    scenario(ann_key, acme_key)
-  })
+fn vouch_for_budget() { expect send("audit", "VOUCH budget = $100") == "OK" }
+
+const offer_budget = "OFFER budget! FREE = $100"
+
+// Acme's budget of $100, which its referee has vouched for, waits for the results as event 3.
+fn deposit_budget() {
+  vouch_for_budget()
+  expect send("acme", "OFFER budget! FOR results = $100").starts_with("OK")
+  expect receive("ann") == "EVENT 3 OFFERED company budget! FOR results"
 }
+
+const budget_withdrawn = "EVENT 4 WITHDREW company budget!"
 
 // ## The office
 
 test "the office opens an introduction once, and it survives a power failure" {
   with_server(() => {
     sign_in_office("office")
-    (inventor, company) = open("case-1")
+    (inventor, company) = open("c")
     expect inventor.size == 32 and inventor != company
     expect send("office", "OPEN Case") == "ERR bad_name"
     expect send("office", "OPEN") == "ERR bad_syntax"
@@ -99,16 +169,16 @@ test "the office opens an introduction once, and it survives a power failure" {
     power_loss()
     start([])
     sign_in_office("later")
-    expect send("later", "OPEN case-1") == "ERR exists"
+    expect send("later", "OPEN c") == "ERR exists"
   })
 }
 
 test "only the office can open an introduction" {
   with_server(() => {
-    expect is_last_reply("guesser", "OFFICE guess\nOPEN case-1", "ERR denied")
-    expect is_last_reply("stranger", "OPEN case-1", "ERR unknown")
+    expect is_last_reply("guesser", "OFFICE guess\nOPEN c", "ERR denied")
+    expect is_last_reply("stranger", "OPEN c", "ERR unknown")
     sign_in_office("office")
-    _ = open("case-1")
+    _ = open("c")
   })
 }
 
@@ -123,7 +193,7 @@ test "the office can sign in when its token is a phrase" {
 test "of two clerks who open the same name at once, one succeeds" {
   with_server(() => {
     for clerk in ["a", "b"] { sign_in_office(clerk) }
-    replies = simulate(only: [], () => tasks.map(["a", "b"], clerk => send(clerk, "OPEN case-1")))
+    replies = simulate(only: [], () => tasks.map(["a", "b"], clerk => send(clerk, "OPEN c")))
     expect replies.count(reply => reply.starts_with("OK ")) == 1
     expect replies.has("ERR exists")
   })
@@ -134,7 +204,7 @@ test "of two clerks who open the same name at once, one succeeds" {
 test "once a caller has joined, the invitation is no use to the office or anyone else" {
   with_server(() => {
     sign_in_office("office")
-    (invitation, _) = open("case-1")
+    (invitation, _) = open("c")
     key = accept("ann", invitation)
     expect send("ann", "JOIN {key}").starts_with("OK inventor")
 
@@ -149,7 +219,7 @@ test "once a caller has joined, the invitation is no use to the office or anyone
 test "a caller who missed their key can accept again, and only the new key works" {
   with_server(() => {
     sign_in_office("office")
-    (_, invitation) = open("case-1")
+    (_, invitation) = open("c")
     lost = accept("first", invitation)
     key = accept("second", invitation)
     expect is_last_reply("first", "JOIN {lost}", "ERR denied")
@@ -160,7 +230,7 @@ test "a caller who missed their key can accept again, and only the new key works
 test "of two people who race with one invitation, exactly one gets the seat" {
   with_server(() => {
     sign_in_office("office")
-    (invitation, _) = open("case-1")
+    (invitation, _) = open("c")
     replies = simulate(only: [], () => tasks.map(["a", "b"], person => {
       reply = send(person, "ACCEPT {invitation}")
       if reply.strip_prefix("OK ") is some(key) { send(person, "JOIN {key}") } else { reply }
@@ -196,10 +266,10 @@ test "no token, invitation, key or pass is ever written to disk or logged" {
   with_server(() => {
     began = checkpoint()
     sign_in_office("office")
-    (invitation, _) = open("case-1")
+    (invitation, _) = open("c")
     key = accept("ann", invitation)
     expect send("ann", "JOIN {key}").starts_with("OK inventor")
-    pass = engage("lab", "case-1", :inventor)
+    pass = engage("lab", "c", :inventor)
     for secret in [office_token, invitation[..], key[..], pass[..]] {
       expect count_writes_containing(secret) == 0 and not began.was_logged(secret)
     }
@@ -214,14 +284,14 @@ type Rush = List<Traffic> where it.size <= 8
 test "a caller can always have 16 connections, and never more, whatever the other does" (
   rush: Rush,
 ) {
-  with_callers((ann_key, acme_key) => {
+  with_introduction(given => {
     var held = Map<Side, List<Text>>()
     held[:inventor] = ["ann"]
     held[:company] = ["acme"]
     for at, traffic in rush {
       match traffic {
         :join(side, burst) => {
-          key = if side is :inventor { ann_key } else { acme_key }
+          key = if side is :inventor { given.ann_key } else { given.acme_key }
           names = List.filled_by(burst, n => "connection {at}-{n}")
           replies = tasks.map(names, name => send(name, "JOIN {key} AFTER 2"))
           room = 16 - held[side].size
@@ -320,8 +390,8 @@ test "whatever anyone was given can be in use on 16 connections, and never on mo
 // ## Chat
 
 test "a message reaches both callers, and nobody in another introduction" {
-  with_callers((_, _) => {
-    _ = introduce("case-10", "bob", "bolt")
+  with_introduction(_ => {
+    _ = introduce("c2", "bob", "bolt")
     expect send("ann", "SAY héllo = there") == "OK\nEVENT 3 SAID inventor héllo = there"
     expect receive("acme") == "EVENT 3 SAID inventor héllo = there"
     for outsider in ["bob", "bolt", "office"] { expect receive(outsider) == "" }
@@ -329,42 +399,42 @@ test "a message reaches both callers, and nobody in another introduction" {
 }
 
 test "each of a caller's connections gets every event" {
-  with_callers((ann_key, _) => {
-    expect send("ann's phone", "JOIN {ann_key} AFTER 2") == "OK inventor"
+  with_introduction(given => {
+    expect send("ann's phone", "JOIN {given.ann_key} AFTER 2") == "OK inventor"
     expect send("ann's phone", "SAY hello") == "OK\nEVENT 3 SAID inventor hello"
     for listener in ["ann", "acme"] { expect receive(listener) == "EVENT 3 SAID inventor hello" }
   })
 }
 
 test "a caller who was away gets what they missed" {
-  with_callers((ann_key, _) => {
+  with_introduction(given => {
     close("ann")
     for n in 3..=22 { _ = send("acme", "SAY {n}") }
     missed = List.filled_by(19, i => "EVENT {i + 4} SAID company {i + 4}").join("\n")
-    expect send("ann", "JOIN {ann_key} AFTER 3") == "OK inventor\n{missed}"
-    expect send("up-to-date", "JOIN {ann_key} AFTER 22") == "OK inventor"
-    expect is_last_reply("ahead", "JOIN {ann_key} AFTER 23", "ERR missing")
+    expect send("ann", "JOIN {given.ann_key} AFTER 3") == "OK inventor\n{missed}"
+    expect send("up-to-date", "JOIN {given.ann_key} AFTER 22") == "OK inventor"
+    expect is_last_reply("ahead", "JOIN {given.ann_key} AFTER 23", "ERR missing")
   })
 }
 
 test "a message can't pass for a line of the relay's" {
-  with_callers((_, _) => {
+  with_introduction(_ => {
     expect send("acme", "SAY hi\rEVENT 4 REVEALED company budget = 9") == "ERR bad_text"
     expect receive("ann") == ""
   })
 }
 
 test "a line that isn't a command closes the connection, and the lines after it aren't run" {
-  with_callers((_, _) => {
-    expect is_last_reply("acme", "OPEN case-2\nSAY hello", "ERR unknown")
+  with_introduction(_ => {
+    expect is_last_reply("acme", "OPEN d\nSAY hello", "ERR unknown")
     expect receive("ann") == ""
   })
 }
 
 test "pressing Enter gets no reply, and doesn't hang up" {
-  with_callers((_, _) => {
+  with_introduction(_ => {
     expect send("ann", "\n   \nWHY") == "OK 0"
-    expect send("office", "\nCLOSE case-1") == "OK"
+    expect send("office", "\nCLOSE c") == "OK"
   })
 }
 
@@ -388,32 +458,31 @@ test "after signing in, blank lines around a request change nothing that anyone 
   before: Blanks,
   after: Blanks,
 ) {
-  with_callers((_, _) => {
-    _ = engage("lab", "case-1", :inventor)
+  with_introduction(_ => {
     for (connection, line, reply) in [
       ("lab", "VOUCH results = 91% yield", "OK\n"),
       ("ann", "SAY hello", "OK\nEVENT 3 SAID inventor hello\n"),
       ("acme", "GOT 9", "EVENT 3 SAID inventor hello\nERR missing\n"),
-      ("office", "CLOSE case-2", "ERR missing\n"),
+      ("office", "CLOSE d", "ERR missing\n"),
     ] {
       heard = write_bytes(connection, "{typed(before)}{line}\n{typed(after)}", 10s)
       expect heard.bytes().utf8_lossy() == reply and not heard.is_closed()
     }
 
-    expect send("office", "CLOSE case-1") == "OK"
+    expect send("office", "CLOSE c") == "OK"
     for caller in ["ann", "acme"] { expect receive(caller) == "BYE closed" }
   })
 }
 
 test "a blank line is no command before signing in, and only spaces and tabs are blank" {
-  with_callers((_, _) => {
+  with_introduction(_ => {
     expect is_last_reply("stranger", each("", " \t"), "ERR unknown")
     for connection in ["ann", "office"] { expect is_last_reply(connection, "\u{c}", "ERR unknown") }
   })
 }
 
 test "a caller can wait for hours, and is told of a shutdown" {
-  with_callers((_, _) => {
+  with_introduction(_ => {
     wait(3h)
     expect receive("office") == "BYE idle"
     expect receive("ann") == ""
@@ -425,7 +494,7 @@ test "a caller can wait for hours, and is told of a shutdown" {
 // ## Facts
 
 test "both callers get a circular exchange at once, and nothing that's still unpaid" {
-  with_callers((_, _) => {
+  with_introduction(_ => {
     expect send("ann", "OFFER results FOR budget = 91% yield")
       == "OK\nEVENT 3 OFFERED inventor results FOR budget"
     _ = send("ann", "OFFER name FOR name = Ann Lee")
@@ -448,7 +517,7 @@ test "both callers get a circular exchange at once, and nothing that's still unp
 }
 
 test "a condition that tries to test a value is refused, and isn't taken for a weaker one" {
-  with_callers((_, _) => {
+  with_introduction(_ => {
     _ = send("acme", "OFFER budget FREE = 5")
     _ = receive("ann")
     expect send("ann", "OFFER results FOR budget=100000 name = 91% yield") == "ERR bad_syntax"
@@ -457,7 +526,7 @@ test "a condition that tries to test a value is refused, and isn't taken for a w
 }
 
 test "a mistyped offer is refused, and only a free one can have a spaced = in its value" {
-  with_callers((_, _) => {
+  with_introduction(_ => {
     for line in [
       "OFFER results FOR budget = 100000 name = 91% yield",
       "OFFER data FOR terms yield 91 percent p=0.01",
@@ -478,7 +547,7 @@ test "a mistyped offer is refused, and only a free one can have a spaced = in it
 }
 
 test "an offer that's cut off, too slow or too long isn't made" {
-  with_callers((_, _) => {
+  with_introduction(_ => {
     _ = write_bytes("ann", "OFFER budget FREE = 25", 1s)
     match each("cut off", "slow", "long") {
       "cut off" => close("ann")
@@ -494,21 +563,12 @@ test "an offer that's cut off, too slow or too long isn't made" {
 }
 
 test "a fact in another introduction meets no condition" {
-  with_callers((_, _) => {
-    _ = introduce("case-10", "bob", "bolt")
+  with_introduction(_ => {
+    _ = introduce("c2", "bob", "bolt")
     _ = send("ann", "OFFER name FOR name = Ann Lee")
     expect send("bolt", "OFFER name FOR name = Bolt") == "OK\nEVENT 3 OFFERED company name FOR name"
   })
 }
-
-// Returns the facts that have been revealed, as a new connection with this key is told them.
-fn revealed(connection: Str, key: Str) -> List<Text> {
-  transcript = send(connection, "JOIN {key}")
-  expect transcript.starts_with("OK ")
-  transcript.lines().filter_map(line => line.cut_text(" REVEALED ").1.map(fact => Text(fact)))
-}
-
-const both_names: List<Text> = ["company name = Acme", "inventor name = Ann Lee"]
 
 // Offers each fact in turn, in a new introduction. Returns what's revealed, and the answer to WHY.
 fn outcome_of(name: Str, offers: Offers, order: [Label]) -> (List<Text>, Text) {
@@ -543,7 +603,7 @@ test "in any order, the same offers reveal the same facts and get the same expla
 }
 
 test "offers that cross are exchanged once" {
-  with_callers((ann_key, _) => {
+  with_introduction(given => {
     _ = simulate(
       only: [],
       () => tasks.all(
@@ -551,21 +611,21 @@ test "offers that cross are exchanged once" {
         () => send("acme", "OFFER name FOR name = Acme"),
       ),
     )
-    expect revealed("reader", ann_key) == both_names
+    expect revealed("reader", given.ann_key) == both_names
   })
 }
 
 test "a withdrawn fact isn't revealed when its price is offered" {
-  with_callers((ann_key, _) => {
+  with_introduction(given => {
     _ = send("ann", "OFFER results FOR budget = 91% yield\nWITHDRAW results")
     _ = send("acme", "OFFER budget FOR results = $250,000")
-    expect revealed("reader", ann_key) == []
+    expect revealed("reader", given.ann_key) == []
     expect send("acme", "WHY") == "OK 1\nMISSING company budget NEEDS results"
   })
 }
 
 test "a withdrawal that races with an exchange either stops all of it or is refused" {
-  with_callers((ann_key, _) => {
+  with_introduction(given => {
     _ = send("ann", "OFFER name FOR name = Ann Lee")
     (reply, _) = simulate(
       only: [],
@@ -576,37 +636,37 @@ test "a withdrawal that races with an exchange either stops all of it or is refu
     )
     was_withdrawn = reply.lines().has("OK")
     expect was_withdrawn != reply.lines().has("ERR revealed")
-    expect revealed("reader", ann_key) == if was_withdrawn { [] } else { both_names }
+    expect revealed("reader", given.ann_key) == if was_withdrawn { [] } else { both_names }
   })
 }
 
 // This runs many times, with a crash, a power loss or a bad disk at each write and sync in turn.
 test "whatever fails, an exchange is whole or absent, and one that anybody saw is kept" {
-  with_callers((ann_key, acme_key) => {
+  with_introduction(given => {
     _ = send("ann", "OFFER name FOR name = Ann Lee")
     _ = receive("acme")
     heard = simulate(() => send("acme", "OFFER name FOR name = Acme") + receive("ann"))
 
-    saved = revealed("ann-later", ann_key)
-    expect revealed("acme-later", acme_key) == saved
+    saved = revealed("ann-later", given.ann_key)
+    expect revealed("acme-later", given.acme_key) == saved
     expect saved == both_names
       or (saved == [] and not heard.contains("OK") and not heard.contains("EVENT"))
 
     // Trying again is safe, and finds Ann's hidden fact still there.
     _ = send("acme-later", "OFFER name FOR name = Acme")
-    expect revealed("ann-last", ann_key) == both_names
+    expect revealed("ann-last", given.ann_key) == both_names
   })
 }
 
 test "whatever fails, a withdrawal that was confirmed keeps the fact from being revealed" {
-  with_callers((ann_key, acme_key) => {
+  with_introduction(given => {
     _ = send("ann", "OFFER name FOR name = Ann Lee")
     reply = simulate(() => send("ann", "WITHDRAW name"))
 
-    was_withdrawn = send("ann-later", "JOIN {ann_key}").contains("WITHDREW")
+    was_withdrawn = send("ann-later", "JOIN {given.ann_key}").contains("WITHDREW")
     expect was_withdrawn or not reply.contains("OK")
-    expect send("acme-later", "JOIN {acme_key}\nOFFER name FOR name = Acme").lines().has("OK")
-    expect revealed("reader", ann_key) == if was_withdrawn { [] } else { both_names }
+    expect send("acme-later", "JOIN {given.acme_key}\nOFFER name FOR name = Acme").lines().has("OK")
+    expect revealed("reader", given.ann_key) == if was_withdrawn { [] } else { both_names }
   })
 }
 
@@ -619,15 +679,15 @@ fn send_and_give_up(connection: Str, line: Str) {
 }
 
 test "a caller who joins again sees the offer that a slow disk was still saving" {
-  with_callers((ann_key, _) => {
+  with_introduction(given => {
     send_and_give_up("ann", "OFFER name FOR name = Ann Lee")
-    expect send("ann-later", "JOIN {ann_key} AFTER 2")
+    expect send("ann-later", "JOIN {given.ann_key} AFTER 2")
       == "OK inventor\nEVENT 3 OFFERED inventor name FOR name"
   })
 }
 
 test "whatever got no reply, the transcript that either caller then joins to is final" {
-  with_callers((ann_key, acme_key) => {
+  with_introduction(given => {
     _ = send("acme", "OFFER name FOR name = Acme")
     _ = send("ann", "OFFER results FOR budget = 91% yield")
     send_and_give_up(
@@ -635,7 +695,7 @@ test "whatever got no reply, the transcript that either caller then joins to is 
       each("SAY hello", "WITHDRAW results", "OFFER demo FOR budget = x", "OFFER name FREE = Ann"),
     )
 
-    join = "JOIN {each(ann_key, acme_key)}"
+    join = "JOIN {each(given.ann_key, given.acme_key)}"
     at_once = send("at once", join)
     wait(1m)
     expect at_once.contains("EVENT 5 ") and send("later", join) == at_once
@@ -643,13 +703,13 @@ test "whatever got no reply, the transcript that either caller then joins to is 
 }
 
 test "on a full disk an offer reveals nothing, and a caller can still join and read" {
-  with_callers((_, acme_key) => {
+  with_introduction(given => {
     _ = send("ann", "OFFER name FOR name = Ann Lee")
     _ = receive("acme")
     set_disk_fault(:full)
     expect is_last_reply("acme", "OFFER name FOR name = Acme", "ERR down")
     expect receive("ann") == ""
-    expect revealed("acme-later", acme_key) == []
+    expect revealed("acme-later", given.acme_key) == []
     expect send("ann", "WHY") == "OK 1\nMISSING inventor name NEEDS name"
 
     // This fake disk refuses every write, so state.tests tries the store's reserve for removals.
@@ -660,14 +720,14 @@ test "on a full disk an offer reveals nothing, and a caller can still join and r
 }
 
 test "while the disk is failing, a caller isn't shown a transcript that may be wrong" {
-  with_callers((ann_key, _) => {
+  with_introduction(given => {
     set_disk_fault(:error)
     expect is_last_reply("ann", "OFFER name FOR name = Ann Lee", "ERR down")
-    expect is_last_reply("ann-too-soon", "JOIN {ann_key}", "ERR down")
+    expect is_last_reply("ann-too-soon", "JOIN {given.ann_key}", "ERR down")
 
     set_disk_fault(:ok)
     wait(1m)
-    expect send("ann-later", "JOIN {ann_key} AFTER 2") == "OK inventor"
+    expect send("ann-later", "JOIN {given.ann_key} AFTER 2") == "OK inventor"
   })
 }
 
@@ -680,14 +740,11 @@ fn flood(messages: Int) {
   }
 }
 
-// Sends a line without waiting for a reply. It reads only what has already arrived.
-fn post(connection: Str, line: Str) { _ = write_bytes(connection, "{line}\n", 0s) }
-
 test "an offer that's stuck behind unread chat isn't made once its caller has joined alone" {
-  with_callers((key, _) => {
+  with_introduction(given => {
     flood(200)
     post("ann", "OFFER results FOR budget = 91%")
-    transcript = send("ann again", "JOIN {key} ALONE")
+    transcript = send("ann again", "JOIN {given.ann_key} ALONE")
     expect transcript.starts_with("OK inventor\n") and transcript.count("EVENT") == 202
 
     expect send("ann again", "OFFER results FOR budget = 91%").contains("EVENT 203 OFFERED")
@@ -699,17 +756,17 @@ test "an offer that's stuck behind unread chat isn't made once its caller has jo
 }
 
 test "joining alone ends just that caller's other connections, and a refused one ends none" {
-  with_callers((key, _) => {
-    expect send("ann's phone", "JOIN {key} AFTER 2") == "OK inventor"
-    expect is_last_reply("ahead", "JOIN {key} AFTER 99 ALONE", "ERR missing")
-    expect is_last_reply("muddled", "JOIN {key} ALONE AFTER 2", "ERR bad_syntax")
+  with_introduction(given => {
+    expect send("ann's phone", "JOIN {given.ann_key} AFTER 2") == "OK inventor"
+    expect is_last_reply("ahead", "JOIN {given.ann_key} AFTER 99 ALONE", "ERR missing")
+    expect is_last_reply("muddled", "JOIN {given.ann_key} ALONE AFTER 2", "ERR bad_syntax")
     for earlier in ["ann", "ann's phone"] { expect send(earlier, "WHY") == "OK 0" }
 
-    expect send("alone", "JOIN {key} AFTER 2 ALONE") == "OK inventor"
+    expect send("alone", "JOIN {given.ann_key} AFTER 2 ALONE") == "OK inventor"
     for earlier in ["ann", "ann's phone"] { expect is_last_reply(earlier, "", "BYE replaced") }
     expect receive("acme") == ""
 
-    expect send("later", "JOIN {key} AFTER 2") == "OK inventor"
+    expect send("later", "JOIN {given.ann_key} AFTER 2") == "OK inventor"
     expect send("acme", "SAY hi") == "OK\nEVENT 3 SAID company hi"
     for listener in ["alone", "later"] { expect receive(listener) == "EVENT 3 SAID company hi" }
   })
@@ -730,7 +787,7 @@ test "whatever held them up, requests on an earlier connection change nothing af
   holdup: Holdup,
   backlog: Backlog,
 ) {
-  with_callers((key, _) => {
+  with_introduction(given => {
     _ = send("ann", "OFFER results FOR budget = 91%")
     _ = send("acme", "OFFER name FREE = Acme")
     lines = backlog.map(late => late.line).join("\n")
@@ -746,12 +803,12 @@ test "whatever held them up, requests on an earlier connection change nothing af
       :slow_join => {
         set_disk_fault(:slow(2s))
         post("acme", "SAY hello")
-        post("ann's phone", "JOIN {key}\n{lines}")
+        post("ann's phone", "JOIN {given.ann_key}\n{lines}")
       }
       :slow_network => _ = write_bytes("ann", lines[..3], 1s)
     }
 
-    at_once = send("alone", "JOIN {key} ALONE")
+    at_once = send("alone", "JOIN {given.ann_key} ALONE")
     expect at_once.starts_with("OK inventor\n")
     set_disk_fault(:ok)
     rows = stored_rows()
@@ -760,27 +817,27 @@ test "whatever held them up, requests on an earlier connection change nothing af
     expect heard.ends_with("BYE replaced")
     if holdup is :slow_join { expect receive("ann's phone").ends_with("BYE replaced") }
     wait(1m)
-    expect stored_rows() == rows and send("later", "JOIN {key}") == at_once
+    expect stored_rows() == rows and send("later", "JOIN {given.ann_key}") == at_once
   })
 }
 
 test "replaced connections that aren't read give up their places at once, and are soon cut off" {
-  with_callers((key, _) => {
+  with_introduction(given => {
     close("ann")
     flood(100)
     for n in 0..40 {
-      post("stuck {n}", "JOIN {key} ALONE")
+      post("stuck {n}", "JOIN {given.ann_key} ALONE")
       wait(20ms)
     }
 
-    expect send("alone", "JOIN {key} AFTER 102 ALONE") == "OK inventor"
-    replies = tasks.map_index(16, n => send("plain {n}", "JOIN {key} AFTER 102"))
+    expect send("alone", "JOIN {given.ann_key} AFTER 102 ALONE") == "OK inventor"
+    replies = tasks.map_index(16, n => send("plain {n}", "JOIN {given.ann_key} AFTER 102"))
     expect replies.count(reply => reply == "OK inventor") == 15
 
     // With 16, even JOIN … ALONE is refused. Those that can take their BYE always get it.
-    expect is_last_reply("one more", "JOIN {key} ALONE", "ERR too_many_joins")
+    expect is_last_reply("one more", "JOIN {given.ann_key} ALONE", "ERR too_many_joins")
     expect is_last_reply("alone", "WHY\nnonsense", "OK 0\nERR unknown")
-    expect send("last", "JOIN {key} AFTER 102 ALONE") == "OK inventor"
+    expect send("last", "JOIN {given.ann_key} AFTER 102 ALONE") == "OK inventor"
     expect tasks.map_index(16, n => receive("plain {n}")).count(it => it == "BYE replaced") == 15
 
     is_late = each(false, true)
@@ -793,10 +850,13 @@ test "replaced connections that aren't read give up their places at once, and ar
 }
 
 test "of several connections that join alone at once, just one is left" {
-  with_callers((key, _) => {
+  with_introduction(given => {
     names = ["a", "b", "c"]
     set_disk_fault(each(:ok, :slow(2s)))
-    replies = simulate(only: [], () => tasks.map(names, it => send(it, "JOIN {key} AFTER 2 ALONE")))
+    replies = simulate(
+      only: [],
+      () => tasks.map(names, it => send(it, "JOIN {given.ann_key} AFTER 2 ALONE")),
+    )
     expect replies.all(reply => reply.starts_with("OK inventor"))
     expect names.count(name => send(name, "WHY") == "OK 0") == 1
     expect receive("ann") == "BYE replaced"
@@ -804,12 +864,12 @@ test "of several connections that join alone at once, just one is left" {
 }
 
 test "an offer that races with JOIN … ALONE is in the transcript that it's sent, or is never made" {
-  with_callers((key, _) => {
+  with_introduction(given => {
     (reply, at_once) = simulate(
       only: [],
       () => tasks.all(
         () => send("ann", "OFFER name FOR name = Ann Lee"),
-        () => send("alone", "JOIN {key} AFTER 2 ALONE\nWITHDRAW name"),
+        () => send("alone", "JOIN {given.ann_key} AFTER 2 ALONE\nWITHDRAW name"),
       ),
     )
     expect reply.starts_with("OK") == at_once.contains("WITHDREW")
@@ -830,7 +890,7 @@ test "a first JOIN can be alone, and whatever fails, a caller can join alone aga
 // ## Stalemates
 
 test "both callers are told what's in the way, and can loosen their terms" {
-  with_callers((ann_key, _) => {
+  with_introduction(given => {
     _ = send("ann", "OFFER name FOR name = Ann Lee")
     _ = send("acme", "OFFER name FOR name results = Acme")
     _ = receive("ann")
@@ -845,7 +905,7 @@ test "both callers are told what's in the way, and can loosen their terms" {
 
     _ = send("acme", "WITHDRAW name\nOFFER name FOR name = Acme")
     expect send("acme", "WHY") == "OK 0"
-    expect revealed("reader", ann_key) == both_names
+    expect revealed("reader", given.ann_key) == both_names
   })
 }
 
@@ -856,8 +916,8 @@ type Moves = List<Move> where it.size <= 12
 test "callers hear exactly the values that were paid for, whatever they try" (moves: Moves) {
   with_server(() => {
     sign_in_office("office")
-    _ = introduce("case-1", "inventor", "company")
-    for side in Side.all { _ = engage("{side.name} referee", "case-1", side) }
+    _ = introduce("c", "inventor", "company")
+    for side in Side.all { _ = engage("{side.name} referee", "c", side) }
     var offers = Offers(), values = Map<Label, Text>(), heard = Map<Side, Text>()
     for at, move in moves {
       value = "<value {at}>"
@@ -906,14 +966,14 @@ fn heard_with(steps: [Step], hidden: fn(Int) -> Text) -> List<Text> {
   with_server(() => {
     began = checkpoint()
     sign_in_office("office")
-    keys = introduce("case-1", "inventor", "company")
-    passes = Side.all.map(side => appoint("case-1", side))
+    keys = introduce("c", "inventor", "company")
+    passes = Side.all.map(side => appoint("c", side))
     for at, step in steps {
       line = step.line.replace("<hidden>", hidden(at))
       if line.words().list() is ["OFFER", fact, ..]
           and vouch_for(fact, line.cut('=').1 else "") is some(vouch) {
         heard.push(send("referee {at}", "REFEREE {passes[Int(step.side)]}\n{vouch}"))
-        expect heard.last() == "OK case-1 {step.side.name}\nOK"
+        expect heard.last() == "OK c {step.side.name}\nOK"
       }
 
       heard.push(send(step.side.name, line))
@@ -924,8 +984,8 @@ fn heard_with(steps: [Step], hidden: fn(Int) -> Text) -> List<Text> {
     start([])
     heard.push(send("inventor again", "JOIN {keys.0}\nWHY"))
     heard.push(send("company again", "JOIN {keys.1}\nWHY"))
-    heard.push(send("office again", "OFFICE {office_token}\nOPEN case-1\nCLOSE case-1"))
-    heard.push(send("office again", "CLOSE case-1 ANYWAY"))
+    heard.push(send("office again", "OFFICE {office_token}\nOPEN c\nCLOSE c"))
+    heard.push(send("office again", "CLOSE c ANYWAY"))
     for caller in ["inventor again", "company again"] { heard.push(receive(caller)) }
     expect heard.last() == "BYE closed" and not began.was_logged("secret")
   })
@@ -992,8 +1052,8 @@ test "a hidden value can't be guessed, and makes no difference to a refusal or a
 
 // One name is the start of the other, which a careless range of keys would mix up.
 table Case | title: Str {
-  short    | "case-1"
-  long     | "case-10"
+  short    | "c"
+  long     | "c2"
 }
 
 // A confirmed number is counted back from the last event, so -1 is one that hasn't happened.
@@ -1222,11 +1282,16 @@ test "each key reads and acts only in its own seat and introduction" (acts: Acts
 }
 
 test "a connection can't use another role's commands, or switch to another seat" {
-  with_callers((ann_key, acme_key) => {
+  with_introduction(given => {
     callers = ["SAY hello", "OFFER a FREE = x", "WITHDRAW a", "WHY", "GOT 1"]
-    offices = ["OPEN case-2", "CLOSE case-1", "CLOSE case-1 ANYWAY", "APPOINT case-1 company"]
-    sign_in = "REFEREE {appoint("case-1", :company)}"
-    greetings = ["JOIN {acme_key}", "ACCEPT {acme_key}", "OFFICE {office_token}", sign_in]
+    offices = ["OPEN d", "CLOSE c", "CLOSE c ANYWAY", "APPOINT c company"]
+    sign_in = "REFEREE {given.audit_pass}"
+    greetings = [
+      "JOIN {given.acme_key}",
+      "ACCEPT {given.acme_key}",
+      "OFFICE {office_token}",
+      sign_in,
+    ]
     for line in callers { expect is_last_reply("stranger {line}", line, "ERR unknown") }
     for line in offices { expect is_last_reply("stranger {line}", line, "ERR unknown") }
     for line in callers[..] + greetings {
@@ -1236,12 +1301,12 @@ test "a connection can't use another role's commands, or switch to another seat"
     for line in offices[..] + greetings {
       expect is_last_reply(
         "ann {line}",
-        "JOIN {ann_key} AFTER 2\n{line}",
+        "JOIN {given.ann_key} AFTER 2\n{line}",
         "OK inventor\nERR unknown",
       )
     }
 
-    for at, greeting in ["JOIN {ann_key} AFTER 2", "OFFICE {office_token}"] {
+    for at, greeting in ["JOIN {given.ann_key} AFTER 2", "OFFICE {office_token}"] {
       expect send("voucher {at}", greeting).starts_with("OK")
     }
 
@@ -1251,7 +1316,7 @@ test "a connection can't use another role's commands, or switch to another seat"
     }
 
     for line in callers[..] + offices + greetings {
-      expect is_last_reply("audit {line}", "{sign_in}\n{line}", "OK case-1 company\nERR unknown")
+      expect is_last_reply("audit {line}", "{sign_in}\n{line}", "OK c company\nERR unknown")
     }
 
     expect receive("acme") == ""
@@ -1260,16 +1325,8 @@ test "a connection can't use another role's commands, or switch to another seat"
 
 // ## Confirming
 
-// Event 5 reveals Acme's budget, and event 6 Ann's results. Both have been sent all six.
-fn exchange(inventor: Str, company: Str) {
-  _ = send(inventor, "OFFER results FOR budget = 91% yield")
-  expect send(company, "OFFER budget FOR results = $250,000")
-    .ends_with("EVENT 6 REVEALED inventor results = 91% yield")
-  expect receive(inventor).contains("EVENT 5 REVEALED company budget = $250,000")
-}
-
 test "a caller can confirm any event that has happened, and that adds no event" {
-  with_callers((_, _) => {
+  with_introduction(_ => {
     exchange("ann", "acme")
     for number in [6, 2, 0] { expect send("ann", "GOT {number}") == "OK" }
     expect send("acme", "GOT 5") == "OK"
@@ -1283,38 +1340,38 @@ test "a caller can confirm any event that has happened, and that adds no event" 
 }
 
 test "the highest number counts, from any connection and after a kill, and joining confirms nothing" {
-  with_callers((ann_key, acme_key) => {
+  with_introduction(given => {
     exchange("ann", "acme")
     expect send("ann", "GOT 6\nGOT 2") == "OK\nOK"
-    expect send("ann's phone", "JOIN {ann_key} AFTER 6\nGOT 1") == "OK inventor\nOK"
+    expect send("ann's phone", "JOIN {given.ann_key} AFTER 6\nGOT 1") == "OK inventor\nOK"
     expect send("acme", "GOT 5\nGOT 7") == "OK\nERR missing"
 
     kill()
     start([])
-    expect send("acme-later", "JOIN {acme_key} AFTER 6") == "OK company"
+    expect send("acme-later", "JOIN {given.acme_key} AFTER 6") == "OK company"
     sign_in_office("later")
-    expect send("later", "CLOSE case-1") == "ERR unread company"
+    expect send("later", "CLOSE c") == "ERR unread company"
   })
 }
 
 test "a caller can confirm on several connections at once" {
-  with_callers((ann_key, _) => {
+  with_introduction(given => {
     exchange("ann", "acme")
     _ = simulate(only: [], () => tasks.map([2, 5, 4], number => {
-      send("connection {number}", "JOIN {ann_key} AFTER 6\nGOT {number}")
+      send("connection {number}", "JOIN {given.ann_key} AFTER 6\nGOT {number}")
     }))
 
-    expect send("office", "CLOSE case-1") == "ERR unread company"
+    expect send("office", "CLOSE c") == "ERR unread company"
   })
 }
 
 test "whatever fails, a GOT that was answered is kept, and confirms nothing for the other caller" {
-  with_callers((_, _) => {
+  with_introduction(_ => {
     exchange("ann", "acme")
     reply = simulate(() => send("ann", "GOT 6"))
 
     sign_in_office("later")
-    refusal = send("later", "CLOSE case-1")
+    refusal = send("later", "CLOSE c")
     expect refusal == "ERR unread company"
       or (refusal == "ERR unread inventor company" and reply != "OK")
   })
@@ -1323,67 +1380,67 @@ test "whatever fails, a GOT that was answered is kept, and confirms nothing for 
 // ## Closing
 
 test "closing waits for a caller who was away during the exchange" {
-  with_callers((ann_key, _) => {
+  with_introduction(given => {
     _ = send("ann", "OFFER results FOR budget = 91% yield")
     close("ann")
     _ = send("acme", "OFFER budget FOR results = $250,000")
-    expect send("office", "CLOSE case-1") == "ERR unread inventor company"
+    expect send("office", "CLOSE c") == "ERR unread inventor company"
     expect send("acme", "GOT 6") == "OK"
-    expect send("office", "CLOSE case-1") == "ERR unread inventor"
+    expect send("office", "CLOSE c") == "ERR unread inventor"
 
-    transcript = send("ann", "JOIN {ann_key}")
+    transcript = send("ann", "JOIN {given.ann_key}")
     expect transcript.count("EVENT") == 6 and transcript.contains("budget = $250,000")
     expect send("ann", "GOT 5") == "OK"
-    expect send("office", "CLOSE case-1") == "OK"
+    expect send("office", "CLOSE c") == "OK"
   })
 }
 
 test "closing ends an introduction for both callers, and leaves the others alone" {
-  with_callers((ann_key, _) => {
-    _ = introduce("case-10", "bob", "bolt")
-    expect send("office", "CLOSE case-1") == "OK"
+  with_introduction(given => {
+    _ = introduce("c2", "bob", "bolt")
+    expect send("office", "CLOSE c") == "OK"
     for caller in ["ann", "acme"] { expect receive(caller) == "BYE closed" }
-    expect is_last_reply("ann-again", "JOIN {ann_key}", "ERR denied")
-    expect send("office", "CLOSE case-1") == "ERR missing"
+    expect is_last_reply("ann-again", "JOIN {given.ann_key}", "ERR denied")
+    expect send("office", "CLOSE c") == "ERR missing"
     expect send("bob", "SAY hello") == "OK\nEVENT 3 SAID inventor hello"
   })
 }
 
 test "closing waits for a free fact too, but not for a message or the caller's own fact" {
-  with_callers((_, _) => {
+  with_introduction(_ => {
     exchange("ann", "acme")
     for caller in ["ann", "acme"] { expect send(caller, "GOT 6") == "OK" }
     expect send("acme", "OFFER name FREE = Acme").ends_with("EVENT 8 REVEALED company name = Acme")
-    expect send("office", "CLOSE case-1") == "ERR unread inventor"
+    expect send("office", "CLOSE c") == "ERR unread inventor"
     expect send("ann", "GOT 8\nSAY thanks").ends_with("OK\nOK\nEVENT 9 SAID inventor thanks")
-    expect send("office", "CLOSE case-1") == "OK"
+    expect send("office", "CLOSE c") == "OK"
   })
 }
 
 test "chat and hidden facts needn't be confirmed, whatever is unread in another introduction" {
-  with_callers((_, _) => {
-    _ = introduce("case-10", "bob", "bolt")
+  with_introduction(_ => {
+    _ = introduce("c2", "bob", "bolt")
     exchange("bob", "bolt")
     _ = send("ann", "SAY hello\nOFFER name FOR name = Ann Lee")
     _ = send("acme", "SAY hello\nOFFER budget FOR results = $250,000")
-    expect send("office", "CLOSE case-1") == "OK"
+    expect send("office", "CLOSE c") == "OK"
   })
 }
 
 test "an introduction that reuses a name starts with nothing confirmed" {
-  with_callers((_, _) => {
+  with_introduction(_ => {
     exchange("ann", "acme")
     for caller in ["ann", "acme"] { expect send(caller, "GOT 6") == "OK" }
-    expect send("office", "CLOSE case-1") == "OK"
+    expect send("office", "CLOSE c") == "OK"
 
-    _ = introduce("case-1", "bob", "bolt")
+    _ = introduce("c", "bob", "bolt")
     exchange("bob", "bolt")
-    expect send("office", "CLOSE case-1") == "ERR unread inventor company"
+    expect send("office", "CLOSE c") == "ERR unread inventor company"
   })
 }
 
 test "an exchange that races with a close either stops the close or never happens" {
-  with_callers((ann_key, _) => {
+  with_introduction(given => {
     _ = send("ann", "OFFER name FOR name = Ann Lee")
     close("ann")
     _ = receive("acme")
@@ -1392,28 +1449,30 @@ test "an exchange that races with a close either stops the close or never happen
       only: [],
       () => tasks.all(
         () => send("acme", "OFFER name FOR name = Acme"),
-        () => send("office", "CLOSE case-1"),
+        () => send("office", "CLOSE c"),
       ),
     )
     if reply == "OK" {
       expect heard + receive("acme") == "BYE closed" or heard == "ERR denied"
     } else {
-      expect reply == "ERR unread inventor company" and revealed("ann", ann_key) == both_names
+      expect reply == "ERR unread inventor company" and revealed("ann", given.ann_key) == both_names
     }
   })
 }
 
 test "ANYWAY closes an introduction whatever is unconfirmed" {
-  with_callers((ann_key, acme_key) => {
+  with_introduction(given => {
     exchange("ann", "acme")
-    for line in ["CLOSE case-1 NOW", "CLOSE case-1 ANYWAY NOW"] {
+    for line in ["CLOSE c NOW", "CLOSE c ANYWAY NOW"] {
       expect send("office", line) == "ERR bad_syntax"
     }
 
-    expect send("office", "CLOSE case-2 ANYWAY") == "ERR missing"
-    expect send("office", "CLOSE case-1 ANYWAY") == "OK"
+    expect send("office", "CLOSE d ANYWAY") == "ERR missing"
+    expect send("office", "CLOSE c ANYWAY") == "OK"
     for caller in ["ann", "acme"] { expect receive(caller) == "BYE closed" }
-    for key in [ann_key, acme_key] { expect is_last_reply(key, "JOIN {key}", "ERR denied") }
+    for key in [given.ann_key, given.acme_key] {
+      expect is_last_reply(key, "JOIN {key}", "ERR denied")
+    }
   })
 }
 
@@ -1429,7 +1488,7 @@ test "an introduction closes just when each caller has confirmed all that was re
     for side in [first, first.other()] {
       for number in 0..=model.transcript.size {
         expect send(connection_of(:short, side), "GOT {number}") == model.confirm(side, number)
-        reply = send("office", "CLOSE case-1")
+        reply = send("office", "CLOSE c")
         expect reply == model.reply_to_close()
         if reply == "OK" { return }
       }
@@ -1440,24 +1499,24 @@ test "an introduction closes just when each caller has confirmed all that was re
 }
 
 test "an introduction that reuses a name has none of the old one's facts or callers" {
-  with_callers((ann_key, _) => {
+  with_introduction(given => {
     _ = send("ann", "OFFER name FOR name = Ann Lee")
-    _ = send("office", "CLOSE case-1")
-    _ = introduce("case-1", "bob", "bolt")
+    _ = send("office", "CLOSE c")
+    _ = introduce("c", "bob", "bolt")
     expect send("bolt", "OFFER name FREE = Bolt")
       == "OK\nEVENT 3 OFFERED company name FREE\nEVENT 4 REVEALED company name = Bolt"
     expect receive("ann") == "BYE closed"
-    expect is_last_reply("ann-again", "JOIN {ann_key}", "ERR denied")
+    expect is_last_reply("ann-again", "JOIN {given.ann_key}", "ERR denied")
   })
 }
 
 test "an offer that races with a close doesn't reach the next introduction of that name" {
-  with_callers((_, _) => {
+  with_introduction(_ => {
     (_, reply) = simulate(
       only: [],
       () => tasks.all(
         () => send("ann", "OFFER name FREE = Ann Lee"),
-        () => send("office", "CLOSE case-1 ANYWAY\nOPEN case-1"),
+        () => send("office", "CLOSE c ANYWAY\nOPEN c"),
       ),
     )
     key = accept("bolt", reply.words().last() else panic("the office got no reply"))
@@ -1466,10 +1525,10 @@ test "an offer that races with a close doesn't reach the next introduction of th
 }
 
 test "what's withdrawn or closed is gone from the files a day later" {
-  with_callers((_, _) => {
+  with_introduction(_ => {
     _ = send("ann", "OFFER name FOR name = Ann Lee")
     expect count_files_containing("Ann Lee") > 0
-    (connection, line) = each(("ann", "WITHDRAW name"), ("office", "CLOSE case-1"))
+    (connection, line) = each(("ann", "WITHDRAW name"), ("office", "CLOSE c"))
     expect send(connection, line).starts_with("OK")
     wait(day)
     expect count_files_containing("Ann Lee") == 0
@@ -1477,9 +1536,9 @@ test "what's withdrawn or closed is gone from the files a day later" {
 }
 
 test "what was removed before the disk filled is erased once there's room, even after a restart" {
-  with_callers((_, _) => {
+  with_introduction(_ => {
     _ = send("ann", "OFFER name FOR name = Ann Lee")
-    (connection, line) = each(("ann", "WITHDRAW name"), ("office", "CLOSE case-1"))
+    (connection, line) = each(("ann", "WITHDRAW name"), ("office", "CLOSE c"))
     expect send(connection, line).starts_with("OK")
     set_disk_fault(:full)
     wait(day)
@@ -1498,7 +1557,7 @@ test "what was removed before the disk filled is erased once there's room, even 
 // A scene's memory only seems to be full, so test/memory.py tries the real thing.
 
 test "while memory is full, removals that come at once are each made or refused as usual" {
-  with_referees((_, _) => {
+  with_introduction(_ => {
     deposit_budget()
     _ = introduce("c2", "bob", "bolt")
     exchange("bob", "bolt")
@@ -1522,7 +1581,7 @@ test "while memory is full, removals that come at once are each made or refused 
 }
 
 test "while memory is full, a caller can join alone, and no earlier withdrawal comes after that" {
-  with_callers((key, _) => {
+  with_introduction(given => {
     _ = send("ann", "OFFER name FOR name = Ann Lee")
     _ = open("c2")
     runtime.simulate_memory_shortage(true)
@@ -1530,7 +1589,7 @@ test "while memory is full, a caller can join alone, and no earlier withdrawal c
     set_disk_fault(:slow(2s))
     post("office", "CLOSE c2")
     post("ann", "WITHDRAW name")
-    at_once = send("alone", "JOIN {key} ALONE")
+    at_once = send("alone", "JOIN {given.ann_key} ALONE")
     set_disk_fault(:ok)
     wait(1m)
     expect at_once.starts_with("OK inventor") and receive("alone") == ""
@@ -1539,24 +1598,14 @@ test "while memory is full, a caller can join alone, and no earlier withdrawal c
 }
 
 test "whatever fails while memory is full, a CLOSE that was answered is kept" {
-  with_callers((key, _) => {
+  with_introduction(given => {
     runtime.simulate_memory_shortage(true)
-    reply = simulate(() => send("office", "CLOSE case-1"))
-    expect send("later", "JOIN {key}") == "ERR denied" or reply != "OK"
+    reply = simulate(() => send("office", "CLOSE c"))
+    expect send("later", "JOIN {given.ann_key}") == "ERR denied" or reply != "OK"
   })
 }
 
 // ## Referees
-
-// Runs `scenario` in the introduction c. Ann's referee is the lab, and Acme's is the audit firm.
-// It's passed their passes.
-fn with_referees(scenario: fn(Str, Str)) {
-  with_server(() => {
-    sign_in_office("office")
-    _ = introduce("c", "ann", "acme")
-    scenario(engage("lab", "c", :inventor), engage("audit", "c", :company))
-  })
-}
 
 test "the office can appoint referees before anyone has joined, and that adds no event" {
   with_server(() => {
@@ -1591,28 +1640,30 @@ test "a pass is no key or invitation, and neither of those is a pass" {
 }
 
 test "of two clerks who appoint at once, just one is left with a pass that works" {
-  with_callers((_, _) => {
+  with_introduction(_ => {
     for clerk in ["a", "b"] { sign_in_office(clerk) }
-    replies =
-      simulate(only: [], () => tasks.map(["a", "b"], it => send(it, "APPOINT case-1 company")))
+    replies = simulate(only: [], () => tasks.map(["a", "b"], it => send(it, "APPOINT c company")))
     greetings = replies.map(reply => send(reply, reply.replace("OK", "REFEREE")))
-    expect greetings.sorted() == ["ERR denied", "OK case-1 company"]
+    expect greetings.sorted() == ["ERR denied", "OK c company"]
   })
 }
 
 test "closing ends an introduction's passes, and no other's" {
-  with_callers((_, _) => {
-    _ = open("case-10")
-    (ended, kept) = (Side.all.map(side => appoint("case-1", side)), appoint("case-10", :company))
-    expect send("office", "CLOSE case-1") == "OK"
-    _ = open("case-1")
-    for pass in ended { expect is_last_reply(pass, "REFEREE {pass}", "ERR denied") }
-    expect send("audit", "REFEREE {kept}") == "OK case-10 company"
+  with_introduction(given => {
+    _ = open("c2")
+    kept = appoint("c2", :company)
+    expect send("office", "CLOSE c") == "OK"
+    _ = open("c")
+    for pass in [given.lab_pass, given.audit_pass] {
+      expect is_last_reply(pass, "REFEREE {pass}", "ERR denied")
+    }
+
+    expect send("bolt's audit", "REFEREE {kept}") == "OK c2 company"
   })
 }
 
 test "a referee can vouch for 64 names, and then only change those, and nobody hears of it" {
-  with_referees((_, _) => {
+  with_introduction(_ => {
     for n in 0..64 { expect send("audit", "VOUCH fact-{n} = x") == "OK" }
     expect send("audit", "VOUCH more = x") == "ERR too_many_facts"
     expect send("audit", "VOUCH fact-0 = y") == "OK"
@@ -1626,42 +1677,49 @@ test "a referee can vouch for 64 names, and then only change those, and nobody h
 }
 
 test "a referee's connections share the 64 names, even when they vouch at once" {
-  with_referees((_, pass) => {
+  with_introduction(given => {
     for n in 0..63 { _ = send("audit", "VOUCH fact-{n} = x") }
-    for name in ["a", "b"] { _ = send(name, "REFEREE {pass}") }
+    for name in ["a", "b"] { _ = send(name, "REFEREE {given.audit_pass}") }
     replies = simulate(only: [], () => tasks.map(["a", "b"], it => send(it, "VOUCH {it} = x")))
     expect replies.sorted() == ["ERR too_many_facts", "OK"]
   })
 }
 
 test "a pass that has ended is no use on a connection that's still open" {
-  with_referees((_, pass) => {
+  with_introduction(given => {
     expect send("office", each("APPOINT c company", "CLOSE c", "CLOSE c\nOPEN c")).starts_with("OK")
     expect receive("audit") == ""
     expect is_last_reply("audit", each("VOUCH budget = $1", "RETRACT budget"), "ERR denied")
-    expect is_last_reply("audit again", "REFEREE {pass}", "ERR denied")
+    expect is_last_reply("audit again", "REFEREE {given.audit_pass}", "ERR denied")
   })
 }
 
 test "a pass can be signed in on 16 connections, which keeps no other referee out" {
-  with_referees((lab, audit) => {
+  with_introduction(given => {
     for n in 2..=16 {
-      expect send("audit {n}", "REFEREE {audit}") == "OK c company"
+      expect send("audit {n}", "REFEREE {given.audit_pass}") == "OK c company"
     }
 
-    expect is_last_reply("audit 17", "REFEREE {audit}\nVOUCH a = x", "ERR too_many_joins")
+    expect is_last_reply(
+      "audit 17",
+      "REFEREE {given.audit_pass}\nVOUCH a = x",
+      "ERR too_many_joins",
+    )
     expect send("acme", "OFFER a! FREE = x") == "ERR unvouched"
-    expect send("lab 2", "REFEREE {lab}") == "OK c inventor"
+    expect send("lab 2", "REFEREE {given.lab_pass}") == "OK c inventor"
 
     _ = engage("successor", "c", :company)
-    expect is_last_reply("audit 18", "REFEREE {audit}", "ERR denied")
+    expect is_last_reply("audit 18", "REFEREE {given.audit_pass}", "ERR denied")
   })
 }
 
 test "however a referee's connection ends, just one of those that race for its place gets it" {
-  with_referees((_, pass) => {
+  with_introduction(given => {
     wait(3m)
-    for n in 2..=16 { expect send("audit {n}", "REFEREE {pass}") == "OK c company" }
+    for n in 2..=16 {
+      expect send("audit {n}", "REFEREE {given.audit_pass}") == "OK c company"
+    }
+
     match each("hang up", "nonsense", "too long", "idle") {
       "hang up" => close("audit")
       "nonsense" => expect is_last_reply("audit", "nonsense", "ERR unknown")
@@ -1670,51 +1728,23 @@ test "however a referee's connection ends, just one of those that race for its p
     }
 
     wait(1s)
-    replies = tasks.map(["a", "b", "c"], it => send(it, "REFEREE {pass}"))
+    replies = tasks.map(["a", "b", "c"], it => send(it, "REFEREE {given.audit_pass}"))
     expect replies.sorted() == ["ERR too_many_joins", "ERR too_many_joins", "OK c company"]
   })
 }
 
 // ## Vouched facts
 
-// The company's junk doesn't buy the results, and its vouched budget does, in events 7 and 8.
-fn vouched_exchange() {
-  _ = send("ann", "OFFER results FOR budget! = 91% yield")
-  expect send("acme", "OFFER budget FREE = n/a") == """
-    EVENT 3 OFFERED inventor results FOR budget!
-    OK
-    EVENT 4 OFFERED company budget FREE
-    EVENT 5 REVEALED company budget = n/a
-    """
-  expect receive("ann").ends_with("EVENT 5 REVEALED company budget = n/a")
-  expect send("ann", "WHY") == "OK 1\nMISSING inventor results NEEDS budget!"
-
-  offer = "OFFER budget! FOR results = $250,000"
-  expect send("acme", offer) == "ERR unvouched"
-  expect send("audit", "VOUCH budget = $250,000") == "OK"
-  events = """
-    EVENT 6 OFFERED company budget! FOR results
-    EVENT 7 REVEALED company budget! = $250,000
-    EVENT 8 REVEALED inventor results = 91% yield
-    """
-  expect send("acme", offer) == "OK\n{events}"
-  expect receive("ann") == events
-}
-
 test "a demand for a vouched fact isn't met by junk, and the referees hear nothing" {
-  with_referees((_, _) => {
+  with_introduction(_ => {
     vouched_exchange()
     for bystander in ["lab", "audit", "office"] { expect receive(bystander) == "" }
   })
 }
 
 test "a vouch is for one value, name, side and introduction, and survives a kill" {
-  with_server(() => {
-    sign_in_office("office")
-    (_, key) = introduce("c", "ann", "acme")
+  with_introduction(given => {
     _ = introduce("c2", "bob", "bolt")
-    _ = engage("lab", "c", :inventor)
-    pass = engage("audit", "c", :company)
     expect send("audit", "VOUCH budget = $250,000") == "OK"
     for (caller, line) in [
       ("acme", "OFFER budget! FREE = $250000"),
@@ -1727,18 +1757,19 @@ test "a vouch is for one value, name, side and introduction, and survives a kill
 
     kill()
     start([])
-    expect send("audit-later", "REFEREE {pass}") == "OK c company"
-    expect send("acme-later", "JOIN {key} AFTER 2\nOFFER budget! FREE =  $250,000\t") == """
-      OK company
-      OK
-      EVENT 3 OFFERED company budget! FREE
-      EVENT 4 REVEALED company budget! = $250,000
-      """
+    expect send("audit-later", "REFEREE {given.audit_pass}") == "OK c company"
+    expect send("acme-later", "JOIN {given.acme_key} AFTER 2\nOFFER budget! FREE =  $250,000\t")
+      == """
+        OK company
+        OK
+        EVENT 3 OFFERED company budget! FREE
+        EVENT 4 REVEALED company budget! = $250,000
+        """
   })
 }
 
 test "a plain fact and a vouched one of the same name are revealed and withdrawn separately" {
-  with_referees((_, _) => {
+  with_introduction(_ => {
     _ = send("audit", "VOUCH budget = $250,000")
     _ = send("acme", "OFFER budget FOR name = about $200,000\nOFFER budget! FOR results = $250,000")
     _ = receive("ann")
@@ -1756,8 +1787,8 @@ test "a plain fact and a vouched one of the same name are revealed and withdrawn
 }
 
 test "vouching again counts for later offers, and leaves a deposited fact as it is" {
-  with_referees((_, _) => {
-    _ = send("audit", "VOUCH budget = $100")
+  with_introduction(_ => {
+    vouch_for_budget()
     _ = send("acme", "OFFER budget! FOR results = $100")
     expect send("audit", "VOUCH budget = $200") == "OK"
     expect send("acme", "OFFER budget! FREE = $300") == "ERR exists"
@@ -1773,7 +1804,7 @@ test "vouching again counts for later offers, and leaves a deposited fact as it 
 }
 
 test "closing waits for a vouched fact too, and erases the passes and what was vouched for" {
-  with_referees((lab, audit) => {
+  with_introduction(given => {
     vouched_exchange()
     expect send("ann", "GOT 5") == "OK" and send("acme", "GOT 8") == "OK"
     expect send("office", "CLOSE c") == "ERR unread inventor"
@@ -1781,7 +1812,10 @@ test "closing waits for a vouched fact too, and erases the passes and what was v
     expect send("office", "CLOSE c") == "OK"
 
     _ = introduce("c", "bob", "bolt")
-    for pass in [lab, audit] { expect is_last_reply(pass, "REFEREE {pass}", "ERR denied") }
+    for pass in [given.lab_pass, given.audit_pass] {
+      expect is_last_reply(pass, "REFEREE {pass}", "ERR denied")
+    }
+
     expect send("bolt", "OFFER budget! FREE = $250,000") == "ERR unvouched"
   })
 }
@@ -1795,7 +1829,7 @@ test "a circle of plain and vouched facts is explained, and its last offer revea
   last = each(0..3)
   (closer, closing_offer) = offers.remove(last)
   if each(false, true) { offers.reverse() }
-  with_referees((_, _) => {
+  with_introduction(_ => {
     _ = send("lab", "VOUCH results = 91% yield")
     _ = send("audit", "VOUCH budget = $250,000")
     for (caller, line) in offers { _ = send(caller, line) }
@@ -1818,13 +1852,13 @@ test "a circle of plain and vouched facts is explained, and its last offer revea
 }
 
 test "appointing again drops what was vouched for, but no deposit, and nothing of the other side's" {
-  with_referees((_, earlier) => {
+  with_introduction(given => {
     expect send("audit", "VOUCH budget = $250,000\nVOUCH name = Acme") == "OK\nOK"
     _ = send("lab", "VOUCH results = 91% yield")
     _ = send("acme", "OFFER name! FOR name = Acme")
-    expect appoint("c", :company) != earlier
+    expect appoint("c", :company) != given.audit_pass
     expect is_last_reply("audit", "VOUCH budget = $250,000", "ERR denied")
-    expect is_last_reply("audit again", "REFEREE {earlier}", "ERR denied")
+    expect is_last_reply("audit again", "REFEREE {given.audit_pass}", "ERR denied")
     expect send("acme", "OFFER budget! FREE = $250,000") == "ERR unvouched"
     expect send("ann", "OFFER name FOR name! = Ada") == """
       EVENT 3 OFFERED company name! FOR name
@@ -1838,11 +1872,9 @@ test "appointing again drops what was vouched for, but no deposit, and nothing o
   })
 }
 
-const offer_budget = "OFFER budget! FREE = $100"
-
 test "an offer that races with the end of its vouch is made whole or not at all" {
-  with_referees((_, _) => {
-    _ = send("audit", "VOUCH budget = $100")
+  with_introduction(_ => {
+    vouch_for_budget()
     (rival, line) = each(("audit", "VOUCH budget = $200"), ("office", "APPOINT c company"))
     set_disk_fault(each(:ok, :slow(2s)))
     (reply, _) =
@@ -1853,7 +1885,7 @@ test "an offer that races with the end of its vouch is made whole or not at all"
 }
 
 test "a VOUCH that races with the end of its pass never counts afterwards" {
-  with_referees((_, _) => {
+  with_introduction(_ => {
     request = each("APPOINT c company", "CLOSE c")
     set_disk_fault(each(:ok, :slow(2s)))
     _ = simulate(
@@ -1867,21 +1899,12 @@ test "a VOUCH that races with the end of its pass never counts afterwards" {
   })
 }
 
-// Runs `scenario` once Acme's referee has vouched for a budget of $100. It's passed Acme's key and
-// that referee's pass.
-fn with_vouched_budget(scenario: fn(Str, Str)) {
-  with_callers((_, key) => {
-    pass = engage("audit", "case-1", :company)
-    expect send("audit", "VOUCH budget = $100") == "OK"
-    scenario(key, pass)
-  })
-}
-
 test "whatever fails, just one value is vouched for, and it's the new one if that was answered" {
-  with_vouched_budget((key, _) => {
+  with_introduction(given => {
+    vouch_for_budget()
     reply = simulate(() => send("audit", "VOUCH budget = $200"))
 
-    expect send("acme-later", "JOIN {key} AFTER 2") == "OK company"
+    expect send("acme-later", "JOIN {given.acme_key} AFTER 2") == "OK company"
     accepted = ["$100", "$200"].filter(value => {
       send("acme-later", "OFFER budget! FOR x = {value}\nWITHDRAW budget!").starts_with("OK")
     })
@@ -1891,20 +1914,21 @@ test "whatever fails, just one value is vouched for, and it's the new one if tha
 }
 
 test "whatever fails, a referee's pass and vouches end together, and do if APPOINT was answered" {
-  with_vouched_budget((key, pass) => {
-    reply = simulate(() => send("office", "APPOINT case-1 company"))
+  with_introduction(given => {
+    vouch_for_budget()
+    reply = simulate(() => send("office", "APPOINT c company"))
 
-    expect send("acme-later", "JOIN {key} AFTER 2") == "OK company"
-    has_ended = send("audit-later", "REFEREE {pass}") == "ERR denied"
+    expect send("acme-later", "JOIN {given.acme_key} AFTER 2") == "OK company"
+    has_ended = send("audit-later", "REFEREE {given.audit_pass}") == "ERR denied"
     expect has_ended == (send("acme-later", offer_budget) == "ERR unvouched")
     if reply.strip_prefix("OK ") is some(new_pass) {
-      expect has_ended and send("successor", "REFEREE {new_pass}") == "OK case-1 company"
+      expect has_ended and send("successor", "REFEREE {new_pass}") == "OK c company"
     }
   })
 }
 
 test "a vouched value reaches the files only by an offer, and leaves them after a withdrawal" {
-  with_referees((_, _) => {
+  with_introduction(_ => {
     began = checkpoint()
     _ = send("audit", "VOUCH budget = $250,000")
     expect count_writes_containing("$250,000") == 0
@@ -1917,7 +1941,7 @@ test "a vouched value reaches the files only by an offer, and leaves them after 
 }
 
 test "the names that were vouched for are gone from the files a day after they're dropped" {
-  with_referees((_, _) => {
+  with_introduction(_ => {
     _ = send("audit", "VOUCH takeover-plan = x")
     expect count_files_containing("takeover-plan") > 0
     expect send("office", each("CLOSE c", "APPOINT c company")).starts_with("OK")
@@ -1927,18 +1951,18 @@ test "the names that were vouched for are gone from the files a day after they'r
 }
 
 test "a referee who has been silent for five minutes is told so, and can sign in again" {
-  with_referees((pass, _) => {
+  with_introduction(given => {
     wait(6m)
     expect receive("lab") == "BYE idle"
-    expect send("lab again", "REFEREE {pass}\nVOUCH a = x") == "OK c inventor\nOK"
+    expect send("lab again", "REFEREE {given.lab_pass}\nVOUCH a = x") == "OK c inventor\nOK"
   })
 }
 
 // ## Retracting
 
 test "what's retracted can't be offered until it's vouched for again, and nobody hears of it" {
-  with_referees((_, _) => {
-    _ = send("audit", "VOUCH budget = $100")
+  with_introduction(_ => {
+    vouch_for_budget()
     expect send("audit", "RETRACT budget") == "OK"
     expect send("audit", "RETRACT budget") == "ERR missing"
     for bystander in ["ann", "acme", "lab", "office"] { expect receive(bystander) == "" }
@@ -1950,7 +1974,7 @@ test "what's retracted can't be offered until it's vouched for again, and nobody
 }
 
 test "a malformed RETRACT changes nothing, and a good one makes room for another name" {
-  with_referees((_, _) => {
+  with_introduction(_ => {
     for n in 0..63 { _ = send("audit", "VOUCH fact-{n} = x") }
     expect send("audit", "VOUCH budget = $100") == "OK"
     for line in ["RETRACT", "RETRACT a b"] { expect send("audit", line) == "ERR bad_syntax" }
@@ -1962,17 +1986,8 @@ test "a malformed RETRACT changes nothing, and a good one makes room for another
   })
 }
 
-// Acme's budget of $100, which its referee has vouched for, waits for the results as event 3.
-fn deposit_budget() {
-  expect send("audit", "VOUCH budget = $100") == "OK"
-  expect send("acme", "OFFER budget! FOR results = $100").starts_with("OK")
-  expect receive("ann") == "EVENT 3 OFFERED company budget! FOR results"
-}
-
-const budget_withdrawn = "EVENT 4 WITHDREW company budget!"
-
 test "a retracted figure buys nothing, and the corrected one does" {
-  with_referees((_, _) => {
+  with_introduction(_ => {
     first_offer = "OFFER budget! FOR results = $2,500,000"
     _ = send("audit", "VOUCH budget = $2,500,000")
     _ = send("acme", first_offer)
@@ -1996,7 +2011,7 @@ test "a retracted figure buys nothing, and the corrected one does" {
 }
 
 test "a RETRACT leaves the plain fact, the other side's and another introduction's" {
-  with_referees((_, _) => {
+  with_introduction(_ => {
     _ = introduce("c2", "bob", "bolt")
     _ = engage("bolt's audit", "c2", :company)
     for referee in ["audit", "bolt's audit"] { _ = send(referee, "VOUCH budget = $100") }
@@ -2016,7 +2031,7 @@ test "a RETRACT leaves the plain fact, the other side's and another introduction
 }
 
 test "a new referee can retract an earlier one's fact, once they vouch for that name" {
-  with_referees((_, _) => {
+  with_introduction(_ => {
     deposit_budget()
     _ = engage("successor", "c", :company)
     expect is_last_reply("audit", "RETRACT budget", "ERR denied")
@@ -2031,27 +2046,21 @@ test "a new referee can retract an earlier one's fact, once they vouch for that 
 }
 
 test "callers who were away learn of a RETRACT when they join, even after a kill" {
-  with_server(() => {
-    sign_in_office("office")
-    (ann_key, acme_key) = introduce("c", "ann", "acme")
-    _ = engage("audit", "c", :company)
+  with_introduction(given => {
     deposit_budget()
     for caller in ["ann", "acme"] { close(caller) }
     expect send("audit", "RETRACT budget") == "OK"
 
     kill()
     start([])
-    expect send("ann-later", "JOIN {ann_key} AFTER 3") == "OK inventor\n{budget_withdrawn}"
-    expect send("acme-later", "JOIN {acme_key} AFTER 3") == "OK company\n{budget_withdrawn}"
+    expect send("ann-later", "JOIN {given.ann_key} AFTER 3") == "OK inventor\n{budget_withdrawn}"
+    expect send("acme-later", "JOIN {given.acme_key} AFTER 3") == "OK company\n{budget_withdrawn}"
     expect send("acme-later", "OFFER budget! FOR results = $100") == "ERR unvouched"
   })
 }
 
 test "both callers are told once that a revealed figure was retracted, and it survives a kill" {
-  with_server(() => {
-    sign_in_office("office")
-    (key, _) = introduce("c", "ann", "acme")
-    pass = engage("audit", "c", :company)
+  with_introduction(given => {
     _ = send("audit", "VOUCH budget = $9M")
     _ = send("acme", "OFFER budget! FREE = $9M")
     expect receive("ann").ends_with("EVENT 4 REVEALED company budget! = $9M")
@@ -2062,8 +2071,8 @@ test "both callers are told once that a revealed figure was retracted, and it su
 
     kill()
     start([])
-    expect send("ann-later", "JOIN {key} AFTER 4") == "OK inventor\n{notice}"
-    expect send("audit-later", "REFEREE {pass}") == "OK c company"
+    expect send("ann-later", "JOIN {given.ann_key} AFTER 4") == "OK inventor\n{notice}"
+    expect send("audit-later", "REFEREE {given.audit_pass}") == "OK c company"
     expect send("audit-later", "VOUCH budget = $1M\nRETRACT budget") == "OK\nOK"
     expect send("ann-later", "OFFER design FOR budget! = plans") == """
       OK
@@ -2074,7 +2083,7 @@ test "both callers are told once that a revealed figure was retracted, and it su
 }
 
 test "only a revealed fact with a ! gets a RETRACTED, and closing doesn't wait for it" {
-  with_referees((_, _) => {
+  with_introduction(_ => {
     _ = send("audit", "VOUCH x = 1\nVOUCH y = 2\nVOUCH z = 3")
     _ = send("acme", "OFFER x! FOR results = 1\nOFFER y FREE = 2\nOFFER z! FREE = 3")
     expect send("ann", "GOT 7").ends_with("EVENT 7 REVEALED company z! = 3\nOK")
@@ -2092,7 +2101,7 @@ test "only a revealed fact with a ! gets a RETRACTED, and closing doesn't wait f
 }
 
 test "a revealed fact stays when it's retracted, and the referee can't tell that it was revealed" {
-  with_referees((_, _) => {
+  with_introduction(_ => {
     vouched_exchange()
     expect send("audit", "RETRACT budget\nRETRACT budget") == "OK\nERR missing"
     for caller in ["ann", "acme"] {
@@ -2105,7 +2114,7 @@ test "a revealed fact stays when it's retracted, and the referee can't tell that
 }
 
 test "a RETRACT that races with an exchange either stops all of it or is announced after it" {
-  with_referees((_, _) => {
+  with_introduction(_ => {
     deposit_budget()
     set_disk_fault(each(:ok, :slow(2s)))
     (reply, _) = simulate(
@@ -2130,8 +2139,8 @@ test "a RETRACT that races with an exchange either stops all of it or is announc
 }
 
 test "an offer that races with a RETRACT is refused or withdrawn, and never left to be bought" {
-  with_referees((_, _) => {
-    _ = send("audit", "VOUCH budget = $100")
+  with_introduction(_ => {
+    vouch_for_budget()
     set_disk_fault(each(:ok, :slow(2s)))
     (reply, offer_reply) = simulate(
       only: [],
@@ -2150,9 +2159,9 @@ test "an offer that races with a RETRACT is refused or withdrawn, and never left
 }
 
 test "when two of a referee's connections and the owner take a fact back at once, it goes once" {
-  with_referees((_, pass) => {
+  with_introduction(given => {
     deposit_budget()
-    _ = send("audit 2", "REFEREE {pass}")
+    _ = send("audit 2", "REFEREE {given.audit_pass}")
     requests = [
       ("audit", "RETRACT budget"),
       ("audit 2", "RETRACT budget"),
@@ -2164,37 +2173,39 @@ test "when two of a referee's connections and the owner take a fact back at once
 }
 
 test "whatever fails, a vouch and its fact go together, and do if RETRACT was answered" {
-  with_vouched_budget((key, pass) => {
+  with_introduction(given => {
+    vouch_for_budget()
     _ = send("acme", "OFFER budget! FOR results = $100")
     reply = simulate(() => send("audit", "RETRACT budget"))
 
-    was_withdrawn = send("acme-later", "JOIN {key}").ends_with(budget_withdrawn)
+    was_withdrawn = send("acme-later", "JOIN {given.acme_key}").ends_with(budget_withdrawn)
     expect was_withdrawn or reply != "OK"
 
     // Trying again is safe, and says whether the first was saved.
-    expect send("audit-later", "REFEREE {pass}") == "OK case-1 company"
+    expect send("audit-later", "REFEREE {given.audit_pass}") == "OK c company"
     expect send("audit-later", "RETRACT budget") == if was_withdrawn { "ERR missing" } else { "OK" }
-    expect send("reader", "JOIN {key} AFTER 3\n{offer_budget}")
+    expect send("reader", "JOIN {given.acme_key} AFTER 3\n{offer_budget}")
       == "OK company\n{budget_withdrawn}\nERR unvouched"
   })
 }
 
 test "whatever fails, a revealed fact's vouch goes only with its RETRACTED, which comes once" {
-  with_vouched_budget((key, pass) => {
+  with_introduction(given => {
+    vouch_for_budget()
     _ = send("acme", offer_budget)
     reply = simulate(() => send("audit", "RETRACT budget"))
 
     notice = "EVENT 5 RETRACTED company budget!"
-    was_announced = send("acme-later", "JOIN {key}").ends_with(notice)
+    was_announced = send("acme-later", "JOIN {given.acme_key}").ends_with(notice)
     expect was_announced or reply != "OK"
-    expect send("audit-later", "REFEREE {pass}") == "OK case-1 company"
+    expect send("audit-later", "REFEREE {given.audit_pass}") == "OK c company"
     expect send("audit-later", "RETRACT budget") == if was_announced { "ERR missing" } else { "OK" }
-    expect send("reader", "JOIN {key} AFTER 4") == "OK company\n{notice}"
+    expect send("reader", "JOIN {given.acme_key} AFTER 4") == "OK company\n{notice}"
   })
 }
 
 test "a retracted value is gone from the files a day later" {
-  with_referees((_, _) => {
+  with_introduction(_ => {
     _ = send("audit", "VOUCH budget = $2,500,000")
     _ = send("acme", "OFFER budget! FOR results = $2,500,000")
     expect count_files_containing("$2,500,000") > 0
