@@ -8,6 +8,7 @@ import server/scenarios {
 }
 import ./offers { Label, Offers, terms_text }
 import ./samples { best_subset, Letter, offers_of, Sample }
+import ./scenes/model { Model }
 import ./words { FactName, Side }
 
 with scenarios
@@ -99,6 +100,14 @@ fn with_introduction(scenario: fn(Secrets)) {
   })
 }
 
+fn caller_for(side: Side) -> Str {
+  if side is :inventor { "ann" } else { "acme" }
+}
+
+fn referee_for(side: Side) -> Str {
+  if side is :inventor { "lab" } else { "audit" }
+}
+
 // Returns the facts that have been revealed, as a new connection with this key is told them.
 fn revealed(connection: Str, key: Str) -> List<Text> {
   transcript = send(connection, "JOIN {key}")
@@ -138,6 +147,10 @@ fn vouched_exchange() {
     """
   expect send("acme", offer) == "OK\n{events}"
   expect receive("ann") == events
+}
+
+fn offer_line(sample: Sample, value: Str) -> Text {
+  "OFFER {sample.letter.text} {terms_text(sample.terms())} = {value}"
 }
 
 // Returns the line that a referee has to send before this fact can be offered, if there is one.
@@ -912,40 +925,42 @@ test "both callers are told what's in the way, and can loosen their terms" {
 type Move = offer(Sample) | withdraw(Side, Letter) | why(Side)
 type Moves = List<Move> where it.size <= 12
 
-// Each value is different, and a model says which have been paid for.
+// Returns who makes the move, and their line. An offer has this value.
+fn Move.step(self, value: Str) -> Step {
+  match self {
+    :offer(sample) => Step { side: sample.owner, line: offer_line(sample, value) }
+    :withdraw(side, letter) => Step { side, line: "WITHDRAW {letter.text}" }
+    :why(side) => Step { side, line: "WHY" }
+  }
+}
+
+// Makes the move in the model. A referee vouches for whatever is offered with a `!`.
+fn Move.make(self, edit model: Model, value: Str) {
+  match self {
+    :offer(sample) => {
+      if sample.letter.text.has('!') { model.vouch(sample.label(), value) }
+      _ = model.offer(sample, value)
+    }
+    :withdraw(owner, letter) => _ = model.withdraw(Label { owner, name: letter.text })
+    :why(_) => {}
+  }
+}
+
+// Each value is different, and the model says which have been paid for.
 test "callers hear exactly the values that were paid for, whatever they try" (moves: Moves) {
-  with_server(() => {
-    sign_in_office("office")
-    _ = introduce("c", "inventor", "company")
-    for side in Side.all { _ = engage("{side.name} referee", "c", side) }
-    var offers = Offers(), values = Map<Label, Text>(), heard = Map<Side, Text>()
+  with_introduction(_ => {
+    var model = Model {}, heard = Map<Side, Text>()
     for at, move in moves {
       value = "<value {at}>"
-      (side, line) = match move {
-        :offer(sample) => {
-          (label, terms) = (sample.label(), sample.terms())
-          if vouch_for(label.name, value) is some(vouch) {
-            expect send("{label.owner.name} referee", vouch) == "OK"
-          }
-
-          if not offers.has(label) {
-            offers[label] = terms
-            values[label] = value
-          }
-
-          (label.owner, "OFFER {label.name} {terms_text(terms)} = {value}")
-        }
-        :withdraw(owner, letter) => {
-          label = Label { owner, name: letter.text }
-          if not best_subset(offers).has(label) { _ = offers.swap_remove(label) }
-          (owner, "WITHDRAW {label.name}")
-        }
-        :why(asker) => (asker, "WHY")
+      move.make(edit model, value)
+      if move is :offer(sample) and vouch_for(sample.letter.text, value) is some(vouch) {
+        expect send(referee_for(sample.owner), vouch) == "OK"
       }
 
-      heard.get_or_insert(side, "").add(send(side.name, line))
-      heard.get_or_insert(side.other(), "").add(receive(side.other().name))
-      paid_for = best_subset(offers).map(label => "REVEALED {label.text()} = {values[label]}")
+      Step { side, line } = move.step(value)
+      heard.get_or_insert(side, "").add(send(caller_for(side), line))
+      heard.get_or_insert(side.other(), "").add(receive(caller_for(side.other())))
+      paid_for = model.paid_for().map((label, paid) => "REVEALED {label.text()} = {paid}")
       for _, text in heard {
         expect text.count("<value") == paid_for.size and paid_for.all(fact => text.contains(fact))
       }
@@ -963,11 +978,9 @@ data Step { side: Side, line: Text }
 // each value that's offered with a `!`.
 fn heard_with(steps: [Step], hidden: fn(Int) -> Text) -> List<Text> {
   var heard = List<Text>()
-  with_server(() => {
+  with_introduction(given => {
     began = checkpoint()
-    sign_in_office("office")
-    keys = introduce("c", "inventor", "company")
-    passes = Side.all.map(side => appoint("c", side))
+    passes = [given.lab_pass, given.audit_pass]
     for at, step in steps {
       line = step.line.replace("<hidden>", hidden(at))
       if line.words().list() is ["OFFER", fact, ..]
@@ -976,14 +989,14 @@ fn heard_with(steps: [Step], hidden: fn(Int) -> Text) -> List<Text> {
         expect heard.last() == "OK c {step.side.name}\nOK"
       }
 
-      heard.push(send(step.side.name, line))
-      for bystander in [step.side.other().name, "office"] { heard.push(receive(bystander)) }
+      heard.push(send(caller_for(step.side), line))
+      for bystander in [caller_for(step.side.other()), "office"] { heard.push(receive(bystander)) }
     }
 
     power_loss()
     start([])
-    heard.push(send("inventor again", "JOIN {keys.0}\nWHY"))
-    heard.push(send("company again", "JOIN {keys.1}\nWHY"))
+    heard.push(send("inventor again", "JOIN {given.ann_key}\nWHY"))
+    heard.push(send("company again", "JOIN {given.acme_key}\nWHY"))
     heard.push(send("office again", "OFFICE {office_token}\nOPEN c\nCLOSE c"))
     heard.push(send("office again", "CLOSE c ANYWAY"))
     for caller in ["inventor again", "company again"] { heard.push(receive(caller)) }
@@ -1001,26 +1014,11 @@ fn expect_no_leak(steps: [Step]) {
 }
 
 test "nobody is sent anything different when only the hidden values differ" (moves: Moves) {
-  var offers = Offers(), offered_at = Map<Label, Int>()
-  for at, move in moves {
-    if move is :offer(sample) and not offers.has(sample.label()) {
-      offers[sample.label()] = sample.terms()
-      offered_at[sample.label()] = at
-    } else if move is :withdraw(owner, letter) {
-      label = Label { owner, name: letter.text }
-      if not best_subset(offers).has(label) { _ = offers.swap_remove(label) }
-    }
-  }
-
-  paid_for = best_subset(offers).map(label => offered_at[label])
-  expect_no_leak(List.filled_by(moves.size, at => match moves[at] {
-    :offer(sample) => {
-      value = if paid_for.has(at) { "paid" } else { "<hidden>" }
-      line = "OFFER {sample.letter.text} {terms_text(sample.terms())} = {value}"
-      Step { side: sample.owner, line }
-    }
-    :withdraw(side, letter) => Step { side, line: "WITHDRAW {letter.text}" }
-    :why(side) => Step { side, line: "WHY" }
+  var model = Model {}
+  for at, move in moves { move.make(edit model, "{at}") }
+  paid_for = model.paid_for().values()
+  expect_no_leak(List.filled_by(moves.size, at => {
+    moves[at].step(if paid_for.has("{at}") { "paid" } else { "<hidden>" })
   }))
 }
 
@@ -1067,7 +1065,7 @@ type Act =
   | bluff(Sample, Figure)  // The same, but nobody is asked to vouch.
   | vouch(Side, Letter, Figure)
   | retract(Side, Letter)
-  | recall(Sample, Figure)  // An offer, whose name the owner's referee then retracts.
+  | offer_and_retract(Sample, Figure)
   | appoint(Side)
   | withdraw(Side, Letter)
   | say(Side)
@@ -1077,204 +1075,137 @@ type Act =
 
 type Acts = List<(Case, Act)> where it.size <= 18
 
-// A plain model of one introduction. It's never told what happens in another.
-data Model {
+// An introduction on the server, and what the model says of it.
+data Running {
+  case: Case,
   keys: (Text, Text),
-  offers: Offers = Map(),
-  values: Map<Label, Text> = Map(),
-  transcript: List<Text> = ["EVENT 1 JOINED inventor", "EVENT 2 JOINED company"],
-  confirmed: Set<(Side, Int)> = Set(),
   passes: Map<Side, Text> = Map(),
-  vouched: Map<Label, Text> = Map(),  // These names have their `!`.
+  model: Model = Model {},
 }
 
-fn Model.note(edit self, event: Str) { @transcript.push("EVENT {@transcript.size + 1} {event}") }
+fn Case.caller(self, side: Side) -> Text { "{@title} {side.name}" }
 
-// This, `withdraw`, `retract` and `confirm` return the reply.
-fn Model.offer(edit self, sample: Sample, value: Str) -> Text {
-  (label, earlier) = (sample.label(), best_subset(@offers))
-  if @offers.has(label) { return "ERR exists" }
-  if label.name.has('!') and @vouched.get(label) != Text(value) { return "ERR unvouched" }
-  @offers[label] = sample.terms()
-  @values[label] = value
-  @note("OFFERED {label.text()} {terms_text(sample.terms())}")
-  fresh = best_subset(@offers).difference(earlier).map(it => "{it.text()} = {@values[it]}")
-  for fact in fresh.sorted() { @note("REVEALED {fact}") }
-  "OK"
+fn Case.referee(self, side: Side) -> Text { "{@title} {side.name} referee" }
+
+fn Case.start(self) -> Running {
+  Running { case: self, keys: introduce(@title, @caller(:inventor), @caller(:company)) }
 }
-
-fn Model.withdraw(edit self, label: Label) -> Text {
-  if best_subset(@offers).has(label) { return "ERR revealed" }
-  if @offers.swap_remove(label) is none { return "ERR missing" }
-  @note("WITHDREW {label.text()}")
-  "OK"
-}
-
-fn Model.retract(edit self, label: Label) -> Text {
-  if @vouched.swap_remove(label) is none { return "ERR missing" }
-  _ = @withdraw(label)
-  notice = "RETRACTED {label.text()}"
-  was_revealed = @transcript.any(line => line.contains(" REVEALED {label.text()} = "))
-  if was_revealed and not @transcript.any(line => line.ends_with(notice)) { @note(notice) }
-  "OK"
-}
-
-fn Model.confirm(edit self, side: Side, number: Int) -> Text {
-  if number > @transcript.size { return "ERR missing" }
-  for earlier in 1..=number { @confirmed.add((side, earlier)) }
-  "OK"
-}
-
-fn Model.reply_to_close(self) -> Text {
-  behind = Side.all.filter(side => {
-    for at, line in @transcript {
-      is_for_them = line.contains(" REVEALED {side.other().name} ")
-      if is_for_them and not @confirmed.has((side, at + 1)) { return true }
-    }
-
-    false
-  })
-
-  if behind.is_empty() { "OK" } else { "ERR unread {behind.map(side => side.name).join(" ")}" }
-}
-
-fn connection_of(case: Case, side: Side) -> Text { "{case.title} {side.name}" }
-
-fn referee_of(case: Case, side: Side) -> Text { "{case.title} {side.name} referee" }
 
 // Checks that a referee has heard nothing, and that their pass has ended.
-fn expect_dismissed(case: Case, side: Side, pass: Str) {
+fn Case.expect_dismissed(self, side: Side, pass: Str) {
   for line in ["VOUCH a = low", "REFEREE {pass}"] {
-    expect is_last_reply(referee_of(case, side), line, "ERR denied")
-    close(referee_of(case, side))
+    expect is_last_reply(@referee(side), line, "ERR denied")
+    close(@referee(side))
   }
 }
 
-fn replace_referee(case: Case, edit model: Model, side: Side) {
-  pass = appoint(case.title, side)
-  if model.passes.get(side) is some(earlier) { expect_dismissed(case, side, earlier) }
-  expect send(referee_of(case, side), "REFEREE {pass}") == "OK {case.title} {side.name}"
-  model.passes[side] = pass
-  model.vouched.retain((label, _) => label.owner != side)
+fn Running.replace_referee(edit self, side: Side) {
+  pass = appoint(@case.title, side)
+  if @passes.get(side) is some(earlier) { @case.expect_dismissed(side, earlier) }
+  expect send(@case.referee(side), "REFEREE {pass}") == "OK {@case.title} {side.name}"
+  @passes[side] = pass
+  @model.appoint(side)
 }
 
 // Has the side's referee vouch, after appointing one if there's none.
-fn have_vouched(case: Case, edit model: Model, side: Side, name: Str, figure: Figure) {
-  if not model.passes.has(side) { replace_referee(case, edit model, side) }
-  expect send(referee_of(case, side), "VOUCH {name} = {figure.name}") == "OK"
-  model.vouched[Label { owner: side, name: FactName("{name}!") }] = figure.name
+fn Running.vouch(edit self, side: Side, name: Str, figure: Figure) {
+  if not @passes.has(side) { @replace_referee(side) }
+  expect send(@case.referee(side), "VOUCH {name} = {figure.name}") == "OK"
+  @model.vouch(Label { owner: side, name: FactName("{name}!") }, figure.name)
 }
 
 // Has the side's referee retract, and checks just what they and the callers are sent.
-fn have_retracted(case: Case, edit model: Model, side: Side, name: Str) {
-  if not model.passes.has(side) { replace_referee(case, edit model, side) }
-  seen = model.transcript.size
-  reply = model.retract(Label { owner: side, name: FactName("{name}!") })
-  expect send(referee_of(case, side), "RETRACT {name}") == reply
+fn Running.retract(edit self, side: Side, name: Str) {
+  if not @passes.has(side) { @replace_referee(side) }
+  seen = @model.transcript.size
+  reply = @model.retract(Label { owner: side, name: FactName("{name}!") })
+  expect send(@case.referee(side), "RETRACT {name}") == reply
   for caller in Side.all {
-    expect receive(connection_of(case, caller)) == model.transcript[seen..].join("\n")
+    expect receive(@case.caller(caller)) == @model.transcript[seen..].join("\n")
   }
 }
 
-fn start_case(case: Case) -> Model {
-  Model {
-    keys: introduce(case.title, connection_of(case, :inventor), connection_of(case, :company)),
-  }
-}
-
-// Closes an introduction and opens another of the same name, in which the old keys are no use.
-fn reopen(case: Case, former: Model) -> Model {
-  reply = send("office", "CLOSE {case.title}")
-  expect reply == former.reply_to_close()
-  if reply != "OK" { expect send("office", "CLOSE {case.title} ANYWAY") == "OK" }
+// Closes the introduction and opens another of the same name, in which the old keys are no use.
+fn Running.reopen(edit self) {
+  reply = send("office", "CLOSE {@case.title}")
+  expect reply == @model.reply_to_close()
+  if reply != "OK" { expect send("office", "CLOSE {@case.title} ANYWAY") == "OK" }
   for side in Side.all {
-    expect receive(connection_of(case, side)) == "BYE closed"
-    close(connection_of(case, side))
+    expect receive(@case.caller(side)) == "BYE closed"
+    close(@case.caller(side))
   }
 
-  model = start_case(case)
-  for side, pass in former.passes { expect_dismissed(case, side, pass) }
-  for key in [former.keys.0, former.keys.1] {
+  successor = @case.start()
+  for side, pass in @passes { @case.expect_dismissed(side, pass) }
+  for key in [@keys.0, @keys.1] {
     expect is_last_reply("former caller", "JOIN {key}", "ERR denied")
     close("former caller")
   }
 
-  model
+  self = successor
 }
 
 // Makes one request, and checks just what it and the other caller are sent.
-fn play(case: Case, edit model: Model, act: Act, text: Str) {
-  seen = model.transcript.size
+fn Running.play(edit self, act: Act, text: Str) {
+  seen = @model.transcript.size
   (side, line, reply) = match act {
     :offer(sample, figure) | :bluff(sample, figure) => {
       bare = sample.letter.text.strip_suffix("!")
-      if act is :offer(_, _) and bare is some(name) {
-        have_vouched(case, edit model, sample.owner, name, figure)
-      }
-
+      if act is :offer(_, _) and bare is some(name) { @vouch(sample.owner, name, figure) }
       value = if bare is none { text } else { figure.name }
-      offer = "OFFER {sample.letter.text} {terms_text(sample.terms())} = {value}"
-      (sample.owner, offer, model.offer(sample, value))
+      (sample.owner, offer_line(sample, value), @model.offer(sample, value))
     }
-    :vouch(owner, letter, figure) =>
-      return have_vouched(case, edit model, owner, letter.text.trim_suffix("!"), figure)
-    :retract(owner, letter) =>
-      return have_retracted(case, edit model, owner, letter.text.trim_suffix("!"))
-    :recall(sample, figure) => {
-      play(case, edit model, :offer(sample, figure), text)
-      return play(case, edit model, :retract(sample.owner, sample.letter), text)
+    :vouch(owner, letter, figure) => return @vouch(owner, letter.text.trim_suffix("!"), figure)
+    :retract(owner, letter) => return @retract(owner, letter.text.trim_suffix("!"))
+    :offer_and_retract(sample, figure) => {
+      @play(:offer(sample, figure), text)
+      return @play(:retract(sample.owner, sample.letter), text)
     }
-    :appoint(owner) => return replace_referee(case, edit model, owner)
+    :appoint(owner) => return @replace_referee(owner)
     :withdraw(owner, letter) =>
-      (owner, "WITHDRAW {letter.text}", model.withdraw(Label { owner, name: letter.text }))
+      (owner, "WITHDRAW {letter.text}", @model.withdraw(Label { owner, name: letter.text }))
     :say(speaker) => {
-      model.note("SAID {speaker.name} {text}")
+      @model.note("SAID {speaker.name} {text}")
       (speaker, "SAY {text}", Text("OK"))
     }
-    :confirm(reader, lag) => (reader, "GOT {seen - lag}", model.confirm(reader, seen - lag))
+    :confirm(reader, lag) => (reader, "GOT {seen - lag}", @model.confirm(reader, seen - lag))
     :rejoin(caller) => {
-      close(connection_of(case, caller))
-      key = if caller is :inventor { model.keys.0 } else { model.keys.1 }
-      (caller, "JOIN {key}", "OK {caller.name}\n{model.transcript.join("\n")}")
+      close(@case.caller(caller))
+      key = if caller is :inventor { @keys.0 } else { @keys.1 }
+      (caller, "JOIN {key}", "OK {caller.name}\n{@model.transcript.join("\n")}")
     }
-    :reopen => {
-      model = reopen(case, model)
-      return
-    }
+    :reopen => return @reopen()
   }
 
-  news = model.transcript[seen..].join("\n")
-  expect send(connection_of(case, side), line) == "{reply}\n{news}".trim_end()
-  expect receive(connection_of(case, side.other())) == news
+  news = @model.transcript[seen..].join("\n")
+  expect send(@case.caller(side), line) == "{reply}\n{news}".trim_end()
+  expect receive(@case.caller(side.other())) == news
 }
 
 test "each key reads and acts only in its own seat and introduction" (acts: Acts) {
   with_server(() => {
     sign_in_office("office")
-    var models = Case.all.map(case => start_case(case))
+    var both = Case.all.map(case => case.start())
     for at, (case, act) in acts {
-      play(case, edit models[Int(case)], act, "text {at}")
+      both[Int(case)].play(act, "text {at}")
       elsewhere = if case is :short { Case.long } else { Case.short }
-      for side in Side.all { expect receive(connection_of(elsewhere, side)) == "" }
+      for side in Side.all { expect receive(elsewhere.caller(side)) == "" }
       expect receive("office") == ""
     }
 
-    for case in Case.all {
-      for side in Side.all { play(case, edit models[Int(case)], :rejoin(side), "") }
-      for side, _ in models[Int(case)].passes { expect receive(referee_of(case, side)) == "" }
+    for edit running in both {
+      for side in Side.all { running.play(:rejoin(side), "") }
+      for side, _ in running.passes { expect receive(running.case.referee(side)) == "" }
 
       // Whatever is still vouched for can be offered, and nothing else can.
       for owner in Side.all {
         for letter in [Letter.vouched_a, Letter.vouched_b] {
           sample = Sample { owner, letter, demands: [] }
-          for figure in Figure.all {
-            play(case, edit models[Int(case)], :bluff(sample, figure), "")
-          }
+          for figure in Figure.all { running.play(:bluff(sample, figure), "") }
 
           // Whatever has become of the fact, the callers hear of its retraction once at most.
-          for act in [Act.retract(owner, letter), :recall(sample, :low)] {
-            play(case, edit models[Int(case)], act, "")
-          }
+          running.play(:retract(owner, letter), "")
+          running.play(:offer_and_retract(sample, :low), "")
         }
       }
     }
@@ -1483,11 +1414,12 @@ test "an introduction closes just when each caller has confirmed all that was re
 ) {
   with_server(() => {
     sign_in_office("office")
-    var model = start_case(:short)
-    for at, (_, act) in acts { play(:short, edit model, act, "text {at}") }
+    var running = Case.short.start()
+    for at, (_, act) in acts { running.play(act, "text {at}") }
+    edit model = running.model
     for side in [first, first.other()] {
       for number in 0..=model.transcript.size {
-        expect send(connection_of(:short, side), "GOT {number}") == model.confirm(side, number)
+        expect send(Case.short.caller(side), "GOT {number}") == model.confirm(side, number)
         reply = send("office", "CLOSE c")
         expect reply == model.reply_to_close()
         if reply == "OK" { return }
