@@ -289,106 +289,78 @@ test "no token, invitation, key or pass is ever written to disk or logged" {
   })
 }
 
-// Some of a caller's connections join, or one ends in one of the ways that it can.
-type Traffic = join(Side, Burst) | hang_up(Side) | send_nonsense(Side) | send_too_much(Side)
-type Burst = Int where 1 <= it <= 20
-type Rush = List<Traffic> where it.size <= 8
-
-test "a caller can always have 16 connections, and never more, whatever the other does" (
-  rush: Rush,
-) {
-  with_introduction(given => {
-    var held = Map<Side, List<Text>>()
-    held[:inventor] = ["ann"]
-    held[:company] = ["acme"]
-    for at, traffic in rush {
-      match traffic {
-        :join(side, burst) => {
-          key = if side is :inventor { given.ann_key } else { given.acme_key }
-          names = List.filled_by(burst, n => "connection {at}-{n}")
-          replies = tasks.map(names, name => send(name, "JOIN {key} AFTER 2"))
-          room = 16 - held[side].size
-          expect replies.count(reply => reply == "OK {side.name}") == min(burst, room)
-          for n, reply in replies {
-            if reply == "OK {side.name}" {
-              held[side].push(names[n])
-            } else {
-              expect reply == "ERR too_many_joins"
-            }
-          }
-        }
-        :hang_up(side) => if held[side].pop() is some(name) {
-          close(name)
-          wait(1s)
-        }
-        :send_nonsense(side) => if held[side].pop() is some(name) {
-          expect is_last_reply(name, "nonsense", "ERR unknown")
-        }
-        :send_too_much(side) => if held[side].pop() is some(name) {
-          expect is_last_reply(name, "x".repeat(8_193), "BYE too_long")
-        }
-      }
-    }
-
-    for _, names in held {
-      for name in names { expect send(name, "WHY") == "OK 0" }
-    }
-  })
-}
-
 // All that gets a connection a reply and keeps it open, apart from the office's token.
-table Credential   | signs_in: Bool {
-  invitation       | false
-  other_invitation | false
-  key              | true
-  pass             | true
+table Credential   | signs_in: Bool | reply: Str {
+  invitation       | false          | "OK "  // A new key follows.
+  other_invitation | false          | "OK "
+  key              | true           | "OK inventor"
+  other_key        | true           | "OK company"
+  pass             | true           | "OK c company"
 }
+
+fn Credential.is_admitted(self, reply: Str) -> Bool {
+  if @signs_in { reply == @reply } else { reply.starts_with(@reply) }
+}
+
+type Burst = Int where 1 <= it <= 20
+type Exit = hang_up | send_nonsense | send_too_much
 
 // Some new connections show a credential, or the newest that hasn't signed in does, or one ends.
-type Visit = arrive(Credential, Burst) | show(Credential) | leave(u8)
-type Visits = List<Visit> where it.size <= 10
+type Visit = arrive(Credential, Burst) | show(Credential) | leave(u8, Exit)
+type Visits = List<Visit> where it.size <= 14
 
-data Visitor { name: Text, shown: Set<Credential> }
+data Visitor { name: Text, shown: Set<Credential> = Set() }
+
+fn Visitor.leave(self, exit: Exit) {
+  match exit {
+    :hang_up => {
+      close(@name)
+      wait(1s)
+    }
+    :send_nonsense => expect is_last_reply(@name, "nonsense", "ERR unknown")
+    :send_too_much => expect is_last_reply(@name, "x".repeat(8_193), "BYE too_long")
+  }
+}
 
 test "whatever anyone was given can be in use on 16 connections, and never on more" (
   visits: Visits,
 ) {
-  with_server(() => {
-    sign_in_office("office")
-    (key, _) = introduce("joined", "ann", "acme")
-    close("ann")
-    wait(1s)
+  with_introduction(given => {
     (for_inventor, for_company) = open("unjoined")
     lines = [
       "ACCEPT {for_inventor}",
       "ACCEPT {for_company}",
-      "JOIN {key}",
-      "REFEREE {appoint("joined", :company)}",
+      "JOIN {given.ann_key} AFTER 2",
+      "JOIN {given.acme_key} AFTER 2",
+      "REFEREE {given.audit_pass}",
+    ]
+    var present: List<Visitor> = [
+      Visitor { name: "ann", shown: Set.of([Credential.key]) },
+      Visitor { name: "acme", shown: Set.of([Credential.other_key]) },
+      Visitor { name: "audit", shown: Set.of([Credential.pass]) },
     ]
 
     // In the end each credential is pushed to its limit, which shows any place that was lost.
-    var present = List<Visitor>()
     for at, visit in visits[..] + Credential.all.map(it => Visit.arrive(it, 17)) {
       (credential, visitors) = match visit {
         :arrive(shown, burst) =>
-          (shown, List.filled_by(burst, n => Visitor { name: "visitor {at}-{n}", shown: Set() }))
+          (shown, List.filled_by(burst, n => Visitor { name: "visitor {at}-{n}" }))
         :show(shown) => {
           newest =
             present.find_last_where(it => not it.shown.any(had => had.signs_in)) else continue
           (shown, List.filled(1, present.remove(newest)))
         }
-        :leave(pick) => {
-          if not present.is_empty() { close(present.remove(Int(pick) % present.size).name) }
-          wait(1s)
+        :leave(pick, exit) => {
+          if not present.is_empty() { present.remove(Int(pick) % present.size).leave(exit) }
           continue
         }
       }
 
       room = 16 - present.count(it => it.shown.has(credential))
       replies = tasks.map(visitors, it => send(it.name, lines[Int(credential)]))
-      expect replies.count(reply => reply.starts_with("OK ")) == min(visitors.size, room)
+      expect replies.count(reply => credential.is_admitted(reply)) == min(visitors.size, room)
       for n, visitor in visitors {
-        if replies[n].starts_with("OK ") {
+        if credential.is_admitted(replies[n]) {
           var shown = if credential.signs_in { Set<Credential>() } else { visitor.shown }
           shown.add(credential)
           present.push(Visitor { ..visitor, shown })
@@ -396,6 +368,12 @@ test "whatever anyone was given can be in use on 16 connections, and never on mo
           expect replies[n] == "ERR too_many_joins"
         }
       }
+    }
+
+    // No caller was turned out to make room.
+    for visitor in present {
+      is_caller = visitor.shown.has(:key) or visitor.shown.has(:other_key)
+      if is_caller { expect send(visitor.name, "WHY") == "OK 0" }
     }
   })
 }
