@@ -1,53 +1,54 @@
-// These tests run the real main on a simulated network, disk and clock.
+// The helpers that the tests in scenes/ share. Those run the real main on a simulated network, disk
+// and clock.
 import random
 import runtime
 import tasks
 import server/scenarios {
   checkpoint, close, count_files_containing, count_writes_containing, day, kill, power_loss,
-  send_sigterm, set_disk_fault, start, stored_rows, wait, write_bytes,
+  set_disk_fault, start, wait, write_bytes,
 }
 import ./offers { Label, Offers, terms_text }
 import ./samples { best_subset, Letter, offers_of, Sample }
-import ./scenes/model { Model }
 import ./words { FactName, Side }
+import ./scenes/model { Model }
 
 with scenarios
 
 // ## The server
 
-const office_token = "0123456789abcdef0123456789abcdef"
+pub const office_token = "0123456789abcdef0123456789abcdef"
 
-fn with_server(scenario: fn()) {
-  settings = ["--listen", "127.0.0.1:8090", "OFFICE_TOKEN={office_token}"]
+pub fn with_server(token: Str = office_token, scenario: fn()) {
+  settings = ["--listen", "127.0.0.1:8090", "OFFICE_TOKEN={token}"]
   scenarios.run(main, settings: settings, scenario)
 }
 
 // ## Sending and receiving
 
 // Sends a line on the named connection, which stays open, and returns the lines that arrive.
-fn send(connection: Str, line: Str) -> Text {
+pub fn send(connection: Str, line: Str) -> Text {
   write_bytes(connection, "{line}\n", 10s).bytes().utf8_lossy().trim_end()
 }
 
-fn receive(connection: Str) -> Text {
+pub fn receive(connection: Str) -> Text {
   write_bytes(connection, "", 1s).bytes().utf8_lossy().trim_end()
 }
 
 // Sends a line without waiting for a reply. It reads only what has already arrived.
-fn post(connection: Str, line: Str) { _ = write_bytes(connection, "{line}\n", 0s) }
+pub fn post(connection: Str, line: Str) { _ = write_bytes(connection, "{line}\n", 0s) }
 
 // Returns whether the line gets just this reply, and the connection is then closed.
-fn is_last_reply(connection: Str, line: Str, expected: Str) -> Bool {
+pub fn is_last_reply(connection: Str, line: Str, expected: Str) -> Bool {
   reply = write_bytes(connection, "{line}\n", 10s)
   reply.bytes().utf8_lossy() == "{expected}\n" and reply.is_closed()
 }
 
 // ## Signing in
 
-fn sign_in_office(connection: Str) { expect send(connection, "OFFICE {office_token}") == "OK" }
+pub fn sign_in_office(connection: Str) { expect send(connection, "OFFICE {office_token}") == "OK" }
 
 // Returns the inventor's invitation and the company's.
-fn open(name: Str) -> (Text, Text) {
+pub fn open(name: Str) -> (Text, Text) {
   reply = send("office", "OPEN {name}")
   ["OK", "inventor", inventor, "company", company] =
     reply.words().list() else panic("the introduction wasn't opened")
@@ -55,14 +56,14 @@ fn open(name: Str) -> (Text, Text) {
 }
 
 // Returns the key.
-fn accept(connection: Str, invitation: Str) -> Text {
+pub fn accept(connection: Str, invitation: Str) -> Text {
   reply = send(connection, "ACCEPT {invitation}")
   reply.strip_prefix("OK ") else panic("the invitation was refused")
 }
 
 // Opens an introduction, and joins it on these two connections, which have then read its first two
 // events. Returns the inventor's key and the company's.
-fn introduce(name: Str, inventor: Str, company: Str) -> (Text, Text) {
+pub fn introduce(name: Str, inventor: Str, company: Str) -> (Text, Text) {
   invitations = open(name)
   keys = (accept(inventor, invitations.0), accept(company, invitations.1))
   expect send(inventor, "JOIN {keys.0}") == "OK inventor\nEVENT 1 JOINED inventor"
@@ -72,13 +73,13 @@ fn introduce(name: Str, inventor: Str, company: Str) -> (Text, Text) {
 }
 
 // Returns the pass.
-fn appoint(name: Str, side: Side) -> Text {
+pub fn appoint(name: Str, side: Side) -> Text {
   reply = send("office", "APPOINT {name} {side.name}")
   reply.strip_prefix("OK ") else panic("no referee was appointed")
 }
 
 // Appoints a referee, who signs in on this connection. Returns the pass.
-fn engage(connection: Str, name: Str, side: Side) -> Text {
+pub fn engage(connection: Str, name: Str, side: Side) -> Text {
   pass = appoint(name, side)
   expect send(connection, "REFEREE {pass}") == "OK {name} {side.name}"
   pass
@@ -86,12 +87,12 @@ fn engage(connection: Str, name: Str, side: Side) -> Text {
 
 // ## The usual scene
 
-data Secrets { ann_key: Text, acme_key: Text, lab_pass: Text, audit_pass: Text }
+pub data Secrets { ann_key: Text, acme_key: Text, lab_pass: Text, audit_pass: Text }
 
 // Runs `scenario` in the introduction c, which has two events. Each party is signed in on a
 // connection of its own: "office", the inventor "ann" and her referee "lab", and the company "acme"
 // and its referee "audit".
-fn with_introduction(scenario: fn(Secrets)) {
+pub fn with_introduction(scenario: fn(Secrets)) {
   with_server(() => {
     sign_in_office("office")
     (ann_key, acme_key) = introduce("c", "ann", "acme")
@@ -100,25 +101,25 @@ fn with_introduction(scenario: fn(Secrets)) {
   })
 }
 
-fn caller_for(side: Side) -> Str {
+pub fn caller_for(side: Side) -> Str {
   if side is :inventor { "ann" } else { "acme" }
 }
 
-fn referee_for(side: Side) -> Str {
+pub fn referee_for(side: Side) -> Str {
   if side is :inventor { "lab" } else { "audit" }
 }
 
 // Returns the facts that have been revealed, as a new connection with this key is told them.
-fn revealed(connection: Str, key: Str) -> List<Text> {
+pub fn revealed(connection: Str, key: Str) -> List<Text> {
   transcript = send(connection, "JOIN {key}")
   expect transcript.starts_with("OK ")
   transcript.lines().filter_map(line => line.cut_text(" REVEALED ").1.map(fact => Text(fact)))
 }
 
-const both_names: List<Text> = ["company name = Acme", "inventor name = Ann Lee"]
+pub const both_names: List<Text> = ["company name = Acme", "inventor name = Ann Lee"]
 
 // Event 5 reveals Acme's budget, and event 6 Ann's results. Both have been sent all six.
-fn exchange(inventor: Str, company: Str) {
+pub fn exchange(inventor: Str, company: Str) {
   _ = send(inventor, "OFFER results FOR budget = 91% yield")
   expect send(company, "OFFER budget FOR results = $250,000")
     .ends_with("EVENT 6 REVEALED inventor results = 91% yield")
@@ -126,7 +127,7 @@ fn exchange(inventor: Str, company: Str) {
 }
 
 // The company's junk doesn't buy the results, and its vouched budget does, in events 7 and 8.
-fn vouched_exchange() {
+pub fn vouched_exchange() {
   _ = send("ann", "OFFER results FOR budget! = 91% yield")
   expect send("acme", "OFFER budget FREE = n/a") == """
     EVENT 3 OFFERED inventor results FOR budget!
@@ -149,27 +150,27 @@ fn vouched_exchange() {
   expect receive("ann") == events
 }
 
-fn offer_line(sample: Sample, value: Str) -> Text {
+pub fn offer_line(sample: Sample, value: Str) -> Text {
   "OFFER {sample.letter.text} {terms_text(sample.terms())} = {value}"
 }
 
 // Returns the line that a referee has to send before this fact can be offered, if there is one.
-fn vouch_for(fact: Str, value: Str) -> Text? { "VOUCH {try fact.strip_suffix("!")} = {value}" }
+pub fn vouch_for(fact: Str, value: Str) -> Text? { "VOUCH {try fact.strip_suffix("!")} = {value}" }
 
-fn vouch_for_budget() { expect send("audit", "VOUCH budget = $100") == "OK" }
+pub fn vouch_for_budget() { expect send("audit", "VOUCH budget = $100") == "OK" }
 
-const offer_budget = "OFFER budget! FREE = $100"
+pub const offer_budget = "OFFER budget! FREE = $100"
 
 // Acme's budget of $100, which its referee has vouched for, waits for the results as event 3.
-fn deposit_budget() {
+pub fn deposit_budget() {
   vouch_for_budget()
   expect send("acme", "OFFER budget! FOR results = $100").starts_with("OK")
   expect receive("ann") == "EVENT 3 OFFERED company budget! FOR results"
 }
 
-const budget_withdrawn = "EVENT 4 WITHDREW company budget!"
+pub const budget_withdrawn = "EVENT 4 WITHDREW company budget!"
 
-// ## The office
+// ## Scenes that have no file yet
 
 test "the office opens an introduction once, and it survives a power failure" {
   with_server(() => {
@@ -186,23 +187,6 @@ test "the office opens an introduction once, and it survives a power failure" {
   })
 }
 
-test "only the office can open an introduction" {
-  with_server(() => {
-    expect is_last_reply("guesser", "OFFICE guess\nOPEN c", "ERR denied")
-    expect is_last_reply("stranger", "OPEN c", "ERR unknown")
-    sign_in_office("office")
-    _ = open("c")
-  })
-}
-
-test "the office can sign in when its token is a phrase" {
-  phrase = "correct horse  battery staple"
-  scenarios.run(main, settings: ["--listen", "127.0.0.1:8090", "OFFICE_TOKEN={phrase}"], () => {
-    expect send("office", "OFFICE {phrase}") == "OK"
-    expect is_last_reply("guesser", "OFFICE correct", "ERR denied")
-  })
-}
-
 test "of two clerks who open the same name at once, one succeeds" {
   with_server(() => {
     for clerk in ["a", "b"] { sign_in_office(clerk) }
@@ -211,174 +195,6 @@ test "of two clerks who open the same name at once, one succeeds" {
     expect replies.has("ERR exists")
   })
 }
-
-// ## Seats
-
-test "once a caller has joined, the invitation is no use to the office or anyone else" {
-  with_server(() => {
-    sign_in_office("office")
-    (invitation, _) = open("c")
-    key = accept("ann", invitation)
-    expect send("ann", "JOIN {key}").starts_with("OK inventor")
-
-    expect is_last_reply("snoop-1", "ACCEPT {invitation}", "ERR denied")
-    expect is_last_reply("snoop-2", "JOIN {invitation}", "ERR denied")
-    expect is_last_reply("snoop-3", "JOIN {office_token}", "ERR denied")
-    expect is_last_reply("snoop-4", "OFFICE {key}", "ERR denied")
-    expect send("ann-again", "JOIN {key}").starts_with("OK inventor")
-  })
-}
-
-test "a caller who missed their key can accept again, and only the new key works" {
-  with_server(() => {
-    sign_in_office("office")
-    (_, invitation) = open("c")
-    lost = accept("first", invitation)
-    key = accept("second", invitation)
-    expect is_last_reply("first", "JOIN {lost}", "ERR denied")
-    expect send("second", "JOIN {key}").starts_with("OK company")
-  })
-}
-
-test "of two people who race with one invitation, exactly one gets the seat" {
-  with_server(() => {
-    sign_in_office("office")
-    (invitation, _) = open("c")
-    replies = simulate(only: [], () => tasks.map(["a", "b"], person => {
-      reply = send(person, "ACCEPT {invitation}")
-      if reply.strip_prefix("OK ") is some(key) { send(person, "JOIN {key}") } else { reply }
-    }))
-
-    expect replies.count(reply => reply.starts_with("OK inventor")) == 1
-    expect replies.has("ERR denied")
-  })
-}
-
-test "an invitation can be in use on 16 connections, and one more doesn't end the latest key" {
-  with_server(() => {
-    sign_in_office("office")
-    (invitation, for_company) = open("c")
-    keys = List.filled_by(16, n => accept("ann {n + 1}", invitation))
-    latest = accept("ann 16", invitation)
-    expect not keys.has(latest)
-    expect is_last_reply("ann 17", "ACCEPT {invitation}", "ERR too_many_joins")
-    _ = accept("acme", for_company)
-
-    if each(true, false) {
-      expect send(each("ann 16", "ann 18"), "JOIN {latest}").starts_with("OK inventor")
-      expect is_last_reply("ann 19", "ACCEPT {invitation}", "ERR denied")
-    } else {
-      close("ann 3")
-      wait(1s)
-      _ = accept("ann 18", invitation)
-    }
-  })
-}
-
-test "no token, invitation, key or pass is ever written to disk or logged" {
-  with_server(() => {
-    began = checkpoint()
-    sign_in_office("office")
-    (invitation, _) = open("c")
-    key = accept("ann", invitation)
-    expect send("ann", "JOIN {key}").starts_with("OK inventor")
-    pass = engage("lab", "c", :inventor)
-    for secret in [office_token, invitation[..], key[..], pass[..]] {
-      expect count_writes_containing(secret) == 0 and not began.was_logged(secret)
-    }
-  })
-}
-
-// All that gets a connection a reply and keeps it open, apart from the office's token.
-table Credential   | signs_in: Bool | reply: Str {
-  invitation       | false          | "OK "  // A new key follows.
-  other_invitation | false          | "OK "
-  key              | true           | "OK inventor"
-  other_key        | true           | "OK company"
-  pass             | true           | "OK c company"
-}
-
-fn Credential.is_admitted(self, reply: Str) -> Bool {
-  if @signs_in { reply == @reply } else { reply.starts_with(@reply) }
-}
-
-type Burst = Int where 1 <= it <= 20
-type Exit = hang_up | send_nonsense | send_too_much
-
-// Some new connections show a credential, or the newest that hasn't signed in does, or one ends.
-type Visit = arrive(Credential, Burst) | show(Credential) | leave(u8, Exit)
-type Visits = List<Visit> where it.size <= 14
-
-data Visitor { name: Text, shown: Set<Credential> = Set() }
-
-fn Visitor.leave(self, exit: Exit) {
-  match exit {
-    :hang_up => {
-      close(@name)
-      wait(1s)
-    }
-    :send_nonsense => expect is_last_reply(@name, "nonsense", "ERR unknown")
-    :send_too_much => expect is_last_reply(@name, "x".repeat(8_193), "BYE too_long")
-  }
-}
-
-test "whatever anyone was given can be in use on 16 connections, and never on more" (
-  visits: Visits,
-) {
-  with_introduction(given => {
-    (for_inventor, for_company) = open("unjoined")
-    lines = [
-      "ACCEPT {for_inventor}",
-      "ACCEPT {for_company}",
-      "JOIN {given.ann_key} AFTER 2",
-      "JOIN {given.acme_key} AFTER 2",
-      "REFEREE {given.audit_pass}",
-    ]
-    var present: List<Visitor> = [
-      Visitor { name: "ann", shown: Set.of([Credential.key]) },
-      Visitor { name: "acme", shown: Set.of([Credential.other_key]) },
-      Visitor { name: "audit", shown: Set.of([Credential.pass]) },
-    ]
-
-    // In the end each credential is pushed to its limit, which shows any place that was lost.
-    for at, visit in visits[..] + Credential.all.map(it => Visit.arrive(it, 17)) {
-      (credential, visitors) = match visit {
-        :arrive(shown, burst) =>
-          (shown, List.filled_by(burst, n => Visitor { name: "visitor {at}-{n}" }))
-        :show(shown) => {
-          newest =
-            present.find_last_where(it => not it.shown.any(had => had.signs_in)) else continue
-          (shown, List.filled(1, present.remove(newest)))
-        }
-        :leave(pick, exit) => {
-          if not present.is_empty() { present.remove(Int(pick) % present.size).leave(exit) }
-          continue
-        }
-      }
-
-      room = 16 - present.count(it => it.shown.has(credential))
-      replies = tasks.map(visitors, it => send(it.name, lines[Int(credential)]))
-      expect replies.count(reply => credential.is_admitted(reply)) == min(visitors.size, room)
-      for n, visitor in visitors {
-        if credential.is_admitted(replies[n]) {
-          var shown = if credential.signs_in { Set<Credential>() } else { visitor.shown }
-          shown.add(credential)
-          present.push(Visitor { ..visitor, shown })
-        } else {
-          expect replies[n] == "ERR too_many_joins"
-        }
-      }
-    }
-
-    // No caller was turned out to make room.
-    for visitor in present {
-      is_caller = visitor.shown.has(:key) or visitor.shown.has(:other_key)
-      if is_caller { expect send(visitor.name, "WHY") == "OK 0" }
-    }
-  })
-}
-
-// ## Chat
 
 test "a message reaches both callers, and nobody in another introduction" {
   with_introduction(_ => {
@@ -408,82 +224,6 @@ test "a caller who was away gets what they missed" {
   })
 }
 
-test "a message can't pass for a line of the relay's" {
-  with_introduction(_ => {
-    expect send("acme", "SAY hi\rEVENT 4 REVEALED company budget = 9") == "ERR bad_text"
-    expect receive("ann") == ""
-  })
-}
-
-test "a line that isn't a command closes the connection, and the lines after it aren't run" {
-  with_introduction(_ => {
-    expect is_last_reply("acme", "OPEN d\nSAY hello", "ERR unknown")
-    expect receive("ann") == ""
-  })
-}
-
-test "pressing Enter gets no reply, and doesn't hang up" {
-  with_introduction(_ => {
-    expect send("ann", "\n   \nWHY") == "OK 0"
-    expect send("office", "\nCLOSE c") == "OK"
-  })
-}
-
-table Gap | spelling: Str {
-  space   | " "
-  tab     | "\t"
-}
-
-data Blank { gaps: List<Gap>, has_crlf: Bool }
-type Blanks = List<Blank> where it.size <= 4
-
-fn typed(blanks: Blanks) -> Text {
-  blanks
-    .map(blank => {
-      blank.gaps.map(gap => gap.spelling).join("") + if blank.has_crlf { "\r\n" } else { "\n" }
-    })
-    .join("")
-}
-
-test "after signing in, blank lines around a request change nothing that anyone is sent" (
-  before: Blanks,
-  after: Blanks,
-) {
-  with_introduction(_ => {
-    for (connection, line, reply) in [
-      ("lab", "VOUCH results = 91% yield", "OK\n"),
-      ("ann", "SAY hello", "OK\nEVENT 3 SAID inventor hello\n"),
-      ("acme", "GOT 9", "EVENT 3 SAID inventor hello\nERR missing\n"),
-      ("office", "CLOSE d", "ERR missing\n"),
-    ] {
-      heard = write_bytes(connection, "{typed(before)}{line}\n{typed(after)}", 10s)
-      expect heard.bytes().utf8_lossy() == reply and not heard.is_closed()
-    }
-
-    expect send("office", "CLOSE c") == "OK"
-    for caller in ["ann", "acme"] { expect receive(caller) == "BYE closed" }
-  })
-}
-
-test "a blank line is no command before signing in, and only spaces and tabs are blank" {
-  with_introduction(_ => {
-    expect is_last_reply("stranger", each("", " \t"), "ERR unknown")
-    for connection in ["ann", "office"] { expect is_last_reply(connection, "\u{c}", "ERR unknown") }
-  })
-}
-
-test "a caller can wait for hours, and is told of a shutdown" {
-  with_introduction(_ => {
-    wait(3h)
-    expect receive("office") == "BYE idle"
-    expect receive("ann") == ""
-    send_sigterm()
-    expect receive("ann") == "BYE stopping"
-  })
-}
-
-// ## Facts
-
 test "both callers get a circular exchange at once, and nothing that's still unpaid" {
   with_introduction(_ => {
     expect send("ann", "OFFER results FOR budget = 91% yield")
@@ -504,52 +244,6 @@ test "both callers get a circular exchange at once, and nothing that's still unp
     expect send("acme", "OFFER budget FREE = 1") == "ERR exists"
     expect send("acme", "WITHDRAW name") == "ERR missing"
     expect send("ann", "WITHDRAW name") == "OK\nEVENT 8 WITHDREW inventor name"
-  })
-}
-
-test "a condition that tries to test a value is refused, and isn't taken for a weaker one" {
-  with_introduction(_ => {
-    _ = send("acme", "OFFER budget FREE = 5")
-    _ = receive("ann")
-    expect send("ann", "OFFER results FOR budget=100000 name = 91% yield") == "ERR bad_syntax"
-    expect receive("acme") == ""
-  })
-}
-
-test "a mistyped offer is refused, and only a free one can have a spaced = in its value" {
-  with_introduction(_ => {
-    for line in [
-      "OFFER results FOR budget = 100000 name = 91% yield",
-      "OFFER data FOR terms yield 91 percent p=0.01",
-      "OFFER a FOR b=x",
-      "OFFER a FOR b = yield, n = 12",
-    ] {
-      expect send("ann", line) == "ERR bad_syntax"
-    }
-
-    expect send("ann", "OFFER a FOR b = yield, n=12") == "OK\nEVENT 3 OFFERED inventor a FOR b"
-    expect send("acme", "OFFER b FREE = E = mc2").lines().has("OK")
-    expect receive("ann") == """
-      EVENT 4 OFFERED company b FREE
-      EVENT 5 REVEALED company b = E = mc2
-      EVENT 6 REVEALED inventor a = yield, n=12
-      """
-  })
-}
-
-test "an offer that's cut off, too slow or too long isn't made" {
-  with_introduction(_ => {
-    _ = write_bytes("ann", "OFFER budget FREE = 25", 1s)
-    match each("cut off", "slow", "long") {
-      "cut off" => close("ann")
-      "slow" => {
-        wait(31s)
-        expect write_bytes("ann", "0000\n", 1s).is_closed()
-      }
-      else => expect is_last_reply("ann", " ".repeat(8_192), "BYE too_long")
-    }
-
-    expect receive("acme") == ""
   })
 }
 
@@ -722,164 +416,6 @@ test "while the disk is failing, a caller isn't shown a transcript that may be w
   })
 }
 
-// ## Joining alone
-
-// Acme says more than a connection of Ann's can take without being read.
-fn flood(messages: Int) {
-  for _ in 0..messages {
-    expect send("acme", "SAY {"m".repeat(2_000)}").starts_with("OK")
-  }
-}
-
-test "an offer that's stuck behind unread chat isn't made once its caller has joined alone" {
-  with_introduction(given => {
-    flood(200)
-    post("ann", "OFFER results FOR budget = 91%")
-    transcript = send("ann again", "JOIN {given.ann_key} ALONE")
-    expect transcript.starts_with("OK inventor\n") and transcript.count("EVENT") == 202
-
-    expect send("ann again", "OFFER results FOR budget = 91%").contains("EVENT 203 OFFERED")
-    expect send("ann again", "WITHDRAW results").contains("EVENT 204 WITHDREW")
-    expect send("acme", "OFFER budget FOR results = $1").contains("EVENT 205 OFFERED")
-    expect receive("ann").ends_with("BYE replaced")
-    expect send("acme", "WHY") == "OK 1\nMISSING company budget NEEDS results"
-  })
-}
-
-test "joining alone ends just that caller's other connections, and a refused one ends none" {
-  with_introduction(given => {
-    expect send("ann's phone", "JOIN {given.ann_key} AFTER 2") == "OK inventor"
-    expect is_last_reply("ahead", "JOIN {given.ann_key} AFTER 99 ALONE", "ERR missing")
-    expect is_last_reply("muddled", "JOIN {given.ann_key} ALONE AFTER 2", "ERR bad_syntax")
-    for earlier in ["ann", "ann's phone"] { expect send(earlier, "WHY") == "OK 0" }
-
-    expect send("alone", "JOIN {given.ann_key} AFTER 2 ALONE") == "OK inventor"
-    for earlier in ["ann", "ann's phone"] { expect is_last_reply(earlier, "", "BYE replaced") }
-    expect receive("acme") == ""
-
-    expect send("later", "JOIN {given.ann_key} AFTER 2") == "OK inventor"
-    expect send("acme", "SAY hi") == "OK\nEVENT 3 SAID company hi"
-    for listener in ["alone", "later"] { expect receive(listener) == "EVENT 3 SAID company hi" }
-  })
-}
-
-table Late | line: Str {
-  say      | "SAY hello"
-  offer    | "OFFER demo FREE = it works"
-  withdraw | "WITHDRAW results"
-  confirm  | "GOT 5"
-}
-
-// What keeps the requests on an earlier connection from being answered.
-type Holdup = unread_chat | slow_disk | slow_join | slow_network
-type Backlog = List<Late> where 1 <= it.size <= 4
-
-test "whatever held them up, requests on an earlier connection change nothing after ALONE's OK" (
-  holdup: Holdup,
-  backlog: Backlog,
-) {
-  with_introduction(given => {
-    _ = send("ann", "OFFER results FOR budget = 91%")
-    _ = send("acme", "OFFER name FREE = Acme")
-    lines = backlog.map(late => late.line).join("\n")
-    match holdup {
-      :unread_chat => {
-        flood(100)
-        post("ann", lines)
-      }
-      :slow_disk => {
-        set_disk_fault(:slow(2s))
-        post("ann", lines)
-      }
-      :slow_join => {
-        set_disk_fault(:slow(2s))
-        post("acme", "SAY hello")
-        post("ann's phone", "JOIN {given.ann_key}\n{lines}")
-      }
-      :slow_network => _ = write_bytes("ann", lines[..3], 1s)
-    }
-
-    at_once = send("alone", "JOIN {given.ann_key} ALONE")
-    expect at_once.starts_with("OK inventor\n")
-    set_disk_fault(:ok)
-    rows = stored_rows()
-
-    heard = if holdup is :slow_network { send("ann", lines[3..]) } else { receive("ann") }
-    expect heard.ends_with("BYE replaced")
-    if holdup is :slow_join { expect receive("ann's phone").ends_with("BYE replaced") }
-    wait(1m)
-    expect stored_rows() == rows and send("later", "JOIN {given.ann_key}") == at_once
-  })
-}
-
-test "replaced connections that aren't read give up their places at once, and are soon cut off" {
-  with_introduction(given => {
-    close("ann")
-    flood(100)
-    for n in 0..40 {
-      post("stuck {n}", "JOIN {given.ann_key} ALONE")
-      wait(20ms)
-    }
-
-    expect send("alone", "JOIN {given.ann_key} AFTER 102 ALONE") == "OK inventor"
-    replies = tasks.map_index(16, n => send("plain {n}", "JOIN {given.ann_key} AFTER 102"))
-    expect replies.count(reply => reply == "OK inventor") == 15
-
-    // With 16, even JOIN … ALONE is refused. Those that can take their BYE always get it.
-    expect is_last_reply("one more", "JOIN {given.ann_key} ALONE", "ERR too_many_joins")
-    expect is_last_reply("alone", "WHY\nnonsense", "OK 0\nERR unknown")
-    expect send("last", "JOIN {given.ann_key} AFTER 102 ALONE") == "OK inventor"
-    expect tasks.map_index(16, n => receive("plain {n}")).count(it => it == "BYE replaced") == 15
-
-    is_late = each(false, true)
-    if is_late { wait(6s) }
-    ends = tasks.map_index(40, n => write_bytes("stuck {n}", "", 1s))
-    expect ends.all(end => end.is_closed())
-    expect ends.count(end => end.bytes().ends_with("BYE replaced\n"))
-      == if is_late { 0 } else { 16 }
-  })
-}
-
-test "of several connections that join alone at once, just one is left" {
-  with_introduction(given => {
-    names = ["a", "b", "c"]
-    set_disk_fault(each(:ok, :slow(2s)))
-    replies = simulate(
-      only: [],
-      () => tasks.map(names, it => send(it, "JOIN {given.ann_key} AFTER 2 ALONE")),
-    )
-    expect replies.all(reply => reply.starts_with("OK inventor"))
-    expect names.count(name => send(name, "WHY") == "OK 0") == 1
-    expect receive("ann") == "BYE replaced"
-  })
-}
-
-test "an offer that races with JOIN … ALONE is in the transcript that it's sent, or is never made" {
-  with_introduction(given => {
-    (reply, at_once) = simulate(
-      only: [],
-      () => tasks.all(
-        () => send("ann", "OFFER name FOR name = Ann Lee"),
-        () => send("alone", "JOIN {given.ann_key} AFTER 2 ALONE\nWITHDRAW name"),
-      ),
-    )
-    expect reply.starts_with("OK") == at_once.contains("WITHDREW")
-    expect send("alone", "WHY") == "OK 0"
-  })
-}
-
-test "a first JOIN can be alone, and whatever fails, a caller can join alone again" {
-  with_server(() => {
-    sign_in_office("office")
-    key = accept("ann", open("c").0)
-    _ = simulate(() => send("ann", "JOIN {key} ALONE"))
-    expect send("again", "JOIN {key} ALONE\nSAY hi")
-      == "OK inventor\nEVENT 1 JOINED inventor\nOK\nEVENT 2 SAID inventor hi"
-  })
-}
-
-// ## Stalemates
-
 test "both callers are told what's in the way, and can loosen their terms" {
   with_introduction(given => {
     _ = send("ann", "OFFER name FOR name = Ann Lee")
@@ -945,8 +481,6 @@ test "callers hear exactly the values that were paid for, whatever they try" (mo
     }
   })
 }
-
-// ## Hidden values
 
 // A line for a caller to send. `<hidden>` in it stands for a value that's never revealed.
 data Step { side: Side, line: Text }
@@ -1023,8 +557,6 @@ test "a hidden value can't be guessed, and makes no difference to a refusal or a
 
   expect_no_leak(steps)
 }
-
-// ## Keeping introductions apart
 
 // One name is the start of the other, which a careless range of keys would mix up.
 table Case | title: Str {
@@ -1190,50 +722,6 @@ test "each key reads and acts only in its own seat and introduction" (acts: Acts
   })
 }
 
-test "a connection can't use another role's commands, or switch to another seat" {
-  with_introduction(given => {
-    callers = ["SAY hello", "OFFER a FREE = x", "WITHDRAW a", "WHY", "GOT 1"]
-    offices = ["OPEN d", "CLOSE c", "CLOSE c ANYWAY", "APPOINT c company"]
-    sign_in = "REFEREE {given.audit_pass}"
-    greetings = [
-      "JOIN {given.acme_key}",
-      "ACCEPT {given.acme_key}",
-      "OFFICE {office_token}",
-      sign_in,
-    ]
-    for line in callers { expect is_last_reply("stranger {line}", line, "ERR unknown") }
-    for line in offices { expect is_last_reply("stranger {line}", line, "ERR unknown") }
-    for line in callers[..] + greetings {
-      expect is_last_reply("clerk {line}", "OFFICE {office_token}\n{line}", "OK\nERR unknown")
-    }
-
-    for line in offices[..] + greetings {
-      expect is_last_reply(
-        "ann {line}",
-        "JOIN {given.ann_key} AFTER 2\n{line}",
-        "OK inventor\nERR unknown",
-      )
-    }
-
-    for at, greeting in ["JOIN {given.ann_key} AFTER 2", "OFFICE {office_token}"] {
-      expect send("voucher {at}", greeting).starts_with("OK")
-    }
-
-    request = each("VOUCH a = x", "RETRACT budget")
-    for voucher in ["voucher 0", "voucher 1", "stranger"] {
-      expect is_last_reply(voucher, request, "ERR unknown")
-    }
-
-    for line in callers[..] + offices + greetings {
-      expect is_last_reply("audit {line}", "{sign_in}\n{line}", "OK c company\nERR unknown")
-    }
-
-    expect receive("acme") == ""
-  })
-}
-
-// ## Confirming
-
 test "a caller can confirm any event that has happened, and that adds no event" {
   with_introduction(_ => {
     exchange("ann", "acme")
@@ -1285,8 +773,6 @@ test "whatever fails, a GOT that was answered is kept, and confirms nothing for 
       or (refusal == "ERR unread inventor company" and reply != "OK")
   })
 }
-
-// ## Closing
 
 test "closing waits for a caller who was away during the exchange" {
   with_introduction(given => {
@@ -1463,9 +949,6 @@ test "what was removed before the disk filled is erased once there's room, even 
   })
 }
 
-// ## Full memory
-// A scene's memory only seems to be full, so test/memory.py tries the real thing.
-
 test "while memory is full, removals that come at once are each made or refused as usual" {
   with_introduction(_ => {
     deposit_budget()
@@ -1515,8 +998,6 @@ test "whatever fails while memory is full, a CLOSE that was answered is kept" {
   })
 }
 
-// ## Referees
-
 test "the office can appoint referees before anyone has joined, and that adds no event" {
   with_server(() => {
     sign_in_office("office")
@@ -1531,21 +1012,6 @@ test "the office can appoint referees before anyone has joined, and that adds no
 
     expect send("ann", "JOIN {accept("ann", invitation)}") == "OK inventor\nEVENT 1 JOINED inventor"
     for referee in ["lab", "audit"] { expect receive(referee) == "" }
-  })
-}
-
-test "a pass is no key or invitation, and neither of those is a pass" {
-  with_server(() => {
-    sign_in_office("office")
-    (accepted, unused) = open("c")
-    (key, pass) = (accept("ann", accepted), appoint("c", :inventor))
-    for command in ["JOIN", "ACCEPT", "OFFICE"] {
-      expect is_last_reply(command, "{command} {pass}", "ERR denied")
-    }
-
-    for secret in [key[..], accepted[..], unused[..], office_token] {
-      expect is_last_reply(secret, "REFEREE {secret}", "ERR denied")
-    }
   })
 }
 
@@ -1603,47 +1069,6 @@ test "a pass that has ended is no use on a connection that's still open" {
     expect is_last_reply("audit again", "REFEREE {given.audit_pass}", "ERR denied")
   })
 }
-
-test "a pass can be signed in on 16 connections, which keeps no other referee out" {
-  with_introduction(given => {
-    for n in 2..=16 {
-      expect send("audit {n}", "REFEREE {given.audit_pass}") == "OK c company"
-    }
-
-    expect is_last_reply(
-      "audit 17",
-      "REFEREE {given.audit_pass}\nVOUCH a = x",
-      "ERR too_many_joins",
-    )
-    expect send("acme", "OFFER a! FREE = x") == "ERR unvouched"
-    expect send("lab 2", "REFEREE {given.lab_pass}") == "OK c inventor"
-
-    _ = engage("successor", "c", :company)
-    expect is_last_reply("audit 18", "REFEREE {given.audit_pass}", "ERR denied")
-  })
-}
-
-test "however a referee's connection ends, just one of those that race for its place gets it" {
-  with_introduction(given => {
-    wait(3m)
-    for n in 2..=16 {
-      expect send("audit {n}", "REFEREE {given.audit_pass}") == "OK c company"
-    }
-
-    match each("hang up", "nonsense", "too long", "idle") {
-      "hang up" => close("audit")
-      "nonsense" => expect is_last_reply("audit", "nonsense", "ERR unknown")
-      "too long" => expect is_last_reply("audit", "x".repeat(8_193), "BYE too_long")
-      else => wait(3m)
-    }
-
-    wait(1s)
-    replies = tasks.map(["a", "b", "c"], it => send(it, "REFEREE {given.audit_pass}"))
-    expect replies.sorted() == ["ERR too_many_joins", "ERR too_many_joins", "OK c company"]
-  })
-}
-
-// ## Vouched facts
 
 test "a demand for a vouched fact isn't met by junk, and the referees hear nothing" {
   with_introduction(_ => {
@@ -1859,16 +1284,6 @@ test "the names that were vouched for are gone from the files a day after they'r
     expect count_files_containing("takeover-plan") == 0
   })
 }
-
-test "a referee who has been silent for five minutes is told so, and can sign in again" {
-  with_introduction(given => {
-    wait(6m)
-    expect receive("lab") == "BYE idle"
-    expect send("lab again", "REFEREE {given.lab_pass}\nVOUCH a = x") == "OK c inventor\nOK"
-  })
-}
-
-// ## Retracting
 
 test "what's retracted can't be offered until it's vouched for again, and nobody hears of it" {
   with_introduction(_ => {
