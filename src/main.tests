@@ -1,16 +1,14 @@
 // The helpers that the tests in scenes/ share. Those run the real main on a simulated network, disk
 // and clock.
-import random
 import runtime
 import tasks
 import server/scenarios {
   checkpoint, close, count_files_containing, count_writes_containing, day, kill, power_loss,
   set_disk_fault, start, wait, write_bytes,
 }
-import ./offers { Label, Offers, terms_text }
-import ./samples { best_subset, Letter, offers_of, Sample }
-import ./words { FactName, Side }
-import ./scenes/model { Model }
+import ./offers { terms_text }
+import ./samples { Sample }
+import ./words { Side }
 
 with scenarios
 
@@ -196,197 +194,6 @@ test "of two clerks who open the same name at once, one succeeds" {
   })
 }
 
-test "a message reaches both callers, and nobody in another introduction" {
-  with_introduction(_ => {
-    _ = introduce("c2", "bob", "bolt")
-    expect send("ann", "SAY héllo = there") == "OK\nEVENT 3 SAID inventor héllo = there"
-    expect receive("acme") == "EVENT 3 SAID inventor héllo = there"
-    for outsider in ["bob", "bolt", "office"] { expect receive(outsider) == "" }
-  })
-}
-
-test "each of a caller's connections gets every event" {
-  with_introduction(given => {
-    expect send("ann's phone", "JOIN {given.ann_key} AFTER 2") == "OK inventor"
-    expect send("ann's phone", "SAY hello") == "OK\nEVENT 3 SAID inventor hello"
-    for listener in ["ann", "acme"] { expect receive(listener) == "EVENT 3 SAID inventor hello" }
-  })
-}
-
-test "a caller who was away gets what they missed" {
-  with_introduction(given => {
-    close("ann")
-    for n in 3..=22 { _ = send("acme", "SAY {n}") }
-    missed = List.filled_by(19, i => "EVENT {i + 4} SAID company {i + 4}").join("\n")
-    expect send("ann", "JOIN {given.ann_key} AFTER 3") == "OK inventor\n{missed}"
-    expect send("up-to-date", "JOIN {given.ann_key} AFTER 22") == "OK inventor"
-    expect is_last_reply("ahead", "JOIN {given.ann_key} AFTER 23", "ERR missing")
-  })
-}
-
-test "both callers get a circular exchange at once, and nothing that's still unpaid" {
-  with_introduction(_ => {
-    expect send("ann", "OFFER results FOR budget = 91% yield")
-      == "OK\nEVENT 3 OFFERED inventor results FOR budget"
-    _ = send("ann", "OFFER name FOR name = Ann Lee")
-
-    exchange = """
-      EVENT 5 OFFERED company budget FOR results|demo
-      EVENT 6 REVEALED company budget = 250000
-      EVENT 7 REVEALED inventor results = 91% yield
-      """
-    expect receive("acme")
-      == "EVENT 3 OFFERED inventor results FOR budget\nEVENT 4 OFFERED inventor name FOR name"
-    expect send("acme", "OFFER budget FOR results|demo = 250000") == "OK\n{exchange}"
-    expect receive("ann") == exchange
-
-    expect send("acme", "WITHDRAW budget") == "ERR revealed"
-    expect send("acme", "OFFER budget FREE = 1") == "ERR exists"
-    expect send("acme", "WITHDRAW name") == "ERR missing"
-    expect send("ann", "WITHDRAW name") == "OK\nEVENT 8 WITHDREW inventor name"
-  })
-}
-
-test "a fact in another introduction meets no condition" {
-  with_introduction(_ => {
-    _ = introduce("c2", "bob", "bolt")
-    _ = send("ann", "OFFER name FOR name = Ann Lee")
-    expect send("bolt", "OFFER name FOR name = Bolt") == "OK\nEVENT 3 OFFERED company name FOR name"
-  })
-}
-
-// Offers each fact in turn, in a new introduction. Returns what's revealed, and the answer to WHY.
-fn outcome_of(name: Str, offers: Offers, order: [Label]) -> (List<Text>, Text) {
-  (key, _) = introduce(name, "{name} inventor", "{name} company")
-  for side in Side.all { _ = engage("{name} {side.name} referee", name, side) }
-  for label in order {
-    if vouch_for(label.name, "the {label.text()}") is some(vouch) {
-      expect send("{name} {label.owner.name} referee", vouch) == "OK"
-    }
-
-    line = "OFFER {label.name} {terms_text(offers[label])} = the {label.text()}"
-    expect send("{name} {label.owner.name}", line).lines().has("OK")
-  }
-
-  (revealed("{name} reader", key).sorted(), send("{name} reader", "WHY"))
-}
-
-test "in any order, the same offers reveal the same facts and get the same explanation" (
-  samples: List<Sample>,
-  seed: u64,
-) {
-  offers = offers_of(samples)
-  var shuffled = offers.keys(), rng = random.new(seed)
-  rng.shuffle(edit shuffled)
-  with_server(() => {
-    sign_in_office("office")
-    outcome = outcome_of("forward", offers, offers.keys())
-    expect outcome.0 == best_subset(offers).map(it => "{it.text()} = the {it.text()}").sorted()
-    expect outcome_of("backward", offers, offers.keys().reversed()) == outcome
-    expect outcome_of("shuffled", offers, shuffled) == outcome
-  })
-}
-
-test "offers that cross are exchanged once" {
-  with_introduction(given => {
-    _ = simulate(
-      only: [],
-      () => tasks.all(
-        () => send("ann", "OFFER name FOR name = Ann Lee"),
-        () => send("acme", "OFFER name FOR name = Acme"),
-      ),
-    )
-    expect revealed("reader", given.ann_key) == both_names
-  })
-}
-
-test "a withdrawn fact isn't revealed when its price is offered" {
-  with_introduction(given => {
-    _ = send("ann", "OFFER results FOR budget = 91% yield\nWITHDRAW results")
-    _ = send("acme", "OFFER budget FOR results = $250,000")
-    expect revealed("reader", given.ann_key) == []
-    expect send("acme", "WHY") == "OK 1\nMISSING company budget NEEDS results"
-  })
-}
-
-test "a withdrawal that races with an exchange either stops all of it or is refused" {
-  with_introduction(given => {
-    _ = send("ann", "OFFER name FOR name = Ann Lee")
-    (reply, _) = simulate(
-      only: [],
-      () => tasks.all(
-        () => send("ann", "WITHDRAW name"),
-        () => send("acme", "OFFER name FOR name = Acme"),
-      ),
-    )
-    was_withdrawn = reply.lines().has("OK")
-    expect was_withdrawn != reply.lines().has("ERR revealed")
-    expect revealed("reader", given.ann_key) == if was_withdrawn { [] } else { both_names }
-  })
-}
-
-// This runs many times, with a crash, a power loss or a bad disk at each write and sync in turn.
-test "whatever fails, an exchange is whole or absent, and one that anybody saw is kept" {
-  with_introduction(given => {
-    _ = send("ann", "OFFER name FOR name = Ann Lee")
-    _ = receive("acme")
-    heard = simulate(() => send("acme", "OFFER name FOR name = Acme") + receive("ann"))
-
-    saved = revealed("ann-later", given.ann_key)
-    expect revealed("acme-later", given.acme_key) == saved
-    expect saved == both_names
-      or (saved == [] and not heard.contains("OK") and not heard.contains("EVENT"))
-
-    // Trying again is safe, and finds Ann's hidden fact still there.
-    _ = send("acme-later", "OFFER name FOR name = Acme")
-    expect revealed("ann-last", given.ann_key) == both_names
-  })
-}
-
-test "whatever fails, a withdrawal that was confirmed keeps the fact from being revealed" {
-  with_introduction(given => {
-    _ = send("ann", "OFFER name FOR name = Ann Lee")
-    reply = simulate(() => send("ann", "WITHDRAW name"))
-
-    was_withdrawn = send("ann-later", "JOIN {given.ann_key}").contains("WITHDREW")
-    expect was_withdrawn or not reply.contains("OK")
-    expect send("acme-later", "JOIN {given.acme_key}\nOFFER name FOR name = Acme").lines().has("OK")
-    expect revealed("reader", given.ann_key) == if was_withdrawn { [] } else { both_names }
-  })
-}
-
-// Sends a line to a server whose disk is slow, and hangs up before there's a reply.
-fn send_and_give_up(connection: Str, line: Str) {
-  set_disk_fault(:slow(5s))
-  expect write_bytes(connection, "{line}\n", 1s).bytes().is_empty()
-  close(connection)
-  set_disk_fault(:ok)
-}
-
-test "a caller who joins again sees the offer that a slow disk was still saving" {
-  with_introduction(given => {
-    send_and_give_up("ann", "OFFER name FOR name = Ann Lee")
-    expect send("ann-later", "JOIN {given.ann_key} AFTER 2")
-      == "OK inventor\nEVENT 3 OFFERED inventor name FOR name"
-  })
-}
-
-test "whatever got no reply, the transcript that either caller then joins to is final" {
-  with_introduction(given => {
-    _ = send("acme", "OFFER name FOR name = Acme")
-    _ = send("ann", "OFFER results FOR budget = 91% yield")
-    send_and_give_up(
-      "ann",
-      each("SAY hello", "WITHDRAW results", "OFFER demo FOR budget = x", "OFFER name FREE = Ann"),
-    )
-
-    join = "JOIN {each(given.ann_key, given.acme_key)}"
-    at_once = send("at once", join)
-    wait(1m)
-    expect at_once.contains("EVENT 5 ") and send("later", join) == at_once
-  })
-}
-
 test "on a full disk an offer reveals nothing, and a caller can still join and read" {
   with_introduction(given => {
     _ = send("ann", "OFFER name FOR name = Ann Lee")
@@ -401,324 +208,6 @@ test "on a full disk an offer reveals nothing, and a caller can still join and r
     set_disk_fault(:ok)
     wait(1m)
     expect send("ann", "WITHDRAW name") == "OK\nEVENT 4 WITHDREW inventor name"
-  })
-}
-
-test "while the disk is failing, a caller isn't shown a transcript that may be wrong" {
-  with_introduction(given => {
-    set_disk_fault(:error)
-    expect is_last_reply("ann", "OFFER name FOR name = Ann Lee", "ERR down")
-    expect is_last_reply("ann-too-soon", "JOIN {given.ann_key}", "ERR down")
-
-    set_disk_fault(:ok)
-    wait(1m)
-    expect send("ann-later", "JOIN {given.ann_key} AFTER 2") == "OK inventor"
-  })
-}
-
-test "both callers are told what's in the way, and can loosen their terms" {
-  with_introduction(given => {
-    _ = send("ann", "OFFER name FOR name = Ann Lee")
-    _ = send("acme", "OFFER name FOR name results = Acme")
-    _ = receive("ann")
-    for caller in ["ann", "acme"] {
-      expect send(caller, "WHY") == """
-        OK 3
-        MISSING company name NEEDS results
-        WAITING company name NEEDS name
-        WAITING inventor name NEEDS name
-        """
-    }
-
-    _ = send("acme", "WITHDRAW name\nOFFER name FOR name = Acme")
-    expect send("acme", "WHY") == "OK 0"
-    expect revealed("reader", given.ann_key) == both_names
-  })
-}
-
-type Move = offer(Sample) | withdraw(Side, Letter) | why(Side)
-type Moves = List<Move> where it.size <= 12
-
-// Returns who makes the move, and their line. An offer has this value.
-fn Move.step(self, value: Str) -> Step {
-  match self {
-    :offer(sample) => Step { side: sample.owner, line: offer_line(sample, value) }
-    :withdraw(side, letter) => Step { side, line: "WITHDRAW {letter.text}" }
-    :why(side) => Step { side, line: "WHY" }
-  }
-}
-
-// Makes the move in the model. A referee vouches for whatever is offered with a `!`.
-fn Move.make(self, edit model: Model, value: Str) {
-  match self {
-    :offer(sample) => {
-      if sample.letter.text.has('!') { model.vouch(sample.label(), value) }
-      _ = model.offer(sample, value)
-    }
-    :withdraw(owner, letter) => _ = model.withdraw(Label { owner, name: letter.text })
-    :why(_) => {}
-  }
-}
-
-// Each value is different, and the model says which have been paid for.
-test "callers hear exactly the values that were paid for, whatever they try" (moves: Moves) {
-  with_introduction(_ => {
-    var model = Model {}, heard = Map<Side, Text>()
-    for at, move in moves {
-      value = "<value {at}>"
-      move.make(edit model, value)
-      if move is :offer(sample) and vouch_for(sample.letter.text, value) is some(vouch) {
-        expect send(referee_for(sample.owner), vouch) == "OK"
-      }
-
-      Step { side, line } = move.step(value)
-      heard.get_or_insert(side, "").add(send(caller_for(side), line))
-      heard.get_or_insert(side.other(), "").add(receive(caller_for(side.other())))
-      paid_for = model.paid_for().map((label, paid) => "REVEALED {label.text()} = {paid}")
-      for _, text in heard {
-        expect text.count("<value") == paid_for.size and paid_for.all(fact => text.contains(fact))
-      }
-    }
-  })
-}
-
-// A line for a caller to send. `<hidden>` in it stands for a value that's never revealed.
-data Step { side: Side, line: Text }
-
-// Plays the steps on a new server, which then restarts and closes the introduction. Returns what
-// everyone is sent, with `hidden` giving the value for each step's number. A referee vouches for
-// each value that's offered with a `!`.
-fn heard_with(steps: [Step], hidden: fn(Int) -> Text) -> List<Text> {
-  var heard = List<Text>()
-  with_introduction(given => {
-    began = checkpoint()
-    passes = [given.lab_pass, given.audit_pass]
-    for at, step in steps {
-      line = step.line.replace("<hidden>", hidden(at))
-      if line.words().list() is ["OFFER", fact, ..]
-          and vouch_for(fact, line.cut('=').1 else "") is some(vouch) {
-        heard.push(send("referee {at}", "REFEREE {passes[Int(step.side)]}\n{vouch}"))
-        expect heard.last() == "OK c {step.side.name}\nOK"
-      }
-
-      heard.push(send(caller_for(step.side), line))
-      for bystander in [caller_for(step.side.other()), "office"] { heard.push(receive(bystander)) }
-    }
-
-    power_loss()
-    start([])
-    heard.push(send("inventor again", "JOIN {given.ann_key}\nWHY"))
-    heard.push(send("company again", "JOIN {given.acme_key}\nWHY"))
-    heard.push(send("office again", "OFFICE {office_token}\nOPEN c\nCLOSE c"))
-    heard.push(send("office again", "CLOSE c ANYWAY"))
-    for caller in ["inventor again", "company again"] { heard.push(receive(caller)) }
-    expect heard.last() == "BYE closed" and not began.was_logged("secret")
-  })
-
-  heard
-}
-
-// Between them, these worlds change the values' lengths, their order, and which of them are equal.
-fn expect_no_leak(steps: [Step]) {
-  heard = heard_with(steps, _ => "1")
-  expect heard_with(steps, at => "secret {at.zero_pad(3)}") == heard
-  expect heard_with(steps, at => "secret {999 - at} ".pad_end(2_000 - at, 'x')) == heard
-}
-
-test "nobody is sent anything different when only the hidden values differ" (moves: Moves) {
-  var model = Model {}
-  for at, move in moves { move.make(edit model, "{at}") }
-  paid_for = model.paid_for().values()
-  expect_no_leak(List.filled_by(moves.size, at => {
-    moves[at].step(if paid_for.has("{at}") { "paid" } else { "<hidden>" })
-  }))
-}
-
-test "a hidden value can't be guessed, and makes no difference to a refusal or a limit" {
-  var steps = List<Step>()
-  for side in Side.all {
-    for n in 0..=64 {
-      steps.push(Step { side, line: "OFFER fact-{n} FOR 1|fact-99 = <hidden>" })
-    }
-
-    for line in [
-      "WITHDRAW fact-1",
-      "OFFER fact-0 FREE = 1",
-      "OFFER fact-1 FOR = <hidden>",
-      "OFFER Fact FREE = <hidden>",
-      "OFFER guess FREE = 1",
-      "SAY 1",
-      "WITHDRAW 1",
-      "WHY",
-    ] {
-      steps.push(Step { side, line })
-    }
-  }
-
-  expect_no_leak(steps)
-}
-
-// One name is the start of the other, which a careless range of keys would mix up.
-table Case | title: Str {
-  short    | "c"
-  long     | "c2"
-}
-
-// A confirmed number is counted back from the last event, so -1 is one that hasn't happened.
-type Lag = Int where -1 <= it <= 2
-
-// There are few values to vouch for, so that offers often match one that's stale or someone else's.
-type Figure = low | high
-
-type Act =
-  | offer(Sample, Figure)  // If it has a `!`, it has this value, and is vouched for first.
-  | bluff(Sample, Figure)  // The same, but nobody is asked to vouch.
-  | vouch(Side, Letter, Figure)
-  | retract(Side, Letter)
-  | offer_and_retract(Sample, Figure)
-  | appoint(Side)
-  | withdraw(Side, Letter)
-  | say(Side)
-  | confirm(Side, Lag)
-  | rejoin(Side)
-  | reopen
-
-type Acts = List<(Case, Act)> where it.size <= 18
-
-// An introduction on the server, and what the model says of it.
-data Running {
-  case: Case,
-  keys: (Text, Text),
-  passes: Map<Side, Text> = Map(),
-  model: Model = Model {},
-}
-
-fn Case.caller(self, side: Side) -> Text { "{@title} {side.name}" }
-
-fn Case.referee(self, side: Side) -> Text { "{@title} {side.name} referee" }
-
-fn Case.start(self) -> Running {
-  Running { case: self, keys: introduce(@title, @caller(:inventor), @caller(:company)) }
-}
-
-// Checks that a referee has heard nothing, and that their pass has ended.
-fn Case.expect_dismissed(self, side: Side, pass: Str) {
-  for line in ["VOUCH a = low", "REFEREE {pass}"] {
-    expect is_last_reply(@referee(side), line, "ERR denied")
-    close(@referee(side))
-  }
-}
-
-fn Running.replace_referee(edit self, side: Side) {
-  pass = appoint(@case.title, side)
-  if @passes.get(side) is some(earlier) { @case.expect_dismissed(side, earlier) }
-  expect send(@case.referee(side), "REFEREE {pass}") == "OK {@case.title} {side.name}"
-  @passes[side] = pass
-  @model.appoint(side)
-}
-
-// Has the side's referee vouch, after appointing one if there's none.
-fn Running.vouch(edit self, side: Side, name: Str, figure: Figure) {
-  if not @passes.has(side) { @replace_referee(side) }
-  expect send(@case.referee(side), "VOUCH {name} = {figure.name}") == "OK"
-  @model.vouch(Label { owner: side, name: FactName("{name}!") }, figure.name)
-}
-
-// Has the side's referee retract, and checks just what they and the callers are sent.
-fn Running.retract(edit self, side: Side, name: Str) {
-  if not @passes.has(side) { @replace_referee(side) }
-  seen = @model.transcript.size
-  reply = @model.retract(Label { owner: side, name: FactName("{name}!") })
-  expect send(@case.referee(side), "RETRACT {name}") == reply
-  for caller in Side.all {
-    expect receive(@case.caller(caller)) == @model.transcript[seen..].join("\n")
-  }
-}
-
-// Closes the introduction and opens another of the same name, in which the old keys are no use.
-fn Running.reopen(edit self) {
-  reply = send("office", "CLOSE {@case.title}")
-  expect reply == @model.reply_to_close()
-  if reply != "OK" { expect send("office", "CLOSE {@case.title} ANYWAY") == "OK" }
-  for side in Side.all {
-    expect receive(@case.caller(side)) == "BYE closed"
-    close(@case.caller(side))
-  }
-
-  successor = @case.start()
-  for side, pass in @passes { @case.expect_dismissed(side, pass) }
-  for key in [@keys.0, @keys.1] {
-    expect is_last_reply("former caller", "JOIN {key}", "ERR denied")
-    close("former caller")
-  }
-
-  self = successor
-}
-
-// Makes one request, and checks just what it and the other caller are sent.
-fn Running.play(edit self, act: Act, text: Str) {
-  seen = @model.transcript.size
-  (side, line, reply) = match act {
-    :offer(sample, figure) | :bluff(sample, figure) => {
-      bare = sample.letter.text.strip_suffix("!")
-      if act is :offer(_, _) and bare is some(name) { @vouch(sample.owner, name, figure) }
-      value = if bare is none { text } else { figure.name }
-      (sample.owner, offer_line(sample, value), @model.offer(sample, value))
-    }
-    :vouch(owner, letter, figure) => return @vouch(owner, letter.text.trim_suffix("!"), figure)
-    :retract(owner, letter) => return @retract(owner, letter.text.trim_suffix("!"))
-    :offer_and_retract(sample, figure) => {
-      @play(:offer(sample, figure), text)
-      return @play(:retract(sample.owner, sample.letter), text)
-    }
-    :appoint(owner) => return @replace_referee(owner)
-    :withdraw(owner, letter) =>
-      (owner, "WITHDRAW {letter.text}", @model.withdraw(Label { owner, name: letter.text }))
-    :say(speaker) => {
-      @model.note("SAID {speaker.name} {text}")
-      (speaker, "SAY {text}", Text("OK"))
-    }
-    :confirm(reader, lag) => (reader, "GOT {seen - lag}", @model.confirm(reader, seen - lag))
-    :rejoin(caller) => {
-      close(@case.caller(caller))
-      key = if caller is :inventor { @keys.0 } else { @keys.1 }
-      (caller, "JOIN {key}", "OK {caller.name}\n{@model.transcript.join("\n")}")
-    }
-    :reopen => return @reopen()
-  }
-
-  news = @model.transcript[seen..].join("\n")
-  expect send(@case.caller(side), line) == "{reply}\n{news}".trim_end()
-  expect receive(@case.caller(side.other())) == news
-}
-
-test "each key reads and acts only in its own seat and introduction" (acts: Acts) {
-  with_server(() => {
-    sign_in_office("office")
-    var both = Case.all.map(case => case.start())
-    for at, (case, act) in acts {
-      both[Int(case)].play(act, "text {at}")
-      elsewhere = if case is :short { Case.long } else { Case.short }
-      for side in Side.all { expect receive(elsewhere.caller(side)) == "" }
-      expect receive("office") == ""
-    }
-
-    for edit running in both {
-      for side in Side.all { running.play(:rejoin(side), "") }
-      for side, _ in running.passes { expect receive(running.case.referee(side)) == "" }
-
-      // Whatever is still vouched for can be offered, and nothing else can.
-      for owner in Side.all {
-        for letter in [Letter.vouched_a, Letter.vouched_b] {
-          sample = Sample { owner, letter, demands: [] }
-          for figure in Figure.all { running.play(:bluff(sample, figure), "") }
-
-          // Whatever has become of the fact, the callers hear of its retraction once at most.
-          running.play(:retract(owner, letter), "")
-          running.play(:offer_and_retract(sample, :low), "")
-        }
-      }
-    }
   })
 }
 
@@ -868,29 +357,6 @@ test "ANYWAY closes an introduction whatever is unconfirmed" {
     for key in [given.ann_key, given.acme_key] {
       expect is_last_reply(key, "JOIN {key}", "ERR denied")
     }
-  })
-}
-
-// After any history, the callers confirm one event at a time, and the office keeps trying.
-test "an introduction closes just when each caller has confirmed all that was revealed to them" (
-  acts: Acts,
-  first: Side,
-) {
-  with_server(() => {
-    sign_in_office("office")
-    var running = Case.short.start()
-    for at, (_, act) in acts { running.play(act, "text {at}") }
-    edit model = running.model
-    for side in [first, first.other()] {
-      for number in 0..=model.transcript.size {
-        expect send(Case.short.caller(side), "GOT {number}") == model.confirm(side, number)
-        reply = send("office", "CLOSE c")
-        expect reply == model.reply_to_close()
-        if reply == "OK" { return }
-      }
-    }
-
-    expect false
   })
 }
 
