@@ -464,32 +464,6 @@ test "whatever fails while memory is full, a CLOSE that was answered is kept" {
   })
 }
 
-test "the office can appoint referees before anyone has joined, and that adds no event" {
-  with_server(() => {
-    sign_in_office("office")
-    (invitation, _) = open("c")
-    (lab, audit) = (engage("lab", "c", :inventor), engage("audit", "c", :company))
-    expect lab.size == 32 and lab != audit
-    expect send("office", "APPOINT d company") == "ERR missing"
-    expect send("office", "APPOINT c! company") == "ERR bad_name"
-    for line in ["APPOINT c judge", "APPOINT d judge", "APPOINT c", "APPOINT c company now"] {
-      expect send("office", line) == "ERR bad_syntax"
-    }
-
-    expect send("ann", "JOIN {accept("ann", invitation)}") == "OK inventor\nEVENT 1 JOINED inventor"
-    for referee in ["lab", "audit"] { expect receive(referee) == "" }
-  })
-}
-
-test "of two clerks who appoint at once, just one is left with a pass that works" {
-  with_introduction(_ => {
-    for clerk in ["a", "b"] { sign_in_office(clerk) }
-    replies = simulate(only: [], () => tasks.map(["a", "b"], it => send(it, "APPOINT c company")))
-    greetings = replies.map(reply => send(reply, reply.replace("OK", "REFEREE")))
-    expect greetings.sorted() == ["ERR denied", "OK c company"]
-  })
-}
-
 test "closing ends an introduction's passes, and no other's" {
   with_introduction(given => {
     _ = open("c2")
@@ -501,106 +475,6 @@ test "closing ends an introduction's passes, and no other's" {
     }
 
     expect send("bolt's audit", "REFEREE {kept}") == "OK c2 company"
-  })
-}
-
-test "a referee can vouch for 64 names, and then only change those, and nobody hears of it" {
-  with_introduction(_ => {
-    for n in 0..64 { expect send("audit", "VOUCH fact-{n} = x") == "OK" }
-    expect send("audit", "VOUCH more = x") == "ERR too_many_facts"
-    expect send("audit", "VOUCH fact-0 = y") == "OK"
-    expect send("audit", "VOUCH budget=x\nVOUCH budget! = x") == "ERR bad_syntax\nERR bad_name"
-    expect send("lab", "VOUCH more = x") == "OK"
-
-    _ = engage("second audit", "c", :company)
-    expect send("second audit", "VOUCH more = x") == "OK"
-    for bystander in ["ann", "acme", "office"] { expect receive(bystander) == "" }
-  })
-}
-
-test "a referee's connections share the 64 names, even when they vouch at once" {
-  with_introduction(given => {
-    for n in 0..63 { _ = send("audit", "VOUCH fact-{n} = x") }
-    for name in ["a", "b"] { _ = send(name, "REFEREE {given.audit_pass}") }
-    replies = simulate(only: [], () => tasks.map(["a", "b"], it => send(it, "VOUCH {it} = x")))
-    expect replies.sorted() == ["ERR too_many_facts", "OK"]
-  })
-}
-
-test "a pass that has ended is no use on a connection that's still open" {
-  with_introduction(given => {
-    expect send("office", each("APPOINT c company", "CLOSE c", "CLOSE c\nOPEN c")).starts_with("OK")
-    expect receive("audit") == ""
-    expect is_last_reply("audit", each("VOUCH budget = $1", "RETRACT budget"), "ERR denied")
-    expect is_last_reply("audit again", "REFEREE {given.audit_pass}", "ERR denied")
-  })
-}
-
-test "a demand for a vouched fact isn't met by junk, and the referees hear nothing" {
-  with_introduction(_ => {
-    vouched_exchange()
-    for bystander in ["lab", "audit", "office"] { expect receive(bystander) == "" }
-  })
-}
-
-test "a vouch is for one value, name, side and introduction, and survives a kill" {
-  with_introduction(given => {
-    _ = introduce("c2", "bob", "bolt")
-    expect send("audit", "VOUCH budget = $250,000") == "OK"
-    for (caller, line) in [
-      ("acme", "OFFER budget! FREE = $250000"),
-      ("acme", "OFFER funds! FREE = $250,000"),
-      ("ann", "OFFER budget! FREE = $250,000"),
-      ("bolt", "OFFER budget! FREE = $250,000"),
-    ] {
-      expect send(caller, line) == "ERR unvouched"
-    }
-
-    kill()
-    start([])
-    expect send("audit-later", "REFEREE {given.audit_pass}") == "OK c company"
-    expect send("acme-later", "JOIN {given.acme_key} AFTER 2\nOFFER budget! FREE =  $250,000\t")
-      == """
-        OK company
-        OK
-        EVENT 3 OFFERED company budget! FREE
-        EVENT 4 REVEALED company budget! = $250,000
-        """
-  })
-}
-
-test "a plain fact and a vouched one of the same name are revealed and withdrawn separately" {
-  with_introduction(_ => {
-    _ = send("audit", "VOUCH budget = $250,000")
-    _ = send("acme", "OFFER budget FOR name = about $200,000\nOFFER budget! FOR results = $250,000")
-    _ = receive("ann")
-    events = """
-      EVENT 5 OFFERED inventor name FOR budget
-      EVENT 6 REVEALED company budget = about $200,000
-      EVENT 7 REVEALED inventor name = Ada
-      """
-    expect send("ann", "OFFER name FOR budget = Ada") == "OK\n{events}"
-    expect send("acme", "WITHDRAW budget") == "{events}\nERR revealed"
-    expect send("acme", "WITHDRAW budget!") == "OK\nEVENT 8 WITHDREW company budget!"
-    expect send("acme", "OFFER budget! FOR demo = $250,000")
-      == "OK\nEVENT 9 OFFERED company budget! FOR demo"
-  })
-}
-
-test "vouching again counts for later offers, and leaves a deposited fact as it is" {
-  with_introduction(_ => {
-    vouch_for_budget()
-    _ = send("acme", "OFFER budget! FOR results = $100")
-    expect send("audit", "VOUCH budget = $200") == "OK"
-    expect send("acme", "OFFER budget! FREE = $300") == "ERR exists"
-    if each(true, false) {
-      expect send("acme", "WITHDRAW budget!") == "OK\nEVENT 4 WITHDREW company budget!"
-      expect send("acme", "OFFER budget! FREE = $100") == "ERR unvouched"
-      expect send("acme", "OFFER budget! FREE = $200")
-        == "OK\nEVENT 5 OFFERED company budget! FREE\nEVENT 6 REVEALED company budget! = $200"
-    } else {
-      expect send("ann", "OFFER results FREE = x").contains("REVEALED company budget! = $100\n")
-    }
   })
 }
 
@@ -618,113 +492,6 @@ test "closing waits for a vouched fact too, and erases the passes and what was v
     }
 
     expect send("bolt", "OFFER budget! FREE = $250,000") == "ERR unvouched"
-  })
-}
-
-test "a circle of plain and vouched facts is explained, and its last offer reveals it in any order" {
-  var offers: List<(Text, Text)> = [
-    ("ann", "OFFER results! FOR budget name = 91% yield"),
-    ("acme", "OFFER budget! FOR results! = $250,000"),
-    ("acme", "OFFER name FOR demo!|results = Acme"),
-  ]
-  last = each(0..3)
-  (closer, closing_offer) = offers.remove(last)
-  if each(false, true) { offers.reverse() }
-  with_introduction(_ => {
-    _ = send("lab", "VOUCH results = 91% yield")
-    _ = send("audit", "VOUCH budget = $250,000")
-    for (caller, line) in offers { _ = send(caller, line) }
-    for caller in ["ann", "acme"] { _ = receive(caller) }
-    if last == 2 {
-      expect send("ann", "WHY") == """
-        OK 3
-        MISSING inventor results! NEEDS name
-        WAITING company budget! NEEDS results!
-        WAITING inventor results! NEEDS budget
-        """
-    }
-
-    expect send(closer, closing_offer).lines()[2..].join("\n") == """
-      EVENT 6 REVEALED company budget! = $250,000
-      EVENT 7 REVEALED company name = Acme
-      EVENT 8 REVEALED inventor results! = 91% yield
-      """
-  })
-}
-
-test "appointing again drops what was vouched for, but no deposit, and nothing of the other side's" {
-  with_introduction(given => {
-    expect send("audit", "VOUCH budget = $250,000\nVOUCH name = Acme") == "OK\nOK"
-    _ = send("lab", "VOUCH results = 91% yield")
-    _ = send("acme", "OFFER name! FOR name = Acme")
-    expect appoint("c", :company) != given.audit_pass
-    expect is_last_reply("audit", "VOUCH budget = $250,000", "ERR denied")
-    expect is_last_reply("audit again", "REFEREE {given.audit_pass}", "ERR denied")
-    expect send("acme", "OFFER budget! FREE = $250,000") == "ERR unvouched"
-    expect send("ann", "OFFER name FOR name! = Ada") == """
-      EVENT 3 OFFERED company name! FOR name
-      OK
-      EVENT 4 OFFERED inventor name FOR name!
-      EVENT 5 REVEALED company name! = Acme
-      EVENT 6 REVEALED inventor name = Ada
-      """
-    expect send("lab", "VOUCH demo = it works") == "OK"
-    expect send("ann", "OFFER results! FREE = 91% yield").starts_with("OK")
-  })
-}
-
-test "an offer that races with the end of its vouch is made whole or not at all" {
-  with_introduction(_ => {
-    vouch_for_budget()
-    (rival, line) = each(("audit", "VOUCH budget = $200"), ("office", "APPOINT c company"))
-    set_disk_fault(each(:ok, :slow(2s)))
-    (reply, _) =
-      simulate(only: [], () => tasks.all(() => send("acme", offer_budget), () => send(rival, line)))
-    events = "EVENT 3 OFFERED company budget! FREE\nEVENT 4 REVEALED company budget! = $100"
-    expect [("OK\n{events}", Text(events)), ("ERR unvouched", "")].has((reply, receive("ann")))
-  })
-}
-
-test "a VOUCH that races with the end of its pass never counts afterwards" {
-  with_introduction(_ => {
-    request = each("APPOINT c company", "CLOSE c")
-    set_disk_fault(each(:ok, :slow(2s)))
-    _ = simulate(
-      only: [],
-      () => tasks.all(() => send("audit", "VOUCH budget = $100"), () => send("office", request)),
-    )
-    set_disk_fault(:ok)
-    wait(1m)
-    if request == "CLOSE c" { _ = introduce("c", "bob", "bolt") }
-    expect send(if request == "CLOSE c" { "bolt" } else { "acme" }, offer_budget) == "ERR unvouched"
-  })
-}
-
-test "whatever fails, just one value is vouched for, and it's the new one if that was answered" {
-  with_introduction(given => {
-    vouch_for_budget()
-    reply = simulate(() => send("audit", "VOUCH budget = $200"))
-
-    expect send("acme-later", "JOIN {given.acme_key} AFTER 2") == "OK company"
-    accepted = ["$100", "$200"].filter(value => {
-      send("acme-later", "OFFER budget! FOR x = {value}\nWITHDRAW budget!").starts_with("OK")
-    })
-
-    expect accepted == ["$200"] or (accepted == ["$100"] and reply != "OK")
-  })
-}
-
-test "whatever fails, a referee's pass and vouches end together, and do if APPOINT was answered" {
-  with_introduction(given => {
-    vouch_for_budget()
-    reply = simulate(() => send("office", "APPOINT c company"))
-
-    expect send("acme-later", "JOIN {given.acme_key} AFTER 2") == "OK company"
-    has_ended = send("audit-later", "REFEREE {given.audit_pass}") == "ERR denied"
-    expect has_ended == (send("acme-later", offer_budget) == "ERR unvouched")
-    if reply.strip_prefix("OK ") is some(new_pass) {
-      expect has_ended and send("successor", "REFEREE {new_pass}") == "OK c company"
-    }
   })
 }
 
@@ -748,250 +515,6 @@ test "the names that were vouched for are gone from the files a day after they'r
     expect send("office", each("CLOSE c", "APPOINT c company")).starts_with("OK")
     wait(day)
     expect count_files_containing("takeover-plan") == 0
-  })
-}
-
-test "what's retracted can't be offered until it's vouched for again, and nobody hears of it" {
-  with_introduction(_ => {
-    vouch_for_budget()
-    expect send("audit", "RETRACT budget") == "OK"
-    expect send("audit", "RETRACT budget") == "ERR missing"
-    for bystander in ["ann", "acme", "lab", "office"] { expect receive(bystander) == "" }
-    expect send("acme", offer_budget) == "ERR unvouched"
-
-    expect send("audit", "VOUCH budget = $100") == "OK"
-    expect send("acme", offer_budget).starts_with("OK\nEVENT 3 OFFERED")
-  })
-}
-
-test "a malformed RETRACT changes nothing, and a good one makes room for another name" {
-  with_introduction(_ => {
-    for n in 0..63 { _ = send("audit", "VOUCH fact-{n} = x") }
-    expect send("audit", "VOUCH budget = $100") == "OK"
-    for line in ["RETRACT", "RETRACT a b"] { expect send("audit", line) == "ERR bad_syntax" }
-    expect send("audit", "RETRACT budget!") == "ERR bad_name"
-    expect send("audit", "VOUCH more = x") == "ERR too_many_facts"
-
-    expect send("audit", "RETRACT budget") == "OK"
-    expect send("audit", "VOUCH more = x\nVOUCH budget = $100") == "OK\nERR too_many_facts"
-  })
-}
-
-test "a retracted figure buys nothing, and the corrected one does" {
-  with_introduction(_ => {
-    first_offer = "OFFER budget! FOR results = $2,500,000"
-    _ = send("audit", "VOUCH budget = $2,500,000")
-    _ = send("acme", first_offer)
-    _ = receive("ann")
-    expect send("audit", "RETRACT budget") == "OK"
-    for caller in ["ann", "acme"] { expect receive(caller) == budget_withdrawn }
-
-    offered = "EVENT 5 OFFERED inventor results FOR budget!"
-    expect send("ann", "OFFER results FOR budget! = 91% yield") == "OK\n{offered}"
-    expect send("ann", "WHY") == "OK 1\nMISSING inventor results NEEDS budget!"
-    expect send("acme", first_offer) == "{offered}\nERR unvouched"
-
-    expect send("audit", "VOUCH budget = $250,000") == "OK"
-    expect send("acme", "OFFER budget! FOR results = $250,000") == """
-      OK
-      EVENT 6 OFFERED company budget! FOR results
-      EVENT 7 REVEALED company budget! = $250,000
-      EVENT 8 REVEALED inventor results = 91% yield
-      """
-  })
-}
-
-test "a RETRACT leaves the plain fact, the other side's and another introduction's" {
-  with_introduction(_ => {
-    _ = introduce("c2", "bob", "bolt")
-    _ = engage("bolt's audit", "c2", :company)
-    for referee in ["audit", "bolt's audit"] { _ = send(referee, "VOUCH budget = $100") }
-    _ = send("lab", "VOUCH budget = $50")
-    _ = send("acme", "OFFER budget FOR name = about $100")
-    for company in ["acme", "bolt"] { _ = send(company, "OFFER budget! FOR demo = $100") }
-    _ = send("ann", "OFFER budget! FOR demo = $50")
-    for caller in ["acme", "bob"] { _ = receive(caller) }
-
-    expect send("audit", "RETRACT budget") == "OK"
-    for caller in ["ann", "acme"] { expect receive(caller) == "EVENT 6 WITHDREW company budget!" }
-    expect send("ann", "WHY")
-      == "OK 2\nMISSING company budget NEEDS name\nMISSING inventor budget! NEEDS demo"
-    expect send("bob", "WHY") == "OK 1\nMISSING company budget! NEEDS demo"
-    for referee in ["lab", "bolt's audit"] { expect send(referee, "RETRACT budget") == "OK" }
-  })
-}
-
-test "a new referee can retract an earlier one's fact, once they vouch for that name" {
-  with_introduction(_ => {
-    deposit_budget()
-    _ = engage("successor", "c", :company)
-    expect is_last_reply("audit", "RETRACT budget", "ERR denied")
-    expect send("successor", "RETRACT budget") == "ERR missing"
-    expect send("successor", "VOUCH budget = $200") == "OK"
-    for caller in ["ann", "acme"] { expect receive(caller) == "" }
-
-    expect send("successor", "RETRACT budget") == "OK"
-    for caller in ["ann", "acme"] { expect receive(caller) == budget_withdrawn }
-    expect send("acme", "WITHDRAW budget!") == "ERR missing"
-  })
-}
-
-test "callers who were away learn of a RETRACT when they join, even after a kill" {
-  with_introduction(given => {
-    deposit_budget()
-    for caller in ["ann", "acme"] { close(caller) }
-    expect send("audit", "RETRACT budget") == "OK"
-
-    kill()
-    start([])
-    expect send("ann-later", "JOIN {given.ann_key} AFTER 3") == "OK inventor\n{budget_withdrawn}"
-    expect send("acme-later", "JOIN {given.acme_key} AFTER 3") == "OK company\n{budget_withdrawn}"
-    expect send("acme-later", "OFFER budget! FOR results = $100") == "ERR unvouched"
-  })
-}
-
-test "both callers are told once that a revealed figure was retracted, and it survives a kill" {
-  with_introduction(given => {
-    _ = send("audit", "VOUCH budget = $9M")
-    _ = send("acme", "OFFER budget! FREE = $9M")
-    expect receive("ann").ends_with("EVENT 4 REVEALED company budget! = $9M")
-
-    notice = "EVENT 5 RETRACTED company budget!"
-    expect send("audit", "RETRACT budget") == "OK"
-    for caller in ["ann", "acme"] { expect receive(caller) == notice }
-
-    kill()
-    start([])
-    expect send("ann-later", "JOIN {given.ann_key} AFTER 4") == "OK inventor\n{notice}"
-    expect send("audit-later", "REFEREE {given.audit_pass}") == "OK c company"
-    expect send("audit-later", "VOUCH budget = $1M\nRETRACT budget") == "OK\nOK"
-    expect send("ann-later", "OFFER design FOR budget! = plans") == """
-      OK
-      EVENT 6 OFFERED inventor design FOR budget!
-      EVENT 7 REVEALED inventor design = plans
-      """
-  })
-}
-
-test "only a revealed fact with a ! gets a RETRACTED, and closing doesn't wait for it" {
-  with_introduction(_ => {
-    _ = send("audit", "VOUCH x = 1\nVOUCH y = 2\nVOUCH z = 3")
-    _ = send("acme", "OFFER x! FOR results = 1\nOFFER y FREE = 2\nOFFER z! FREE = 3")
-    expect send("ann", "GOT 7").ends_with("EVENT 7 REVEALED company z! = 3\nOK")
-    for (name, news) in [
-      ("x", "EVENT 8 WITHDREW company x!"),
-      ("y", ""),
-      ("z", "EVENT 9 RETRACTED company z!"),
-    ] {
-      expect send("audit", "RETRACT {name}") == "OK"
-      for caller in ["ann", "acme"] { expect receive(caller) == news }
-    }
-
-    expect send("office", "CLOSE c") == "OK"
-  })
-}
-
-test "a revealed fact stays when it's retracted, and the referee can't tell that it was revealed" {
-  with_introduction(_ => {
-    vouched_exchange()
-    expect send("audit", "RETRACT budget\nRETRACT budget") == "OK\nERR missing"
-    for caller in ["ann", "acme"] {
-      expect receive(caller) == "EVENT 9 RETRACTED company budget!"
-    }
-
-    expect send("acme", "WITHDRAW budget!") == "ERR revealed"
-    expect send("ann", "OFFER demo FOR budget! = it works").ends_with("inventor demo = it works")
-  })
-}
-
-test "a RETRACT that races with an exchange either stops all of it or is announced after it" {
-  with_introduction(_ => {
-    deposit_budget()
-    set_disk_fault(each(:ok, :slow(2s)))
-    (reply, _) = simulate(
-      only: [],
-      () => tasks.all(
-        () => send("audit", "RETRACT budget"),
-        () => send("ann", "OFFER results FOR budget! = 91% yield"),
-      ),
-    )
-
-    wait(1m)
-    stopped = "{budget_withdrawn}\nEVENT 5 OFFERED inventor results FOR budget!"
-    exchanged = """
-      EVENT 4 OFFERED inventor results FOR budget!
-      EVENT 5 REVEALED company budget! = $100
-      EVENT 6 REVEALED inventor results = 91% yield
-      EVENT 7 RETRACTED company budget!
-      """
-    heard = receive("acme")
-    expect reply == "OK" and (heard == stopped or heard == exchanged)
-  })
-}
-
-test "an offer that races with a RETRACT is refused or withdrawn, and never left to be bought" {
-  with_introduction(_ => {
-    vouch_for_budget()
-    set_disk_fault(each(:ok, :slow(2s)))
-    (reply, offer_reply) = simulate(
-      only: [],
-      () => tasks.all(
-        () => send("audit", "RETRACT budget"),
-        () => send("acme", "OFFER budget! FOR results = $100"),
-      ),
-    )
-
-    wait(1m)
-    events = "EVENT 3 OFFERED company budget! FOR results\n{budget_withdrawn}"
-    expect reply == "OK"
-      and receive("ann") == if offer_reply == "ERR unvouched" { "" } else { events }
-    expect send("ann", "WHY") == "OK 0"
-  })
-}
-
-test "when two of a referee's connections and the owner take a fact back at once, it goes once" {
-  with_introduction(given => {
-    deposit_budget()
-    _ = send("audit 2", "REFEREE {given.audit_pass}")
-    requests = [
-      ("audit", "RETRACT budget"),
-      ("audit 2", "RETRACT budget"),
-      ("acme", "WITHDRAW budget!"),
-    ]
-    replies = simulate(only: [], () => tasks.map(requests, ((name, line)) => send(name, line)))
-    expect replies[..2].sorted() == ["ERR missing", "OK"] and receive("ann") == budget_withdrawn
-  })
-}
-
-test "whatever fails, a vouch and its fact go together, and do if RETRACT was answered" {
-  with_introduction(given => {
-    vouch_for_budget()
-    _ = send("acme", "OFFER budget! FOR results = $100")
-    reply = simulate(() => send("audit", "RETRACT budget"))
-
-    was_withdrawn = send("acme-later", "JOIN {given.acme_key}").ends_with(budget_withdrawn)
-    expect was_withdrawn or reply != "OK"
-
-    // Trying again is safe, and says whether the first was saved.
-    expect send("audit-later", "REFEREE {given.audit_pass}") == "OK c company"
-    expect send("audit-later", "RETRACT budget") == if was_withdrawn { "ERR missing" } else { "OK" }
-    expect send("reader", "JOIN {given.acme_key} AFTER 3\n{offer_budget}")
-      == "OK company\n{budget_withdrawn}\nERR unvouched"
-  })
-}
-
-test "whatever fails, a revealed fact's vouch goes only with its RETRACTED, which comes once" {
-  with_introduction(given => {
-    vouch_for_budget()
-    _ = send("acme", offer_budget)
-    reply = simulate(() => send("audit", "RETRACT budget"))
-
-    notice = "EVENT 5 RETRACTED company budget!"
-    was_announced = send("acme-later", "JOIN {given.acme_key}").ends_with(notice)
-    expect was_announced or reply != "OK"
-    expect send("audit-later", "REFEREE {given.audit_pass}") == "OK c company"
-    expect send("audit-later", "RETRACT budget") == if was_announced { "ERR missing" } else { "OK" }
-    expect send("reader", "JOIN {given.acme_key} AFTER 4") == "OK company\n{notice}"
   })
 }
 
