@@ -178,3 +178,18 @@ test "a referee who has been silent for five minutes is told so, and can sign in
     expect send("lab again", "REFEREE {given.lab_pass}\nVOUCH a = x") == "OK c inventor\nOK"
   })
 }
+
+test "a blank line gives the office and a referee five more minutes, and an ACCEPT has just five" {
+  with_server(() => {
+    sign_in_office("office")
+    (invitation, _) = open("c")
+    _ = engage("audit", "c", :company)
+    _ = accept("ann", invitation)
+    wait(4m)
+    for connection in ["office", "audit"] { expect send(connection, "") == "" }
+    wait(4m)
+    expect receive("ann") == "BYE idle"
+    expect send("office", "CLOSE nothing") == "ERR missing"
+    expect send("audit", "VOUCH a = 1") == "OK"
+  })
+}

@@ -10,6 +10,9 @@ import ./model { Model }
 
 with scenarios
 
+// A line for a caller to send. `<hidden>` in it stands for a value that's never revealed.
+data Step { side: Side, line: Text }
+
 type Move = offer(Sample) | withdraw(Side, Letter) | why(Side)
 type Moves = List<Move> where it.size <= 12
 
@@ -55,9 +58,6 @@ test "callers hear exactly the values that were paid for, whatever they try" (mo
     }
   })
 }
-
-// A line for a caller to send. `<hidden>` in it stands for a value that's never revealed.
-data Step { side: Side, line: Text }
 
 // Plays the steps on a new server, which then restarts and closes the introduction. Returns what
 // everyone is sent, with `hidden` giving the value for each step's number. A referee vouches for

@@ -117,3 +117,56 @@ test "an offer that's cut off, too slow or too long isn't made" {
     expect receive("acme") == ""
   })
 }
+
+// ## Where the roles differ
+
+// Sends a line that ends with a byte that UTF-8 never has. Returns the reply, and whether the
+// connection was then closed.
+fn send_bad_byte(connection: Str, start: Str) -> (Text, Bool) {
+  reply = write_bytes(connection, concat([start, [0xFF, '\n']]), 10s)
+  (reply.bytes().utf8_lossy(), reply.is_closed())
+}
+
+test "a line that isn't UTF-8 is bad text from a caller or in a referee's command, and else unknown" {
+  with_introduction(_ => {
+    for (connection, start) in [("ann", "SAY "), ("ann", "NOPE "), ("audit", "VOUCH a = ")] {
+      expect send_bad_byte(connection, start) == ("ERR bad_text\n", false)
+    }
+
+    expect send_bad_byte("audit", "RETRACT ") == ("ERR bad_text\n", false)
+    for (connection, start) in [
+      ("audit", "NOPE "),
+      ("office", "OPEN "),
+      ("stranger", "JOIN "),
+      ("ann", "SAY"),
+    ] {
+      expect send_bad_byte(connection, start) == ("ERR unknown\n", true)
+    }
+  })
+}
+
+test "a caller's missing or extra argument gets its own command's refusal" {
+  with_introduction(_ => {
+    for line in ["WITHDRAW", "WITHDRAW a b"] { expect send("ann", line) == "ERR bad_name" }
+    expect send("ann", "WHY now") == "ERR bad_syntax"
+    expect send("ann", "SAY") == "ERR bad_text"
+  })
+}
+
+test "a form feed or a carriage return after a message is dropped, and a vertical tab is refused" {
+  with_introduction(_ => {
+    expect send("ann", "SAY hi\u{b}") == "ERR bad_text"
+    expect send("ann", "SAY hi\u{c}") == "OK\nEVENT 3 SAID inventor hi"
+    expect send("ann", "SAY hi\r\r") == "OK\nEVENT 4 SAID inventor hi"
+  })
+}
+
+test "a tab after a command or a space before it will do only for the office or a stranger" {
+  with_introduction(given => {
+    (indent, gap) = each(("", "\t"), (" ", " "))
+    expect send("office", "{indent}OPEN{gap}d").starts_with("OK inventor ")
+    expect send("stranger", "{indent}REFEREE{gap}{given.lab_pass}") == "OK c inventor"
+    expect is_last_reply("ann", "{indent}GOT{gap}1", "ERR unknown")
+    expect is_last_reply("audit", "{indent}RETRACT{gap}a", "ERR unknown")
+  })
+}

@@ -3,7 +3,7 @@ import tasks
 import server/scenarios { close, kill, set_disk_fault, start, wait }
 import /src/main {
   budget_withdrawn, deposit_budget, engage, introduce, is_last_reply, offer_budget, receive, send,
-  vouch_for_budget, vouched_exchange, with_introduction,
+  sign_in_office, vouch_for_budget, vouched_exchange, with_introduction, with_server,
 }
 
 with scenarios
@@ -162,6 +162,31 @@ test "a revealed fact stays when it's retracted, and the referee can't tell that
 
     expect send("acme", "WITHDRAW budget!") == "ERR revealed"
     expect send("ann", "OFFER demo FOR budget! = it works").ends_with("inventor demo = it works")
+  })
+}
+
+test "each side's fact gets a RETRACTED of its own, once in each introduction of that name" {
+  with_server(() => {
+    sign_in_office("office")
+    for round in 1..=2 {
+      (ann, acme) = ("ann {round}", "acme {round}")
+      (lab, audit, successor) = ("lab {round}", "audit {round}", "successor {round}")
+      _ = introduce("c", ann, acme)
+      _ = (engage(lab, "c", :inventor), engage(audit, "c", :company))
+      for referee in [lab, audit] { expect send(referee, "VOUCH a = 1") == "OK" }
+      for caller in [ann, acme] { _ = send(caller, "OFFER a! FREE = 1") }
+      expect receive(ann).ends_with("EVENT 6 REVEALED company a! = 1")
+      for referee in [lab, audit] { expect send(referee, "RETRACT a") == "OK" }
+      for caller in [ann, acme] {
+        expect receive(caller) == "EVENT 7 RETRACTED inventor a!\nEVENT 8 RETRACTED company a!"
+      }
+
+      _ = engage(successor, "c", :company)
+      expect send(successor, "VOUCH a = 2") == "OK"
+      expect send(acme, "OFFER a! FREE = 2") == "ERR exists"
+      expect send(successor, "RETRACT a") == "OK" and receive(ann) == ""
+      expect send("office", "CLOSE c ANYWAY") == "OK"
+    }
   })
 }
 
