@@ -188,3 +188,14 @@ test "a malformed sign-in is refused" {
   )
   expect parse_greeting(line) fails :bad_syntax
 }
+
+test "GOT and AFTER read a number alike, unless it's too large for a Size" {
+  largest = Size.largest()
+  for number in [0, 7, largest] {
+    expect parse_caller_request("GOT 0{number}") == :got(number)
+    expect parse_greeting("JOIN key AFTER 0{number}") == :join("key", number, false)
+  }
+
+  expect parse_caller_request("GOT {largest + 1}") == :got(largest)
+  expect parse_greeting("JOIN key AFTER {largest + 1}") fails :bad_syntax
+}
