@@ -5,6 +5,7 @@ import ./places { Place }
 import ./protocol
 import ./refusal { Refusal }
 import ./removals
+import ./requests
 import ./secret { Digest }
 import ./stalemate
 import ./state { database, Session, State }
@@ -96,9 +97,11 @@ fn converse(edit connection: listener.Connection, session: Session, already_seen
     connection.mark_idle()
     line =
       connection.read_line_or(protocol.max_line_size, news.key, () => news.is_due()) else continue
-    if protocol.is_blank(line) { continue }
-    reply = run(session, protocol.parse_caller_request(line)) catch refusal { refusal.reply() }
-    connection.send(reply)
+    requests.answer(
+      edit connection,
+      line,
+      sent => run(session, protocol.parse_caller_request(sent)),
+    )
   }
 }
 

@@ -5,6 +5,7 @@ import server/saved_state
 import ./protocol
 import ./refusal { Refusal }
 import ./removals
+import ./requests
 import ./secret
 import ./state { State }
 
@@ -16,13 +17,7 @@ pub fn serve(edit connection: listener.Connection) {
   claim before removals.make(removal) { removal is :close(_, _) }
 
   connection.send("OK\n")
-  loop {
-    connection.mark_idle()
-    line = connection.read_line(protocol.max_line_size)
-    if protocol.is_blank(line) { continue }
-    reply = run(protocol.parse_office_request(line)) catch refusal { refusal.reply() }
-    connection.send(reply)
-  }
+  requests.answer_all(edit connection, line => run(protocol.parse_office_request(line)))
 }
 
 fn run(request: protocol.OfficeRequest) -> Text fails Refusal {

@@ -6,6 +6,7 @@ import ./places
 import ./protocol
 import ./refusal { Refusal }
 import ./removals
+import ./requests
 import ./secret { Digest }
 import ./state { database, State }
 
@@ -20,13 +21,7 @@ pub fn serve(edit connection: listener.Connection, pass: Digest) {
   (introduction, side) = appointment_of(pass)
   _place = places.reserve(pass)
   connection.send("OK {introduction} {side}\n")
-  loop {
-    connection.mark_idle()
-    line = connection.read_line(protocol.max_line_size)
-    if protocol.is_blank(line) { continue }
-    reply = run(pass, protocol.parse_referee_request(line)) catch refusal { refusal.reply() }
-    connection.send(reply)
-  }
+  requests.answer_all(edit connection, line => run(pass, protocol.parse_referee_request(line)))
 }
 
 fn appointment_of(pass: Digest) -> (Text, Text) { database.state().appointment_of(pass) }

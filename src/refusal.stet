@@ -30,9 +30,3 @@ pub fn Refusal.line(self) -> Text {
     else => "ERR {@name}\n"
   }
 }
-
-// Returns the reply if the connection can carry on, and otherwise fails, for `talk` to end it.
-pub fn Refusal.reply(self) -> Text fails Refusal {
-  if @ends_connection { fail self }
-  @line()
-}
