@@ -6,9 +6,11 @@ import ./protocol
 import ./refusal { Refusal }
 import ./removals
 import ./requests
+import ./saving { database }
 import ./secret { Digest }
+import ./sessions
 import ./stalemate
-import ./state { database, Session, State }
+import ./state { Session, State }
 
 const events_per_batch = 8
 const time_to_take_bye = 5s
@@ -18,7 +20,7 @@ pub fn accept(invitation: Digest, edit held: Map<Digest, Place>) -> Text {
   if not database.state().has_invitation(invitation) { fail Refusal.denied }
   if not held.has(invitation) { held[invitation] = places.reserve(invitation) }
   key = secret.generate()
-  state.change(draft => draft.accept(invitation, secret.digest(key)))
+  saving.change(draft => draft.accept(invitation, secret.digest(key)))
   key
 }
 
@@ -29,10 +31,8 @@ pub fn serve(edit connection: listener.Connection, key: Digest, already_seen: Si
   claim State.open never called and State.close never called and State.accept never called
 
   // **Only a JOIN … ALONE ends other connections,** and it has done so before its OK.
-  claim if not alone { state.replace_sessions never called }
-  claim before listener.Connection.send(_, _) {
-    not alone or state.replace_sessions(key) returned _
-  }
+  claim if not alone { sessions.replace_all never called }
+  claim before listener.Connection.send(_, _) { not alone or sessions.replace_all(key) returned _ }
 
   // **Only a GOT confirms,** and sending or skipping an event doesn't.
   claim never uses State.confirm except [run]
@@ -45,8 +45,8 @@ pub fn serve(edit connection: listener.Connection, key: Digest, already_seen: Si
 
   // Coming back saves nothing, so it works even when the disk is full. It's a change all the same,
   // so that it waits for the earlier ones, and the transcript shows whether they were saved.
-  state.change(draft => draft.join(key))
-  session = if alone { state.replace_sessions(key) } else { current }
+  saving.change(draft => draft.join(key))
+  session = if alone { sessions.replace_all(key) } else { current }
   connection.send("OK {database.state().side_of(key).name}\n")
 
   connection.idle_timeout = forever  // The other caller may take days.
@@ -123,9 +123,9 @@ fn run(session: Session, request: protocol.CallerRequest) -> Text fails Refusal 
   claim before State.confirm(_, _, number) { request == :got(number) }
 
   // **Every change is made as this session.** main.stet claims that none is once it's replaced.
-  claim never uses state.change except [state.change_as, removals.make]
-  claim never uses state.replace_sessions
-  claim before state.change_as(used, _, _) { used == session }
+  claim never uses saving.change except [sessions.change_as, removals.make]
+  claim never uses sessions.replace_all
+  claim before sessions.change_as(used, _, _) { used == session }
   claim before removals.make(removal) { removal is :withdraw(used, _) and used == session }
 
   // A withdrawal gets its OK only once it has been made.
@@ -145,11 +145,11 @@ fn run(session: Session, request: protocol.CallerRequest) -> Text fails Refusal 
 
   key = session.key
   match request {
-    :say(message) => state.change_as(session, draft => draft.say(key, message))
+    :say(message) => sessions.change_as(session, draft => draft.say(key, message))
     :offer(name, terms, value) =>
-      state.change_as(session, draft => draft.offer(key, name, terms, value))
+      sessions.change_as(session, draft => draft.offer(key, name, terms, value))
     :withdraw(name) => removals.make(:withdraw(session, name))
-    :got(number) => state.change_as(session, draft => draft.confirm(key, number))
+    :got(number) => sessions.change_as(session, draft => draft.confirm(key, number))
     :why => {
       lines = stalemate.explain(database.state().offers(key))
       return "OK {lines.size}\n{lines.join("")}"

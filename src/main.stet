@@ -12,7 +12,8 @@ import server/listener
 import server/mailbox
 import server/saved_state
 import ./removals
-import ./state { database, State }
+import ./saving { database }
+import ./state { State }
 import ./talk
 
 data Options is cli.Cli {
@@ -23,13 +24,13 @@ data Options is cli.Cli {
 }
 
 // **A connection that was replaced changes nothing,** since each change checks that for itself.
-claim before State.say(_, _, _) inside state.change { State.is_replaced returned false }
+claim before State.say(_, _, _) inside saving.change { State.is_replaced returned false }
 
-claim before State.offer(_, _, _, _, _) inside state.change { State.is_replaced returned false }
+claim before State.offer(_, _, _, _, _) inside saving.change { State.is_replaced returned false }
 
-claim before State.withdraw(_, _, _) inside state.change { State.is_replaced returned false }
+claim before State.withdraw(_, _, _) inside saving.change { State.is_replaced returned false }
 
-claim before State.confirm(_, _, _) inside state.change { State.is_replaced returned false }
+claim before State.confirm(_, _, _) inside saving.change { State.is_replaced returned false }
 
 // The exit code is 2 for a bad setting, 3 if the data is in use, 4 if it's damaged, and 1 for any
 // other failure.

@@ -6,13 +6,14 @@ import ./protocol
 import ./refusal { Refusal }
 import ./removals
 import ./requests
+import ./saving
 import ./secret
 import ./state { State }
 
 pub fn serve(edit connection: listener.Connection) {
   // **The office can't look inside.** All that it does with the saved data is make a change, which
   // returns nothing, and no change of its own looks up a caller's key.
-  claim never uses saved_state.Store except [state.change, removals.make]
+  claim never uses saved_state.Store except [saving.change, removals.make]
   claim never uses State.seat except [removals.make]
   claim before removals.make(removal) { removal is :close(_, _) }
 
@@ -32,7 +33,7 @@ fn run(request: protocol.OfficeRequest) -> Text fails Refusal {
   match request {
     :open(name) => {
       (inventor, company) = (secret.generate(), secret.generate())
-      state.change(draft => draft.open(name, secret.digest(inventor), secret.digest(company)))
+      saving.change(draft => draft.open(name, secret.digest(inventor), secret.digest(company)))
       "OK inventor {inventor} company {company}\n"
     }
     :close(name, anyway) => {
@@ -41,7 +42,7 @@ fn run(request: protocol.OfficeRequest) -> Text fails Refusal {
     }
     :appoint(name, side) => {
       pass = secret.generate()
-      state.change(draft => draft.appoint(name, side, secret.digest(pass)))
+      saving.change(draft => draft.appoint(name, side, secret.digest(pass)))
       "OK {pass}\n"
     }
   }

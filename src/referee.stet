@@ -7,8 +7,9 @@ import ./protocol
 import ./refusal { Refusal }
 import ./removals
 import ./requests
+import ./saving { database }
 import ./secret { Digest }
-import ./state { database, State }
+import ./state { State }
 
 pub fn serve(edit connection: listener.Connection, pass: Digest) {
   // **A referee reads only their own appointment, and can only vouch and retract.**
@@ -27,7 +28,7 @@ pub fn serve(edit connection: listener.Connection, pass: Digest) {
 fn appointment_of(pass: Digest) -> (Text, Text) { database.state().appointment_of(pass) }
 
 fn run(pass: Digest, request: protocol.RefereeRequest) -> Text fails Refusal {
-  claim never uses saved_state.Store except [state.change, removals.make]
+  claim never uses saved_state.Store except [saving.change, removals.make]
 
   // What's saved is what the referee sent, and it gets a bare OK only once that's done.
   claim before State.vouch(_, _, name, value) { request == :vouch(name, value) }
@@ -37,10 +38,10 @@ fn run(pass: Digest, request: protocol.RefereeRequest) -> Text fails Refusal {
   claim if succeeds { result == "OK\n" }
 
   // A retraction may use a full store's reserve, as a withdrawal may, and a vouch may not.
-  claim before state.change(removes, _) { removes == (request is :retract(_)) }
+  claim before saving.change(removes, _) { removes == (request is :retract(_)) }
 
   match request {
-    :vouch(name, value) => state.change(draft => draft.vouch(pass, name, value))
+    :vouch(name, value) => saving.change(draft => draft.vouch(pass, name, value))
     :retract(name) => removals.make(:retract(pass, name))
   }
 

@@ -9,7 +9,9 @@ import serving { Split }
 import server/config
 import server/mailbox
 import ./refusal { Refusal }
+import ./saving
 import ./secret { Digest }
+import ./sessions
 import ./state { Session, State }
 import ./words { FactName, Name }
 
@@ -54,11 +56,11 @@ fn save(removal: Removal) fails Refusal {
   claim before State.seat(_, key) { removal is :withdraw(session, _) and key == session.key }
   claim before State.referee(_, pass) { removal is :retract(given, _) and pass == given }
   claim before State.retract(_, pass, name) { removal == :retract(pass, name) }
-  claim before state.change_as(session, _, _) {
+  claim before sessions.change_as(session, _, _) {
     removal is :withdraw(given, _) and session == given
   }
 
-  claim before state.change(removes, _) { removes }
+  claim before saving.change(removes, _) { removes }
   claim if succeeds {
     match removal {
       :close(name, anyway) => State.close(_, name, anyway) returned _
@@ -68,10 +70,10 @@ fn save(removal: Removal) fails Refusal {
   }
 
   match removal {
-    :close(name, anyway) => state.change(removes: true, draft => draft.close(name, anyway))
+    :close(name, anyway) => saving.change(removes: true, draft => draft.close(name, anyway))
     :withdraw(session, name) =>
-      state.change_as(session, removes: true, draft => draft.withdraw(session.key, name))
-    :retract(pass, name) => state.change(removes: true, draft => draft.retract(pass, name))
+      sessions.change_as(session, removes: true, draft => draft.withdraw(session.key, name))
+    :retract(pass, name) => saving.change(removes: true, draft => draft.retract(pass, name))
   }
 }
 

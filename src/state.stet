@@ -1,8 +1,6 @@
-// The saved introductions. Nothing here waits, apart from `change`.
+// The saved introductions. Nothing here waits: saving.stet puts a change on disk.
 part privacy, state_spec
 
-import error
-import server/rules
 import server/saved_state
 import server/store
 import ./events { Event }
@@ -116,53 +114,6 @@ pub State is saved_state.Stored {
       // **A value with a `!` gets into a vault only while its owner's referee vouches for it.**
       proved require after.adds_only_backed(before)
     }
-  }
-}
-
-pub const database = saved_state.Database<State>.new()
-
-// Runs `apply` on a draft of the State, and returns once its edits are on disk. If it's refused,
-// they're discarded. A change that `removes` data may use the full store's reserve, while it lasts.
-pub fn change(removes: Bool = false, apply: pure fn(edit State) fails Refusal uses nothing)
-    fails Refusal {
-  transact(removes, apply)
-}
-
-// Makes a caller's change. The check is part of it, so a JOIN … ALONE can't come between them.
-pub fn change_as(
-  session: Session,
-  removes: Bool = false,
-  apply: pure fn(edit State) fails Refusal uses nothing,
-) fails Refusal {
-  claim before State.is_replaced(_, checked) { checked == session }
-
-  change(removes, draft => {
-    if draft.is_replaced(session) { fail Refusal.replaced }
-    apply(edit draft)
-  })
-}
-
-// Ends every session of this key, and returns a new one.
-pub fn replace_sessions(key: Digest) -> Session fails Refusal {
-  claim if succeeds {
-    any State.start_round(_, given) returned begun { given == key and result == begun }
-  }
-
-  claim if succeeds { result.key == key }
-
-  transact(removes: true, draft => draft.start_round(key))
-}
-
-fn transact<T: Copy + Owned>(
-  removes: Bool,
-  apply: pure fn(edit State) -> T fails Refusal uses nothing,
-) -> T fails Refusal {
-  database.change(rules.no_caller(), (state, tx) => {
-    if removes { tx.allow_when_full() }
-    apply(edit state)
-  }) catch error.Error(failure) {
-    Log.line("can't save a change: {failure}")
-    fail Refusal.down
   }
 }
 
@@ -334,7 +285,7 @@ pub fn State.is_replaced(self, session: Session) -> Bool {
   latest.round != session.round
 }
 
-fn State.start_round(edit self, key: Digest) -> Session {
+pub fn State.start_round(edit self, key: Digest) -> Session {
   claim @has_acted_only_as(old self, key)
   claim if succeeds and (old self).is_valid() { @is_valid() }
   claim @keeps_confirmations(old self)

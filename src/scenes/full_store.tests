@@ -20,7 +20,7 @@ test "on a full disk an offer reveals nothing, and a caller can still join and r
     expect revealed("acme-later", given.acme_key) == []
     expect send("ann", "WHY") == "OK 1\nMISSING inventor name NEEDS name"
 
-    // This fake disk refuses every write, so state.tests tries the store's reserve for removals.
+    // This fake disk refuses every write, so saving.tests tries the store's reserve for removals.
     set_disk_fault(:ok)
     wait(1m)
     expect send("ann", "WITHDRAW name") == "OK\nEVENT 4 WITHDREW inventor name"
