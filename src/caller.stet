@@ -1,6 +1,6 @@
 // Serves one of the two callers in an introduction.
-import tasks
 import server/listener
+import ./goodbye { Goodbye }
 import ./places { Place }
 import ./protocol
 import ./refusal { Refusal }
@@ -13,7 +13,6 @@ import ./stalemate
 import ./state { Session, State }
 
 const events_per_batch = 8
-const time_to_take_bye = 5s
 
 // Trades an invitation for a key. `held` has the connection's place for each one that it has sent.
 pub fn accept(invitation: Digest, edit held: Map<Digest, Place>) -> Text {
@@ -50,46 +49,14 @@ pub fn serve(edit connection: listener.Connection, key: Digest, already_seen: Si
   connection.send("OK {database.state().side_of(key).name}\n")
 
   connection.idle_timeout = forever  // The other caller may take days.
-  attend(edit connection, session, already_seen, place)
-}
-
-// Serves a connection that has joined, until it ends.
-fn attend(
-  edit connection: listener.Connection,
-  session: Session,
-  already_seen: Size,
-  place: Place,
-) {
-  claim before State.seat(_, used) { used == session.key }
-  claim before run(used, _) { used == session }
-
-  tasks.cancel_when(
-    () => converse(edit connection, session, already_seen) catch Refusal(refusal) {
-      // A key that has been used stops working only when the office closes the introduction.
-      connection.send(if refusal is :denied { "BYE closed\n" } else { refusal.line() })
-      connection.flush()
-    },
-    () => leave_when_replaced(session, place),
-  )
-}
-
-// A connection that isn't being read is stuck in a send, and can't notice that it was replaced. So
-// this gives up its place, and returns once it has had time to take its BYE.
-fn leave_when_replaced(session: Session, place: Place) {
-  while not database.state().is_replaced(session) {
-    news = database.watch(saved => saved.is_replaced(session)) catch _ { return }
-    if not news.key.wait_until(() => news.is_due()) { return }
-  }
-
-  place.give_up()
-  _ = tasks.yield_now()  // One that isn't stuck takes its BYE now, however many others are.
-  _leaving = places.reserve(session.key, is_leaving: true) catch _ { return }
-  _ = tasks.sleep(time_to_take_bye)
+  sessions.hold(edit connection, session, place, same => converse(edit same, session, already_seen))
 }
 
 // Answers requests, and between them sends each event after the first `already_seen`. Events come
 // from what's on disk, so a slow caller needs no queue, and nobody sees what a crash could undo.
 fn converse(edit connection: listener.Connection, session: Session, already_seen: Size) {
+  claim before run(used, _) { used == session }
+
   var seen: Int = already_seen
   loop {
     seen = send_events(edit connection, session, seen)
@@ -109,7 +76,7 @@ fn converse(edit connection: listener.Connection, session: Session, already_seen
 fn send_events(edit connection: listener.Connection, session: Session, seen: Int) -> Int {
   var number = seen
   loop {
-    if database.state().is_replaced(session) { fail Refusal.replaced }
+    if database.state().is_replaced(session) { fail Goodbye.replaced }
     batch = database.state().events_after(session.key, number, events_per_batch)
     if batch.is_empty() { return number }
     for event in batch {
@@ -119,7 +86,7 @@ fn send_events(edit connection: listener.Connection, session: Session, seen: Int
   }
 }
 
-fn run(session: Session, request: protocol.CallerRequest) -> Text fails Refusal {
+fn run(session: Session, request: protocol.CallerRequest) -> Text fails Refusal | Goodbye {
   claim before State.confirm(_, _, number) { request == :got(number) }
 
   // **Every change is made as this session.** main.stet claims that none is once it's replaced.

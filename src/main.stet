@@ -11,6 +11,7 @@ import server/config
 import server/listener
 import server/mailbox
 import server/saved_state
+import ./goodbye
 import ./removals
 import ./saving { database }
 import ./state { State }
@@ -70,7 +71,7 @@ fn serve(address: net.Address, identity: tls.Identity?, office_tokens: config.To
 
       talk.handle_connection(edit connection, office_tokens)
     },
-    talk.send_goodbye,
+    goodbye.send_for_listener,
   )
   if not has_listened { tasks.quit(1) }
 }

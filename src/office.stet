@@ -3,7 +3,6 @@
 import server/listener
 import server/saved_state
 import ./protocol
-import ./refusal { Refusal }
 import ./removals
 import ./requests
 import ./saving
@@ -21,7 +20,7 @@ pub fn serve(edit connection: listener.Connection) {
   requests.answer_all(edit connection, line => run(protocol.parse_office_request(line)))
 }
 
-fn run(request: protocol.OfficeRequest) -> Text fails Refusal {
+fn run(request: protocol.OfficeRequest) -> Text {
   // **Only the office's ANYWAY** skips the check that the callers have what was revealed to them.
   claim before removals.make(removal) {
     removal is :close(name, anyway) and request == :close(name, anyway)

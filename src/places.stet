@@ -5,22 +5,30 @@ import tasks
 import ./refusal { Refusal }
 import ./secret { Digest }
 
-const places_per_group = 16
+// There are two limits, and each secret has its own count for each.
+table Limit | size: Int {
+  in_use    | 16  // These connections are being served.
+  leaving   | 16  // These were replaced, and are only waiting to take their BYE.
+}
 
 // A connection counts for as long as it has this, however it ends.
 pub unique type Place { group: Group, id: PlaceId } cleanup Places.remove(group, id)
 
-// A secret, and whether its connections have been replaced and are only waiting to take their BYE.
-type Group = (Digest, Bool)
+type Group = (Digest, Limit)
 
 // These never repeat, so freeing a place twice frees nobody else's.
 type PlaceId = tasks.Notify
 
-pub fn reserve(secret: Digest, is_leaving: Bool = false) -> Place fails Refusal {
-  group = (secret, is_leaving)
+pub fn reserve(secret: Digest) -> Place fails Refusal {
+  take_place((secret, :in_use)) else fail Refusal.too_many_joins
+}
+
+// Returns none if too many of this key's connections are leaving already.
+pub fn reserve_for_leaving(key: Digest) -> Place? { take_place((key, :leaving)) }
+
+fn take_place(group: Group) -> Place? {
   id = PlaceId.new()
-  if not Places.add(group, id) { fail Refusal.too_many_joins }
-  Place { group, id }
+  if Places.add(group, id) { Place { group, id } } else { none }
 }
 
 // Frees the place before it's dropped.
@@ -34,7 +42,7 @@ pub type Register { taken: Map<Group, Set<PlaceId>> = Map() }
 
 fn Register.add(edit self, group: Group, id: PlaceId) -> Bool {
   edit ids = @taken.get_or_insert(group, Set())
-  ids.size < places_per_group and ids.add(id)
+  ids.size < group.1.size and ids.add(id)
 }
 
 fn Register.remove(edit self, group: Group, id: PlaceId) {

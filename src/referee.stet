@@ -4,7 +4,6 @@ import server/listener
 import server/saved_state
 import ./places
 import ./protocol
-import ./refusal { Refusal }
 import ./removals
 import ./requests
 import ./saving { database }
@@ -27,7 +26,7 @@ pub fn serve(edit connection: listener.Connection, pass: Digest) {
 
 fn appointment_of(pass: Digest) -> (Text, Text) { database.state().appointment_of(pass) }
 
-fn run(pass: Digest, request: protocol.RefereeRequest) -> Text fails Refusal {
+fn run(pass: Digest, request: protocol.RefereeRequest) -> Text {
   claim never uses saved_state.Store except [saving.change, removals.make]
 
   // What's saved is what the referee sent, and it gets a bare OK only once that's done.

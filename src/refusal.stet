@@ -5,7 +5,6 @@ pub table Refusal | ends_connection: Bool {
   denied          | true  // The token, invitation, key or pass is wrong, or no longer works.
   down            | true  // The change couldn't be confirmed, and may or may not have been saved.
   too_many_joins  | true  // The invitation, key or pass is in use on 16 connections already.
-  replaced        | true  // The caller has joined alone on another connection.
   bad_syntax      | false  // The command's arguments are malformed.
   bad_name        | false  // A name is too long, or has a character that names can't have.
   exists          | false  // That name is in use.
@@ -23,7 +22,6 @@ pub table Refusal | ends_connection: Bool {
 
 pub fn Refusal.line(self) -> Text {
   match self {
-    :replaced => "BYE replaced\n"
     :unread_inventor => "ERR unread inventor\n"
     :unread_company => "ERR unread company\n"
     :unread_both => "ERR unread inventor company\n"

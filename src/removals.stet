@@ -8,6 +8,7 @@ import runtime
 import serving { Split }
 import server/config
 import server/mailbox
+import ./goodbye { Goodbye }
 import ./refusal { Refusal }
 import ./saving
 import ./secret { Digest }
@@ -20,37 +21,50 @@ pub type Removal =
   | withdraw(Session, FactName)
   | retract(pass: Digest, name: Name)
 
-pub shared port Waiting = mailbox.Mailbox<Removal, Refusal?>
+// Main's reply. Only a caller's withdrawal can be dismissed, if their session was replaced.
+pub type Outcome = made | refused(Refusal) | dismissed(Goodbye)
+
+pub shared port Waiting = mailbox.Mailbox<Removal, Outcome>
 
 // This is enough for a few of the largest removals at once.
 const room_to_spare = 16 << 20
 
 // Returns once the removal is on disk.
-pub fn make(removal: Removal) fails Refusal {
+pub fn make(removal: Removal) fails Refusal | Goodbye {
   claim before save(saved) { saved == removal }
   claim before ask_main(sent) { sent == removal }
-  claim if succeeds { save returned _ or ask_main returned none }
+  claim if succeeds { save returned _ or ask_main returned :made }
 
   if not is_memory_short() { return save(removal) }
-  if ask_main(removal) is some(refusal) { fail refusal }
+  match ask_main(removal) {
+    :made => {}
+    :refused(refusal) => fail refusal
+    :dismissed(goodbye) => fail goodbye
+  }
 }
 
-fn ask_main(removal: Removal) -> Refusal? {
-  mailbox.call(Waiting, removal) catch _ { Refusal.down }
+fn ask_main(removal: Removal) -> Outcome {
+  mailbox.call(Waiting, removal) catch _ { Outcome.refused(:down) }
 }
 
 // Main runs this beside the listener, until it's canceled.
 pub fn serve() { mailbox.serve(Waiting, removal => answer(removal)) }
 
-fn answer(removal: Removal) -> Refusal? {
+fn answer(removal: Removal) -> Outcome {
   claim before save(saved) { saved == removal }
-  claim if result is none { save returned _ }
+  claim if result is :made { save returned _ }
 
-  save(removal) catch refusal { return refusal }
-  none
+  save(removal) catch failure {
+    return match failure {
+      Refusal(refusal) => :refused(refusal)
+      Goodbye(goodbye) => :dismissed(goodbye)
+    }
+  }
+
+  :made
 }
 
-fn save(removal: Removal) fails Refusal {
+fn save(removal: Removal) fails Refusal | Goodbye {
   // It makes just the change that was asked for, and that may use a full store's reserve.
   claim before State.close(_, name, anyway) { removal == :close(name, anyway) }
   claim before State.seat(_, key) { removal is :withdraw(session, _) and key == session.key }

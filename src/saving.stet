@@ -2,6 +2,7 @@
 import error
 import server/rules
 import server/saved_state
+import ./goodbye { Goodbye }
 import ./refusal { Refusal }
 import ./state { State }
 
@@ -11,8 +12,8 @@ pub const database = saved_state.Database<State>.new()
 // they're discarded. A change that `removes` data may use the full store's reserve, while it lasts.
 pub fn change_and_return<T: Copy + Owned>(
   removes: Bool,
-  apply: pure fn(edit State) -> T fails Refusal uses nothing,
-) -> T fails Refusal {
+  apply: pure fn(edit State) -> T fails Refusal | Goodbye uses nothing,
+) -> T fails Refusal | Goodbye {
   database.change(rules.no_caller(), (state, tx) => {
     if removes { tx.allow_when_full() }
     apply(edit state)
@@ -23,7 +24,9 @@ pub fn change_and_return<T: Copy + Owned>(
 }
 
 // The usual form. It returns nothing, so a role that may use only this can't read the data by it.
-pub fn change(removes: Bool = false, apply: pure fn(edit State) fails Refusal uses nothing)
-    fails Refusal {
+pub fn change(
+  removes: Bool = false,
+  apply: pure fn(edit State) fails Refusal | Goodbye uses nothing,
+) fails Refusal | Goodbye {
   change_and_return(removes, apply)
 }

@@ -16,10 +16,7 @@ fn chat_until_full() {
   Disk.free_bytes = 0
   loop {
     for key in [ann, acme] {
-      change(state => state.say(key, Content("m".repeat(2_000)))) catch refusal {
-        expect refusal == :down
-        return
-      }
+      change(state => state.say(key, Content("m".repeat(2_000)))) catch :down { return }
     }
   }
 }

@@ -1,9 +1,9 @@
-// Handles a connection until it has signed in, and says why it ends.
-import net
+// Handles a connection until it has signed in.
 import server/auth_throttle
 import server/config
 import server/listener
 import ./caller
+import ./goodbye
 import ./office
 import ./places { Place }
 import ./protocol
@@ -53,7 +53,7 @@ pub fn handle_connection(edit connection: listener.Connection, office_tokens: co
 
   claim never uses State.referee except [referee.serve, removals.make]
 
-  greet(edit connection, office_tokens) catch Refusal(refusal) { connection.send(refusal.line()) }
+  goodbye.with_last_line(edit connection, same => greet(edit same, office_tokens))
 }
 
 // Any refusal here ends the connection.
@@ -77,15 +77,5 @@ fn greet(edit connection: listener.Connection, office_tokens: config.Tokens) {
         return caller.serve(edit connection, secret.digest(key), seen, alone)
       :referee(pass) => return referee.serve(edit connection, secret.digest(pass))
     }
-  }
-}
-
-pub fn send_goodbye(socket: net.Conn, reason: listener.EndReason) {
-  match reason {
-    :full => _ = Net.write(socket, "BYE busy\n")
-    :idle => _ = Net.write(socket, "BYE idle\n")
-    :draining => _ = Net.write(socket, "BYE stopping\n")
-    :too_long => _ = Net.write(socket, "BYE too_long\n")
-    :stopped(_) | :closed | :aborted => {}
   }
 }
