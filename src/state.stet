@@ -26,8 +26,11 @@ data Seat {
 // A connection that has joined. It can change things only until its seat's next round begins.
 pub data Session { key: Digest, round: Int }
 
-// An introduction's name, and the name of a side.
+// An introduction's name, and a side's. It isn't a Side, since a table's key can't hold a variant.
+// So make one with `seat_id`, and read a seat's side from the Seat.
 type SeatId = (Name, Text)
+
+fn seat_id(introduction: Name, side: Side) -> SeatId { (introduction, side.name) }
 
 data SeatIndexes { invitation: store.Index<Digest>, key: store.Index<Digest> }
 

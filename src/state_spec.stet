@@ -187,7 +187,12 @@ spec fn State.adds_only_backed(self, before: State) -> Bool {
 
 // Whether this fact was withdrawn if it was hidden, or else marked as retracted if it was revealed
 // and hadn't been marked yet, and the vaults and transcripts are otherwise as they were.
-spec fn State.has_recalled(self, before: State, introduction: Name, label: Label) -> Bool {
+spec fn State.has_withdrawn_or_marked(
+  self,
+  before: State,
+  introduction: Name,
+  label: Label,
+) -> Bool {
   was = before.vaults.row(introduction) else return false
   if was.offers.has(label) and not is_exchangeable(was.offers, label) {
     @vaults.differs_only_at(before.vaults, introduction)
@@ -215,12 +220,7 @@ spec fn State.is_out_of_reach(self, before: State, introduction: Name, label: La
 // ## What a caller has confirmed
 
 spec fn State.has_confirmed(self, introduction: Name, side: Side, number: Int) -> Bool {
-  any id: SeatId {
-    id.0 == introduction
-      and @seats.row(id) is some(seat)
-      and seat.side == side
-      and number <= seat.confirmed
-  }
+  @seats.row((introduction, side.name)) is some(seat) and number <= seat.confirmed
 }
 
 // Whether one of the other side's facts has been revealed in an event that `side` hasn't confirmed.
@@ -236,7 +236,7 @@ spec fn State.is_owed(self, introduction: Name, side: Side) -> Bool {
 // `State.rules` says that every change keeps this true. Nothing checks it as the server runs.
 
 spec fn State.is_valid(self) -> Bool {
-  every name: Name {
+  @has_seats_in_place() and every name: Name {
     @is_numbered(name)
       and @tells_the_truth(name)
       and @tells_it_all(name)
@@ -246,6 +246,13 @@ spec fn State.is_valid(self) -> Bool {
 }
 
 pub proof fn new_state_is_valid() { claim State {}.is_valid() }
+
+// Each seat is saved under the name of its own side.
+spec fn State.has_seats_in_place(self) -> Bool {
+  every id: SeatId {
+    if @seats.row(id) is some(seat) { id.1 == seat.side.name }
+  }
+}
 
 // A transcript's events count from 1, with no gaps.
 spec fn State.is_numbered(self, introduction: Name) -> Bool {
@@ -362,6 +369,7 @@ proof fn exchange_is_valid(
     and now.has_let_out(was, given)
   require after.vaults.differs_only_at(before.vaults, introduction)
   require after.has_added(before, introduction, added)
+  require if before.has_seats_in_place() { after.has_seats_in_place() }
   require every event in added {
     if event is :revealed(it) { given.has(it) } else { event is not :retracted(_) }
   }

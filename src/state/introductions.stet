@@ -9,7 +9,7 @@ pub fn State.open(edit self, name: Name, for_inventor: Digest, for_company: Dige
   if @vaults.has(name) { fail Refusal.exists }
   @vaults.insert(name, Vault())
   for (side, invitation) in [(Side.inventor, for_inventor), (Side.company, for_company)] {
-    @seats.insert((name, side.name), Seat { side, invitation })
+    @seats.insert(seat_id(name, side), Seat { side, invitation })
   }
 }
 
@@ -48,9 +48,9 @@ pub fn State.close(edit self, name: Name, anyway: Bool = false) {
   }
 
   @vaults.remove(name)
-  @remove_seats(name)
-  @remove_transcript(name)
-  _ = @referees.remove_range(:under(name))
+  remove_rows(edit @seats, name)
+  remove_rows(edit @events, name)
+  remove_rows(edit @referees, name)
 }
 
 fn State.has_unread(self, name: Name, side: Side) -> Bool {
@@ -66,56 +66,36 @@ fn State.has_unread(self, name: Name, side: Side) -> Bool {
 fn State.is_confirmed(self, name: Name, side: Side, number: Int) -> Bool {
   claim result == @has_confirmed(name, side, number)
 
-  @seats.all().under(name).keys().any(id => {
-    @seats.get(id) is some(seat) and seat.side == side and number <= seat.confirmed
-  })
+  @seats.get(seat_id(name, side)) is some(seat) and number <= seat.confirmed
 }
 
-fn State.remove_seats(edit self, name: Name) {
-  claim every id: SeatId {
-    identical(@seats.row(id), if id.0 == name { none } else { (old @seats).row(id) })
-  }
-
-  claim @seats.has_same_origin(old @seats)
-
-  ids = @seats.all().under(name).keys()
-  for done, id in ids {
-    invariant @seats.has_same_origin(old @seats)
-    invariant every other: SeatId {
-      identical(
-        @seats.row(other),
-        if ids[..done].has(other) { none } else { (old @seats).row(other) },
-      )
-    }
-
-    @seats.remove(id)
-  }
-}
-
-fn State.remove_transcript(edit self, name: Name) {
-  claim every id: (Name, Int) {
-    identical(@events.row(id), if id.0 == name { none } else { (old @events).row(id) })
+// Removes an introduction's rows from a table. `remove_range` would do the same, but it claims too
+// little for the rules on seats and transcripts to be proved.
+fn remove_rows<K: store.SavedKey, V: Copy + Owned, By: store.Indexes<(Name, K), V>>(
+  edit rows: store.Table<(Name, K), V, store.InMemory, By>,
+  name: Name,
+) {
+  claim rows.has_same_origin(old rows)
+  claim every id: (Name, K) {
+    identical(rows.row(id), if id.0 == name { none } else { (old rows).row(id) })
   }
 
   claim every other: Name {
-    @transcript_size(other) == if other == name { 0 } else { (old self).transcript_size(other) }
+    rows.count_in(:under(other))
+      == if other == name { 0 } else { (old rows).count_in(:under(other)) }
   }
 
-  claim @events.has_same_origin(old @events)
-
-  ids = @events.all().under(name).keys()
+  ids = rows.all().under(name).keys()
   for done, id in ids {
-    invariant every other: (Name, Int) {
-      identical(
-        @events.row(other),
-        if ids[..done].has(other) { none } else { (old @events).row(other) },
-      )
+    invariant rows.has_same_origin(old rows)
+    invariant every other: (Name, K) {
+      identical(rows.row(other), if ids[..done].has(other) { none } else { (old rows).row(other) })
     }
 
     invariant every other: Name {
-      other == name or @transcript_size(other) == (old self).transcript_size(other)
+      other == name or rows.count_in(:under(other)) == (old rows).count_in(:under(other))
     }
 
-    @events.remove(id)
+    rows.remove(id)
   }
 }

@@ -16,7 +16,7 @@ pub fn State.appoint(edit self, name: Name, side: Side, pass: Digest) {
   }
 
   if not @vaults.has(name) { fail Refusal.missing }
-  @referees.put((name, side.name), Referee { pass })
+  @referees.put(seat_id(name, side), Referee { pass })
 }
 
 pub fn State.appointment_of(self, pass: Digest) -> SeatId { @referee(pass).0 }
@@ -79,11 +79,12 @@ pub fn State.retract(edit self, pass: Digest, name: Name) {
   claim every id: SeatId {
     if succeeds and (old self).is_pass_of(pass, id) {
       any label: Label {
-        label.owner.name == id.1
+        (old @seats).row(id)?.side == label.owner
           and label.name == "{name}!"
-          and @has_recalled(old self, id.0, label)
+          and @has_withdrawn_or_marked(old self, id.0, label)
           and if (old self).is_valid() {
-            @is_out_of_reach(old self, id.0, label)
+            label.owner.name == id.1
+              and @is_out_of_reach(old self, id.0, label)
               and if (old self).has_revealed(id.0, label) { @has_retracted(id.0, label) }
           }
       }
@@ -95,18 +96,18 @@ pub fn State.retract(edit self, pass: Digest, name: Name) {
   if vouched.swap_remove(name) is none { fail Refusal.missing }
   @referees.put(id, Referee { ..referee, vouched })
 
-  owner = Side.from_name(id.1) else panic("every referee has a side")
+  owner = @seats.get(id)?.side else panic("every referee has a seat")
   label = Label { owner, name: with_mark(name) }
-  @recall(id.0, label)
-  prove label.owner.name == id.1 and label.name == "{name}!"
-  prove @has_recalled(old self, id.0, label)
+  @withdraw_or_mark(id.0, label)
+  prove (old @seats).row(id)?.side == label.owner and label.name == "{name}!"
+  prove @has_withdrawn_or_marked(old self, id.0, label)
 }
 
-// A fact that has been revealed stays, and the callers are told. A refusal would tell the referee
-// of the exchange.
-fn State.recall(edit self, introduction: Name, label: Label) {
+// What a retraction does to the deposited fact, if there is one. A hidden fact is withdrawn, and a
+// revealed one stays and is marked as retracted. A refusal would tell the referee of the exchange.
+fn State.withdraw_or_mark(edit self, introduction: Name, label: Label) {
   claim succeeds and identical(@seats, old @seats) and identical(@referees, old @referees)
-  claim @has_recalled(old self, introduction, label) and @keeps_events(old self)
+  claim @has_withdrawn_or_marked(old self, introduction, label) and @keeps_events(old self)
   claim if (old self).is_valid() {
     @is_valid()
       and if (old self).has_revealed(introduction, label) {
@@ -133,7 +134,7 @@ fn State.is_retracted(self, introduction: Name, label: Label) -> Bool {
 fn State.vouches_for(self, introduction: Name, label: Label, value: Content) -> Bool {
   claim if is_vouched(label.name) { result == @is_backed(introduction, label, value) }
 
-  referee = @referees.get((introduction, label.owner.name)) else return false
+  referee = @referees.get(seat_id(introduction, label.owner)) else return false
   referee.vouched.get(without_mark(label.name)) == secret.digest(value)
 }
 
