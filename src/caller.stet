@@ -24,12 +24,8 @@ pub fn accept(invitation: Digest, edit held: Map<Digest, Place>) -> Text {
 }
 
 pub fn serve(edit connection: listener.Connection, key: Digest, already_seen: Size, alone: Bool) {
-  // **A connection only ever uses the key that it joined with,** and can't do the office's work.
-  claim before State.seat(_, used) { used == key }
-  claim before removals.make(removal) { removal is :withdraw(used, _) and used.key == key }
-  claim State.open never called and State.close never called and State.accept never called
-
   // **Only a JOIN … ALONE ends other connections,** and it has done so before its OK.
+  claim never uses State.start_round except [sessions.replace_all]
   claim if not alone { sessions.replace_all never called }
   claim before listener.Connection.send(_, _) { not alone or sessions.replace_all(key) returned _ }
 
@@ -90,8 +86,7 @@ fn run(session: Session, request: protocol.CallerRequest) -> Text fails Refusal 
   claim before State.confirm(_, _, number) { request == :got(number) }
 
   // **Every change is made as this session.** main.stet claims that none is once it's replaced.
-  claim never uses saving.change except [sessions.change_as, removals.make]
-  claim never uses sessions.replace_all
+  claim never uses saving.change_and_return except [sessions.change_as, removals.make]
   claim before sessions.change_as(used, _, _) { used == session }
   claim before removals.make(removal) { removal is :withdraw(used, _) and used == session }
 

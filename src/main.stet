@@ -25,6 +25,9 @@ data Options is cli.Cli {
 }
 
 // **A connection that was replaced changes nothing,** since each change checks that for itself.
+// These four are here, and not with the others in talk.stet, for two reasons. Only a claim at the
+// top of main's file can say `inside`, which ties the check to the same change. And only here does
+// one also cover the withdrawals that main's own task makes.
 claim before State.say(_, _, _) inside saving.change { State.is_replaced returned false }
 
 claim before State.offer(_, _, _, _, _) inside saving.change { State.is_replaced returned false }

@@ -189,7 +189,9 @@ proof fn fair_facts_are_paid(offers: Offers, fair: Set<Label>, larger: Set<Label
   }
 }
 
-// **Order doesn't matter.** Two Maps are equal whatever order their entries were added in.
+// **Order doesn't matter,** since two Maps are equal whatever order their entries are in. The proof
+// in vault_order.stet is only about runs of deposits. This also covers offers that came to be the
+// same by way of withdrawals, which reorder the rest.
 pub proof fn order_is_ignored(first: Offers, second: Offers) {
   require first == second
 

@@ -11,10 +11,8 @@ import ./state { State }
 
 pub fn serve(edit connection: listener.Connection) {
   // **The office can't look inside.** All that it does with the saved data is make a change, which
-  // returns nothing, and no change of its own looks up a caller's key.
+  // returns nothing.
   claim never uses saved_state.Store except [saving.change, removals.make]
-  claim never uses State.seat except [removals.make]
-  claim before removals.make(removal) { removal is :close(_, _) }
 
   connection.send("OK\n")
   requests.answer_all(edit connection, line => run(protocol.parse_office_request(line)))
@@ -24,6 +22,11 @@ fn run(request: protocol.OfficeRequest) -> Text {
   // **Only the office's ANYWAY** skips the check that the callers have what was revealed to them.
   claim before removals.make(removal) {
     removal is :close(name, anyway) and request == :close(name, anyway)
+  }
+
+  // A closing gets its OK only once it has been made.
+  claim if succeeds and request is :close(name, anyway) {
+    removals.make(:close(name, anyway)) returned _
   }
 
   // A pass is for the introduction and the side that the office named.

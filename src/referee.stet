@@ -11,12 +11,8 @@ import ./secret { Digest }
 import ./state { State }
 
 pub fn serve(edit connection: listener.Connection, pass: Digest) {
-  // **A referee reads only their own appointment, and can only vouch and retract.**
+  // **A referee reads only their own appointment.** Their requests only make changes.
   claim never uses saved_state.Store except [appointment_of, run]
-  claim before State.referee(_, used) { used == pass }
-  claim before removals.make(removal) { removal is :retract(used, _) and used == pass }
-  claim never uses State.seat except [removals.make]
-  claim State.accept never called
 
   (introduction, side) = appointment_of(pass)
   _place = places.reserve(pass)

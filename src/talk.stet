@@ -1,4 +1,7 @@
-// Handles a connection until it has signed in.
+// Signs a connection in, and hands it to its role's module.
+//
+// **The claims here say which role may do what.** Those in office, caller and referee say what that
+// role's requests read and change, and those in removals that a removal is passed on faithfully.
 import server/auth_throttle
 import server/config
 import server/listener
@@ -21,43 +24,71 @@ pub const options: listener.Options = listener.Options {
   memory_per_connection: 128 << 10,
 }
 
+// What a connection has signed in as. Its role's module looks up a key or a pass at each request.
+type Role = office | caller(key: Digest, seen: Size, alone: Bool) | referee(pass: Digest)
+
 pub fn handle_connection(edit connection: listener.Connection, office_tokens: config.Tokens) {
-  // **Only a connection that has given the office's token** can open or close an introduction, or
-  // appoint a referee.
-  claim before office.serve(_) {
-    last auth_throttle.verify_token_text(tokens: office_tokens) returned :valid(_)
+  // A connection signs in once, against the office's real token.
+  claim sign_in.calls.size <= 1
+  claim before sign_in(_, tokens) { identical(tokens, office_tokens) }
+
+  // **Only the office opens an introduction or appoints a referee.**
+  claim before State.open(_, _, _, _) { sign_in returned :office }
+  claim before State.appoint(_, _, _, _) { sign_in returned :office }
+
+  // **Only a caller reaches a seat, and only by their own key.** Each of their reads and changes
+  // begins with `State.seat`.
+  claim before State.seat(_, key) { is_caller(key) }
+
+  // **Only a referee reaches an appointment, and only by their own pass.** Vouching and retracting
+  // begin with `State.referee`.
+  claim before State.referee(_, pass) { sign_in returned :referee(pass) }
+
+  // **Nobody accepts an invitation once they've signed in.**
+  claim never uses State.accept except [sign_in]
+
+  // **Each role asks only for its own kind of removal.** One may be made in main's task, where the
+  // claims above don't reach, and this is the only way to that task or to a closing.
+  claim before removals.make(removal) {
+    match removal {
+      :close(_, _) => sign_in returned :office
+      :withdraw(session, _) => is_caller(session.key)
+      :retract(pass, _) => sign_in returned :referee(pass)
+    }
   }
 
-  claim never uses State.open except [office.serve]
-  claim never uses State.appoint except [office.serve]
+  claim never uses removals.Waiting except [removals.make]
   claim never uses State.close except [removals.make]
 
-  // Each of these claims that it asks only for its own kind of removal.
-  claim never uses removals.make except [office.serve, caller.serve, referee.serve]
-  claim never uses removals.Waiting except [removals.make]
+  // A caller is alone only if they said so.
+  claim before caller.serve(_, key, seen, alone) { sign_in returned :caller(key, seen, alone) }
 
-  // A connection takes the seat of the key that it sent, and reaches a seat in no other way.
-  claim before caller.serve(_, key, _, alone) {
-    last protocol.parse_greeting returned :join(sent, _, said_alone)
-      and key == secret.digest(sent)
-      and alone == said_alone
-  }
+  goodbye.with_last_line(edit connection, same => match sign_in(edit same, office_tokens) {
+    :office => office.serve(edit same)
+    :caller(key, seen, alone) => caller.serve(edit same, key, seen, alone)
+    :referee(pass) => referee.serve(edit same, pass)
+  })
+}
 
-  claim never uses State.seat except [caller.serve, removals.make]
-
-  // **Only a connection that has given a referee's pass** can vouch or retract, and only with that
-  // pass.
-  claim before referee.serve(_, pass) {
-    last protocol.parse_greeting returned :referee(sent) and pass == secret.digest(sent)
-  }
-
-  claim never uses State.referee except [referee.serve, removals.make]
-
-  goodbye.with_last_line(edit connection, same => greet(edit same, office_tokens))
+spec fn is_caller(key: Digest) -> Bool {
+  any sign_in(_, _) returned :caller(own, _, _) { own == key }
 }
 
 // Any refusal here ends the connection.
-fn greet(edit connection: listener.Connection, office_tokens: config.Tokens) {
+fn sign_in(edit connection: listener.Connection, tokens: config.Tokens) -> Role {
+  // **The office has given its token,** and anyone else has just the key or the pass that they
+  // sent.
+  claim if succeeds {
+    match result {
+      :office => last auth_throttle.verify_token_text(tokens: tokens) returned :valid(_)
+      :caller(key, _, alone) => last protocol.parse_greeting returned :join(sent, _, said_alone)
+        and key == secret.digest(sent)
+        and alone == said_alone
+      :referee(pass) =>
+        last protocol.parse_greeting returned :referee(sent) and pass == secret.digest(sent)
+    }
+  }
+
   var accepted = Map<Digest, Place>()
   loop {
     connection.mark_idle()
@@ -67,15 +98,14 @@ fn greet(edit connection: listener.Connection, office_tokens: config.Tokens) {
     if greeting is not :accept(_) { accepted.clear() }
     match greeting {
       :office(token) => {
-        outcome = auth_throttle.verify_token_text(connection.socket, token, office_tokens)
+        outcome = auth_throttle.verify_token_text(connection.socket, token, tokens)
         if outcome is not :valid(_) { fail Refusal.denied }
-        return office.serve(edit connection)
+        return :office
       }
       :accept(invitation) =>
         connection.send("OK {caller.accept(secret.digest(invitation), edit accepted)}\n")
-      :join(key, seen, alone) =>
-        return caller.serve(edit connection, secret.digest(key), seen, alone)
-      :referee(pass) => return referee.serve(edit connection, secret.digest(pass))
+      :join(key, seen, alone) => return :caller(secret.digest(key), seen, alone)
+      :referee(pass) => return :referee(secret.digest(pass))
     }
   }
 }
