@@ -8,6 +8,7 @@ import runtime
 import serving { Split }
 import server/config
 import server/mailbox
+import server/saved_state
 import ./goodbye { Goodbye }
 import ./refusal { Refusal }
 import ./saving
@@ -31,6 +32,8 @@ const room_to_spare = 16 << 20
 
 // Returns once the removal is on disk.
 pub fn make(removal: Removal) fails Refusal | Goodbye {
+  // **It succeeds only if this removal was made,** here or by main.
+  claim never uses Waiting except [ask_main]
   claim before save(saved) { saved == removal }
   claim before ask_main(sent) { sent == removal }
   claim if succeeds { save returned _ or ask_main returned :made }
@@ -44,24 +47,34 @@ pub fn make(removal: Removal) fails Refusal | Goodbye {
 }
 
 fn ask_main(removal: Removal) -> Outcome {
+  // **Only main's own reply says that a removal was made.** Getting none doesn't.
+  claim before mailbox.call<Removal, Outcome>(_, sent, _) { sent == removal }
+  claim if result is :made { mailbox.call<Removal, Outcome> returned :made }
+
   mailbox.call(Waiting, removal) catch _ { Outcome.refused(:down) }
 }
 
 // Main runs this beside the listener, until it's canceled.
-pub fn serve() { mailbox.serve(Waiting, removal => answer(removal)) }
-
-fn answer(removal: Removal) -> Outcome {
-  claim before save(saved) { saved == removal }
-  claim if result is :made { save returned _ }
-
-  save(removal) catch failure {
-    return match failure {
-      Refusal(refusal) => :refused(refusal)
-      Goodbye(goodbye) => :dismissed(goodbye)
-    }
+pub fn serve() {
+  // **It makes only the removals that were asked for.**
+  claim never uses saved_state.Store except [save]
+  claim before save(saved) {
+    last Waiting.next_request returned some((_, asked)) and saved == asked
   }
 
-  :made
+  mailbox.serve(Waiting, removal => {
+    // **It replies that a removal was made only once it's on disk.**
+    claim if result is :made { save(removal) returned _ }
+
+    save(removal) catch failure {
+      return match failure {
+        Refusal(refusal) => :refused(refusal)
+        Goodbye(goodbye) => :dismissed(goodbye)
+      }
+    }
+
+    :made
+  })
 }
 
 fn save(removal: Removal) fails Refusal | Goodbye {
@@ -75,6 +88,9 @@ fn save(removal: Removal) fails Refusal | Goodbye {
   }
 
   claim before saving.change(removes, _) { removes }
+
+  // **It succeeds only if the store has saved that change.**
+  claim if succeeds { saved_state.Database.change returned _ }
   claim if succeeds {
     match removal {
       :close(name, anyway) => State.close(_, name, anyway) returned _

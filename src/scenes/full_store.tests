@@ -64,7 +64,9 @@ test "while memory is full, a caller can join alone, and no earlier withdrawal c
     set_disk_fault(:ok)
     wait(1m)
     expect at_once.starts_with("OK inventor") and receive("alone") == ""
-    expect receive("ann").starts_with("OK") == at_once.contains("WITHDREW")
+    heard = receive("ann")
+    expect heard.starts_with("OK") == at_once.contains("WITHDREW")
+      and heard.ends_with("BYE replaced")
   })
 }
 
@@ -73,5 +75,26 @@ test "whatever fails while memory is full, a CLOSE that was answered is kept" {
     runtime.simulate_memory_shortage(true)
     reply = simulate(() => send("office", "CLOSE c"))
     expect send("later", "JOIN {given.ann_key}") == "ERR denied" or reply != "OK"
+  })
+}
+
+test "whatever fails while memory is full, a WITHDRAW or a RETRACT that was answered is kept" {
+  (connection, line) = each(("acme", "WITHDRAW budget!"), ("audit", "RETRACT budget"))
+  with_introduction(given => {
+    deposit_budget()
+    runtime.simulate_memory_shortage(true)
+    reply = simulate(() => send(connection, line))
+    expect send("later", "JOIN {given.ann_key}").contains("WITHDREW") or not reply.contains("OK")
+  })
+}
+
+test "while memory is full, a removal that main can't save gets ERR down" {
+  (connection, line) =
+    each(("acme", "WITHDRAW budget!"), ("audit", "RETRACT budget"), ("office", "CLOSE c"))
+  with_introduction(_ => {
+    deposit_budget()
+    runtime.simulate_memory_shortage(true)
+    set_disk_fault(:error)
+    expect is_last_reply(connection, line, "ERR down")
   })
 }
